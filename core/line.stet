@@ -1,0 +1,59 @@
+// One line of an assembly, such as its handles, with the variations that buyers have asked for.
+
+import ./terms { Amount, BuyerId, Content, Date }
+import ./timeline { Timeline }
+
+pub type Line { pub readonly standard: Timeline, pub readonly variations: Map<BuyerId, Timeline> }
+
+pub fn Line.new() -> Line { Line { standard: Timeline.new(), variations: Map() } }
+
+pub fn Line.is_empty(self) -> Bool { @standard.steps.is_empty() and @variations.is_empty() }
+
+// Returns what goes into the assembly for a buyer on a date, if anything does.
+pub fn Line.on(self, buyer: BuyerId, date: Date) -> Amount? {
+  own = if @variations.get(buyer) is some(variation) { variation.on(date) } else { :standard }
+  content = if own is :standard { @standard.on(date) } else { own }
+  if content is :component(amount) { amount } else { none }
+}
+
+// Sets the content from a date, for one buyer or else in the standard design.
+pub fn Line.put(edit self, buyer: BuyerId?, from: Date, content: Content) {
+  // Earlier dates and other buyers are left alone.
+  claim every other: BuyerId {
+    every date: Date {
+      if date < from or (buyer is some(id) and id != other) {
+        @on(other, date) == (old self).on(other, date)
+      }
+    }
+  }
+
+  // On the date itself the new part applies, to its buyer or else to all who have no variation.
+  claim every other: BuyerId {
+    if content is :component(amount)
+        and (buyer == other or (buyer is none and not @variations.has(other))) {
+      @on(other, from) == amount
+    }
+  }
+
+  if buyer is some(id) {
+    @variations.get_or_insert(id, Timeline.new()).put(from, content)
+  } else {
+    @standard.put(from, content)
+  }
+}
+
+// Removes what `put` set, and returns it.
+pub fn Line.remove(edit self, buyer: BuyerId?, from: Date) -> Content? {
+  // Other buyers are left alone.
+  claim every other: BuyerId {
+    every date: Date {
+      if buyer is some(id) and id != other { @on(other, date) == (old self).on(other, date) }
+    }
+  }
+
+  id = buyer else return @standard.remove(from)
+  edit variation = @variations.get(id) else return none
+  removed = variation.remove(from)
+  if variation.steps.is_empty() { @variations.swap_remove(id) }
+  removed
+}

@@ -1,0 +1,65 @@
+// What one line of an assembly holds as time goes by.
+
+import ./terms { Content, Date }
+
+pub data Step { from: Date, content: Content }
+
+// Each step lasts until the next begins. No end date is stored, so a changeover can't leave a gap
+// or an overlap between the old part and the new.
+pub type Timeline { pub readonly steps: List<Step> = [] }
+  claim every j in 0..@steps.size {
+    every i in 0..j { @steps[i].from < @steps[j].from }
+  }
+
+pub fn Timeline.new() -> Timeline {
+  claim result.steps.is_empty()
+
+  Timeline {}
+}
+
+// Returns the content on a date. Before its first step, a timeline leaves that to the standard
+// design.
+pub fn Timeline.on(self, date: Date) -> Content {
+  claim every i in 0..@steps.size {
+    if @steps[i].from <= date < @end_of(i) { result == @steps[i].content }
+  }
+
+  claim if @steps.is_empty() or date < @steps[0].from { result is :standard }
+
+  step = @steps.last_where(step => step.from <= date) else return :standard
+  step.content
+}
+
+// Returns the first date on which a step no longer applies, which is past all dates for the last.
+pub fn Timeline.end_of(self, at: Size) -> Int {
+  if at + 1 < @steps.size { @steps[at + 1].from } else { terms.last_date + 1 }
+}
+
+// Returns the position of the step that begins on exactly this date.
+pub fn Timeline.find(self, from: Date) -> Size? { @steps.find_where(step => step.from == from) }
+
+// Adds a changeover, or replaces the one on that date.
+pub fn Timeline.put(edit self, from: Date, content: Content) {
+  // The new content applies from its date until the next changeover, and on no other date.
+  claim every date: Date {
+    @on(date)
+      == if from <= date and not (old @steps).any(step => from < step.from <= date) {
+        content
+      } else {
+        (old self).on(date)
+      }
+  }
+
+  at = @steps.find_where(step => step.from >= from) else @steps.size
+  if at < @steps.size and @steps[at].from == from {
+    @steps[at].content = content
+  } else {
+    @steps.insert(at, Step { from, content })
+  }
+}
+
+// Removes the changeover on a date, so that the content before it carries on.
+pub fn Timeline.remove(edit self, from: Date) -> Content? {
+  at = try @find(from)
+  @steps.remove(at).content
+}
