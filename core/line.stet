@@ -16,6 +16,12 @@ pub fn Line.on(self, buyer: BuyerId, date: Date) -> Amount? {
   if content is :component(amount) { amount } else { none }
 }
 
+// Returns whether the buyer's variation, or else the standard design, has a step on this date.
+pub fn Line.has_step(self, buyer: BuyerId?, from: Date) -> Bool {
+  id = buyer else return @standard.find(from) is not none
+  @variations.get(id) is some(variation) and variation.find(from) is not none
+}
+
 // Sets the content from a date, for one buyer or else in the standard design.
 pub fn Line.put(edit self, buyer: BuyerId?, from: Date, content: Content) {
   // Earlier dates and other buyers are left alone.

@@ -16,6 +16,12 @@ export const last_date = 9999_12_31
 // caller passes plain Ints, so that a mistyped date is a failure and doesn't stop its program.
 pub type Date = Int where first_date <= it <= last_date
 
+// Only a part that's made has lines.
+pub type Source = made | bought
+
+// A product is a part that's sold. It may also go into other products, as a bed does in a set.
+pub data Part { id: PartId, source: Source, is_product: Bool }
+
 // So many of a part, in the unit that the part is counted in.
 pub data Amount { part: PartId, quantity: Int }
 
@@ -28,10 +34,40 @@ pub type Content =
   // Only for a buyer's variation: the buyer gets what everyone else does.
   | standard
 
+// Names an entry. The caller chooses the numbers of an assembly's lines. With a buyer, the entry is
+// part of that buyer's variation, and with none, of the standard design.
+pub data EntryKey { assembly: PartId, line: Int, buyer: BuyerId?, from: Int }
+
+// What a line holds from a date, until its next entry for the same buyer. So a changeover is just a
+// later entry on the same line.
+pub data Entry { key: EntryKey, content: Content }
+
+pub data Reschedule { key: EntryKey, to: Int }
+
+pub type Edit =
+  // Adds a part, or changes its source or whether it's sold.
+  | define(Part)
+  // Adds an entry, or replaces the one that has its key.
+  | put(Entry)
+  // Removes an entry, so that the one before it carries on.
+  | erase(EntryKey)
+  // Moves an entry to another date.
+  | reschedule(Reschedule)
+
 // Why a call was refused. A call that's refused changes nothing.
 pub type Problem =
   // This isn't a date of the calendar, written as yyyymmdd.
   | bad_date(Int)
+  // A line needs a quantity of at least 1.
+  | bad_quantity(Amount)
+  | unknown_part(PartId)
+  | unknown_entry(EntryKey)
+  // An entry can't be moved to this key, since another one has it.
+  | date_taken(EntryKey)
+  // This part would be bought, and have lines too.
+  | bought_with_lines(PartId)
+  // This entry says `standard`, and is itself in the standard design.
+  | needs_buyer(EntryKey)
 
 pub fn read_date(number: Int) -> Date fails Problem {
   claim if succeeds { result == number }

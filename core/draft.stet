@@ -1,0 +1,81 @@
+// Works out what a list of edits would do. It copies only the items that they touch, and leaves the
+// originals alone, so a refused edit has nothing to undo.
+
+import ./item { Item, Items }
+import ./line { Line }
+import ./terms { Content, Edit, Entry, EntryKey, Part, PartId, Problem, Reschedule, read_date }
+
+// Returns the new version of each item that the edits touch.
+pub fn changed_items(items: Items, edits: [Edit]) -> Items fails Problem {
+  var draft = Draft { saved: items, changed: Map() }
+  for change in edits {
+    match change {
+      :define(part) => draft.define(part)
+      :put(entry) => draft.put(entry)
+      :erase(key) => _ = draft.erase(key)
+      :reschedule(move) => draft.reschedule(move)
+    }
+  }
+
+  draft.changed
+}
+
+type Draft { saved: read Items, changed: Items }
+
+fn Draft.has(self, id: PartId) -> Bool { @changed.has(id) or @saved.has(id) }
+
+fn Draft.item(edit self, id: PartId) -> edit Item fails Problem {
+  if not @changed.has(id) { @changed[id] = @saved.get(id) else fail :unknown_part(id) }
+  @changed[id]
+}
+
+fn Draft.define(edit self, part: Part) fails Problem {
+  if not @has(part.id) {
+    @changed[part.id] = Item { source: part.source, is_product: part.is_product, lines: Map() }
+    return
+  }
+
+  edit item = @item(part.id)
+  if part.source is :bought and not item.lines.is_empty() { fail :bought_with_lines(part.id) }
+  item.source = part.source
+  item.is_product = part.is_product
+}
+
+fn Draft.put(edit self, entry: Entry) fails Problem {
+  key = entry.key
+  from = read_date(key.from)
+  match entry.content {
+    :component(amount) => {
+      if not @has(amount.part) { fail :unknown_part(amount.part) }
+      if amount.quantity < 1 { fail :bad_quantity(amount) }
+    }
+    :nothing => {}
+    :standard => if key.buyer is none { fail :needs_buyer(key) }
+  }
+
+  edit item = @item(key.assembly)
+  if item.source is :bought { fail :bought_with_lines(key.assembly) }
+  item.lines.get_or_insert(key.line, Line.new()).put(key.buyer, from, entry.content)
+}
+
+fn Draft.erase(edit self, key: EntryKey) -> Content fails Problem {
+  from = read_date(key.from)
+  edit item = @item(key.assembly)
+  edit line = item.lines.get(key.line) else fail :unknown_entry(key)
+  content = line.remove(key.buyer, from) else fail :unknown_entry(key)
+  if line.is_empty() { item.lines.swap_remove(key.line) }
+  content
+}
+
+fn Draft.reschedule(edit self, move: Reschedule) fails Problem {
+  content = @erase(move.key)
+  key = EntryKey { ..move.key, from: move.to }
+  to = read_date(move.to)
+
+  // Replacing the entry that's there would silently lose a changeover.
+  if @item(key.assembly).lines.get(key.line) is some(line) and line.has_step(key.buyer, to) {
+    fail :date_taken(key)
+  }
+
+  @put(Entry { key, content })
+}

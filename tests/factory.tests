@@ -1,0 +1,63 @@
+// A small factory that the other tests share. Its wardrobe and bed both have drawers, and screws go
+// into all three.
+
+import ../bom { Bom }
+import ../core/terms { Amount, BuyerId, Content, Edit, Entry, EntryKey, Part, PartId, first_date }
+
+pub const wardrobe: PartId = 1
+pub const bed: PartId = 2
+pub const drawer: PartId = 10
+pub const screw_bag: PartId = 11
+pub const panel: PartId = 20
+pub const screw: PartId = 21
+pub const steel_handle: PartId = 22
+pub const zinc_handle: PartId = 23
+pub const brass_handle: PartId = 24
+
+pub const oslo: BuyerId = 1
+pub const osaka: BuyerId = 2
+
+pub const today = 2027_01_07
+pub const march = 2027_03_01
+pub const june = 2027_06_01
+
+// The drawer's line for its handle.
+pub const handle_line = 3
+
+pub fn product(id: PartId) -> Edit { :define(Part { id, source: :made, is_product: true }) }
+pub fn made(id: PartId) -> Edit { :define(Part { id, source: :made, is_product: false }) }
+pub fn bought(id: PartId) -> Edit { :define(Part { id, source: :bought, is_product: false }) }
+
+pub fn amount(part: PartId, quantity: Int) -> Amount { Amount { part, quantity } }
+pub fn some_of(part: PartId, quantity: Int) -> Content { :component(amount(part, quantity)) }
+
+pub fn key(
+  assembly: PartId,
+  line: Int,
+  from: Int = first_date,
+  buyer: BuyerId? = none,
+) -> EntryKey {
+  EntryKey { assembly, line, buyer, from }
+}
+
+pub fn put(key: EntryKey, content: Content) -> Edit { :put(Entry { key, content }) }
+
+pub fn furniture() -> Bom {
+  var bom = Bom.new()
+  bom.apply([product(wardrobe), product(bed), made(drawer), made(screw_bag)])
+  bom.apply([panel, screw, steel_handle, zinc_handle, brass_handle].map(id => bought(id)))
+  bom.apply([
+    put(key(wardrobe, 1), some_of(panel, 5)),
+    put(key(wardrobe, 2), some_of(drawer, 3)),
+    put(key(wardrobe, 3), some_of(screw_bag, 2)),
+    put(key(bed, 1), some_of(panel, 4)),
+    put(key(bed, 2), some_of(drawer, 2)),
+    put(key(bed, 3), some_of(screw, 6)),
+    put(key(drawer, 1), some_of(panel, 1)),
+    put(key(drawer, 2), some_of(screw_bag, 1)),
+    put(key(drawer, handle_line), some_of(steel_handle, 1)),
+    put(key(screw_bag, 1), some_of(screw, 8)),
+  ])
+
+  bom
+}
