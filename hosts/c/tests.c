@@ -1,0 +1,79 @@
+// Calls each export from C. The tests in Stet cover the rules in more depth.
+#include <stdio.h>
+#include <stdlib.h>
+
+#include "edits.h"
+
+#define EXPECT(condition)                                           \
+  do {                                                              \
+    if (!(condition)) {                                             \
+      fprintf(stderr, "%s:%d: %s\n", __FILE__, __LINE__, #condition); \
+      exit(1);                                                      \
+    }                                                               \
+  } while (0)
+
+enum { WARDROBE = 1, BED, DRAWER, SCREW, STEEL_HANDLE, ZINC_HANDLE, BRASS_HANDLE };
+enum { OSLO = 1, OSAKA };
+enum { TODAY = 20270107, MARCH = 20270301 };
+
+static void apply(bom_Bom *bom, bom_Edit edit) {
+  EXPECT(bom_Bom_apply(bom, (bom_EditSlice){&edit, 1}).kind == bom_NothingOrProblem_ok);
+}
+
+static bom_Problem refusal(bom_Bom *bom, bom_Edit edit) {
+  bom_NothingOrProblem result = bom_Bom_apply(bom, (bom_EditSlice){&edit, 1});
+  EXPECT(result.kind == bom_NothingOrProblem_failed);
+  return result.failed;
+}
+
+static void load_furniture(bom_Bom *bom) {
+  bom_Edit edits[] = {
+      product(WARDROBE), product(BED), made(DRAWER), bought(SCREW),
+      bought(STEEL_HANDLE), bought(ZINC_HANDLE), bought(BRASS_HANDLE),
+      put(standard(WARDROBE, 1, bom_first_date), DRAWER, 3),
+      put(standard(WARDROBE, 2, bom_first_date), SCREW, 20),
+      put(standard(BED, 1, bom_first_date), DRAWER, 2),
+      put(standard(DRAWER, 1, bom_first_date), SCREW, 8),
+      put(standard(DRAWER, 2, bom_first_date), STEEL_HANDLE, 1),
+      put(variation(OSLO, DRAWER, 2, bom_first_date), BRASS_HANDLE, 2),
+  };
+  EXPECT(bom_Bom_apply(bom, (bom_EditSlice){ALL(edits)}).kind == bom_NothingOrProblem_ok);
+}
+
+static void test_listing(bom_Bom *bom) {
+  apply(bom, put(standard(DRAWER, 2, MARCH), ZINC_HANDLE, 1));
+
+  bom_PartList parts = bom_Bom_parts(bom);
+  EXPECT(parts.size == 7 && parts.data[1].id == BED && parts.data[1].is_product);
+  bom_drop_PartList(&parts);
+
+  bom_EntryListOrProblem entries = bom_Bom_entries(bom, DRAWER);
+  EXPECT(entries.kind == bom_EntryListOrProblem_ok && entries.ok.size == 4);
+  EXPECT(entries.ok.data[2].key.from == MARCH && !entries.ok.data[2].key.buyer.is_some);
+  EXPECT(entries.ok.data[2].content.component.part == ZINC_HANDLE);
+  EXPECT(entries.ok.data[3].key.buyer.is_some && entries.ok.data[3].key.buyer.value == OSLO);
+  bom_drop_EntryList(&entries.ok);
+}
+
+static void test_mistyped_values_are_failures(bom_Bom *bom) {
+  bom_Problem problem = refusal(bom, put(standard(DRAWER, 1, 20270230), SCREW, 1));
+  EXPECT(problem.kind == bom_Problem_bad_date && problem.bad_date == 20270230);
+
+  problem = refusal(bom, put(standard(DRAWER, 1, MARCH), SCREW, INT64_MIN));
+  EXPECT(problem.kind == bom_Problem_bad_quantity && problem.bad_quantity.part == SCREW);
+}
+
+int main(void) {
+  void (*tests[])(bom_Bom *) = {
+      test_listing,
+      test_mistyped_values_are_failures,
+  };
+
+  for (size_t i = 0; i < COUNT(tests); i++) {
+    bom_Bom bom;
+    bom_Bom_new(&bom);
+    load_furniture(&bom);
+    tests[i](&bom);
+    bom_drop_Bom(&bom);
+  }
+}
