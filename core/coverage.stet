@@ -1,0 +1,119 @@
+// A set of buyers and dates, such as those for which a drawer has a steel handle. A search that
+// carries these answers for every buyer and date in one pass.
+
+import ./dates { Dates, Span }
+import ./terms { BuyerId, Date }
+
+// Only the buyers whose dates differ from the standard ones are listed, so two equal sets are `==`.
+pub type Coverage { pub readonly standard: Dates, pub readonly exceptions: Map<BuyerId, Dates> }
+
+pub spec fn Coverage.has(self, buyer: BuyerId, date: Date) -> Bool { @dates_of(buyer).has(date) }
+
+pub fn Coverage.empty() -> Coverage {
+  claim every buyer: BuyerId {
+    every date: Date { not result.has(buyer, date) }
+  }
+
+  Coverage { standard: Dates.empty(), exceptions: Map() }
+}
+
+// Covers these dates for one buyer, or else for all.
+pub fn Coverage.of(buyer: BuyerId?, span: Span) -> Coverage {
+  claim every other: BuyerId {
+    every date: Date {
+      result.has(other, date)
+        == ((buyer is none or buyer == other) and span.from <= date < span.until)
+    }
+  }
+
+  id = buyer else return Coverage { standard: Dates.of(span), exceptions: Map() }
+  var coverage = Coverage.empty()
+  coverage.set(id, Dates.of(span))
+  coverage
+}
+
+pub fn Coverage.dates_of(self, buyer: BuyerId) -> read Dates {
+  @exceptions.get(buyer) else @standard
+}
+
+pub fn Coverage.is_empty(self) -> Bool {
+  claim if result {
+    every buyer: BuyerId {
+      every date: Date { not @has(buyer, date) }
+    }
+  }
+
+  @standard.is_empty() and @exceptions.is_empty()
+}
+
+pub fn Coverage.set(edit self, buyer: BuyerId, take dates: Dates) {
+  claim @standard == old @standard and @dates_of(buyer) == dates
+  claim every other: BuyerId {
+    other == buyer or @dates_of(other) == (old self).dates_of(other)
+  }
+
+  if dates == @standard { @exceptions.swap_remove(buyer) } else { @exceptions[buyer] = dates }
+}
+
+pub fn Coverage.union(self, other: Coverage) -> Coverage {
+  claim every buyer: BuyerId {
+    every date: Date {
+      result.has(buyer, date) == (@has(buyer, date) or other.has(buyer, date))
+    }
+  }
+
+  var all = Coverage { standard: @standard.union(other.standard), exceptions: Map() }
+  buyers = @buyers_with(other)
+  for at, next in buyers {
+    invariant every date: Date {
+      all.standard.has(date) == (@standard.has(date) or other.standard.has(date))
+    }
+
+    invariant every buyer: BuyerId { buyers[..at].has(buyer) or not all.exceptions.has(buyer) }
+    invariant every buyer in buyers[..at] {
+      every date: Date {
+        all.has(buyer, date) == (@has(buyer, date) or other.has(buyer, date))
+      }
+    }
+
+    all.set(next, @dates_of(next).union(other.dates_of(next)))
+  }
+
+  all
+}
+
+pub fn Coverage.intersection(self, other: Coverage) -> Coverage {
+  claim every buyer: BuyerId {
+    every date: Date {
+      result.has(buyer, date) == (@has(buyer, date) and other.has(buyer, date))
+    }
+  }
+
+  var both = Coverage { standard: @standard.intersection(other.standard), exceptions: Map() }
+  buyers = @buyers_with(other)
+  for at, next in buyers {
+    invariant every date: Date {
+      both.standard.has(date) == (@standard.has(date) and other.standard.has(date))
+    }
+
+    invariant every buyer: BuyerId { buyers[..at].has(buyer) or not both.exceptions.has(buyer) }
+    invariant every buyer in buyers[..at] {
+      every date: Date {
+        both.has(buyer, date) == (@has(buyer, date) and other.has(buyer, date))
+      }
+    }
+
+    both.set(next, @dates_of(next).intersection(other.dates_of(next)))
+  }
+
+  both
+}
+
+// Returns the buyers who are an exception in either set.
+fn Coverage.buyers_with(self, other: Coverage) -> List<BuyerId> {
+  claim every buyer: BuyerId {
+    result.has(buyer) == (@exceptions.has(buyer) or other.exceptions.has(buyer))
+  }
+
+  @exceptions.keys() + other.exceptions.keys().filter(buyer => not @exceptions.has(buyer))
+}
