@@ -1,12 +1,14 @@
 // A set of dates, kept as spans.
 
-import ./terms { Date, last_date }
+import ./terms { Date, first_date, last_date }
 
 // The end of a span that never ends.
 pub const no_end = last_date + 1
 
 // The dates from `from` up to but not including `until`.
 pub data Span { from: Date, until: Int } where from < until <= no_end
+
+pub const all_time = Span { from: first_date, until: no_end }
 
 // The spans are in order and don't touch, so two equal sets are `==`.
 pub type Dates { pub readonly spans: List<Span> }

@@ -1,6 +1,6 @@
 // One line of an assembly, such as its handles, with the variations that buyers have asked for.
 
-import ./terms { Amount, BuyerId, Content, Date }
+import ./terms { Amount, BuyerId, Content, Date, PartId }
 import ./timeline { Timeline }
 
 pub type Line { pub readonly standard: Timeline, pub readonly variations: Map<BuyerId, Timeline> }
@@ -14,6 +14,12 @@ pub fn Line.on(self, buyer: BuyerId, date: Date) -> Amount? {
   own = if @variations.get(buyer) is some(variation) { variation.on(date) } else { :standard }
   content = if own is :standard { @standard.on(date) } else { own }
   if content is :component(amount) { amount } else { none }
+}
+
+pub spec fn Line.holds(self, part: PartId, buyer: BuyerId, date: Date) -> Bool {
+  opaque
+
+  @on(buyer, date) is some(amount) and amount.part == part
 }
 
 // Returns whether the buyer's variation, or else the standard design, has a step on this date.

@@ -1,6 +1,7 @@
 // What one line of an assembly holds as time goes by.
 
-import ./terms { Content, Date }
+import ./dates { Dates, Span, no_end }
+import ./terms { Content, Date, first_date }
 
 pub data Step { from: Date, content: Content }
 
@@ -24,7 +25,11 @@ pub fn Timeline.on(self, date: Date) -> Content {
     if @steps[i].from <= date < @end_of(i) { result == @steps[i].content }
   }
 
-  claim if @steps.is_empty() or date < @steps[0].from { result is :standard }
+  claim if @steps.is_empty() or date < @steps[0].from {
+    result is :standard
+  } else {
+    any i in 0..@steps.size { @steps[i].from <= date < @end_of(i) }
+  }
 
   step = @steps.last_where(step => step.from <= date) else return :standard
   step.content
@@ -32,7 +37,25 @@ pub fn Timeline.on(self, date: Date) -> Content {
 
 // Returns the first date on which a step no longer applies, which is past all dates for the last.
 pub fn Timeline.end_of(self, at: Size) -> Int {
-  if at + 1 < @steps.size { @steps[at + 1].from } else { terms.last_date + 1 }
+  if at + 1 < @steps.size { @steps[at + 1].from } else { no_end }
+}
+
+// Returns the dates on which a variation leaves the content to the standard design.
+pub fn Timeline.standard_dates(self) -> Dates {
+  claim every date: Date { result.has(date) == (@on(date) is :standard) }
+
+  var found = Dates.empty()
+  start = @steps.first()?.from else no_end
+  if first_date < start { found.add(Span { from: first_date, until: start }) }
+  for at, step in @steps {
+    invariant every date: Date {
+      found.has(date) == (@on(date) is :standard and (at == @steps.size or date < @steps[at].from))
+    }
+
+    if step.content is :standard { found.add(Span { from: step.from, until: @end_of(at) }) }
+  }
+
+  found
 }
 
 // Returns the position of the step that begins on exactly this date.
