@@ -1,21 +1,40 @@
 // A nested bill of materials with buyer variations and dated changeovers, for a C program to call.
 
-import ./core/draft
+import ./core/draft { Draft }
 import ./core/item { Items }
+import ./core/loops
 import ./core/terms { Edit, Entry, Part, PartId, Problem }
 
 // Every part, and what each assembly is made of for each buyer and date.
 pub type Bom { items: Items }
+  // No assembly contains itself, at any depth, for any buyer on any date.
+  claim loops.has_no_loop(@items)
 
 export fn Bom.new() -> Bom { Bom { items: Map() } }
 
 // Makes the edits in order, or none of them if any is refused. A part has to be defined before an
-// entry names it.
+// entry names it. Only the end result has to be free of loops.
 export fn Bom.apply(edit self, edits: [Edit]) fails Problem {
   claim if fails { identical(self, old self) }
 
-  changed = draft.changed_items(@items, edits)
-  for id, item in changed { @items[id] = item }
+  changed = checked_changes(@items, edits)
+  put_all(edit @items, changed)
+}
+
+fn checked_changes(items: Items, edits: [Edit]) -> Items fails Problem {
+  claim if succeeds { loops.adds_no_loop(Draft { saved: items, changed: result }) }
+
+  changed = draft.changed_items(items, edits)
+  if loops.find(Draft { saved: items, changed }) is some(found) { fail :contains_itself(found) }
+  changed
+}
+
+fn put_all(edit items: Items, changed: Items) {
+  claim every id: PartId {
+    identical(items.get(id), changed.get(id) else (old items).get(id))
+  }
+
+  for id, item in changed { items[id] = item }
 }
 
 // Returns every part, in order of their numbers.

@@ -46,6 +46,16 @@ pub fn Coverage.is_empty(self) -> Bool {
   @standard.is_empty() and @exceptions.is_empty()
 }
 
+// Returns a buyer and a date in the set. The buyer is none if the standard design has that date.
+pub fn Coverage.example(self) -> (BuyerId?, Date)? {
+  if @standard.spans.first() is some(span) { return (none, span.from) }
+  for buyer, dates in @exceptions {
+    if dates.spans.first() is some(span) { return (buyer, span.from) }
+  }
+
+  none
+}
+
 pub fn Coverage.set(edit self, buyer: BuyerId, take dates: Dates) {
   claim @standard == old @standard and @dates_of(buyer) == dates
   claim every other: BuyerId {

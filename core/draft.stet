@@ -5,6 +5,9 @@ import ./item { Item, Items }
 import ./line { Line }
 import ./terms { Content, Edit, Entry, EntryKey, Part, PartId, Problem, Reschedule, read_date }
 
+// The saved items, as they would be with the changed ones in their place.
+pub data Draft { saved: read Items, changed: Items }
+
 // Returns the new version of each item that the edits touch.
 pub fn changed_items(items: Items, edits: [Edit]) -> Items fails Problem {
   var draft = Draft { saved: items, changed: Map() }
@@ -20,9 +23,9 @@ pub fn changed_items(items: Items, edits: [Edit]) -> Items fails Problem {
   draft.changed
 }
 
-type Draft { saved: read Items, changed: Items }
+pub fn Draft.get(self, id: PartId) -> read Item? { @changed.get(id) else @saved.get(id) }
 
-fn Draft.has(self, id: PartId) -> Bool { @changed.has(id) or @saved.has(id) }
+fn Draft.has(self, id: PartId) -> Bool { @get(id) is not none }
 
 fn Draft.item(edit self, id: PartId) -> edit Item fails Problem {
   if not @changed.has(id) { @changed[id] = @saved.get(id) else fail :unknown_part(id) }

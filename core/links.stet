@@ -3,6 +3,7 @@
 
 import ./coverage { Coverage }
 import ./dates { Span, all_time }
+import ./draft { Draft }
 import ./item { Item }
 import ./line { Line }
 import ./terms { BuyerId, Date, PartId }
@@ -14,7 +15,47 @@ pub spec fn leads_to(links: [Link], part: PartId, buyer: BuyerId, date: Date) ->
   any link in links { link.to == part and link.coverage.has(buyer, date) }
 }
 
-pub fn of_item(item: Item) -> List<Link> {
+// The links of each part. Every part that a link leads to is here too.
+pub type Network = Map<PartId, List<Link>>
+
+pub spec fn is_closed(network: Network) -> Bool {
+  every _, links in network {
+    every link in links { network.has(link.to) }
+  }
+}
+
+// Whether these are exactly the links of the draft's item.
+pub spec fn are_links_of(links: [Link], draft: Draft, id: PartId) -> Bool {
+  draft.get(id) is some(item) and every part: PartId, buyer: BuyerId, date: Date {
+    leads_to(links, part, buyer, date) == item.holds(part, buyer, date)
+  }
+}
+
+// Returns the links of these parts, and of all that go into them for any buyer or date.
+pub fn below(draft: Draft, starts: [PartId]) -> Network {
+  claim every start in starts { result.has(start) }
+  claim is_closed(result)
+  claim every id, links in result { are_links_of(links, draft, id) }
+
+  var network = Network(), waiting = copy starts
+  while waiting.pop() is some(next) {
+    invariant every start in starts { network.has(start) or waiting.has(start) }
+    invariant every _, links in network {
+      every link in links { network.has(link.to) or waiting.has(link.to) }
+    }
+
+    invariant every id, links in network { are_links_of(links, draft, id) }
+
+    if network.has(next) { continue }
+    found = of_item(draft.get(next) else panic("an entry names only parts that are defined"))
+    waiting.append(found.map(link => link.to))
+    network[next] = found
+  }
+
+  network
+}
+
+fn of_item(item: Item) -> List<Link> {
   claim every part: PartId, buyer: BuyerId, date: Date {
     leads_to(result, part, buyer, date) == item.holds(part, buyer, date)
   }

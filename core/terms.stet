@@ -54,6 +54,10 @@ pub type Edit =
   // Moves an entry to another date.
   | reschedule(Reschedule)
 
+// `assembly` would contain itself by way of its component `through`. This is one date on which it
+// would, for one buyer, or with none, in the standard design.
+pub data Loop { assembly: PartId, through: PartId, buyer: BuyerId?, date: Int }
+
 // Why a call was refused. A call that's refused changes nothing.
 pub type Problem =
   // This isn't a date of the calendar, written as yyyymmdd.
@@ -68,6 +72,7 @@ pub type Problem =
   | bought_with_lines(PartId)
   // This entry says `standard`, and is itself in the standard design.
   | needs_buyer(EntryKey)
+  | contains_itself(Loop)
 
 pub fn read_date(number: Int) -> Date fails Problem {
   claim if succeeds { result == number }

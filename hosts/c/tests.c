@@ -63,10 +63,20 @@ static void test_mistyped_values_are_failures(bom_Bom *bom) {
   EXPECT(problem.kind == bom_Problem_bad_quantity && problem.bad_quantity.part == SCREW);
 }
 
+static void test_a_loop_is_refused(bom_Bom *bom) {
+  bom_Problem problem = refusal(bom, put(variation(OSAKA, DRAWER, 3, MARCH), BED, 1));
+  EXPECT(problem.kind == bom_Problem_contains_itself);
+
+  bom_Loop loop = problem.contains_itself;
+  EXPECT(loop.assembly == DRAWER && loop.through == BED && loop.date == MARCH);
+  EXPECT(loop.buyer.is_some && loop.buyer.value == OSAKA);
+}
+
 int main(void) {
   void (*tests[])(bom_Bom *) = {
       test_listing,
       test_mistyped_values_are_failures,
+      test_a_loop_is_refused,
   };
 
   for (size_t i = 0; i < COUNT(tests); i++) {
