@@ -3,7 +3,8 @@
 import ./core/draft { Draft }
 import ./core/item { Items }
 import ./core/loops
-import ./core/terms { Edit, Entry, Part, PartId, Problem }
+import ./core/orders
+import ./core/terms { Amount, BuyerId, Edit, Entry, Need, Part, PartId, Problem, read_date }
 
 // Every part, and what each assembly is made of for each buyer and date.
 pub type Bom { items: Items }
@@ -49,4 +50,25 @@ export fn Bom.parts(self) -> List<Part> {
 export fn Bom.entries(self, assembly: PartId) -> List<Entry> fails Problem {
   item = @items.get(assembly) else fail :unknown_part(assembly)
   item.entries(assembly)
+}
+
+// Returns what an order needs, by level and then by part, using a buyer's design on a date.
+// Finished subassemblies in stock are used first, and only the rest need parts. Rows of `ordered`
+// or of `stock` for the same part are added up.
+export fn Bom.needs(
+  self,
+  buyer: BuyerId,
+  date: Int,
+  ordered: [Amount],
+  stock: [Amount],
+) -> List<Need> fails Problem {
+  claim if succeeds { orders.uses_stock_once(result, stock) }
+  claim if succeeds {
+    orders.is_balanced(result, ordered, @items, buyer, read_date(date))
+  }
+
+  // An order never takes more of a part than there is.
+  claim if succeeds { orders.is_within_stock(result, stock) }
+
+  orders.expand(@items, buyer, read_date(date), ordered, stock)
 }

@@ -1,7 +1,8 @@
 // A part together with its lines.
 
+import ./amounts
 import ./line { Line }
-import ./terms { BuyerId, Date, Entry, EntryKey, PartId, Source }
+import ./terms { Amount, BuyerId, Date, Entry, EntryKey, PartId, Source }
 
 pub data Item { source: Source, is_product: Bool, lines: Map<Int, Line> }
 
@@ -12,6 +13,32 @@ pub spec fn Item.holds(self, part: PartId, buyer: BuyerId, date: Date) -> Bool {
   opaque
 
   any _, line in @lines { line.holds(part, buyer, date) }
+}
+
+// How much of a part goes directly into one unit, over all of the lines.
+pub spec fn Item.quantity_of(self, part: PartId, buyer: BuyerId, date: Date) -> Int {
+  opaque
+
+  @lines.entry_list().sum(entry => entry.value.quantity_of(part, buyer, date))
+}
+
+// Returns what goes into one unit. A part that's on several lines is listed for each.
+pub fn Item.components(self, buyer: BuyerId, date: Date) -> List<Amount> {
+  claim every part: PartId {
+    amounts.total(result, part) == @quantity_of(part, buyer, date)
+  }
+
+  var components = List<Amount>()
+  for at in 0..@lines.size {
+    invariant every part: PartId {
+      amounts.total(components, part)
+        == @lines.entry_list()[..at].sum(entry => entry.value.quantity_of(part, buyer, date))
+    }
+
+    if @lines.value_at(at).on(buyer, date) is some(amount) { components.push(amount) }
+  }
+
+  components
 }
 
 // Returns the entries by line, then by buyer with the standard design first, and then by date.

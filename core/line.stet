@@ -22,6 +22,10 @@ pub spec fn Line.holds(self, part: PartId, buyer: BuyerId, date: Date) -> Bool {
   @on(buyer, date) is some(amount) and amount.part == part
 }
 
+pub spec fn Line.quantity_of(self, part: PartId, buyer: BuyerId, date: Date) -> Int {
+  if @on(buyer, date) is some(amount) and amount.part == part { amount.quantity } else { 0 }
+}
+
 // Returns whether the buyer's variation, or else the standard design, has a step on this date.
 pub fn Line.has_step(self, buyer: BuyerId?, from: Date) -> Bool {
   id = buyer else return @standard.find(from) is not none

@@ -54,6 +54,19 @@ pub type Edit =
   // Moves an entry to another date.
   | reschedule(Reschedule)
 
+// What an order needs of one part, over all of its branches.
+pub data Need {
+  part: PartId,
+  // Whether the shortfall is to be made or bought.
+  source: Source,
+  // How far below the order the part is, by its longest branch. A part that's only ordered is at 0.
+  level: Int,
+  required: Int,
+  from_stock: Int,
+  // What's left to make or buy.
+  shortfall: Int,
+}
+
 // `assembly` would contain itself by way of its component `through`. This is one date on which it
 // would, for one buyer, or with none, in the standard design.
 pub data Loop { assembly: PartId, through: PartId, buyer: BuyerId?, date: Int }
@@ -62,7 +75,7 @@ pub data Loop { assembly: PartId, through: PartId, buyer: BuyerId?, date: Int }
 pub type Problem =
   // This isn't a date of the calendar, written as yyyymmdd.
   | bad_date(Int)
-  // A line needs a quantity of at least 1.
+  // A line needs a quantity of at least 1, and an order or stock of at least 0.
   | bad_quantity(Amount)
   | unknown_part(PartId)
   | unknown_entry(EntryKey)
@@ -73,6 +86,10 @@ pub type Problem =
   // This entry says `standard`, and is itself in the standard design.
   | needs_buyer(EntryKey)
   | contains_itself(Loop)
+  // The order needs this assembly made, but nothing goes into it for that buyer on that date.
+  | empty_assembly(PartId)
+  // A total for this part doesn't fit in 64 bits.
+  | too_large(PartId)
 
 pub fn read_date(number: Int) -> Date fails Problem {
   claim if succeeds { result == number }

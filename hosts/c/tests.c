@@ -72,11 +72,31 @@ static void test_a_loop_is_refused(bom_Bom *bom) {
   EXPECT(loop.buyer.is_some && loop.buyer.value == OSAKA);
 }
 
+static bool is_need(bom_Need need, int64_t part, int64_t from_stock, int64_t shortfall) {
+  return need.part == part && need.from_stock == from_stock && need.shortfall == shortfall;
+}
+
+static void test_an_order(bom_Bom *bom) {
+  bom_Amount ordered[] = {{WARDROBE, 10}, {BED, 5}}, stock[] = {{DRAWER, 15}, {SCREW, 100}};
+  bom_NeedListOrProblem needs = bom_Bom_needs(bom, OSLO, TODAY, (bom_AmountSlice){ALL(ordered)},
+                                              (bom_AmountSlice){ALL(stock)});
+  EXPECT(needs.kind == bom_NeedListOrProblem_ok && needs.ok.size == 5);
+  EXPECT(is_need(needs.ok.data[2], DRAWER, 15, 25) && needs.ok.data[2].source == bom_Source_made);
+  EXPECT(is_need(needs.ok.data[3], SCREW, 100, 300) && needs.ok.data[3].level == 2);
+  EXPECT(is_need(needs.ok.data[4], BRASS_HANDLE, 0, 50));
+  bom_drop_NeedList(&needs.ok);
+
+  bom_Amount huge = {WARDROBE, INT64_MAX};
+  needs = bom_Bom_needs(bom, OSLO, TODAY, (bom_AmountSlice){&huge, 1}, (bom_AmountSlice){NULL, 0});
+  EXPECT(needs.kind == bom_NeedListOrProblem_failed && needs.failed.kind == bom_Problem_too_large);
+}
+
 int main(void) {
   void (*tests[])(bom_Bom *) = {
       test_listing,
       test_mistyped_values_are_failures,
       test_a_loop_is_refused,
+      test_an_order,
   };
 
   for (size_t i = 0; i < COUNT(tests); i++) {

@@ -1,0 +1,40 @@
+// Adds up amounts by part.
+
+import ./terms { Amount, PartId, Problem }
+
+pub type Quantity = Int where it >= 0
+pub type Totals = Map<PartId, Quantity>
+
+pub spec fn total(amounts: [Amount], part: PartId) -> Int {
+  amounts.sum(amount => if amount.part == part { amount.quantity } else { 0 })
+}
+
+pub fn totals(amounts: [Amount]) -> Totals fails Problem {
+  claim if succeeds {
+    every part: PartId { (result.get(part) else 0) == total(amounts, part) }
+  }
+
+  var sums = Totals()
+  add_times(edit sums, amounts, 1)
+  sums
+}
+
+// Adds each amount, multiplied by `times`.
+pub fn add_times(edit sums: Totals, amounts: [Amount], times: Quantity) fails Problem {
+  claim if succeeds {
+    every part: PartId {
+      (sums.get(part) else 0) == ((old sums).get(part) else 0) + times * total(amounts, part)
+    }
+  }
+
+  for at, amount in amounts {
+    invariant every part: PartId {
+      (sums.get(part) else 0) == ((old sums).get(part) else 0) + times * total(amounts[..at], part)
+    }
+
+    if amount.quantity < 0 { fail :bad_quantity(amount) }
+    added = times.checked_mul(amount.quantity) else fail :too_large(amount.part)
+    edit sum = sums.get_or_insert(amount.part, 0)
+    sum = sum.checked_add(added) else fail :too_large(amount.part)
+  }
+}

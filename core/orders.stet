@@ -1,0 +1,130 @@
+// Expands an order level by level. A part waits until its lowest level, when every assembly that
+// needs it has been planned, and so it meets its stock just once.
+
+import graph
+import ./amounts { Quantity, total }
+import ./item { Item, Items }
+import ./terms { Amount, BuyerId, Date, Need, PartId, Problem }
+
+// Each part has one row, which takes all the stock that it can use, and is short of only the rest.
+pub spec fn uses_stock_once(needs: [Need], stock: [Amount]) -> Bool {
+  (every j in 0..needs.size {
+    every i in 0..j { needs[i].part != needs[j].part }
+  })
+    and every need in needs {
+      need.required > 0
+        and need.from_stock == min(need.required, total(stock, need.part))
+        and need.shortfall == need.required - need.from_stock
+    }
+}
+
+pub spec fn is_within_stock(needs: [Need], stock: [Amount]) -> Bool {
+  every part: PartId { taken_of(needs, part) <= total(stock, part) }
+}
+
+spec fn taken_of(needs: [Need], part: PartId) -> Int {
+  needs.sum(need => if need.part == part { need.from_stock } else { 0 })
+}
+
+// Each part is required for just what was ordered, and for the assemblies that are still to be
+// made.
+pub spec fn is_balanced(
+  needs: [Need],
+  ordered: [Amount],
+  items: Items,
+  buyer: BuyerId,
+  date: Date,
+) -> Bool {
+  every part: PartId {
+    required_of(needs, part) == total(ordered, part) + used_by(needs, part, items, buyer, date)
+  }
+}
+
+spec fn required_of(needs: [Need], part: PartId) -> Int {
+  needs.sum(need => if need.part == part { need.required } else { 0 })
+}
+
+spec fn used_by(needs: [Need], part: PartId, items: Items, buyer: BuyerId, date: Date) -> Int {
+  needs.sum(need => need.shortfall * (items.get(need.part)?.quantity_of(part, buyer, date) else 0))
+}
+
+pub fn expand(
+  items: Items,
+  buyer: BuyerId,
+  date: Date,
+  ordered: [Amount],
+  stock: [Amount],
+) -> List<Need> fails Problem {
+  claim if succeeds {
+    uses_stock_once(result, stock) and is_within_stock(result, stock)
+  }
+
+  claim if succeeds { is_balanced(result, ordered, items, buyer, date) }
+
+  if ordered.first_where(amount => not items.has(amount.part)) is some(unknown) {
+    fail :unknown_part(unknown.part)
+  }
+
+  on_hand = amounts.totals(stock)
+  var wanted = amounts.totals(ordered), needs = List<Need>()
+  levels = lowest_levels(items, wanted.keys(), buyer, date)
+  parts = levels.keys().sorted_by(part => (levels[part], part))
+  for at, next in parts {
+    invariant uses_stock_once(needs, stock) and is_within_stock(needs, stock)
+    invariant every part: PartId { parts[..at].has(part) or taken_of(needs, part) == 0 }
+    invariant every need in needs { parts[..at].has(need.part) }
+    invariant every part: PartId {
+      required_of(needs, part) + (wanted.get(part) else 0)
+        == total(ordered, part) + used_by(needs, part, items, buyer, date)
+    }
+
+    required = wanted.swap_remove(next) else 0
+    if required == 0 { continue }
+    item = items[next]
+    from_stock = min(required, on_hand.get(next) else 0)
+    shortfall: Quantity = required - from_stock
+    needs.push(Need {
+      part: next,
+      source: item.source,
+      level: levels[next],
+      required,
+      from_stock,
+      shortfall,
+    })
+
+    if shortfall == 0 { continue }
+
+    components = item.components(buyer, date)
+
+    // Making it from nothing would hide a missing design until the factory ran short.
+    if item.source is :made and components.is_empty() { fail :empty_assembly(next) }
+    amounts.add_times(edit wanted, components, shortfall)
+  }
+
+  if not wanted.is_empty() {
+    panic("a part is planned after every assembly that needs it")
+  }
+
+  needs
+}
+
+// Returns the length of the longest branch to each part below the ordered ones.
+fn lowest_levels(items: Items, ordered: [PartId], buyer: BuyerId, date: Date) -> Map<PartId, Int> {
+  parts = graph.reachable(ordered, id => parts_in(items[id], buyer, date)).keys()
+  edges = parts.flat_map(id => parts_in(items[id], buyer, date).map(part => (part, id)))
+  :sorted(assemblies_first) =
+    graph.dependency_order(parts, edges) else panic("no assembly contains itself")
+
+  var levels = Map.of(parts, id => (id, 0))
+  for id in assemblies_first {
+    for part in parts_in(items[id], buyer, date) {
+      levels[part] = max(levels[part], levels[id] + 1)
+    }
+  }
+
+  levels
+}
+
+fn parts_in(item: Item, buyer: BuyerId, date: Date) -> List<PartId> {
+  item.components(buyer, date).map(amount => amount.part)
+}
