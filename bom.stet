@@ -4,7 +4,10 @@ import ./core/draft { Draft }
 import ./core/item { Items }
 import ./core/loops
 import ./core/orders
-import ./core/terms { Amount, BuyerId, Edit, Entry, Need, Part, PartId, Problem, read_date }
+import ./core/stranding
+import ./core/terms {
+  Amount, BuyerId, Edit, Entry, Need, Part, PartId, Problem, Stranded, read_date,
+}
 
 // Every part, and what each assembly is made of for each buyer and date.
 pub type Bom { items: Items }
@@ -71,4 +74,13 @@ export fn Bom.needs(
   claim if succeeds { orders.is_within_stock(result, stock) }
 
   orders.expand(@items, buyer, read_date(date), ordered, stock)
+}
+
+// Returns the stock that these edits would leave useless, in order of part, without making them.
+// That's each part whose last use they would bring forward, for all products and buyers, looking
+// from `today` on. Edits that `apply` would refuse are refused here too.
+export fn Bom.stranded_by(self, edits: [Edit], today: Int, stock: [Amount]) -> List<Stranded>
+    fails Problem {
+  changed = checked_changes(@items, edits)
+  stranding.find(Draft { saved: @items, changed }, read_date(today), stock)
 }

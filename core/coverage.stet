@@ -56,6 +56,13 @@ pub fn Coverage.example(self) -> (BuyerId?, Date)? {
   none
 }
 
+// Returns the first date from which no buyer is covered, counting from `start`.
+pub fn Coverage.end(self, start: Date) -> Int {
+  var end = @standard.end(start)
+  for _, dates in @exceptions { end = max(end, dates.end(start)) }
+  end
+}
+
 pub fn Coverage.set(edit self, buyer: BuyerId, take dates: Dates) {
   claim @standard == old @standard and @dates_of(buyer) == dates
   claim every other: BuyerId {

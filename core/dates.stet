@@ -43,6 +43,13 @@ pub fn Dates.is_empty(self) -> Bool {
   @spans.is_empty()
 }
 
+// Returns the first date that's past all of these, counting from `start`.
+pub fn Dates.end(self, start: Date) -> Int {
+  var end: Int = start
+  for span in @spans { end = max(end, span.until) }
+  end
+}
+
 pub fn Dates.add(edit self, added: Span) {
   claim every date: Date {
     @has(date) == ((old self).has(date) or added.from <= date < added.until)

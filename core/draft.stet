@@ -25,6 +25,11 @@ pub fn changed_items(items: Items, edits: [Edit]) -> Items fails Problem {
 
 pub fn Draft.get(self, id: PartId) -> read Item? { @changed.get(id) else @saved.get(id) }
 
+pub fn Draft.products(self) -> List<PartId> {
+  ids = @saved.keys() + @changed.keys().filter(id => not @saved.has(id))
+  ids.filter(id => @get(id) is some(item) and item.is_product)
+}
+
 fn Draft.has(self, id: PartId) -> Bool { @get(id) is not none }
 
 fn Draft.item(edit self, id: PartId) -> edit Item fails Problem {

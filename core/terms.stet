@@ -67,6 +67,9 @@ pub data Need {
   shortfall: Int,
 }
 
+// Stock of a part that no product would use, for any buyer, on or after the date `from`.
+pub data Stranded { part: PartId, quantity: Int, from: Int }
+
 // `assembly` would contain itself by way of its component `through`. This is one date on which it
 // would, for one buyer, or with none, in the standard design.
 pub data Loop { assembly: PartId, through: PartId, buyer: BuyerId?, date: Int }

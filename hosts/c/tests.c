@@ -91,12 +91,25 @@ static void test_an_order(bom_Bom *bom) {
   EXPECT(needs.kind == bom_NeedListOrProblem_failed && needs.failed.kind == bom_Problem_too_large);
 }
 
+static void test_stranded_stock(bom_Bom *bom) {
+  bom_Edit change = put(standard(DRAWER, 2, MARCH), ZINC_HANDLE, 1);
+  bom_Amount stock[] = {{STEEL_HANDLE, 700}, {BRASS_HANDLE, 40}};
+  bom_StrandedListOrProblem stranded =
+      bom_Bom_stranded_by(bom, (bom_EditSlice){&change, 1}, TODAY, (bom_AmountSlice){ALL(stock)});
+  EXPECT(stranded.kind == bom_StrandedListOrProblem_ok && stranded.ok.size == 1);
+
+  bom_Stranded row = stranded.ok.data[0];
+  EXPECT(row.part == STEEL_HANDLE && row.quantity == 700 && row.from == MARCH);
+  bom_drop_StrandedList(&stranded.ok);
+}
+
 int main(void) {
   void (*tests[])(bom_Bom *) = {
       test_listing,
       test_mistyped_values_are_failures,
       test_a_loop_is_refused,
       test_an_order,
+      test_stranded_stock,
   };
 
   for (size_t i = 0; i < COUNT(tests); i++) {
