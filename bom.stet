@@ -1,5 +1,7 @@
 // A nested bill of materials with buyer variations and dated changeovers, for a C program to call.
 
+import ./core/coverage { Coverage }
+import ./core/dates { Span }
 import ./core/draft { Draft }
 import ./core/item { Items }
 import ./core/loops
@@ -8,13 +10,14 @@ import ./core/stranding
 import ./core/terms {
   Amount, BuyerId, Edit, Entry, Need, Part, PartId, Problem, Stranded, read_date,
 }
+import ./core/where_used { Users }
 
 // Every part, and what each assembly is made of for each buyer and date.
-pub type Bom { items: Items }
+pub type Bom { items: Items, users: Users }
   // No assembly contains itself, at any depth, for any buyer on any date.
   claim loops.has_no_loop(@items)
 
-export fn Bom.new() -> Bom { Bom { items: Map() } }
+export fn Bom.new() -> Bom { Bom { items: Map(), users: Users.new() } }
 
 // Makes the edits in order, or none of them if any is refused. A part has to be defined before an
 // entry names it. Only the end result has to be free of loops.
@@ -22,7 +25,7 @@ export fn Bom.apply(edit self, edits: [Edit]) fails Problem {
   claim if fails { identical(self, old self) }
 
   changed = checked_changes(@items, edits)
-  put_all(edit @items, changed)
+  put_all(edit @items, edit @users, changed)
 }
 
 fn checked_changes(items: Items, edits: [Edit]) -> Items fails Problem {
@@ -33,12 +36,16 @@ fn checked_changes(items: Items, edits: [Edit]) -> Items fails Problem {
   changed
 }
 
-fn put_all(edit items: Items, changed: Items) {
+fn put_all(edit items: Items, edit users: Users, changed: Items) {
   claim every id: PartId {
     identical(items.get(id), changed.get(id) else (old items).get(id))
   }
 
-  for id, item in changed { items[id] = item }
+  for id, item in changed {
+    if items.get(id) is some(replaced) { users.forget(id, replaced) }
+    users.record(id, item)
+    items[id] = item
+  }
 }
 
 // Returns every part, in order of their numbers.
@@ -74,6 +81,22 @@ export fn Bom.needs(
   claim if succeeds { orders.is_within_stock(result, stock) }
 
   orders.expand(@items, buyer, read_date(date), ordered, stock)
+}
+
+// Returns every product that a part goes into, at any depth, on some date from `first` through
+// `last`. That's for one buyer, or with none, for any. They're in order of their numbers.
+export fn Bom.products_using(
+  self,
+  part: PartId,
+  buyer: BuyerId?,
+  first: Int,
+  last: Int,
+) -> List<PartId> fails Problem {
+  if not @items.has(part) { fail :unknown_part(part) }
+  from = read_date(first)
+  until = read_date(last) + 1
+  if until <= from { fail :backward_period }
+  where_used.products(@items, @users, part, Coverage.of(buyer, Span { from, until }))
 }
 
 // Returns the stock that these edits would leave useless, in order of part, without making them.

@@ -41,6 +41,13 @@ pub fn Item.components(self, buyer: BuyerId, date: Date) -> List<Amount> {
   components
 }
 
+// Returns every part that an entry names, whatever its buyer and date.
+pub fn Item.named_parts(self) -> List<PartId> {
+  var parts = List<PartId>()
+  for _, line in @lines { parts.append(line.named_parts()) }
+  parts
+}
+
 // Returns the entries by line, then by buyer with the standard design first, and then by date.
 pub fn Item.entries(self, assembly: PartId) -> List<Entry> {
   var entries = List<Entry>()

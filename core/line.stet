@@ -26,6 +26,12 @@ pub spec fn Line.quantity_of(self, part: PartId, buyer: BuyerId, date: Date) -> 
   if @on(buyer, date) is some(amount) and amount.part == part { amount.quantity } else { 0 }
 }
 
+pub fn Line.named_parts(self) -> List<PartId> {
+  var parts = @standard.named_parts()
+  for _, variation in @variations { parts.append(variation.named_parts()) }
+  parts
+}
+
 // Returns whether the buyer's variation, or else the standard design, has a step on this date.
 pub fn Line.has_step(self, buyer: BuyerId?, from: Date) -> Bool {
   id = buyer else return @standard.find(from) is not none

@@ -55,7 +55,7 @@ pub fn below(draft: Draft, starts: [PartId]) -> Network {
   network
 }
 
-fn of_item(item: Item) -> List<Link> {
+pub fn of_item(item: Item) -> List<Link> {
   claim every part: PartId, buyer: BuyerId, date: Date {
     leads_to(result, part, buyer, date) == item.holds(part, buyer, date)
   }

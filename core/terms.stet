@@ -78,6 +78,8 @@ pub data Loop { assembly: PartId, through: PartId, buyer: BuyerId?, date: Int }
 pub type Problem =
   // This isn't a date of the calendar, written as yyyymmdd.
   | bad_date(Int)
+  // A period's last date is before its first.
+  | backward_period
   // A line needs a quantity of at least 1, and an order or stock of at least 0.
   | bad_quantity(Amount)
   | unknown_part(PartId)

@@ -1,7 +1,7 @@
 // What one line of an assembly holds as time goes by.
 
 import ./dates { Dates, Span, no_end }
-import ./terms { Content, Date, first_date }
+import ./terms { Content, Date, PartId, first_date }
 
 pub data Step { from: Date, content: Content }
 
@@ -56,6 +56,10 @@ pub fn Timeline.standard_dates(self) -> Dates {
   }
 
   found
+}
+
+pub fn Timeline.named_parts(self) -> List<PartId> {
+  @steps.filter_map(step => if step.content is :component(amount) { amount.part } else { none })
 }
 
 // Returns the position of the step that begins on exactly this date.

@@ -103,6 +103,18 @@ static void test_stranded_stock(bom_Bom *bom) {
   bom_drop_StrandedList(&stranded.ok);
 }
 
+static void test_where_used(bom_Bom *bom) {
+  bom_IntOrNone anyone = {.is_some = false}, osaka = {.is_some = true, .value = OSAKA};
+  bom_IntListOrProblem found = bom_Bom_products_using(bom, BRASS_HANDLE, anyone, TODAY, bom_last_date);
+  EXPECT(found.kind == bom_IntListOrProblem_ok && found.ok.size == 2);
+  EXPECT(found.ok.data[0] == WARDROBE && found.ok.data[1] == BED);
+  bom_drop_IntList(&found.ok);
+
+  found = bom_Bom_products_using(bom, BRASS_HANDLE, osaka, TODAY, bom_last_date);
+  EXPECT(found.kind == bom_IntListOrProblem_ok && found.ok.size == 0);
+  bom_drop_IntList(&found.ok);
+}
+
 int main(void) {
   void (*tests[])(bom_Bom *) = {
       test_listing,
@@ -110,6 +122,7 @@ int main(void) {
       test_a_loop_is_refused,
       test_an_order,
       test_stranded_stock,
+      test_where_used,
   };
 
   for (size_t i = 0; i < COUNT(tests); i++) {
