@@ -7,6 +7,7 @@ import ./core/item { Items }
 import ./core/loops
 import ./core/orders
 import ./core/stranding
+import ./core/substitution { Substitution }
 import ./core/terms {
   Amount, BuyerId, Edit, Entry, Need, Part, PartId, Problem, Stranded, read_date,
 }
@@ -97,6 +98,16 @@ export fn Bom.products_using(
   until = read_date(last) + 1
   if until <= from { fail :backward_period }
   where_used.products(@items, @users, part, Coverage.of(buyer, Span { from, until }))
+}
+
+// Returns the edits that would put `new_part` in place of `old_part` from a date, in the same
+// quantities, on every line and in every buyer's variation. Pass them to `stranded_by` or `apply`.
+export fn Bom.substitution(self, old_part: PartId, new_part: PartId, from: Int) -> List<Edit>
+    fails Problem {
+  if not @items.has(old_part) { fail :unknown_part(old_part) }
+  if not @items.has(new_part) { fail :unknown_part(new_part) }
+  change = Substitution { old_part, new_part, from: read_date(from) }
+  @users.of(old_part).sorted().flat_map(id => change.edits(@items[id].entries(id)))
 }
 
 // Returns the stock that these edits would leave useless, in order of part, without making them.

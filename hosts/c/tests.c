@@ -115,6 +115,15 @@ static void test_where_used(bom_Bom *bom) {
   bom_drop_IntList(&found.ok);
 }
 
+static void test_a_substitution(bom_Bom *bom) {
+  bom_EditListOrProblem edits = bom_Bom_substitution(bom, BRASS_HANDLE, ZINC_HANDLE, MARCH);
+  EXPECT(edits.kind == bom_EditListOrProblem_ok && edits.ok.size == 1);
+  EXPECT(edits.ok.data[0].put.key.buyer.value == OSLO);
+  EXPECT(edits.ok.data[0].put.content.component.quantity == 2);
+  apply(bom, edits.ok.data[0]);
+  bom_drop_EditList(&edits.ok);
+}
+
 int main(void) {
   void (*tests[])(bom_Bom *) = {
       test_listing,
@@ -123,6 +132,7 @@ int main(void) {
       test_an_order,
       test_stranded_stock,
       test_where_used,
+      test_a_substitution,
   };
 
   for (size_t i = 0; i < COUNT(tests); i++) {
