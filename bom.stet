@@ -49,6 +49,16 @@ fn put_all(edit items: Items, edit users: Users, changed: Items) {
   }
 }
 
+// Removes a part that no entry names, along with its own entries.
+export fn Bom.remove_part(edit self, part: PartId) fails Problem {
+  claim if fails { identical(self, old self) }
+
+  if @users.of(part).min() is some(assembly) { fail :named_by(assembly) }
+  removed = @items.get(part) else fail :unknown_part(part)
+  @users.forget(part, removed)
+  @items.swap_remove(part)
+}
+
 // Returns every part, in order of their numbers.
 export fn Bom.parts(self) -> List<Part> {
   @items

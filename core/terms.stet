@@ -91,6 +91,8 @@ pub type Problem =
   // This entry says `standard`, and is itself in the standard design.
   | needs_buyer(EntryKey)
   | contains_itself(Loop)
+  // A part can't be removed, since an entry of this assembly names it.
+  | named_by(PartId)
   // The order needs this assembly made, but nothing goes into it for that buyer on that date.
   | empty_assembly(PartId)
   // A total for this part doesn't fit in 64 bits.

@@ -1,8 +1,8 @@
 import ../bom { Bom }
 import ../core/terms { Edit, Entry, Part, Problem, Reschedule }
 import ./factory {
-  amount, bought, brass_handle, drawer, furniture, handle_line, june, key, made, march, osaka, oslo,
-  panel, put, screw, screw_bag, some_of, steel_handle, zinc_handle,
+  amount, bed, bought, brass_handle, drawer, furniture, handle_line, june, key, made, march, osaka,
+  oslo, panel, put, screw, screw_bag, some_of, steel_handle, wardrobe, zinc_handle,
 }
 
 fn handles(bom: Bom) -> List<Entry> {
@@ -73,4 +73,15 @@ test "a refused edit says why, and takes the edits before it along" {
 
 test "an unknown part has no entries to list" {
   expect furniture().entries(99) fails :unknown_part(99)
+}
+
+test "a part can be removed only once nothing names it" {
+  var bom = furniture()
+  expect bom.remove_part(drawer) fails :named_by(assembly) and assembly == wardrobe
+  bom.remove_part(wardrobe)
+  expect bom.remove_part(drawer) fails :named_by(assembly) and assembly == bed
+  bom.apply([:erase(key(bed, 2))])
+  bom.remove_part(drawer)
+  expect bom.remove_part(drawer) fails :unknown_part(_)
+  expect not bom.parts().any(part => part.id == drawer)
 }

@@ -124,6 +124,13 @@ static void test_a_substitution(bom_Bom *bom) {
   bom_drop_EditList(&edits.ok);
 }
 
+static void test_removing_a_part(bom_Bom *bom) {
+  bom_NothingOrProblem result = bom_Bom_remove_part(bom, STEEL_HANDLE);
+  EXPECT(result.kind == bom_NothingOrProblem_failed && result.failed.kind == bom_Problem_named_by);
+  EXPECT(result.failed.named_by == DRAWER);
+  EXPECT(bom_Bom_remove_part(bom, ZINC_HANDLE).kind == bom_NothingOrProblem_ok);
+}
+
 int main(void) {
   void (*tests[])(bom_Bom *) = {
       test_listing,
@@ -133,6 +140,7 @@ int main(void) {
       test_stranded_stock,
       test_where_used,
       test_a_substitution,
+      test_removing_a_part,
   };
 
   for (size_t i = 0; i < COUNT(tests); i++) {
