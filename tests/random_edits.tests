@@ -1,0 +1,152 @@
+// Makes random edits to both the library and the model, and compares their answers after each.
+
+import random { Rng }
+import ../bom { Bom }
+import ../core/terms { Amount, BuyerId, Edit, PartId, Problem, Reschedule }
+import ./factory { amount, bought, key, made, product, put, some_of }
+import ./model { Model, Walk, buyers, days, line_count, part_count }
+
+fn any_part(edit rng: Rng) -> PartId { PartId(rng.below(part_count)) }
+fn any_day(edit rng: Rng) -> Int { days[rng.below(days.size)] }
+fn any_buyer(edit rng: Rng) -> BuyerId { buyers[rng.below(buyers.size)] }
+
+fn any_stock(edit rng: Rng) -> List<Amount> {
+  List.filled_by(part_count, id => amount(PartId(id), rng.below(6)))
+}
+
+fn any_edit(edit rng: Rng, plain: Model) -> Edit {
+  buyer: BuyerId? = if rng.below(2) == 0 { none } else { buyers[rng.below(buyers.size - 1)] }
+  fresh = key(any_part(edit rng), rng.below(line_count), any_day(edit rng), buyer)
+  existing = rng.choice(plain.entries)?.key else fresh
+  match rng.below(14) {
+    0 => [product(fresh.assembly), made(fresh.assembly), bought(fresh.assembly)][rng.below(3)]
+    1 => :erase(if rng.below(4) == 0 { fresh } else { existing })
+    2 | 3 => :reschedule(Reschedule { key: existing, to: fresh.from })
+    4 => put(key(existing.assembly, existing.line, fresh.from, buyer), :nothing)
+    5 => put(key(existing.assembly, existing.line, fresh.from, existing.buyer), :standard)
+    else => put(fresh, some_of(any_part(edit rng), 1 + rng.below(3)))
+  }
+}
+
+fn expect_same_contents(bom: Bom, plain: Model) {
+  expect bom.parts() == plain.parts.sorted_by(part => part.id)
+  entries = bom.parts().flat_map(part => bom.entries(part.id))
+  expect entries.size == plain.entries.size and Set.of(entries) == Set.of(plain.entries)
+}
+
+fn expect_same_needs(edit rng: Rng, bom: Bom, plain: Model) {
+  (buyer, day, stock) = (any_buyer(edit rng), any_day(edit rng), any_stock(edit rng))
+  ordered = List
+    .filled_by(2, _ => amount(any_part(edit rng), rng.below(9)))
+    .filter(row => plain.part(row.part) is not none)
+  zeros = List.filled(part_count, 0)
+  var walk = Walk { stock: stock.map(row => row.quantity), taken: zeros, short: zeros }
+  for wanted in ordered { plain.supply(wanted, buyer, day, edit walk) }
+  if walk.is_stuck {
+    expect bom.needs(buyer, day, ordered, stock) fails :empty_assembly(_)
+    return
+  }
+
+  needs = bom.needs(buyer, day, ordered, stock)
+  for at in 0..part_count {
+    row = needs.first_where(need => need.part == PartId(at))
+    expect (row?.from_stock else 0) == walk.taken[at] and (row?.shortfall else 0) == walk.short[at]
+  }
+
+  expect needs.map(need => (need.level, need.part)).is_sorted()
+  for need in needs {
+    expect plain.part(need.part)?.source == need.source
+    for below in needs.filter(other => plain.contains(need.part, other.part, buyer, day)) {
+      expect need.level < below.level
+    }
+  }
+}
+
+fn expect_same_products(edit rng: Rng, bom: Bom, plain: Model) {
+  part = rng.choice(plain.parts)?.id else return
+  first = rng.below(days.size)
+  last = first + rng.below(days.size - first)
+  period = days[first..last + 1]
+  buyer = any_buyer(edit rng)
+  expect bom.products_using(part, none, days[first], days[last])
+    == plain.products_using(part, buyers, period)
+  expect bom.products_using(part, buyer, days[first], days[last])
+    == plain.products_using(part, [buyer], period)
+}
+
+// From the date on, the new part stands wherever the old one did, and nothing else differs.
+fn expect_exact_substitution(edit rng: Rng, bom: Bom, plain: Model) {
+  old_part = rng.choice(plain.parts)?.id else return
+  new_part = rng.choice(plain.parts)?.id else return
+  from = any_day(edit rng)
+  next = plain.after(bom.substitution(old_part, new_part, from)) else return
+  for part in plain.parts {
+    for buyer in buyers {
+      for day in days {
+        swapped = plain.components(part.id, buyer, day).map(row => {
+          if day >= from and row.part == old_part { amount(new_part, row.quantity) } else { row }
+        })
+
+        expect next.components(part.id, buyer, day) == swapped
+      }
+    }
+  }
+}
+
+// Returns the model after the edits, which are made in the library too.
+fn edit_both(edit rng: Rng, edit bom: Bom, plain: Model) -> Model {
+  edits = List.filled_by(1 + rng.below(3), _ => any_edit(edit rng, plain))
+  next = plain.after(edits) else {
+    expect bom.apply(edits) fails problem and is_true_if_a_loop(problem, plain, edits)
+    return plain
+  }
+
+  (today, stock) = (any_day(edit rng), any_stock(edit rng))
+  expect bom.stranded_by(edits, today, stock) == plain.stranded(next, today, stock)
+  bom.apply(edits)
+  next
+}
+
+fn is_true_if_a_loop(problem: Problem, plain: Model, edits: [Edit]) -> Bool {
+  :contains_itself(found) = problem else return true
+  next = plain.edited(edits) else return false
+  buyer = found.buyer else buyers[buyers.size - 1]
+  next.components(found.assembly, buyer, found.date).any(row => row.part == found.through)
+    and next.contains(found.through, found.assembly, buyer, found.date)
+}
+
+fn remove_from_both(part: PartId, edit bom: Bom, plain: Model) -> Model {
+  next = plain.without(part) else {
+    expect bom.remove_part(part) fails :named_by(_) | :unknown_part(_)
+    return plain
+  }
+
+  bom.remove_part(part)
+  next
+}
+
+test "the library agrees with the plain model" (seed: u64) {
+  var rng = random.new(seed), bom = Bom.new()
+  start = [product(0), product(1), made(2), made(3), made(4), bought(5), bought(6)]
+  bom.apply(start)
+
+  var plain = Model {}.after(start) else panic("those are plain definitions")
+  for _ in 0..40 {
+    plain = if rng.below(20) == 0 {
+      remove_from_both(any_part(edit rng), edit bom, plain)
+    } else {
+      edit_both(edit rng, edit bom, plain)
+    }
+
+    expect_same_contents(bom, plain)
+    expect_same_needs(edit rng, bom, plain)
+    expect_same_products(edit rng, bom, plain)
+  }
+
+  expect_exact_substitution(edit rng, bom, plain)
+
+  // What the caller stored loads again, in one call.
+  var loaded = Bom.new()
+  loaded.apply(plain.parts.map(part => Edit.define(part)) + plain.entries.map(it => Edit.put(it)))
+  expect_same_contents(loaded, plain)
+}
