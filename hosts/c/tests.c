@@ -1,16 +1,6 @@
 // Calls each export from C. The tests in Stet cover the rules in more depth.
-#include <stdio.h>
-#include <stdlib.h>
-
 #include "edits.h"
-
-#define EXPECT(condition)                                           \
-  do {                                                              \
-    if (!(condition)) {                                             \
-      fprintf(stderr, "%s:%d: %s\n", __FILE__, __LINE__, #condition); \
-      exit(1);                                                      \
-    }                                                               \
-  } while (0)
+#include "expect.h"
 
 enum { WARDROBE = 1, BED, DRAWER, SCREW, STEEL_HANDLE, ZINC_HANDLE, BRASS_HANDLE };
 enum { OSLO = 1, OSAKA };
