@@ -58,8 +58,20 @@ pub fn Coverage.example(self) -> (BuyerId?, Date)? {
 
 // Returns the first date from which no buyer is covered, counting from `start`.
 pub fn Coverage.end(self, start: Date) -> Int {
+  claim result >= start
+  claim every buyer: BuyerId, date: Date {
+    if @has(buyer, date) { date < result }
+  }
+
   var end = @standard.end(start)
-  for _, dates in @exceptions { end = max(end, dates.end(start)) }
+  for _, dates in @exceptions {
+    invariant every buyer: BuyerId, date: Date {
+      if @has(buyer, date) and not _rest.has(buyer) { date < end }
+    }
+
+    end = max(end, dates.end(start))
+  }
+
   end
 }
 

@@ -45,6 +45,11 @@ pub fn Dates.is_empty(self) -> Bool {
 
 // Returns the first date that's past all of these, counting from `start`.
 pub fn Dates.end(self, start: Date) -> Int {
+  claim result >= start
+  claim every date: Date {
+    if @has(date) { date < result }
+  }
+
   var end: Int = start
   for span in @spans { end = max(end, span.until) }
   end

@@ -26,6 +26,10 @@ pub fn changed_items(items: Items, edits: [Edit]) -> Items fails Problem {
 pub fn Draft.get(self, id: PartId) -> read Item? { @changed.get(id) else @saved.get(id) }
 
 pub fn Draft.products(self) -> List<PartId> {
+  claim every id: PartId {
+    result.has(id) == (@get(id) is some(item) and item.is_product)
+  }
+
   ids = @saved.keys() + @changed.keys().filter(id => not @saved.has(id))
   ids.filter(id => @get(id) is some(item) and item.is_product)
 }
