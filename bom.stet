@@ -17,6 +17,7 @@ import ./core/where_used { Users }
 pub type Bom { items: Items, users: Users }
   // No assembly contains itself, at any depth, for any buyer on any date.
   claim loops.has_no_loop(@items)
+  claim @users.knows_all(@items)
 
 export fn Bom.new() -> Bom { Bom { items: Map(), users: Users.new() } }
 
@@ -42,7 +43,11 @@ fn put_all(edit items: Items, edit users: Users, changed: Items) {
     identical(items.get(id), changed.get(id) else (old items).get(id))
   }
 
+  claim if (old users).knows_all(old items) { users.knows_all(items) }
+
   for id, item in changed {
+    invariant if (old users).knows_all(old items) { users.knows_all(items) }
+
     if items.get(id) is some(replaced) { users.forget(id, replaced) }
     users.record(id, item)
     items[id] = item

@@ -43,8 +43,21 @@ pub fn Item.components(self, buyer: BuyerId, date: Date) -> List<Amount> {
 
 // Returns every part that an entry names, whatever its buyer and date.
 pub fn Item.named_parts(self) -> List<PartId> {
+  claim every part: PartId, buyer: BuyerId, date: Date {
+    if @holds(part, buyer, date) { result.has(part) }
+  }
+
   var parts = List<PartId>()
-  for _, line in @lines { parts.append(line.named_parts()) }
+  for _, line in @lines {
+    invariant every number, done in @lines {
+      every part: PartId, buyer: BuyerId, date: Date {
+        if done.holds(part, buyer, date) and not _rest.has(number) { parts.has(part) }
+      }
+    }
+
+    parts.append(line.named_parts())
+  }
+
   parts
 }
 

@@ -27,8 +27,23 @@ pub spec fn Line.quantity_of(self, part: PartId, buyer: BuyerId, date: Date) -> 
 }
 
 pub fn Line.named_parts(self) -> List<PartId> {
+  claim every part: PartId, buyer: BuyerId, date: Date {
+    if @holds(part, buyer, date) { result.has(part) }
+  }
+
   var parts = @standard.named_parts()
-  for _, variation in @variations { parts.append(variation.named_parts()) }
+  for _, variation in @variations {
+    invariant every date: Date {
+      if @standard.on(date) is :component(amount) { parts.has(amount.part) }
+    }
+
+    invariant every part: PartId, buyer: BuyerId, date: Date {
+      if @holds(part, buyer, date) and not _rest.has(buyer) { parts.has(part) }
+    }
+
+    parts.append(variation.named_parts())
+  }
+
   parts
 }
 

@@ -59,6 +59,10 @@ pub fn Timeline.standard_dates(self) -> Dates {
 }
 
 pub fn Timeline.named_parts(self) -> List<PartId> {
+  claim every date: Date {
+    if @on(date) is :component(amount) { result.has(amount.part) }
+  }
+
   @steps.filter_map(step => if step.content is :component(amount) { amount.part } else { none })
 }
 
