@@ -13,3 +13,7 @@ dist/tests
 
 compile scale
 dist/scale
+
+compile planner
+dist/planner > dist/planner.txt
+diff hosts/c/planner.txt dist/planner.txt
