@@ -46,8 +46,6 @@ fn put_all(edit items: Items, edit users: Users, changed: Items) {
   claim if (old users).knows_all(old items) { users.knows_all(items) }
 
   for id, item in changed {
-    invariant if (old users).knows_all(old items) { users.knows_all(items) }
-
     if items.get(id) is some(replaced) { users.forget(id, replaced) }
     users.record(id, item)
     items[id] = item

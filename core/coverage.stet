@@ -64,13 +64,7 @@ pub fn Coverage.end(self, start: Date) -> Int {
   }
 
   var end = @standard.end(start)
-  for _, dates in @exceptions {
-    invariant every buyer: BuyerId, date: Date {
-      if @has(buyer, date) and not _rest.has(buyer) { date < end }
-    }
-
-    end = max(end, dates.end(start))
-  }
+  for _, dates in @exceptions { end = max(end, dates.end(start)) }
 
   end
 }

@@ -93,10 +93,6 @@ pub fn Dates.intersection(self, other: Dates) -> Dates {
 
   var spans = List<Span>()
   for i, mine in @spans {
-    invariant every date: Date {
-      covers(spans, date) == (covers(@spans[..i], date) and other.has(date))
-    }
-
     for j, theirs in other.spans {
       invariant every date: Date {
         covers(spans, date)

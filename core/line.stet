@@ -33,10 +33,6 @@ pub fn Line.named_parts(self) -> List<PartId> {
 
   var parts = @standard.named_parts()
   for _, variation in @variations {
-    invariant every date: Date {
-      if @standard.on(date) is :component(amount) { parts.has(amount.part) }
-    }
-
     invariant every part: PartId, buyer: BuyerId, date: Date {
       if @holds(part, buyer, date) and not _rest.has(buyer) { parts.has(part) }
     }

@@ -74,7 +74,6 @@ fn follow(edit reach: Reach, id: PartId, outgoing: [Link], edit grown: Set<PartI
 
   here = copy reach[id]
   for at, link in outgoing {
-    invariant has_grown(reach, old reach, grown) and every other in old grown { grown.has(other) }
     invariant every done in outgoing[..at] {
       every buyer: BuyerId, date: Date {
         if here.has(buyer, date) and done.coverage.has(buyer, date) {

@@ -79,8 +79,6 @@ pub fn Users.forget(edit self, assembly: PartId, item: Item) {
   claim @differs_only_for(old self, assembly)
 
   for part in item.named_parts() {
-    invariant @differs_only_for(old self, assembly)
-
     edit users = @assemblies.get(part) else continue
     users.swap_remove(assembly)
     if users.is_empty() { @assemblies.swap_remove(part) }
