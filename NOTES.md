@@ -22,3 +22,21 @@
 6. An edit that's refused changes nothing.
 7. No product that uses a part is missed, and stock that a product can still use is never called
    useless.
+
+## Other rules
+- Only a loop whose links all apply to one buyer on one date is refused. Two assemblies may nest in
+  opposite ways for different buyers, or on different dates.
+- A buyer needn't be declared. One who has no variations gets the standard design.
+- A line holds nothing before its first entry. A part may be on several lines, which add up.
+- Putting an entry replaces the one with the same key, but rescheduling onto another's date is refused.
+- A part can't become bought while it has entries. Erase them first, in the same call if you like.
+- Any known part can be ordered, even if it isn't a product. Stock of an ordered part is used first too.
+- One date decides the design at every level of an order. There are no lead times.
+- An order is refused if it needs an assembly made that has no components for that buyer and date.
+- A row of 0 in an order or in stock is allowed, and stock of an unknown part is passed over.
+- The library doesn't reserve stock. Subtract each `from_stock` before you expand the next order.
+- A total that doesn't fit in 64 bits is refused.
+- A product isn't listed as using itself, but its stock has a use for as long as it's a product.
+- A change strands a part only if it brings the part's last use forward. Stock that was already useless
+  isn't reported, and nor is a part that comes back into use for good at a later date.
+- A substitution also replaces the old part in entries that begin after its date.
