@@ -67,9 +67,9 @@ for 100 products 7 ms, the widest `products_using` 60 ms and the widest `strande
 These hold for every call that returns an answer.
 
 - No assembly contains itself, at any depth, for any buyer on any date.
-- A line holds one part at most for a buyer on a date. An entry that's put on a line applies from its
-  date until the next one, and leaves earlier dates alone. If it's for a buyer, it leaves other buyers
-  alone.
+- On a changeover date a line has the new part in place of the old, and earlier dates are left alone.
+  A standard changeover reaches every buyer who has no variation of that line, and an entry for one
+  buyer changes nothing for the others.
 - A refused `apply` or `remove_part` changes nothing.
 - `needs` has one row for each part that it requires. That takes as much stock as it can use and never
   more than there is, and is short of just the rest.
