@@ -1,14 +1,32 @@
 // A slow, plain bill of materials, which tries each buyer and date in turn and shares no code with
 // the library. Its world is small, so that random edits often meet.
 
-import ../core/terms { Amount, BuyerId, Content, Edit, Entry, EntryKey, Part, PartId, Stranded }
+import ../core/terms {
+  Amount, BuyerId, Content, Edit, Entry, EntryKey, Part, PartId, Problem, Stranded, first_date,
+  last_date,
+}
 
 pub const part_count = 7
 pub const line_count = 3
 
 // No entry is for the last buyer, who therefore gets the standard design.
 pub const buyers: List<BuyerId> = [1, 2, 3]
-pub const days: List<Int> = [2027_02_26, 2027_02_27, 2027_02_28, 2027_03_01, 2027_03_02]
+
+// Entries begin only on these, so each stands for all the dates up to the next.
+pub const days: List<Int> = [
+  first_date,
+  1_01_02,
+  2027_02_26,
+  2027_02_27,
+  2027_02_28,
+  2027_03_01,
+  2027_03_02,
+  9999_12_30,
+  last_date,
+]
+
+// These numbers aren't dates.
+pub const bad_days: List<Int> = [0, first_date - 1, 2027_02_29, last_date + 1]
 
 pub data Model { parts: List<Part> = [], entries: List<Entry> = [] }
 
@@ -30,13 +48,64 @@ pub fn Model.after(self, edits: [Edit]) -> Model? {
 pub fn Model.edited(self, edits: [Edit]) -> Model? {
   var next = copy self
   for change in edits {
-    if not next.make(change) { return none }
+    if not next.faults_of(change).is_empty() { return none }
+    next.make(change)
   }
 
   next
 }
 
-fn Model.make(edit self, change: Edit) -> Bool {
+// Returns all that's wrong with the first edit that should be refused.
+pub fn Model.first_faults(self, edits: [Edit]) -> List<Problem> {
+  var next = copy self
+  for change in edits {
+    faults = next.faults_of(change)
+    if not faults.is_empty() { return faults }
+    next.make(change)
+  }
+
+  []
+}
+
+fn Model.faults_of(self, change: Edit) -> List<Problem> {
+  var faults = List<Problem>()
+  match change {
+    :define(part) => if part.source is :bought and @entries.any(it => it.key.assembly == part.id) {
+      faults.push(:bought_with_lines(part.id))
+    }
+    :put(entry) => {
+      key = entry.key
+      faults = @faults_of_key(key)
+      if @part(key.assembly)?.source == :bought { faults.push(:bought_with_lines(key.assembly)) }
+      if entry.content is :standard and key.buyer is none { faults.push(:needs_buyer(key)) }
+      if entry.content is :component(amount) {
+        if @part(amount.part) is none { faults.push(:unknown_part(amount.part)) }
+        if amount.quantity <= 0 { faults.push(:bad_quantity(amount)) }
+      }
+    }
+    :erase(key) => {
+      faults = @faults_of_key(key)
+      if faults.is_empty() and @entry(key) is none { faults.push(:unknown_entry(key)) }
+    }
+    :reschedule(move) => {
+      faults = @faults_of(:erase(move.key))
+      moved = EntryKey { ..move.key, from: move.to }
+      if bad_days.has(move.to) { faults.push(:bad_date(move.to)) }
+      if moved != move.key and @entry(moved) is not none { faults.push(:date_taken(moved)) }
+    }
+  }
+
+  faults
+}
+
+fn Model.faults_of_key(self, key: EntryKey) -> List<Problem> {
+  var faults = List<Problem>()
+  if bad_days.has(key.from) { faults.push(:bad_date(key.from)) }
+  if @part(key.assembly) is none { faults.push(:unknown_part(key.assembly)) }
+  faults
+}
+
+fn Model.make(edit self, change: Edit) {
   match change {
     :define(part) => {
       @parts.retain(other => other.id != part.id)
@@ -46,31 +115,24 @@ fn Model.make(edit self, change: Edit) -> Bool {
       @entries.retain(other => other.key != entry.key)
       @entries.push(entry)
     }
-    :erase(key) => @entries.remove(@position(key) else return false)
-    :reschedule(move) => {
-      entry = @entries.remove(@position(move.key) else return false)
-      key = EntryKey { ..move.key, from: move.to }
-      if @position(key) is not none { return false }
-      @entries.push(Entry { key, content: entry.content })
+    :erase(key) => @entries.retain(other => other.key != key)
+    :reschedule(move) => for edit entry in @entries {
+      if entry.key == move.key { entry.key.from = move.to }
     }
   }
-
-  @entries.all(entry => @allows(entry))
 }
 
-fn Model.position(self, key: EntryKey) -> Int? { @entries.find_where(entry => entry.key == key) }
+fn Model.entry(self, key: EntryKey) -> Entry? { @entries.first_where(entry => entry.key == key) }
 
-fn Model.allows(self, entry: Entry) -> Bool {
-  @part(entry.key.assembly)?.source == :made and match entry.content {
-    :component(amount) => @part(amount.part) is not none
-    :nothing => true
-    :standard => entry.key.buyer is not none
-  }
+// Returns the assemblies that have an entry for this part.
+pub fn Model.naming(self, id: PartId) -> List<PartId> {
+  @entries
+    .filter(entry => entry.content is :component(amount) and amount.part == id)
+    .map(entry => entry.key.assembly)
 }
 
 pub fn Model.without(self, id: PartId) -> Model? {
-  is_named = @entries.any(entry => entry.content is :component(amount) and amount.part == id)
-  if is_named or @part(id) is none { return none }
+  if not @naming(id).is_empty() or @part(id) is none { return none }
   Model {
     parts: @parts.filter(part => part.id != id),
     entries: @entries.filter(entry => entry.key.assembly != id),
@@ -105,8 +167,17 @@ pub fn Model.contains(self, assembly: PartId, part: PartId, buyer: BuyerId, day:
   inside.has(part)
 }
 
-// A storeroom that's visited once for each branch of an order.
-pub data Walk { stock: List<Int>, taken: List<Int>, short: List<Int>, is_stuck: Bool = false }
+// Follows every branch from a part, and raises each part's level to its depth on that branch.
+pub fn Model.descend(self, id: PartId, depth: Int, buyer: BuyerId, day: Int, edit levels: [Int]) {
+  levels[Int(id)] = max(levels[Int(id)], depth)
+  for amount in @components(id, buyer, day) {
+    @descend(amount.part, depth + 1, buyer, day, edit levels)
+  }
+}
+
+// A storeroom that's visited once for each branch of an order. `empty` has the assemblies that had
+// to be made from nothing.
+pub data Walk { stock: List<Int>, taken: List<Int>, short: List<Int>, empty: List<PartId> = [] }
 
 pub fn Model.supply(self, wanted: Amount, buyer: BuyerId, day: Int, edit walk: Walk) {
   at = Int(wanted.part)
@@ -117,7 +188,7 @@ pub fn Model.supply(self, wanted: Amount, buyer: BuyerId, day: Int, edit walk: W
   if short == 0 { return }
 
   components = @components(wanted.part, buyer, day)
-  if components.is_empty() and @part(wanted.part)?.source == :made { walk.is_stuck = true }
+  if components.is_empty() and @part(wanted.part)?.source == :made { walk.empty.push(wanted.part) }
   for amount in components {
     @supply(Amount { ..amount, quantity: amount.quantity * short }, buyer, day, edit walk)
   }

@@ -2,13 +2,26 @@
 
 import random { Rng }
 import ../bom { Bom }
-import ../core/terms { Amount, BuyerId, Edit, PartId, Problem, Reschedule }
+import ../core/terms { Amount, BuyerId, Edit, PartId, Problem, Reschedule, first_date, last_date }
 import ./factory { amount, bought, key, made, product, put, some_of }
-import ./model { Model, Walk, buyers, days, line_count, part_count }
+import ./model { Model, Walk, bad_days, buyers, days, line_count, part_count }
 
 fn any_part(edit rng: Rng) -> PartId { PartId(rng.below(part_count)) }
 fn any_day(edit rng: Rng) -> Int { days[rng.below(days.size)] }
 fn any_buyer(edit rng: Rng) -> BuyerId { buyers[rng.below(buyers.size)] }
+
+// As in a real catalog, many entries have always applied.
+fn any_start(edit rng: Rng) -> Int {
+  match rng.below(30) {
+    0 => bad_days[rng.below(bad_days.size)]
+    1..=8 => first_date
+    else => any_day(edit rng)
+  }
+}
+
+fn any_quantity(edit rng: Rng) -> Int {
+  if rng.below(30) == 0 { -rng.below(2) } else { 1 + rng.below(3) }
+}
 
 fn any_stock(edit rng: Rng) -> List<Amount> {
   List.filled_by(part_count, id => amount(PartId(id), rng.below(6)))
@@ -16,7 +29,7 @@ fn any_stock(edit rng: Rng) -> List<Amount> {
 
 fn any_edit(edit rng: Rng, plain: Model) -> Edit {
   buyer: BuyerId? = if rng.below(2) == 0 { none } else { buyers[rng.below(buyers.size - 1)] }
-  fresh = key(any_part(edit rng), rng.below(line_count), any_day(edit rng), buyer)
+  fresh = key(any_part(edit rng), rng.below(line_count), any_start(edit rng), buyer)
   existing = rng.choice(plain.entries)?.key else fresh
   match rng.below(14) {
     0 => [product(fresh.assembly), made(fresh.assembly), bought(fresh.assembly)][rng.below(3)]
@@ -24,7 +37,7 @@ fn any_edit(edit rng: Rng, plain: Model) -> Edit {
     2 | 3 => :reschedule(Reschedule { key: existing, to: fresh.from })
     4 => put(key(existing.assembly, existing.line, fresh.from, buyer), :nothing)
     5 => put(key(existing.assembly, existing.line, fresh.from, existing.buyer), :standard)
-    else => put(fresh, some_of(any_part(edit rng), 1 + rng.below(3)))
+    else => put(fresh, some_of(any_part(edit rng), any_quantity(edit rng)))
   }
 }
 
@@ -42,8 +55,8 @@ fn expect_same_needs(edit rng: Rng, bom: Bom, plain: Model) {
   zeros = List.filled(part_count, 0)
   var walk = Walk { stock: stock.map(row => row.quantity), taken: zeros, short: zeros }
   for wanted in ordered { plain.supply(wanted, buyer, day, edit walk) }
-  if walk.is_stuck {
-    expect bom.needs(buyer, day, ordered, stock) fails :empty_assembly(_)
+  if not walk.empty.is_empty() {
+    expect bom.needs(buyer, day, ordered, stock) fails :empty_assembly(id) and walk.empty.has(id)
     return
   }
 
@@ -54,8 +67,10 @@ fn expect_same_needs(edit rng: Rng, bom: Bom, plain: Model) {
   }
 
   expect needs.map(need => (need.level, need.part)).is_sorted()
+  var levels = copy zeros
+  for wanted in ordered { plain.descend(wanted.part, 0, buyer, day, edit levels) }
   for need in needs {
-    expect plain.part(need.part)?.source == need.source
+    expect plain.part(need.part)?.source == need.source and need.level == levels[Int(need.part)]
     for below in needs.filter(other => plain.contains(need.part, other.part, buyer, day)) {
       expect need.level < below.level
     }
@@ -79,7 +94,10 @@ fn expect_exact_substitution(edit rng: Rng, bom: Bom, plain: Model) {
   old_part = rng.choice(plain.parts)?.id else return
   new_part = rng.choice(plain.parts)?.id else return
   from = any_day(edit rng)
-  next = plain.after(bom.substitution(old_part, new_part, from)) else return
+  edits = bom.substitution(old_part, new_part, from)
+  expect plain.first_faults(edits) == []
+
+  next = plain.edited(edits) else panic("the edits have no faults")
   for part in plain.parts {
     for buyer in buyers {
       for day in days {
@@ -97,7 +115,8 @@ fn expect_exact_substitution(edit rng: Rng, bom: Bom, plain: Model) {
 fn edit_both(edit rng: Rng, edit bom: Bom, plain: Model) -> Model {
   edits = List.filled_by(1 + rng.below(3), _ => any_edit(edit rng, plain))
   next = plain.after(edits) else {
-    expect bom.apply(edits) fails problem and is_true_if_a_loop(problem, plain, edits)
+    expect bom.stranded_by(edits, last_date, []) fails problem and is_true(problem, plain, edits)
+    expect bom.apply(edits) fails problem and is_true(problem, plain, edits)
     return plain
   }
 
@@ -107,8 +126,8 @@ fn edit_both(edit rng: Rng, edit bom: Bom, plain: Model) -> Model {
   next
 }
 
-fn is_true_if_a_loop(problem: Problem, plain: Model, edits: [Edit]) -> Bool {
-  :contains_itself(found) = problem else return true
+fn is_true(problem: Problem, plain: Model, edits: [Edit]) -> Bool {
+  :contains_itself(found) = problem else return plain.first_faults(edits).has(problem)
   next = plain.edited(edits) else return false
   buyer = found.buyer else buyers[buyers.size - 1]
   next.components(found.assembly, buyer, found.date).any(row => row.part == found.through)
@@ -117,7 +136,12 @@ fn is_true_if_a_loop(problem: Problem, plain: Model, edits: [Edit]) -> Bool {
 
 fn remove_from_both(part: PartId, edit bom: Bom, plain: Model) -> Model {
   next = plain.without(part) else {
-    expect bom.remove_part(part) fails :named_by(_) | :unknown_part(_)
+    if plain.part(part) is none {
+      expect bom.remove_part(part) fails :unknown_part(id) and id == part
+    } else {
+      expect bom.remove_part(part) fails :named_by(id) and plain.naming(part).has(id)
+    }
+
     return plain
   }
 
