@@ -1,16 +1,52 @@
 // One line of an assembly, such as its handles, with the variations that buyers have asked for.
 
-import ./terms { Amount, BuyerId, Content, Date, PartId }
+import ./terms { Amount, BuyerId, Content, Date, PartId, first_date }
 import ./timeline { Timeline }
 
 pub type Line { pub readonly standard: Timeline, pub readonly variations: Map<BuyerId, Timeline> }
+  claim every _, variation in @variations { not variation.steps.is_empty() }
 
-pub fn Line.new() -> Line { Line { standard: Timeline.new(), variations: Map() } }
+// The entry that begins on exactly this date, for a buyer or else in the standard design.
+pub spec fn Line.entry(self, buyer: BuyerId?, from: Int) -> Content? {
+  if buyer is some(id) { @variations.get(id)?.entry(from) } else { @standard.entry(from) }
+}
 
-pub fn Line.is_empty(self) -> Bool { @standard.steps.is_empty() and @variations.is_empty() }
+// The latest such entry by a date. With none, the content is left to the standard design.
+pub spec fn Line.latest(self, buyer: BuyerId?, date: Int) -> Content {
+  decreases date
+
+  if date < first_date { :standard } else { @entry(buyer, date) else @latest(buyer, date - 1) }
+}
+
+pub spec fn amount_of(content: Content) -> Amount? {
+  if content is :component(amount) { amount } else { none }
+}
+
+pub fn Line.new() -> Line {
+  claim every buyer: BuyerId?, from: Int { result.entry(buyer, from) is none }
+
+  Line { standard: Timeline.new(), variations: Map() }
+}
+
+pub fn Line.is_empty(self) -> Bool {
+  claim result == every buyer: BuyerId?, from: Int { @entry(buyer, from) is none }
+
+  prove every step in @standard.steps { @entry(none, step.from) is not none }
+  prove every id, variation in @variations { @entry(id, variation.steps[0].from) is not none }
+  @standard.steps.is_empty() and @variations.is_empty()
+}
 
 // Returns what goes into the assembly for a buyer on a date, if anything does.
 pub fn Line.on(self, buyer: BuyerId, date: Date) -> Amount? {
+  // The buyer's own latest entry decides. If that says `standard`, or none has begun yet, the
+  // standard design's latest entry does.
+  claim if @latest(buyer, date) is :standard {
+    result == amount_of(@latest(none, date))
+  } else {
+    result == amount_of(@latest(buyer, date))
+  }
+
+  proof timelines_give_latest(self, buyer, date)
   own = if @variations.get(buyer) is some(variation) { variation.on(date) } else { :standard }
   content = if own is :standard { @standard.on(date) } else { own }
   if content is :component(amount) { amount } else { none }
@@ -45,12 +81,22 @@ pub fn Line.named_parts(self) -> List<PartId> {
 
 // Returns whether the buyer's variation, or else the standard design, has a step on this date.
 pub fn Line.has_step(self, buyer: BuyerId?, from: Date) -> Bool {
+  claim result == (@entry(buyer, from) is not none)
+
   id = buyer else return @standard.find(from) is not none
   @variations.get(id) is some(variation) and variation.find(from) is not none
 }
 
+spec fn Line.differs_only_at(self, before: Line, buyer: BuyerId?, from: Date) -> Bool {
+  every other: BuyerId?, date: Int {
+    (other == buyer and date == from) or @entry(other, date) == before.entry(other, date)
+  }
+}
+
 // Sets the content from a date, for one buyer or else in the standard design.
 pub fn Line.put(edit self, buyer: BuyerId?, from: Date, content: Content) {
+  claim @differs_only_at(old self, buyer, from) and @entry(buyer, from) == content
+
   // Earlier dates and other buyers are left alone.
   claim every other: BuyerId {
     every date: Date {
@@ -77,6 +123,9 @@ pub fn Line.put(edit self, buyer: BuyerId?, from: Date, content: Content) {
 
 // Removes what `put` set, and returns it.
 pub fn Line.remove(edit self, buyer: BuyerId?, from: Date) -> Content? {
+  claim result == (old self).entry(buyer, from)
+  claim @differs_only_at(old self, buyer, from) and @entry(buyer, from) is none
+
   // Other buyers are left alone.
   claim every other: BuyerId {
     every date: Date {
@@ -89,4 +138,14 @@ pub fn Line.remove(edit self, buyer: BuyerId?, from: Date) -> Content? {
   removed = variation.remove(from)
   if variation.steps.is_empty() { @variations.swap_remove(id) }
   removed
+}
+
+proof fn timelines_give_latest(line: Line, buyer: BuyerId, date: Date) {
+  claim line.latest(none, date) == line.standard.on(date)
+  claim line.latest(buyer, date) == (line.variations.get(buyer)?.on(date) else :standard)
+  decreases date
+
+  if date > first_date { timelines_give_latest(line, buyer, date - 1) }
+  timeline.carries_on(line.standard, date)
+  if line.variations.get(buyer) is some(variation) { timeline.carries_on(variation, date) }
 }

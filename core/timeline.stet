@@ -18,6 +18,21 @@ pub fn Timeline.new() -> Timeline {
   Timeline {}
 }
 
+// The content of the step that begins on exactly this date.
+pub spec fn Timeline.entry(self, from: Int) -> Content? {
+  opaque
+
+  claim every step in @steps {
+    if step.from == from { result == step.content }
+  }
+
+  claim if result is some(content) {
+    any step in @steps { step.from == from and step.content == content }
+  }
+
+  @steps.first_where(step => step.from == from)?.content
+}
+
 // Returns the content on a date. Before its first step, a timeline leaves that to the standard
 // design.
 pub fn Timeline.on(self, date: Date) -> Content {
@@ -81,6 +96,10 @@ pub fn Timeline.put(edit self, from: Date, content: Content) {
       }
   }
 
+  claim every date: Int {
+    @entry(date) == if date == from { content } else { (old self).entry(date) }
+  }
+
   at = @steps.find_where(step => step.from >= from) else @steps.size
   if at < @steps.size and @steps[at].from == from {
     @steps[at].content = content
@@ -91,6 +110,18 @@ pub fn Timeline.put(edit self, from: Date, content: Content) {
 
 // Removes the changeover on a date, so that the content before it carries on.
 pub fn Timeline.remove(edit self, from: Date) -> Content? {
+  claim result == (old self).entry(from)
+  claim every date: Int {
+    @entry(date) == if date == from { none } else { (old self).entry(date) }
+  }
+
   at = try @find(from)
   @steps.remove(at).content
+}
+
+// A date has the content of its own step, or else what the day before had.
+pub proof fn carries_on(timeline: Timeline, date: Date) {
+  claim timeline.on(date)
+    == (timeline.entry(date)
+      else if date == first_date { :standard } else { timeline.on(date - 1) })
 }
