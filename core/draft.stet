@@ -2,7 +2,6 @@
 // originals alone, so a refused edit has nothing to undo.
 
 import ./item { Item, Items }
-import ./line { Line }
 import ./terms { Content, Edit, Entry, EntryKey, Part, PartId, Problem, Reschedule, read_date }
 
 // The saved items, as they would be with the changed ones in their place.
@@ -43,14 +42,13 @@ fn Draft.item(edit self, id: PartId) -> edit Item fails Problem {
 
 fn Draft.define(edit self, part: Part) fails Problem {
   if not @has(part.id) {
-    @changed[part.id] = Item { source: part.source, is_product: part.is_product, lines: Map() }
+    @changed[part.id] = Item.new(part)
     return
   }
 
   edit item = @item(part.id)
-  if part.source is :bought and not item.lines.is_empty() { fail :bought_with_lines(part.id) }
-  item.source = part.source
-  item.is_product = part.is_product
+  if part.source is :bought and item.has_entries() { fail :bought_with_lines(part.id) }
+  item.redefine(part)
 }
 
 fn Draft.put(edit self, entry: Entry) fails Problem {
@@ -67,16 +65,12 @@ fn Draft.put(edit self, entry: Entry) fails Problem {
 
   edit item = @item(key.assembly)
   if item.source is :bought { fail :bought_with_lines(key.assembly) }
-  item.lines.get_or_insert(key.line, Line.new()).put(key.buyer, from, entry.content)
+  item.put(key.line, key.buyer, from, entry.content)
 }
 
 fn Draft.erase(edit self, key: EntryKey) -> Content fails Problem {
   from = read_date(key.from)
-  edit item = @item(key.assembly)
-  edit line = item.lines.get(key.line) else fail :unknown_entry(key)
-  content = line.remove(key.buyer, from) else fail :unknown_entry(key)
-  if line.is_empty() { item.lines.swap_remove(key.line) }
-  content
+  @item(key.assembly).remove(key.line, key.buyer, from) else fail :unknown_entry(key)
 }
 
 fn Draft.reschedule(edit self, move: Reschedule) fails Problem {

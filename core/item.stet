@@ -1,12 +1,79 @@
 // A part together with its lines.
 
 import ./amounts
-import ./line { Line }
-import ./terms { Amount, BuyerId, Date, Entry, EntryKey, PartId, Source }
+import ./line { Line, is_valid_entry }
+import ./terms { Amount, BuyerId, Content, Date, Entry, EntryKey, Part, PartId, Source }
 
-pub data Item { source: Source, is_product: Bool, lines: Map<Int, Line> }
+pub type Item {
+  pub readonly source: Source,
+  pub readonly is_product: Bool,
+  pub readonly lines: Map<Int, Line>,
+}
+  claim @source is :made or @lines.is_empty()
+  claim every _, line in @lines { not line.is_empty() }
 
 pub type Items = Map<PartId, Item>
+
+pub spec fn Item.part(self, id: PartId) -> Part {
+  Part { id, source: @source, is_product: @is_product }
+}
+
+pub spec fn Item.entry(self, number: Int, buyer: BuyerId?, from: Int) -> Content? {
+  @lines.get(number)?.entry(buyer, from)
+}
+
+// Whether the other item has the same source and entries, apart from the entry with this key.
+spec fn Item.differs_only_at(self, before: Item, number: Int, buyer: BuyerId?, from: Date) -> Bool {
+  @source == before.source
+    and @is_product == before.is_product
+    and every line: Int, other: BuyerId?, date: Int {
+      (line == number and other == buyer and date == from)
+        or @entry(line, other, date) == before.entry(line, other, date)
+    }
+}
+
+pub fn Item.new(part: Part) -> Item {
+  claim result.part(part.id) == part and result.lines.is_empty()
+
+  Item { source: part.source, is_product: part.is_product, lines: Map() }
+}
+
+pub fn Item.redefine(edit self, part: Part) {
+  proved require part.source is :made or @lines.is_empty()
+  claim @part(part.id) == part and identical(@lines, old @lines)
+
+  @source = part.source
+  @is_product = part.is_product
+}
+
+pub fn Item.has_entries(self) -> Bool {
+  claim result
+    == any number: Int, buyer: BuyerId?, from: Int { @entry(number, buyer, from) is not none }
+
+  prove every number, _ in @lines {
+    any buyer: BuyerId?, from: Int { @entry(number, buyer, from) is not none }
+  }
+
+  not @lines.is_empty()
+}
+
+pub fn Item.put(edit self, number: Int, buyer: BuyerId?, from: Date, content: Content) {
+  proved require @source is :made and is_valid_entry(buyer, from, content)
+  claim @differs_only_at(old self, number, buyer, from) and @entry(number, buyer, from) == content
+
+  @lines.get_or_insert(number, Line.new()).put(buyer, from, content)
+}
+
+// Removes what `put` set, and returns it.
+pub fn Item.remove(edit self, number: Int, buyer: BuyerId?, from: Date) -> Content? {
+  claim result == (old self).entry(number, buyer, from)
+  claim @differs_only_at(old self, number, buyer, from) and @entry(number, buyer, from) is none
+
+  edit line = @lines.get(number) else return none
+  removed = line.remove(buyer, from)
+  if line.is_empty() { @lines.swap_remove(number) }
+  removed
+}
 
 // Whether a part goes directly into this one, for a buyer on a date.
 pub spec fn Item.holds(self, part: PartId, buyer: BuyerId, date: Date) -> Bool {

@@ -1,10 +1,21 @@
 // One line of an assembly, such as its handles, with the variations that buyers have asked for.
 
-import ./terms { Amount, BuyerId, Content, Date, PartId, first_date }
+import ./terms { Amount, BuyerId, Content, Date, PartId, first_date, is_date }
 import ./timeline { Timeline }
 
 pub type Line { pub readonly standard: Timeline, pub readonly variations: Map<BuyerId, Timeline> }
   claim every _, variation in @variations { not variation.steps.is_empty() }
+  claim every buyer: BuyerId?, from: Int {
+    if @entry(buyer, from) is some(content) { is_valid_entry(buyer, from, content) }
+  }
+
+pub spec fn is_valid_entry(buyer: BuyerId?, from: Int, content: Content) -> Bool {
+  is_date(from) and match content {
+    :component(amount) => amount.quantity >= 1
+    :nothing => true
+    :standard => buyer is not none
+  }
+}
 
 // The entry that begins on exactly this date, for a buyer or else in the standard design.
 pub spec fn Line.entry(self, buyer: BuyerId?, from: Int) -> Content? {
@@ -95,6 +106,7 @@ spec fn Line.differs_only_at(self, before: Line, buyer: BuyerId?, from: Date) ->
 
 // Sets the content from a date, for one buyer or else in the standard design.
 pub fn Line.put(edit self, buyer: BuyerId?, from: Date, content: Content) {
+  proved require is_valid_entry(buyer, from, content)
   claim @differs_only_at(old self, buyer, from) and @entry(buyer, from) == content
 
   // Earlier dates and other buyers are left alone.

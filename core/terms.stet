@@ -98,8 +98,15 @@ pub type Problem =
   // A total for this part doesn't fit in 64 bits.
   | too_large(PartId)
 
+pub spec fn is_date(number: Int) -> Bool {
+  opaque
+
+  (year, month, day) = (number / 10_000, number / 100 % 100, number % 100)
+  1 <= year <= 9999 and 1 <= month <= 12 and 1 <= day <= time.month_length(year, month)
+}
+
 pub fn read_date(number: Int) -> Date fails Problem {
-  claim if succeeds { result == number }
+  claim if is_date(number) { succeeds and result == number } else { fails :bad_date(number) }
 
   date = Date.of(number) else fail :bad_date(number)
   if time.Date.of(date / 10_000, date / 100 % 100, date % 100) is none { fail :bad_date(number) }
