@@ -3,6 +3,7 @@
 import ./core/coverage { Coverage }
 import ./core/dates { Span }
 import ./core/draft { Draft }
+import ./core/editing
 import ./core/item { Items }
 import ./core/loops
 import ./core/orders
@@ -25,12 +26,14 @@ export fn Bom.new() -> Bom { Bom { items: Map(), users: Users.new() } }
 // entry names it. Only the end result has to be free of loops.
 export fn Bom.apply(edit self, edits: [Edit]) fails Problem {
   claim if fails { identical(self, old self) }
+  claim if succeeds { editing.are_made(@items, old @items, edits) }
 
   changed = checked_changes(@items, edits)
   put_all(edit @items, edit @users, changed)
 }
 
 fn checked_changes(items: Items, edits: [Edit]) -> Items fails Problem {
+  claim if succeeds { Draft { saved: items, changed: result }.has_made(edits) }
   claim if succeeds { loops.adds_no_loop(Draft { saved: items, changed: result }) }
 
   changed = draft.changed_items(items, edits)

@@ -1,16 +1,36 @@
 // Works out what a list of edits would do. It copies only the items that they touch, and leaves the
 // originals alone, so a refused edit has nothing to undo.
 
+import ./editing { entry_after, entry_in, moved_key, part_after }
 import ./item { Item, Items }
 import ./terms { Content, Edit, Entry, EntryKey, Part, PartId, Problem, Reschedule, read_date }
 
 // The saved items, as they would be with the changed ones in their place.
 pub data Draft { saved: read Items, changed: Items }
 
+spec fn Draft.part(self, id: PartId) -> Part? { @get(id)?.part(id) }
+spec fn Draft.entry(self, key: EntryKey) -> Content? { entry_in(@get(key.assembly), key) }
+
+// Whether these edits have been made, and every other part and entry is as it's saved.
+pub spec fn Draft.has_made(self, edits: [Edit]) -> Bool {
+  (every id: PartId { @part(id) == part_after(@saved, edits, id) })
+    and every key: EntryKey { @entry(key) == entry_after(@saved, edits, key) }
+}
+
+spec fn Draft.differs_only_at(self, before: Draft, key: EntryKey) -> Bool {
+  identical(@saved, before.saved)
+    and (every id: PartId { @part(id) == before.part(id) })
+    and every other: EntryKey { other == key or @entry(other) == before.entry(other) }
+}
+
 // Returns the new version of each item that the edits touch.
 pub fn changed_items(items: Items, edits: [Edit]) -> Items fails Problem {
+  claim if succeeds { Draft { saved: items, changed: result }.has_made(edits) }
+
   var draft = Draft { saved: items, changed: Map() }
-  for change in edits {
+  for at, change in edits {
+    invariant identical(draft.saved, items) and draft.has_made(edits[..at])
+
     match change {
       :define(part) => draft.define(part)
       :put(entry) => draft.put(entry)
@@ -41,6 +61,13 @@ fn Draft.item(edit self, id: PartId) -> edit Item fails Problem {
 }
 
 fn Draft.define(edit self, part: Part) fails Problem {
+  claim identical(@saved, old @saved)
+  claim if succeeds {
+    (every id: PartId {
+      @part(id) == if id == part.id { part } else { (old self).part(id) }
+    }) and every key: EntryKey { @entry(key) == (old self).entry(key) }
+  }
+
   if not @has(part.id) {
     @changed[part.id] = Item.new(part)
     return
@@ -52,6 +79,10 @@ fn Draft.define(edit self, part: Part) fails Problem {
 }
 
 fn Draft.put(edit self, entry: Entry) fails Problem {
+  claim if succeeds {
+    @differs_only_at(old self, entry.key) and @entry(entry.key) == entry.content
+  }
+
   key = entry.key
   from = read_date(key.from)
   match entry.content {
@@ -69,11 +100,30 @@ fn Draft.put(edit self, entry: Entry) fails Problem {
 }
 
 fn Draft.erase(edit self, key: EntryKey) -> Content fails Problem {
+  claim if succeeds {
+    result == (old self).entry(key) and @differs_only_at(old self, key) and @entry(key) is none
+  }
+
   from = read_date(key.from)
   @item(key.assembly).remove(key.line, key.buyer, from) else fail :unknown_entry(key)
 }
 
 fn Draft.reschedule(edit self, move: Reschedule) fails Problem {
+  claim if succeeds {
+    identical(@saved, old @saved)
+      and (every id: PartId { @part(id) == (old self).part(id) })
+      and every other: EntryKey {
+        @entry(other)
+          == if other == moved_key(move) {
+            (old self).entry(move.key)
+          } else if other == move.key {
+            none
+          } else {
+            (old self).entry(other)
+          }
+      }
+  }
+
   content = @erase(move.key)
   key = EntryKey { ..move.key, from: move.to }
   to = read_date(move.to)
