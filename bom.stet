@@ -1,5 +1,6 @@
 // A nested bill of materials with buyer variations and dated changeovers, for a C program to call.
 
+import ./core/changeovers
 import ./core/coverage { Coverage }
 import ./core/dates { Span }
 import ./core/draft { Draft }
@@ -27,6 +28,17 @@ export fn Bom.new() -> Bom { Bom { items: Map(), users: Users.new() } }
 export fn Bom.apply(edit self, edits: [Edit]) fails Problem {
   claim if fails { identical(self, old self) }
   claim if succeeds { editing.are_made(@items, old @items, edits) }
+
+  // On a changeover date I get the new part in place of the old.
+  claim if succeeds { changeovers.take_effect(@items, old @items, edits) } by {
+    changeovers.made_edits_take_effect(@items, old @items, edits)
+  }
+
+  // On the day before I still get the old one, and another buyer's variation changes nothing for
+  // me.
+  claim if succeeds { changeovers.leave_the_rest_alone(@items, old @items, edits) } by {
+    changeovers.made_edits_leave_the_rest_alone(@items, old @items, edits)
+  }
 
   changed = checked_changes(@items, edits)
   put_all(edit @items, edit @users, changed)

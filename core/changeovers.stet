@@ -1,0 +1,240 @@
+// What edits do to the parts that each buyer gets on each date. Only claims use this.
+
+import ./editing { are_made, entry_after, entry_in, moved_key }
+import ./item { Items }
+import ./line { Line, amount_of }
+import ./terms { BuyerId, Content, Date, Edit, EntryKey, PartId, first_date }
+
+// A line that doesn't exist is one with no entries.
+pub spec fn line_of(items: Items, assembly: PartId, number: Int) -> Line {
+  opaque
+
+  claim every buyer: BuyerId?, from: Int {
+    result.entry(buyer, from) == items.get(assembly)?.entry(number, buyer, from)
+  }
+
+  items.get(assembly)?.lines.get(number) else Line.new()
+}
+
+spec fn names_key(change: Edit, key: EntryKey) -> Bool {
+  match change {
+    :define(_) => false
+    :put(entry) => entry.key == key
+    :erase(erased) => erased == key
+    :reschedule(move) => move.key == key or moved_key(move) == key
+  }
+}
+
+// Whether an edit is to this line, for this buyer or the standard design, from this date or before.
+spec fn concerns(change: Edit, assembly: PartId, line: Int, buyer: BuyerId, date: Date) -> Bool {
+  any key: EntryKey {
+    names_key(change, key)
+      and key.assembly == assembly
+      and key.line == line
+      and (key.buyer is none or key.buyer == buyer)
+      and key.from <= date
+  }
+}
+
+// Other assemblies, other lines, other buyers and earlier dates get what they did before.
+pub spec fn leave_the_rest_alone(after: Items, before: Items, edits: [Edit]) -> Bool {
+  every assembly: PartId, line: Int, buyer: BuyerId, date: Date {
+    if every change in edits { not concerns(change, assembly, line, buyer, date) } {
+      line_of(after, assembly, line).on(buyer, date)
+        == line_of(before, assembly, line).on(buyer, date)
+    }
+  }
+}
+
+// Whether the line has this content from the key's date until the next entry. A variation gives it
+// to its buyer. The standard design gives it to every buyer whose variation, if there is one,
+// hasn't begun or has gone back to `standard`.
+spec fn gives(line: Line, key: EntryKey, content: Content) -> Bool {
+  every buyer: BuyerId, date: Date {
+    if key.from <= date
+        and (every later in key.from + 1..=date { line.entry(key.buyer, later) is none })
+        and (key.buyer == buyer or (key.buyer is none and line.latest(buyer, date) is :standard)) {
+      line.on(buyer, date)
+        == amount_of(if content is :standard { line.latest(none, date) } else { content })
+    }
+  }
+}
+
+spec fn day_before(line: Line, key: EntryKey) -> Content {
+  if key.from > first_date { line.latest(key.buyer, key.from - 1) } else { :standard }
+}
+
+// A changeover that's put applies from its date, and one that's moved from its new date. Where one
+// is erased or put off, the content of the day before carries on.
+spec fn takes_effect(after: Line, before: Line, change: Edit) -> Bool {
+  match change {
+    :define(_) => true
+    :put(entry) => gives(after, entry.key, entry.content)
+    :erase(key) => gives(after, key, day_before(before, key))
+    :reschedule(move) => (if before.entry(move.key.buyer, move.key.from) is some(content) {
+      gives(after, moved_key(move), content)
+    }) and (move.to <= move.key.from or gives(after, move.key, day_before(before, move.key)))
+  }
+}
+
+spec fn key_of(change: Edit) -> EntryKey? {
+  match change {
+    :define(_) => none
+    :put(entry) => entry.key
+    :erase(key) => key
+    :reschedule(move) => move.key
+  }
+}
+
+// Whether no other edit is to the same buyer's entries of the same line.
+spec fn is_alone(edits: [Edit], at: Int, key: EntryKey) -> Bool {
+  every i, change in edits {
+    if i != at and key_of(change) is some(other) { other != EntryKey { ..key, from: other.from } }
+  }
+}
+
+// Each edit takes effect. Where several are to the same entries, `are_made` says which are left.
+pub spec fn take_effect(after: Items, before: Items, edits: [Edit]) -> Bool {
+  every at, change in edits {
+    if key_of(change) is some(key) and is_alone(edits, at, key) {
+      takes_effect(
+        line_of(after, key.assembly, key.line),
+        line_of(before, key.assembly, key.line),
+        change,
+      )
+    }
+  }
+}
+
+pub proof fn made_edits_leave_the_rest_alone(after: Items, before: Items, edits: [Edit]) {
+  require are_made(after, before, edits)
+  claim leave_the_rest_alone(after, before, edits)
+
+  prove every assembly: PartId, line: Int, buyer: BuyerId, date: Date {
+    if every change in edits { not concerns(change, assembly, line, buyer, date) } {
+      line_of(after, assembly, line).on(buyer, date)
+        == line_of(before, assembly, line).on(buyer, date)
+    }
+  } by {
+    latest_is_kept(after, before, edits, EntryKey { assembly, line, buyer, from: date })
+    latest_is_kept(after, before, edits, EntryKey { assembly, line, buyer: none, from: date })
+  }
+}
+
+pub proof fn made_edits_take_effect(after: Items, before: Items, edits: [Edit]) {
+  require are_made(after, before, edits)
+  claim take_effect(after, before, edits)
+
+  prove every at, change in edits {
+    if key_of(change) is some(key) and is_alone(edits, at, key) {
+      takes_effect(
+        line_of(after, key.assembly, key.line),
+        line_of(before, key.assembly, key.line),
+        change,
+      )
+    }
+  } by {
+    if key_of(change) is some(key) { one_takes_effect(after, before, edits, at, key) }
+  }
+}
+
+proof fn one_takes_effect(after: Items, before: Items, edits: [Edit], at: Int, key: EntryKey) {
+  require are_made(after, before, edits)
+  require 0 <= at < edits.size and key_of(edits[at]) == key and is_alone(edits, at, key)
+  claim takes_effect(
+    line_of(after, key.assembly, key.line),
+    line_of(before, key.assembly, key.line),
+    edits[at],
+  )
+
+  (now, was) = (line_of(after, key.assembly, key.line), line_of(before, key.assembly, key.line))
+  prove every from: Int {
+    now.entry(key.buyer, from) == entry_after(before, [edits[at]], EntryKey { ..key, from })
+  } by {
+    others_are_ignored(before, edits, at, key, from)
+  }
+
+  latest_is_given(now, key)
+  match edits[at] {
+    :define(_) | :put(_) => {}
+    :erase(_) => if key.from > first_date {
+      same_entries_same_latest(now, was, key.buyer, key.from - 1)
+    }
+    :reschedule(move) => {
+      latest_is_given(now, moved_key(move))
+      if move.to > key.from > first_date {
+        same_entries_same_latest(now, was, key.buyer, key.from - 1)
+      }
+    }
+  }
+}
+
+proof fn others_are_ignored(items: Items, edits: [Edit], at: Int, key: EntryKey, from: Int) {
+  require 0 <= at < edits.size and key_of(edits[at]) == key and is_alone(edits, at, key)
+  claim entry_after(items, edits, EntryKey { ..key, from })
+    == entry_after(items, [edits[at]], EntryKey { ..key, from })
+  decreases edits.size
+
+  earlier = edits[..edits.size - 1]
+  if at < earlier.size {
+    others_are_ignored(items, earlier, at, key, from)
+  } else {
+    unnamed_entry_is_kept(items, earlier, key)
+    unnamed_entry_is_kept(items, earlier, EntryKey { ..key, from })
+  }
+}
+
+proof fn unnamed_entry_is_kept(items: Items, edits: [Edit], key: EntryKey) {
+  require every change in edits { not names_key(change, key) }
+  claim entry_after(items, edits, key) == entry_in(items.get(key.assembly), key)
+  decreases edits.size
+
+  if edits.size > 0 { unnamed_entry_is_kept(items, edits[..edits.size - 1], key) }
+}
+
+proof fn latest_is_kept(after: Items, before: Items, edits: [Edit], key: EntryKey) {
+  require are_made(after, before, edits)
+  require every change in edits {
+    every from: Int {
+      from > key.from or not names_key(change, EntryKey { ..key, from })
+    }
+  }
+
+  claim line_of(after, key.assembly, key.line).latest(key.buyer, key.from)
+    == line_of(before, key.assembly, key.line).latest(key.buyer, key.from)
+  decreases key.from
+
+  if key.from >= first_date {
+    unnamed_entry_is_kept(before, edits, key)
+    latest_is_kept(after, before, edits, EntryKey { ..key, from: key.from - 1 })
+  }
+}
+
+proof fn same_entries_same_latest(a: Line, b: Line, buyer: BuyerId?, date: Int) {
+  require every from in first_date..=date { a.entry(buyer, from) == b.entry(buyer, from) }
+  claim a.latest(buyer, date) == b.latest(buyer, date)
+  decreases date
+
+  if date >= first_date { same_entries_same_latest(a, b, buyer, date - 1) }
+}
+
+proof fn latest_is_given(line: Line, key: EntryKey) {
+  claim gives(line, key, line.latest(key.buyer, key.from))
+
+  prove every date: Date {
+    if key.from <= date
+        and every later in key.from + 1..=date { line.entry(key.buyer, later) is none } {
+      line.latest(key.buyer, date) == line.latest(key.buyer, key.from)
+    }
+  } by {
+    latest_carries_on(line, key.buyer, key.from, date)
+  }
+}
+
+proof fn latest_carries_on(line: Line, buyer: BuyerId?, from: Int, date: Int) {
+  require from <= date and every later in from + 1..=date { line.entry(buyer, later) is none }
+  claim line.latest(buyer, date) == line.latest(buyer, from)
+  decreases date - from
+
+  if date > from { latest_carries_on(line, buyer, from, date - 1) }
+}
