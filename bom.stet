@@ -19,6 +19,8 @@ import ./core/where_used { Users }
 pub type Bom { items: Items, users: Users }
   // No assembly contains itself, at any depth, for any buyer on any date.
   claim loops.has_no_loop(@items)
+  // An entry names only parts that are defined.
+  claim item.is_closed(@items)
   claim @users.knows_all(@items)
 
 export fn Bom.new() -> Bom { Bom { items: Map(), users: Users.new() } }
@@ -46,6 +48,10 @@ export fn Bom.apply(edit self, edits: [Edit]) fails Problem {
 
 fn checked_changes(items: Items, edits: [Edit]) -> Items fails Problem {
   claim if succeeds { Draft { saved: items, changed: result }.has_made(edits) }
+  claim if succeeds and item.is_closed(items) {
+    Draft { saved: items, changed: result }.is_closed()
+  }
+
   claim if succeeds { loops.adds_no_loop(Draft { saved: items, changed: result }) }
 
   changed = draft.changed_items(items, edits)
@@ -54,13 +60,16 @@ fn checked_changes(items: Items, edits: [Edit]) -> Items fails Problem {
 }
 
 fn put_all(edit items: Items, edit users: Users, changed: Items) {
+  proved require users.knows_all(items)
   claim every id: PartId {
     identical(items.get(id), changed.get(id) else (old items).get(id))
   }
 
-  claim if (old users).knows_all(old items) { users.knows_all(items) }
+  claim users.knows_all(items)
 
   for id, item in changed {
+    invariant users.knows_all(items)
+
     if items.get(id) is some(replaced) { users.forget(id, replaced) }
     users.record(id, item)
     items[id] = item
@@ -70,6 +79,17 @@ fn put_all(edit items: Items, edit users: Users, changed: Items) {
 // Removes a part that no entry names, along with its own entries.
 export fn Bom.remove_part(edit self, part: PartId) fails Problem {
   claim if fails { identical(self, old self) }
+  claim fails == (not (old @items).has(part) or any _, user in old @items { user.names(part) })
+  claim if fails problem {
+    (problem == :unknown_part(part) and not @items.has(part))
+      or (problem is :named_by(assembly) and @items.get(assembly)?.names(part) == true)
+  }
+
+  claim if succeeds {
+    every id: PartId {
+      identical(@items.get(id), if id == part { none } else { (old @items).get(id) })
+    }
+  }
 
   if @users.of(part).min() is some(assembly) { fail :named_by(assembly) }
   removed = @items.get(part) else fail :unknown_part(part)

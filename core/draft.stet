@@ -3,7 +3,9 @@
 
 import ./editing { entry_after, entry_in, moved_key, part_after }
 import ./item { Item, Items }
-import ./terms { Content, Edit, Entry, EntryKey, Part, PartId, Problem, Reschedule, read_date }
+import ./terms {
+  BuyerId, Content, Edit, Entry, EntryKey, Part, PartId, Problem, Reschedule, read_date,
+}
 
 // The saved items, as they would be with the changed ones in their place.
 pub data Draft { saved: read Items, changed: Items }
@@ -17,6 +19,19 @@ pub spec fn Draft.has_made(self, edits: [Edit]) -> Bool {
     and every key: EntryKey { @entry(key) == entry_after(@saved, edits, key) }
 }
 
+// Whether every part that an entry names is defined.
+pub spec fn Draft.is_closed(self) -> Bool {
+  every id: PartId, part: PartId {
+    if @get(id) is some(item) and item.names(part) { @get(part) is not none }
+  }
+}
+
+spec fn Draft.defines_named_parts(self) -> Bool {
+  every key: EntryKey {
+    if @entry(key) is some(:component(amount)) { @part(amount.part) is not none }
+  }
+}
+
 spec fn Draft.differs_only_at(self, before: Draft, key: EntryKey) -> Bool {
   identical(@saved, before.saved)
     and (every id: PartId { @part(id) == before.part(id) })
@@ -26,10 +41,14 @@ spec fn Draft.differs_only_at(self, before: Draft, key: EntryKey) -> Bool {
 // Returns the new version of each item that the edits touch.
 pub fn changed_items(items: Items, edits: [Edit]) -> Items fails Problem {
   claim if succeeds { Draft { saved: items, changed: result }.has_made(edits) }
+  claim if succeeds and item.is_closed(items) {
+    Draft { saved: items, changed: result }.is_closed()
+  }
 
   var draft = Draft { saved: items, changed: Map() }
   for at, change in edits {
     invariant identical(draft.saved, items) and draft.has_made(edits[..at])
+    invariant if item.is_closed(items) { draft.defines_named_parts() }
 
     match change {
       :define(part) => draft.define(part)
@@ -37,6 +56,11 @@ pub fn changed_items(items: Items, edits: [Edit]) -> Items fails Problem {
       :erase(key) => _ = draft.erase(key)
       :reschedule(move) => draft.reschedule(move)
     }
+  }
+
+  prove every id: PartId, line: Int, buyer: BuyerId?, from: Int {
+    draft.get(id)?.entry(line, buyer, from)
+      == draft.entry(EntryKey { assembly: id, line, buyer, from })
   }
 
   draft.changed
@@ -82,6 +106,8 @@ fn Draft.put(edit self, entry: Entry) fails Problem {
   claim if succeeds {
     @differs_only_at(old self, entry.key) and @entry(entry.key) == entry.content
   }
+
+  claim if succeeds and entry.content is :component(amount) { @part(amount.part) is not none }
 
   key = entry.key
   from = read_date(key.from)

@@ -1,7 +1,7 @@
 // A part together with its lines.
 
 import ./amounts
-import ./line { Line, is_valid_entry }
+import ./line { Line, held_is_named, is_valid_entry }
 import ./terms { Amount, BuyerId, Content, Date, Entry, EntryKey, Part, PartId, Source }
 
 pub type Item {
@@ -13,6 +13,15 @@ pub type Item {
   claim every _, line in @lines { not line.is_empty() }
 
 pub type Items = Map<PartId, Item>
+
+// Whether every part that an entry names is defined.
+pub spec fn is_closed(items: Items) -> Bool {
+  every _, item in items {
+    every part: PartId {
+      if item.names(part) { items.has(part) }
+    }
+  }
+}
 
 pub spec fn Item.part(self, id: PartId) -> Part {
   Part { id, source: @source, is_product: @is_product }
@@ -108,23 +117,28 @@ pub fn Item.components(self, buyer: BuyerId, date: Date) -> List<Amount> {
   components
 }
 
-// Returns every part that an entry names, whatever its buyer and date.
-pub fn Item.named_parts(self) -> List<PartId> {
-  claim every part: PartId, buyer: BuyerId, date: Date {
-    if @holds(part, buyer, date) { result.has(part) }
+// Whether an entry has this part, whatever its buyer and date.
+pub spec fn Item.names(self, part: PartId) -> Bool {
+  opaque
+
+  any number: Int, buyer: BuyerId?, from: Int {
+    @entry(number, buyer, from) is some(:component(amount)) and amount.part == part
   }
+}
+
+pub fn Item.named_parts(self) -> List<PartId> {
+  claim every part: PartId { result.has(part) == @names(part) }
 
   var parts = List<PartId>()
   for _, line in @lines {
-    invariant every number, done in @lines {
-      every part: PartId, buyer: BuyerId, date: Date {
-        if done.holds(part, buyer, date) and not _rest.has(number) { parts.has(part) }
-      }
+    invariant every part: PartId {
+      parts.has(part) == any number, done in @lines { not _rest.has(number) and done.names(part) }
     }
 
     parts.append(line.named_parts())
   }
 
+  proof named_by_a_line(self)
   parts
 }
 
@@ -147,4 +161,26 @@ pub fn Item.entries(self, assembly: PartId) -> List<Entry> {
   }
 
   entries
+}
+
+proof fn named_by_a_line(item: Item) {
+  claim every part: PartId {
+    item.names(part) == any _, line in item.lines { line.names(part) }
+  }
+
+  prove every number, line in item.lines {
+    every buyer: BuyerId?, from: Int { item.entry(number, buyer, from) == line.entry(buyer, from) }
+  }
+}
+
+pub proof fn holds_only_named(item: Item, part: PartId, buyer: BuyerId, date: Date) {
+  about item.holds(part, buyer, date)
+  claim if item.holds(part, buyer, date) { item.names(part) }
+
+  named_by_a_line(item)
+  prove every _, line in item.lines {
+    if line.holds(part, buyer, date) { line.names(part) }
+  } by {
+    held_is_named(line, part, buyer, date)
+  }
 }

@@ -73,20 +73,29 @@ pub spec fn Line.quantity_of(self, part: PartId, buyer: BuyerId, date: Date) -> 
   if @on(buyer, date) is some(amount) and amount.part == part { amount.quantity } else { 0 }
 }
 
-pub fn Line.named_parts(self) -> List<PartId> {
-  claim every part: PartId, buyer: BuyerId, date: Date {
-    if @holds(part, buyer, date) { result.has(part) }
+pub spec fn Line.names(self, part: PartId) -> Bool {
+  opaque
+
+  any buyer: BuyerId?, from: Int {
+    @entry(buyer, from) is some(:component(amount)) and amount.part == part
   }
+}
+
+pub fn Line.named_parts(self) -> List<PartId> {
+  claim every part: PartId { result.has(part) == @names(part) }
 
   var parts = @standard.named_parts()
   for _, variation in @variations {
-    invariant every part: PartId, buyer: BuyerId, date: Date {
-      if @holds(part, buyer, date) and not _rest.has(buyer) { parts.has(part) }
+    invariant every part: PartId {
+      parts.has(part)
+        == (@standard.names(part)
+          or any buyer, done in @variations { not _rest.has(buyer) and done.names(part) })
     }
 
     parts.append(variation.named_parts())
   }
 
+  proof named_by_a_timeline(self)
   parts
 }
 
@@ -160,4 +169,33 @@ proof fn timelines_give_latest(line: Line, buyer: BuyerId, date: Date) {
   if date > first_date { timelines_give_latest(line, buyer, date - 1) }
   timeline.carries_on(line.standard, date)
   if line.variations.get(buyer) is some(variation) { timeline.carries_on(variation, date) }
+}
+
+proof fn named_by_a_timeline(line: Line) {
+  claim every part: PartId {
+    line.names(part)
+      == (line.standard.names(part)
+        or any _, variation in line.variations { variation.names(part) })
+  }
+
+  prove every from: Int { line.entry(none, from) == line.standard.entry(from) }
+  prove every buyer, variation in line.variations {
+    every from: Int { line.entry(buyer, from) == variation.entry(from) }
+  }
+}
+
+pub proof fn held_is_named(line: Line, part: PartId, buyer: BuyerId, date: Date) {
+  require line.holds(part, buyer, date)
+  claim line.names(part)
+
+  latest_is_an_entry(line, buyer, date)
+  latest_is_an_entry(line, none, date)
+}
+
+pub proof fn latest_is_an_entry(line: Line, buyer: BuyerId?, date: Int) {
+  claim line.latest(buyer, date) is :standard
+    or any from: Int { line.entry(buyer, from) == line.latest(buyer, date) }
+  decreases date
+
+  if date >= first_date { latest_is_an_entry(line, buyer, date - 1) }
 }

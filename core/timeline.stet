@@ -73,9 +73,22 @@ pub fn Timeline.standard_dates(self) -> Dates {
   found
 }
 
+pub spec fn Timeline.names(self, part: PartId) -> Bool {
+  any from: Int {
+    @entry(from) is some(:component(amount)) and amount.part == part
+  }
+}
+
 pub fn Timeline.named_parts(self) -> List<PartId> {
+  claim every part: PartId { result.has(part) == @names(part) }
   claim every date: Date {
     if @on(date) is :component(amount) { result.has(amount.part) }
+  }
+
+  prove every step in @steps {
+    if step.content is :component(amount) {
+      @entry(step.from) == step.content and @names(amount.part)
+    }
   }
 
   @steps.filter_map(step => if step.content is :component(amount) { amount.part } else { none })

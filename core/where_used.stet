@@ -14,15 +14,13 @@ spec fn Users.lists(self, part: PartId, assembly: PartId) -> Bool {
   @assemblies.get(part) is some(users) and users.has(assembly)
 }
 
-// Whether the assembly is listed for each part that goes into it.
-spec fn Users.knows(self, assembly: PartId, item: Item) -> Bool {
-  every part: PartId, buyer: BuyerId, date: Date {
-    if item.holds(part, buyer, date) { @lists(part, assembly) }
-  }
+// Whether the assembly is listed for just the parts that it names, and so for none if it's gone.
+pub spec fn Users.knows(self, assembly: PartId, item: Item?) -> Bool {
+  every part: PartId { @lists(part, assembly) == (item?.names(part) else false) }
 }
 
 pub spec fn Users.knows_all(self, items: Items) -> Bool {
-  every assembly, item in items { @knows(assembly, item) }
+  every assembly: PartId { @knows(assembly, items.get(assembly)) }
 }
 
 spec fn Users.differs_only_for(self, before: Users, assembly: PartId) -> Bool {
@@ -64,21 +62,29 @@ fn Users.above(self, part: PartId) -> List<PartId> {
 }
 
 pub fn Users.record(edit self, assembly: PartId, item: Item) {
+  proved require @knows(assembly, none)
   claim @knows(assembly, item) and @differs_only_for(old self, assembly)
 
   parts = item.named_parts()
   for at, part in parts {
     invariant @differs_only_for(old self, assembly)
-    invariant every done in parts[..at] { @lists(done, assembly) }
+    invariant every id: PartId { @lists(id, assembly) == parts[..at].has(id) }
 
     @assemblies.get_or_insert(part, Set()).add(assembly)
   }
 }
 
 pub fn Users.forget(edit self, assembly: PartId, item: Item) {
-  claim @differs_only_for(old self, assembly)
+  proved require @knows(assembly, item)
+  claim @knows(assembly, none) and @differs_only_for(old self, assembly)
 
-  for part in item.named_parts() {
+  parts = item.named_parts()
+  for at, part in parts {
+    invariant @differs_only_for(old self, assembly)
+    invariant every id: PartId {
+      @lists(id, assembly) == (item.names(id) and not parts[..at].has(id))
+    }
+
     edit users = @assemblies.get(part) else continue
     users.swap_remove(assembly)
     if users.is_empty() { @assemblies.swap_remove(part) }
