@@ -29,6 +29,11 @@ export fn Bom.new() -> Bom { Bom { items: Map(), users: Users.new() } }
 // entry names it. Only the end result has to be free of loops.
 export fn Bom.apply(edit self, edits: [Edit]) fails Problem {
   claim if fails { identical(self, old self) }
+  claim if fails problem {
+    problem is :contains_itself(_) or editing.have_fault(problem, @items, edits)
+  }
+
+  claim if succeeds { editing.are_faultless(old @items, edits) }
   claim if succeeds { editing.are_made(@items, old @items, edits) }
 
   // On a changeover date I get the new part in place of the old.
@@ -47,9 +52,13 @@ export fn Bom.apply(edit self, edits: [Edit]) fails Problem {
 }
 
 fn checked_changes(items: Items, edits: [Edit]) -> Items fails Problem {
+  proved require item.is_closed(items)
   claim if succeeds { Draft { saved: items, changed: result }.has_made(edits) }
-  claim if succeeds and item.is_closed(items) {
-    Draft { saved: items, changed: result }.is_closed()
+  claim if succeeds { Draft { saved: items, changed: result }.is_closed() }
+
+  claim if succeeds { editing.are_faultless(items, edits) }
+  claim if fails problem {
+    problem is :contains_itself(_) or editing.have_fault(problem, items, edits)
   }
 
   claim if succeeds { loops.adds_no_loop(Draft { saved: items, changed: result }) }

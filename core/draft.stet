@@ -1,7 +1,7 @@
 // Works out what a list of edits would do. It copies only the items that they touch, and leaves the
 // originals alone, so a refused edit has nothing to undo.
 
-import ./editing { entry_after, entry_in, moved_key, part_after }
+import ./editing { entry_after, entry_in, is_fault, moved_key, part_after }
 import ./item { Item, Items }
 import ./terms {
   BuyerId, Content, Edit, Entry, EntryKey, Part, PartId, Problem, Reschedule, read_date,
@@ -32,6 +32,10 @@ spec fn Draft.defines_named_parts(self) -> Bool {
   }
 }
 
+spec fn Draft.has_entries(self, id: PartId) -> Bool {
+  any key: EntryKey { key.assembly == id and @entry(key) is not none }
+}
+
 spec fn Draft.differs_only_at(self, before: Draft, key: EntryKey) -> Bool {
   identical(@saved, before.saved)
     and (every id: PartId { @part(id) == before.part(id) })
@@ -40,22 +44,19 @@ spec fn Draft.differs_only_at(self, before: Draft, key: EntryKey) -> Bool {
 
 // Returns the new version of each item that the edits touch.
 pub fn changed_items(items: Items, edits: [Edit]) -> Items fails Problem {
+  proved require item.is_closed(items)
   claim if succeeds { Draft { saved: items, changed: result }.has_made(edits) }
-  claim if succeeds and item.is_closed(items) {
-    Draft { saved: items, changed: result }.is_closed()
-  }
+  claim if succeeds { editing.are_faultless(items, edits) }
+  claim if fails problem { editing.have_fault(problem, items, edits) }
+  claim if succeeds { Draft { saved: items, changed: result }.is_closed() }
 
   var draft = Draft { saved: items, changed: Map() }
   for at, change in edits {
     invariant identical(draft.saved, items) and draft.has_made(edits[..at])
-    invariant if item.is_closed(items) { draft.defines_named_parts() }
+    invariant editing.are_faultless(items, edits[..at])
+    invariant draft.defines_named_parts()
 
-    match change {
-      :define(part) => draft.define(part)
-      :put(entry) => draft.put(entry)
-      :erase(key) => _ = draft.erase(key)
-      :reschedule(move) => draft.reschedule(move)
-    }
+    draft.make(change)
   }
 
   prove every id: PartId, line: Int, buyer: BuyerId?, from: Int {
@@ -84,12 +85,39 @@ fn Draft.item(edit self, id: PartId) -> edit Item fails Problem {
   @changed[id]
 }
 
+fn Draft.make(edit self, change: Edit) fails Problem {
+  proved require @defines_named_parts()
+  claim every earlier: List<Edit> {
+    if (old self).has_made(earlier) {
+      (if fails problem { is_fault(problem, old @saved, earlier, change) })
+        and (if succeeds {
+          every problem: Problem { not is_fault(problem, old @saved, earlier, change) }
+        })
+    }
+  }
+
+  match change {
+    :define(part) => @define(part)
+    :put(entry) => @put(entry)
+    :erase(key) => _ = @erase(key)
+    :reschedule(move) => @reschedule(move)
+  }
+}
+
 fn Draft.define(edit self, part: Part) fails Problem {
   claim identical(@saved, old @saved)
   claim if succeeds {
     (every id: PartId {
       @part(id) == if id == part.id { part } else { (old self).part(id) }
     }) and every key: EntryKey { @entry(key) == (old self).entry(key) }
+  }
+
+  claim fails == (part.source is :bought and (old self).has_entries(part.id))
+  claim if fails { fails :bought_with_lines(part.id) }
+
+  prove every line: Int, buyer: BuyerId?, from: Int {
+    @get(part.id)?.entry(line, buyer, from)
+      == @entry(EntryKey { assembly: part.id, line, buyer, from })
   }
 
   if not @has(part.id) {

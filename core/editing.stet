@@ -1,7 +1,7 @@
 // What a list of edits should do, in terms of parts and entries alone. Only claims use this.
 
 import ./item { Item, Items }
-import ./terms { Content, Edit, EntryKey, Part, PartId, Reschedule }
+import ./terms { Content, Edit, Entry, EntryKey, Part, PartId, Problem, Reschedule, is_date }
 
 pub spec fn entry_in(item: Item?, key: EntryKey) -> Content? {
   item?.entry(key.line, key.buyer, key.from)
@@ -35,4 +35,55 @@ pub spec fn are_made(after: Items, before: Items, edits: [Edit]) -> Bool {
     and every key: EntryKey {
       entry_in(after.get(key.assembly), key) == entry_after(before, edits, key)
     }
+}
+
+// Whether this is a true reason to refuse an edit that follows the `earlier` ones.
+pub spec fn is_fault(problem: Problem, items: Items, earlier: [Edit], change: Edit) -> Bool {
+  match change {
+    :define(part) => problem == :bought_with_lines(part.id)
+      and part.source is :bought
+      and any key: EntryKey {
+        key.assembly == part.id and entry_after(items, earlier, key) is not none
+      }
+    :put(entry) => is_fault_of_entry(problem, items, earlier, entry)
+    :erase(key) => is_fault_of_key(problem, items, earlier, key)
+    :reschedule(move) => is_fault_of_key(problem, items, earlier, move.key) or match problem {
+      :bad_date(number) => number == move.to and not is_date(number)
+      :date_taken(key) =>
+        key == moved_key(move) and key != move.key and entry_after(items, earlier, key) is not none
+      else => false
+    }
+  }
+}
+
+spec fn is_fault_of_entry(problem: Problem, items: Items, earlier: [Edit], entry: Entry) -> Bool {
+  match problem {
+    :bad_date(number) => number == entry.key.from and not is_date(number)
+    :unknown_part(id) => part_after(items, earlier, id) is none
+      and (id == entry.key.assembly or (entry.content is :component(amount) and amount.part == id))
+    :bad_quantity(amount) => entry.content == :component(amount) and amount.quantity < 1
+    :needs_buyer(key) => key == entry.key and key.buyer is none and entry.content is :standard
+    :bought_with_lines(id) =>
+      id == entry.key.assembly and part_after(items, earlier, id)?.source == :bought
+    else => false
+  }
+}
+
+spec fn is_fault_of_key(problem: Problem, items: Items, earlier: [Edit], key: EntryKey) -> Bool {
+  match problem {
+    :bad_date(number) => number == key.from and not is_date(number)
+    :unknown_part(id) => id == key.assembly and part_after(items, earlier, id) is none
+    :unknown_entry(unknown) => unknown == key and entry_after(items, earlier, key) is none
+    else => false
+  }
+}
+
+pub spec fn have_fault(problem: Problem, items: Items, edits: [Edit]) -> Bool {
+  any at, change in edits { is_fault(problem, items, edits[..at], change) }
+}
+
+pub spec fn are_faultless(items: Items, edits: [Edit]) -> Bool {
+  every at, change in edits {
+    every problem: Problem { not is_fault(problem, items, edits[..at], change) }
+  }
 }
