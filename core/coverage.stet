@@ -1,11 +1,12 @@
 // A set of buyers and dates, such as those for which a drawer has a steel handle. A search that
 // carries these answers for every buyer and date in one pass.
 
-import ./dates { Dates, Span }
+import ./dates { Dates, Span, no_end }
 import ./terms { BuyerId, Date }
 
 // Only the buyers whose dates differ from the standard ones are listed, so two equal sets are `==`.
 pub type Coverage { pub readonly standard: Dates, pub readonly exceptions: Map<BuyerId, Dates> }
+  claim every _, dates in @exceptions { dates != @standard }
 
 pub spec fn Coverage.has(self, buyer: BuyerId, date: Date) -> Bool { @dates_of(buyer).has(date) }
 
@@ -37,10 +38,12 @@ pub fn Coverage.dates_of(self, buyer: BuyerId) -> read Dates {
 }
 
 pub fn Coverage.is_empty(self) -> Bool {
-  claim if result {
-    every buyer: BuyerId {
-      every date: Date { not @has(buyer, date) }
-    }
+  claim result == every buyer: BuyerId, date: Date { not @has(buyer, date) }
+
+  proof someone_is_standard(self)
+  prove every span in @standard.spans { @standard.has(span.from) }
+  prove every buyer, dates in @exceptions {
+    every span in dates.spans { @has(buyer, span.from) }
   }
 
   @standard.is_empty() and @exceptions.is_empty()
@@ -48,6 +51,12 @@ pub fn Coverage.is_empty(self) -> Bool {
 
 // Returns a buyer and a date in the set. The buyer is none if the standard design has that date.
 pub fn Coverage.example(self) -> (BuyerId?, Date)? {
+  claim (result is none) == @is_empty()
+  claim if result is some((named, date)) {
+    any buyer: BuyerId { (named is none or named == buyer) and @has(buyer, date) }
+  }
+
+  proof someone_is_standard(self)
   if @standard.spans.first() is some(span) { return (none, span.from) }
   for buyer, dates in @exceptions {
     if dates.spans.first() is some(span) { return (buyer, span.from) }
@@ -58,11 +67,13 @@ pub fn Coverage.example(self) -> (BuyerId?, Date)? {
 
 // Returns the first date from which no buyer is covered, counting from `start`.
 pub fn Coverage.end(self, start: Date) -> Int {
-  claim result >= start
+  claim start <= result <= no_end
+  claim result == start or any buyer: BuyerId { @has(buyer, result - 1) }
   claim every buyer: BuyerId, date: Date {
     if @has(buyer, date) { date < result }
   }
 
+  proof someone_is_standard(self)
   var end = @standard.end(start)
   for _, dates in @exceptions { end = max(end, dates.end(start)) }
 
@@ -139,4 +150,14 @@ fn Coverage.buyers_with(self, other: Coverage) -> List<BuyerId> {
   }
 
   @exceptions.keys() + other.exceptions.keys().filter(buyer => not @exceptions.has(buyer))
+}
+
+// There are more numbers for buyers than a Map has room for.
+proof fn someone_is_standard(coverage: Coverage) {
+  claim any buyer: BuyerId { not coverage.exceptions.has(buyer) }
+
+  numbers = range_list(0, coverage.exceptions.size + 1)
+  if every number in numbers { coverage.exceptions.has(BuyerId(number)) } {
+    pigeonhole(numbers, number => BuyerId(number), coverage.exceptions.keys())
+  }
 }

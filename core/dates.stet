@@ -36,16 +36,15 @@ pub fn Dates.of(span: Span) -> Dates {
 }
 
 pub fn Dates.is_empty(self) -> Bool {
-  claim if result {
-    every date: Date { not @has(date) }
-  }
+  claim result == every date: Date { not @has(date) }
 
+  prove every span in @spans { @has(span.from) }
   @spans.is_empty()
 }
 
 // Returns the first date that's past all of these, counting from `start`.
 pub fn Dates.end(self, start: Date) -> Int {
-  claim result >= start
+  claim start <= result <= no_end and (result == start or @has(result - 1))
   claim every date: Date {
     if @has(date) { date < result }
   }

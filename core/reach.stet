@@ -13,6 +13,44 @@ pub spec fn reaches(reach: Reach, id: PartId, buyer: BuyerId, date: Date) -> Boo
   reach.get(id) is some(coverage) and coverage.has(buyer, date)
 }
 
+// A list of parts that may be of any length.
+pub spec data Path { parts: List<PartId> }
+
+pub spec fn is_path(network: Network, parts: [PartId], buyer: BuyerId, date: Date) -> Bool {
+  every i in 1..parts.size {
+    network.get(parts[i - 1]) is some(outgoing) and links.leads_to(outgoing, parts[i], buyer, date)
+  }
+}
+
+pub spec fn is_reachable(
+  network: Network,
+  starts: [PartId],
+  id: PartId,
+  buyer: BuyerId,
+  date: Date,
+) -> Bool {
+  opaque
+
+  any path: Path {
+    path.parts.last() == id
+      and starts.has(path.parts[0])
+      and is_path(network, path.parts, buyer, date)
+  }
+}
+
+// Whether every part has a path to it, for all that it's reached for.
+spec fn is_justified(reach: Reach, network: Network, starts: [PartId], scope: Coverage) -> Bool {
+  every id: PartId, buyer: BuyerId, date: Date {
+    if reaches(reach, id, buyer, date) {
+      scope.has(buyer, date) and is_reachable(network, starts, id, buyer, date)
+    }
+  }
+}
+
+spec fn is_tidy(reach: Reach, network: Network) -> Bool {
+  every id, coverage in reach { network.has(id) and not coverage.is_empty() }
+}
+
 // Whether following this part's links would reach nothing new.
 pub spec fn is_settled(reach: Reach, id: PartId, outgoing: [Link]) -> Bool {
   every link in outgoing {
@@ -43,37 +81,70 @@ spec fn has_grown(reach: Reach, before: Reach, grown: Set<PartId>) -> Bool {
 // Follows links from the starting parts, for the buyers and dates in `scope`. A part is visited
 // again whenever it's reached for more of them.
 pub fn spread(network: Network, starts: [PartId], scope: Coverage) -> Reach {
-  claim has_starts(result, starts, scope)
+  proved require links.is_closed(network) and not scope.is_empty()
+  proved require every start in starts { network.has(start) }
+  claim every id: PartId, buyer: BuyerId, date: Date {
+    reaches(result, id, buyer, date)
+      == (scope.has(buyer, date) and is_reachable(network, starts, id, buyer, date))
+  }
+
+  claim is_tidy(result, network) and has_starts(result, starts, scope)
   claim every id, outgoing in network { is_settled(result, id, outgoing) }
 
+  proof starts_are_reachable(network, starts)
   var reach = Map.of(starts, start => (start, scope)), waiting = Set.of(starts)
   while not waiting.is_empty() {
     invariant has_starts(reach, starts, scope)
+    invariant is_justified(reach, network, starts, scope) and is_tidy(reach, network)
+    invariant every id in waiting { reach.has(id) }
     invariant every id, outgoing in network { waiting.has(id) or is_settled(reach, id, outgoing) }
 
     var grown = Set<PartId>()
     for next in waiting {
       invariant has_starts(reach, starts, scope)
+      invariant is_justified(reach, network, starts, scope) and is_tidy(reach, network)
+      invariant (every id in waiting { reach.has(id) }) and every id in grown { reach.has(id) }
       invariant every id, outgoing in network {
         _rest.has(id) or grown.has(id) or is_settled(reach, id, outgoing)
       }
 
+      proof links_extend_paths(network, starts, next)
       follow(edit reach, next, network[next], edit grown)
     }
 
     waiting = grown
   }
 
+  proof paths_are_followed(network, starts, scope, reach)
   reach
+}
+
+// Whether all that `reach` has and `before` didn't comes from following these links of a part.
+spec fn has_followed(reach: Reach, before: Reach, id: PartId, outgoing: [Link]) -> Bool {
+  (every other, _ in before { reach.has(other) })
+    and (every other, coverage in reach {
+      identical(before.get(other), coverage)
+        or (not coverage.is_empty() and any link in outgoing { link.to == other })
+    })
+    and every other: PartId, buyer: BuyerId, date: Date {
+      if reaches(reach, other, buyer, date) and not reaches(before, other, buyer, date) {
+        reaches(before, id, buyer, date) and links.leads_to(outgoing, other, buyer, date)
+      }
+    }
 }
 
 // Follows one part's links, and adds the parts that they reach for more than before to `grown`.
 fn follow(edit reach: Reach, id: PartId, outgoing: [Link], edit grown: Set<PartId>) {
+  proved require reach.has(id)
   claim has_grown(reach, old reach, grown) and every other in old grown { grown.has(other) }
   claim grown.has(id) or is_settled(reach, id, outgoing)
+  claim has_followed(reach, old reach, id, outgoing)
+  claim every other in grown { (old grown).has(other) or reach.has(other) }
 
   here = copy reach[id]
   for at, link in outgoing {
+    invariant has_followed(reach, old reach, id, outgoing)
+    invariant every other in grown { (old grown).has(other) or reach.has(other) }
     invariant every done in outgoing[..at] {
       every buyer: BuyerId, date: Date {
         if here.has(buyer, date) and done.coverage.has(buyer, date) {
@@ -97,10 +168,97 @@ fn widen(edit reach: Reach, id: PartId, more: Coverage) -> Bool {
     reaches(reach, id, buyer, date) == reaches(old reach, id, buyer, date)
   }
 
+  claim every other: PartId {
+    if result and other == id {
+      reach.get(id) is some(coverage) and not coverage.is_empty()
+    } else {
+      identical(reach.get(other), (old reach).get(other))
+    }
+  }
+
   if more.is_empty() { return false }
   edit known = reach.get_or_insert(id, Coverage.empty())
   wider = known.union(more)
   if wider == known { return false }
   known = wider
   true
+}
+
+proof fn starts_are_reachable(network: Network, starts: [PartId]) {
+  claim every start in starts {
+    every buyer: BuyerId, date: Date { is_reachable(network, starts, start, buyer, date) }
+  } by {
+    path_reaches_its_end(network, starts, Path { parts: [start] }, buyer, date)
+  }
+}
+
+pub proof fn path_reaches_its_end(
+  network: Network,
+  starts: [PartId],
+  path: Path,
+  buyer: BuyerId,
+  date: Date,
+) {
+  require path.parts.size > 0
+    and starts.has(path.parts[0])
+    and is_path(network, path.parts, buyer, date)
+  claim is_reachable(network, starts, path.parts[path.parts.size - 1], buyer, date)
+}
+
+proof fn links_extend_paths(network: Network, starts: [PartId], id: PartId) {
+  require network.has(id)
+  claim every to: PartId, buyer: BuyerId, date: Date {
+    if is_reachable(network, starts, id, buyer, date)
+        and links.leads_to(network[id], to, buyer, date) {
+      is_reachable(network, starts, to, buyer, date)
+    }
+  } by {
+    prove every path: Path {
+      if path.parts.last() == id
+          and starts.has(path.parts[0])
+          and is_path(network, path.parts, buyer, date) {
+        is_reachable(network, starts, to, buyer, date)
+      }
+    } by {
+      path_reaches_its_end(network, starts, Path { parts: path.parts + [to] }, buyer, date)
+    }
+  }
+}
+
+proof fn paths_are_followed(network: Network, starts: [PartId], scope: Coverage, reach: Reach) {
+  require has_starts(reach, starts, scope)
+  require every id, outgoing in network { is_settled(reach, id, outgoing) }
+  claim every id: PartId, buyer: BuyerId, date: Date {
+    if scope.has(buyer, date) and is_reachable(network, starts, id, buyer, date) {
+      reaches(reach, id, buyer, date)
+    }
+  } by {
+    prove every path: Path {
+      if path.parts.last() == id
+          and starts.has(path.parts[0])
+          and is_path(network, path.parts, buyer, date) {
+        reaches(reach, id, buyer, date)
+      }
+    } by {
+      path_is_followed(network, reach, path.parts, path.parts.size - 1, buyer, date)
+    }
+  }
+}
+
+proof fn path_is_followed(
+  network: Network,
+  reach: Reach,
+  parts: [PartId],
+  at: Int,
+  buyer: BuyerId,
+  date: Date,
+) {
+  require every id, outgoing in network { is_settled(reach, id, outgoing) }
+  require 0 <= at < parts.size
+    and is_path(network, parts, buyer, date)
+    and reaches(reach, parts[0], buyer, date)
+  claim reaches(reach, parts[at], buyer, date)
+  decreases at
+
+  if at > 0 { path_is_followed(network, reach, parts, at - 1, buyer, date) }
 }

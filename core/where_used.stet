@@ -100,7 +100,7 @@ spec fn is_rising(items: Items, parts: [PartId], buyer: BuyerId, date: Date) -> 
 
 // Returns the products that the part goes into, for some buyer and date in `scope`.
 pub fn products(items: Items, users: Users, part: PartId, scope: Coverage) -> List<PartId> {
-  proved require users.knows_all(items)
+  proved require users.knows_all(items) and not scope.is_empty()
 
   // No product that uses the part is missed.
   claim every parts: List<PartId>, buyer: BuyerId, date: Date {
@@ -140,13 +140,14 @@ spec fn links_up_to(network: Network, assembly: PartId, item: Item) -> Bool {
 // Returns the part and all that it goes into, with links from each component to its assemblies.
 fn above(items: Items, users: Users, part: PartId) -> Network {
   proved require users.knows_all(items)
-  claim result.has(part)
+  claim result.has(part) and links.is_closed(result)
   claim every assembly, item in items { links_up_to(result, assembly, item) }
 
   parts = users.above(part)
   var network = Map.of(parts, id => (id, List<Link>()))
   for at, assembly in parts {
     invariant every id: PartId { network.has(id) == parts.has(id) }
+    invariant links.is_closed(network)
     invariant every done in parts[..at] {
       items.has(done) and links_up_to(network, done, items[done])
     }
@@ -159,10 +160,12 @@ fn above(items: Items, users: Users, part: PartId) -> Network {
 
 // Turns an assembly's links around, for those of its components that are in the network.
 fn add_reversed(edit network: Network, assembly: PartId, downward: [Link]) {
-  claim has_reversed(network, old network, assembly, downward)
+  proved require network.has(assembly) and links.is_closed(network)
+  claim has_reversed(network, old network, assembly, downward) and links.is_closed(network)
 
   for at, link in downward {
     invariant has_reversed(network, old network, assembly, downward[..at])
+      and links.is_closed(network)
 
     edit upward = network.get(link.to) else continue
     upward.push(Link { to: assembly, coverage: link.coverage })
