@@ -1,7 +1,6 @@
 // A nested bill of materials with buyer variations and dated changeovers, for a C program to call.
 
 import ./core/changeovers
-import ./core/coverage { Coverage }
 import ./core/dates { Span }
 import ./core/draft { Draft }
 import ./core/editing
@@ -11,7 +10,7 @@ import ./core/orders
 import ./core/stranding
 import ./core/substitution { Substitution }
 import ./core/terms {
-  Amount, BuyerId, Edit, Entry, Need, Part, PartId, Problem, Stranded, read_date,
+  Amount, BuyerId, Edit, Entry, Need, Part, PartId, Problem, Stranded, is_date, read_date,
 }
 import ./core/where_used { Users }
 
@@ -150,11 +149,18 @@ export fn Bom.products_using(
   first: Int,
   last: Int,
 ) -> List<PartId> fails Problem {
+  // No product that uses the part is missed, and no other is listed.
+  claim if succeeds {
+    where_used.are_products_using(result, @items, part, buyer, first, last)
+  }
+
+  claim succeeds == (@items.has(part) and is_date(first) and is_date(last) and first <= last)
+
   if not @items.has(part) { fail :unknown_part(part) }
   from = read_date(first)
   until = read_date(last) + 1
   if until <= from { fail :backward_period }
-  where_used.products(@items, @users, part, Coverage.of(buyer, Span { from, until }))
+  where_used.products(@items, @users, part, buyer, Span { from, until })
 }
 
 // Returns the edits that would put `new_part` in place of `old_part` from a date, in the same

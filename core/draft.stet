@@ -10,6 +10,9 @@ import ./terms {
 // The saved items, as they would be with the changed ones in their place.
 pub data Draft { saved: read Items, changed: Items }
 
+// The saved items as they are.
+pub fn Draft.of(saved: Items) -> Draft { Draft { saved, changed: Map() } }
+
 spec fn Draft.part(self, id: PartId) -> Part? { @get(id)?.part(id) }
 spec fn Draft.entry(self, key: EntryKey) -> Content? { entry_in(@get(key.assembly), key) }
 
@@ -50,7 +53,7 @@ pub fn changed_items(items: Items, edits: [Edit]) -> Items fails Problem {
   claim if fails problem { editing.have_fault(problem, items, edits) }
   claim if succeeds { Draft { saved: items, changed: result }.is_closed() }
 
-  var draft = Draft { saved: items, changed: Map() }
+  var draft = Draft.of(items)
   for at, change in edits {
     invariant identical(draft.saved, items) and draft.has_made(edits[..at])
     invariant editing.are_faultless(items, edits[..at])

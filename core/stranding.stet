@@ -28,7 +28,7 @@ pub fn find(draft: Draft, today: Date, stock: [Amount]) -> List<Stranded> fails 
   }
 
   on_hand = amounts.totals(stock)
-  before = uses(Draft { saved: draft.saved, changed: Map() }, today)
+  before = uses(Draft.of(draft.saved), today)
   after = uses(draft, today)
 
   var stranded = List<Stranded>()

@@ -1,9 +1,12 @@
 // Finds the products that use a part, by searching upward from it.
 
+import ./branches { is_product, is_within }
 import ./coverage { Coverage }
+import ./dates { Span }
+import ./draft { Draft }
 import ./item { Item, Items }
 import ./links { Link, Network }
-import ./reach { Reach }
+import ./reach { Path }
 import ./terms { BuyerId, Date, PartId }
 
 // For each part, the assemblies that name it in some entry. With this a search needn't read the
@@ -46,9 +49,19 @@ fn Users.above(self, part: PartId) -> List<PartId> {
     }
   }
 
+  claim every id in result {
+    id == part or any below: PartId { @lists(below, id) }
+  }
+
   var found = Set<PartId>(), waiting: List<PartId> = [part]
   while waiting.pop() is some(next) {
     invariant found.has(part) or waiting.has(part)
+    invariant every id: PartId {
+      if found.has(id) or waiting.has(id) {
+        id == part or any below: PartId { @lists(below, id) }
+      }
+    }
+
     invariant every id in found {
       every assembly: PartId {
         if @lists(id, assembly) { found.has(assembly) or waiting.has(assembly) }
@@ -91,65 +104,90 @@ pub fn Users.forget(edit self, assembly: PartId, item: Item) {
   }
 }
 
-// Whether each of these parts goes into the next.
-spec fn is_rising(items: Items, parts: [PartId], buyer: BuyerId, date: Date) -> Bool {
-  every i in 1..parts.size {
-    items.get(parts[i]) is some(item) and item.holds(parts[i - 1], buyer, date)
+// Whether these are just the products that the part goes into, from `first` through `last`, for one
+// buyer or else for any. Each is there once, in order.
+pub spec fn are_products_using(
+  found: [PartId],
+  items: Items,
+  part: PartId,
+  buyer: BuyerId?,
+  first: Int,
+  last: Int,
+) -> Bool {
+  (every i in 1..found.size { found[i - 1] < found[i] }) and every id: PartId {
+    found.has(id)
+      == (id != part and is_product(Draft.of(items), id) and any other: BuyerId, date: Date {
+        (buyer is none or buyer == other)
+          and first <= date <= last
+          and is_within(Draft.of(items), part, id, other, date)
+      })
   }
 }
 
-// Returns the products that the part goes into, for some buyer and date in `scope`.
-pub fn products(items: Items, users: Users, part: PartId, scope: Coverage) -> List<PartId> {
-  proved require users.knows_all(items) and not scope.is_empty()
-
-  // No product that uses the part is missed.
-  claim every parts: List<PartId>, buyer: BuyerId, date: Date {
-    if parts.first() == part and scope.has(buyer, date) and is_rising(items, parts, buyer, date) {
-      every id in parts {
-        if id != part and items.get(id)?.is_product == true { result.has(id) }
-      }
-    }
-  }
+// Returns the products that the part goes into during a period, for one buyer or else for any.
+pub fn products(
+  items: Items,
+  users: Users,
+  part: PartId,
+  buyer: BuyerId?,
+  period: Span,
+) -> List<PartId> {
+  proved require users.knows_all(items) and items.has(part)
+  claim are_products_using(result, items, part, buyer, period.from, period.until - 1)
 
   network = above(items, users, part)
+  scope = Coverage.of(buyer, period)
+  prove scope.has(buyer else BuyerId(0), period.from)
   reached = reach.spread(network, [part], scope)
-  prove every parts: List<PartId>, buyer: BuyerId, date: Date {
-    if parts.first() == part and scope.has(buyer, date) and is_rising(items, parts, buyer, date) {
-      every i in 0..parts.size { reached.has(parts[i]) }
-    }
-  } by {
-    prove every i in 0..parts.size { reached.has(parts[i]) } by {
-      branch_is_reached(items, network, reached, parts, i, buyer, date)
-    }
+  proof paths_are_branches(items, network, part)
+  prove every id: PartId {
+    reached.has(id) == any other: BuyerId, date: Date { reach.reaches(reached, id, other, date) }
   }
 
-  reached.keys().filter(id => id != part and items[id].is_product).sorted()
+  found = reached.keys().filter(id => id != part and items[id].is_product)
+  prove found.all_distinct(id => id)
+  in_order = found.sorted()
+  prove in_order.all_distinct(id => id)
+  prove every i in 1..in_order.size { in_order[i - 1] < in_order[i] }
+  in_order
 }
 
-// Whether each part of the network that goes into this assembly has a link up to it.
-spec fn links_up_to(network: Network, assembly: PartId, item: Item) -> Bool {
+// Whether each part's links lead to just those of these assemblies that it goes into.
+spec fn links_up_to(network: Network, items: Items, assemblies: [PartId]) -> Bool {
   every id, upward in network {
-    every buyer: BuyerId, date: Date {
-      if item.holds(id, buyer, date) {
-        network.has(assembly) and links.leads_to(upward, assembly, buyer, date)
-      }
+    every to: PartId, buyer: BuyerId, date: Date {
+      links.leads_to(upward, to, buyer, date)
+        == (assemblies.has(to) and items.get(to) is some(item) and item.holds(id, buyer, date))
+    }
+  }
+}
+
+// Whether each part's links lead to just the assemblies that it goes into.
+spec fn links_up(network: Network, items: Items) -> Bool {
+  every id, upward in network {
+    every to: PartId, buyer: BuyerId, date: Date {
+      links.leads_to(upward, to, buyer, date)
+        == (items.get(to) is some(item) and item.holds(id, buyer, date))
     }
   }
 }
 
 // Returns the part and all that it goes into, with links from each component to its assemblies.
 fn above(items: Items, users: Users, part: PartId) -> Network {
-  proved require users.knows_all(items)
-  claim result.has(part) and links.is_closed(result)
-  claim every assembly, item in items { links_up_to(result, assembly, item) }
+  proved require users.knows_all(items) and items.has(part)
+  claim result.has(part) and every id, _ in result { items.has(id) }
+  claim links.is_closed(result) and links_up(result, items)
 
   parts = users.above(part)
+  prove every id in parts { items.has(id) }
   var network = Map.of(parts, id => (id, List<Link>()))
   for at, assembly in parts {
     invariant every id: PartId { network.has(id) == parts.has(id) }
     invariant links.is_closed(network)
-    invariant every done in parts[..at] {
-      items.has(done) and links_up_to(network, done, items[done])
+    invariant links_up_to(network, items, parts[..at])
+
+    prove every to: PartId {
+      parts[..at + 1].has(to) == (parts[..at].has(to) or to == assembly)
     }
 
     add_reversed(edit network, assembly, links.of_item(items[assembly]))
@@ -187,24 +225,97 @@ spec fn has_reversed(
   }
 }
 
-proof fn branch_is_reached(
+// A path up from a part is a branch down to it, read backward.
+proof fn paths_are_branches(items: Items, network: Network, part: PartId) {
+  require links.is_closed(network) and links_up(network, items) and network.has(part)
+  claim every id: PartId, buyer: BuyerId, date: Date {
+    reach.is_reachable(network, [part], id, buyer, date)
+      == is_within(Draft.of(items), part, id, buyer, date)
+  } by {
+    prove every path: Path {
+      if path.parts.first() == part
+          and path.parts.last() == id
+          and reach.is_path(network, path.parts, buyer, date) {
+        is_within(Draft.of(items), part, id, buyer, date)
+      }
+    } by {
+      path_is_a_branch(items, network, path.parts, buyer, date)
+    }
+
+    prove every path: Path {
+      if path.parts.first() == id
+          and path.parts.last() == part
+          and branches.is_branch(Draft.of(items), path.parts, buyer, date) {
+        reach.is_reachable(network, [part], id, buyer, date)
+      }
+    } by {
+      branch_is_a_path(items, network, path.parts, buyer, date)
+    }
+  }
+}
+
+proof fn path_is_a_branch(
   items: Items,
   network: Network,
-  reached: Reach,
+  up: [PartId],
+  buyer: BuyerId,
+  date: Date,
+) {
+  require links_up(network, items) and up.size > 0 and reach.is_path(network, up, buyer, date)
+  claim is_within(Draft.of(items), up[0], up[up.size - 1], buyer, date)
+
+  down = up.reversed()
+  prove every i in 1..down.size {
+    items.get(down[i - 1]) is some(item) and item.holds(down[i], buyer, date)
+  } by {
+    at = up.size - i
+    prove down[i - 1] == up[at] and down[i] == up[at - 1]
+    prove links.leads_to(network[up[at - 1]], up[at], buyer, date)
+  }
+
+  branches.branch_joins_its_ends(Draft.of(items), Path { parts: down }, buyer, date)
+}
+
+proof fn branch_is_a_path(
+  items: Items,
+  network: Network,
+  down: [PartId],
+  buyer: BuyerId,
+  date: Date,
+) {
+  require links.is_closed(network) and links_up(network, items)
+  require down.size > 0 and network.has(down[down.size - 1])
+  require branches.is_branch(Draft.of(items), down, buyer, date)
+  claim reach.is_reachable(network, [down[down.size - 1]], down[0], buyer, date)
+
+  up = down.reversed()
+  prove every i in 1..up.size {
+    network.get(up[i - 1]) is some(upward) and links.leads_to(upward, up[i], buyer, date)
+  } by {
+    at = down.size - i
+    prove up[i - 1] == down[at] and up[i] == down[at - 1]
+    branch_is_in_network(items, network, down, at, buyer, date)
+  }
+
+  reach.path_reaches_its_end(network, [down[down.size - 1]], Path { parts: up }, buyer, date)
+}
+
+proof fn branch_is_in_network(
+  items: Items,
+  network: Network,
   parts: [PartId],
   at: Int,
   buyer: BuyerId,
   date: Date,
 ) {
-  require every assembly, item in items { links_up_to(network, assembly, item) }
-  require every id, upward in network { reach.is_settled(reached, id, upward) }
-  require 0 <= at < parts.size and is_rising(items, parts, buyer, date)
-  require network.has(parts[0]) and reach.reaches(reached, parts[0], buyer, date)
-  claim network.has(parts[at]) and reach.reaches(reached, parts[at], buyer, date)
-  decreases at
+  require links.is_closed(network) and links_up(network, items)
+  require 0 <= at < parts.size and branches.is_branch(Draft.of(items), parts, buyer, date)
+  require network.has(parts[parts.size - 1])
+  claim network.has(parts[at])
+  decreases parts.size - at
 
-  if at > 0 {
-    branch_is_reached(items, network, reached, parts, at - 1, buyer, date)
-    prove links.leads_to(network[parts[at - 1]], parts[at], buyer, date)
+  if at + 1 < parts.size {
+    branch_is_in_network(items, network, parts, at + 1, buyer, date)
+    prove links.leads_to(network[parts[at + 1]], parts[at], buyer, date)
   }
 }
