@@ -1,5 +1,6 @@
 // A nested bill of materials with buyer variations and dated changeovers, for a C program to call.
 
+import ./core/amounts
 import ./core/changeovers
 import ./core/dates { Span }
 import ./core/draft { Draft }
@@ -178,6 +179,25 @@ export fn Bom.substitution(self, old_part: PartId, new_part: PartId, from: Int) 
 // from `today` on. Edits that `apply` would refuse are refused here too.
 export fn Bom.stranded_by(self, edits: [Edit], today: Int, stock: [Amount]) -> List<Stranded>
     fails Problem {
+  claim if succeeds {
+    any changed: Items {
+      Draft { saved: @items, changed }.has_made(edits)
+        and stranding.are_all_stranded(result, Draft { saved: @items, changed }, today, stock)
+        and stranding.miss_nothing(result, Draft { saved: @items, changed }, today, stock)
+    }
+  }
+
+  claim if succeeds {
+    stranding.are_in_order(result) and is_date(today) and editing.are_faultless(@items, edits)
+  }
+
+  claim if fails problem {
+    problem is :contains_itself(_)
+      or editing.have_fault(problem, @items, edits)
+      or (problem == :bad_date(today) and not is_date(today))
+      or amounts.have_fault(problem, stock)
+  }
+
   changed = checked_changes(@items, edits)
   stranding.find(Draft { saved: @items, changed }, read_date(today), stock)
 }

@@ -9,7 +9,22 @@ pub spec fn total(amounts: [Amount], part: PartId) -> Int {
   amounts.sum(amount => if amount.part == part { amount.quantity } else { 0 })
 }
 
+pub spec fn have_fault(problem: Problem, amounts: [Amount]) -> Bool {
+  match problem {
+    :bad_quantity(amount) => amounts.has(amount) and amount.quantity < 0
+    :too_large(part) => any end in 0..=amounts.size {
+      total(amounts[..end], part) > Int.max_value()
+    }
+    else => false
+  }
+}
+
 pub fn totals(amounts: [Amount]) -> Totals fails Problem {
+  claim if fails problem { have_fault(problem, amounts) }
+  claim if succeeds {
+    every amount in amounts { amount.quantity >= 0 }
+  }
+
   claim if succeeds {
     every part: PartId { (result.get(part) else 0) == total(amounts, part) }
   }
@@ -22,6 +37,20 @@ pub fn totals(amounts: [Amount]) -> Totals fails Problem {
 // Adds each amount, multiplied by `times`.
 pub fn add_times(edit sums: Totals, amounts: [Amount], times: Quantity) fails Problem {
   claim if succeeds {
+    every amount in amounts { amount.quantity >= 0 }
+  }
+
+  claim if fails problem {
+    match problem {
+      :bad_quantity(amount) => amounts.has(amount) and amount.quantity < 0
+      :too_large(part) => any end in 0..=amounts.size {
+        ((old sums).get(part) else 0) + times * total(amounts[..end], part) > Int.max_value()
+      }
+      else => false
+    }
+  }
+
+  claim if succeeds {
     every part: PartId {
       (sums.get(part) else 0) == ((old sums).get(part) else 0) + times * total(amounts, part)
     }
@@ -32,6 +61,8 @@ pub fn add_times(edit sums: Totals, amounts: [Amount], times: Quantity) fails Pr
       (sums.get(part) else 0) == ((old sums).get(part) else 0) + times * total(amounts[..at], part)
     }
 
+    prove total(amounts[..at + 1], amount.part)
+      == total(amounts[..at], amount.part) + amount.quantity
     if amount.quantity < 0 { fail :bad_quantity(amount) }
     added = times.checked_mul(amount.quantity) else fail :too_large(amount.part)
     edit sum = sums.get_or_insert(amount.part, 0)

@@ -33,6 +33,7 @@ pub spec fn are_links_of(links: [Link], draft: Draft, id: PartId) -> Bool {
 
 // Returns the links of these parts, and of all that go into them for any buyer or date.
 pub fn below(draft: Draft, starts: [PartId]) -> Network {
+  proved require draft.is_closed() and every start in starts { draft.get(start) is not none }
   claim every start in starts { result.has(start) }
   claim is_closed(result)
   claim every id, links in result { are_links_of(links, draft, id) }

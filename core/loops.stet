@@ -37,6 +37,7 @@ pub spec fn adds_no_loop(draft: Draft) -> Bool {
 
 // A new loop has to pass through a changed item, so only the parts below those are searched.
 pub fn find(draft: Draft) -> Loop? {
+  proved require draft.is_closed()
   claim if result is none { adds_no_loop(draft) }
 
   network = links.below(draft, draft.changed.keys())

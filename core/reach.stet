@@ -52,7 +52,7 @@ spec fn is_tidy(reach: Reach, network: Network) -> Bool {
 }
 
 // Whether following this part's links would reach nothing new.
-pub spec fn is_settled(reach: Reach, id: PartId, outgoing: [Link]) -> Bool {
+spec fn is_settled(reach: Reach, id: PartId, outgoing: [Link]) -> Bool {
   every link in outgoing {
     every buyer: BuyerId, date: Date {
       if reaches(reach, id, buyer, date) and link.coverage.has(buyer, date) {
@@ -88,8 +88,7 @@ pub fn spread(network: Network, starts: [PartId], scope: Coverage) -> Reach {
       == (scope.has(buyer, date) and is_reachable(network, starts, id, buyer, date))
   }
 
-  claim is_tidy(result, network) and has_starts(result, starts, scope)
-  claim every id, outgoing in network { is_settled(result, id, outgoing) }
+  claim is_tidy(result, network)
 
   proof starts_are_reachable(network, starts)
   var reach = Map.of(starts, start => (start, scope)), waiting = Set.of(starts)

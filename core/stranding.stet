@@ -1,31 +1,64 @@
 // Finds the stock that a change would leave useless.
 
-import ./amounts
+import ./amounts { total }
+import ./branches { is_product, is_within }
 import ./coverage { Coverage }
 import ./dates { Span, no_end }
 import ./draft { Draft }
-import ./links { Network }
+import ./item
+import ./links
 import ./reach { Reach }
 import ./terms { Amount, BuyerId, Date, PartId, Problem, Stranded }
 
-// Whether these parts lead down from a product, with each going into the one before.
-spec fn is_product_branch(draft: Draft, parts: [PartId], buyer: BuyerId, date: Date) -> Bool {
-  parts.size > 0 and draft.get(parts[0])?.is_product == true and every i in 1..parts.size {
-    draft.get(parts[i - 1]) is some(item) and item.holds(parts[i], buyer, date)
+// Whether the part is a product or goes into one, for some buyer.
+spec fn is_used(draft: Draft, part: PartId, date: Date) -> Bool {
+  opaque
+
+  any product: PartId, buyer: BuyerId {
+    is_product(draft, product) and is_within(draft, part, product, buyer, date)
   }
 }
 
 spec fn is_useless(draft: Draft, part: PartId, from: Int) -> Bool {
-  every parts: List<PartId>, buyer: BuyerId, date: Date {
-    if date >= from and is_product_branch(draft, parts, buyer, date) { not parts.has(part) }
+  every date: Date { date < from or not is_used(draft, part, date) }
+}
+
+// Whether the part has a use on this date or later, and would have none after the change.
+spec fn loses_its_use(draft: Draft, part: PartId, from: Int) -> Bool {
+  is_useless(draft, part, from) and not is_useless(Draft.of(draft.saved), part, from)
+}
+
+// Stock that a product can still use is never called useless. A row has all of the part's stock,
+// and the earliest date.
+pub spec fn are_all_stranded(rows: [Stranded], draft: Draft, today: Int, stock: [Amount]) -> Bool {
+  every row in rows {
+    row.quantity > 0
+      and row.quantity == total(stock, row.part)
+      and loses_its_use(draft, row.part, row.from)
+      and (row.from == today
+        or (row.from > today and not is_useless(draft, row.part, row.from - 1)))
   }
 }
 
-pub fn find(draft: Draft, today: Date, stock: [Amount]) -> List<Stranded> fails Problem {
-  // Stock that a product can still use is never called useless.
-  claim if succeeds {
-    every row in result { is_useless(draft, row.part, row.from) }
+// I'm told of all stock that would lose its use, and the date that I'm given is never too late.
+pub spec fn miss_nothing(rows: [Stranded], draft: Draft, today: Int, stock: [Amount]) -> Bool {
+  every part: PartId, from: Date {
+    if from >= today and total(stock, part) > 0 and loses_its_use(draft, part, from) {
+      any row in rows { row.part == part and row.from <= from }
+    }
   }
+}
+
+pub spec fn are_in_order(rows: [Stranded]) -> Bool {
+  every i in 1..rows.size { rows[i - 1].part < rows[i].part }
+}
+
+pub fn find(draft: Draft, today: Date, stock: [Amount]) -> List<Stranded> fails Problem {
+  proved require draft.is_closed() and item.is_closed(draft.saved)
+  claim if succeeds { are_all_stranded(result, draft, today, stock) }
+  claim if succeeds { miss_nothing(result, draft, today, stock) }
+  claim if succeeds { are_in_order(result) }
+  claim if fails problem { amounts.have_fault(problem, stock) }
 
   on_hand = amounts.totals(stock)
   before = uses(Draft.of(draft.saved), today)
@@ -33,70 +66,71 @@ pub fn find(draft: Draft, today: Date, stock: [Amount]) -> List<Stranded> fails 
 
   var stranded = List<Stranded>()
   for part, quantity in on_hand {
-    invariant every row in stranded { is_useless(draft, row.part, row.from) }
+    invariant are_all_stranded(stranded, draft, today, stock)
+    invariant stranded.all_distinct(row => row.part)
+      and every row in stranded { not _rest.has(row.part) }
+    invariant every id: PartId, date: Date {
+      if not _rest.has(id)
+          and date >= today
+          and total(stock, id) > 0
+          and loses_its_use(draft, id, date) {
+        any row in stranded { row.part == id and row.from <= date }
+      }
+    }
 
     from = end_of_use(after, part, today)
-    if quantity > 0 and from < end_of_use(before, part, today) {
-      stranded.push(Stranded { part, quantity, from })
-    }
+    end = end_of_use(before, part, today)
+    proof ends_when_useless(after, draft, part, today, from)
+    proof ends_when_useless(before, Draft.of(draft.saved), part, today, end)
+    if quantity > 0 and from < end { stranded.push(Stranded { part, quantity, from }) }
   }
 
-  stranded.sorted_by(row => row.part)
+  in_order = stranded.sorted_by(row => row.part)
+  prove in_order.all_distinct(row => row.part)
+  in_order
+}
+
+spec fn has_uses(used: Reach, draft: Draft, today: Date) -> Bool {
+  opaque
+
+  every part: PartId, date: Date {
+    (any buyer: BuyerId { reach.reaches(used, part, buyer, date) })
+      == (date >= today and is_used(draft, part, date))
+  }
 }
 
 // Returns the buyers and dates for which each part is a product or goes into one.
 fn uses(draft: Draft, today: Date) -> Reach {
-  claim every parts: List<PartId>, buyer: BuyerId, date: Date {
-    if date >= today and is_product_branch(draft, parts, buyer, date) {
-      every part in parts { reach.reaches(result, part, buyer, date) }
-    }
-  }
+  proved require draft.is_closed()
+  claim has_uses(result, draft, today)
 
   products = draft.products()
   scope = Coverage.of(none, Span { from: today, until: no_end })
+  prove scope.has(BuyerId(0), today)
   network = links.below(draft, products)
-  used = reach.spread(network, products, scope)
-  prove every parts: List<PartId>, buyer: BuyerId, date: Date {
-    if date >= today and is_product_branch(draft, parts, buyer, date) {
-      every i in 0..parts.size { reach.reaches(used, parts[i], buyer, date) }
-    }
-  } by {
-    prove every i in 0..parts.size { reach.reaches(used, parts[i], buyer, date) } by {
-      branch_is_reached(draft, network, used, parts, i, buyer, date)
-    }
-  }
+  proof branches.paths_are_branches(draft, network, products)
+  reach.spread(network, products, scope)
+}
 
-  used
+spec fn is_end(used: Reach, part: PartId, today: Date, end: Int) -> Bool {
+  today <= end <= no_end
+    and (end == today or any buyer: BuyerId { reach.reaches(used, part, buyer, end - 1) })
+    and every buyer: BuyerId, date: Date {
+      if reach.reaches(used, part, buyer, date) { date < end }
+    }
 }
 
 fn end_of_use(used: Reach, part: PartId, today: Date) -> Int {
-  claim result >= today
-  claim every buyer: BuyerId, date: Date {
-    if reach.reaches(used, part, buyer, date) { date < result }
-  }
+  claim is_end(used, part, today, result)
 
   used.get(part)?.end(today) else today
 }
 
-proof fn branch_is_reached(
-  draft: Draft,
-  network: Network,
-  used: Reach,
-  parts: [PartId],
-  at: Int,
-  buyer: BuyerId,
-  date: Date,
-) {
-  require links.is_closed(network)
-  require every id, outgoing in network { links.are_links_of(outgoing, draft, id) }
-  require every id, outgoing in network { reach.is_settled(used, id, outgoing) }
-  require 0 <= at < parts.size and is_product_branch(draft, parts, buyer, date)
-  require network.has(parts[0]) and reach.reaches(used, parts[0], buyer, date)
-  claim network.has(parts[at]) and reach.reaches(used, parts[at], buyer, date)
-  decreases at
-
-  if at > 0 {
-    branch_is_reached(draft, network, used, parts, at - 1, buyer, date)
-    prove links.leads_to(network[parts[at - 1]], parts[at], buyer, date)
+proof fn ends_when_useless(used: Reach, draft: Draft, part: PartId, today: Date, end: Int) {
+  require has_uses(used, draft, today) and is_end(used, part, today, end)
+  claim every from: Int {
+    from < today or is_useless(draft, part, from) == (from >= end)
   }
+
+  prove end == today or is_used(draft, part, end - 1)
 }
