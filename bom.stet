@@ -29,9 +29,7 @@ export fn Bom.new() -> Bom { Bom { items: Map(), users: Users.new() } }
 // entry names it. Only the end result has to be free of loops.
 export fn Bom.apply(edit self, edits: [Edit]) fails Problem {
   claim if fails { identical(self, old self) }
-  claim if fails problem {
-    problem is :contains_itself(_) or editing.have_fault(problem, @items, edits)
-  }
+  claim if fails problem { is_reason_to_refuse(problem, @items, edits) }
 
   claim if succeeds { editing.are_faultless(old @items, edits) }
   claim if succeeds { editing.are_made(@items, old @items, edits) }
@@ -51,15 +49,22 @@ export fn Bom.apply(edit self, edits: [Edit]) fails Problem {
   put_all(edit @items, edit @users, changed)
 }
 
+// Whether one of the edits has this fault, or else their result has this loop.
+spec fn is_reason_to_refuse(problem: Problem, items: Items, edits: [Edit]) -> Bool {
+  :contains_itself(found) = problem else return editing.have_fault(problem, items, edits)
+  any changed: Items {
+    Draft { saved: items, changed }.has_made(edits)
+      and loops.is_real(found, Draft { saved: items, changed })
+  }
+}
+
 fn checked_changes(items: Items, edits: [Edit]) -> Items fails Problem {
   proved require item.is_closed(items)
   claim if succeeds { Draft { saved: items, changed: result }.has_made(edits) }
   claim if succeeds { Draft { saved: items, changed: result }.is_closed() }
 
   claim if succeeds { editing.are_faultless(items, edits) }
-  claim if fails problem {
-    problem is :contains_itself(_) or editing.have_fault(problem, items, edits)
-  }
+  claim if fails problem { is_reason_to_refuse(problem, items, edits) }
 
   claim if succeeds { loops.adds_no_loop(Draft { saved: items, changed: result }) }
 
@@ -192,8 +197,7 @@ export fn Bom.stranded_by(self, edits: [Edit], today: Int, stock: [Amount]) -> L
   }
 
   claim if fails problem {
-    problem is :contains_itself(_)
-      or editing.have_fault(problem, @items, edits)
+    is_reason_to_refuse(problem, @items, edits)
       or (problem == :bad_date(today) and not is_date(today))
       or amounts.have_fault(problem, stock)
   }

@@ -2,12 +2,14 @@
 // buyer on one date, so a kit may go into a frame this year, and the frame into the kit next year.
 
 import graph
+import ./branches { is_within }
 import ./coverage { Coverage }
 import ./dates { all_time }
 import ./draft { Draft }
 import ./item { Items }
 import ./links { Link, Network }
-import ./terms { BuyerId, Date, Loop, PartId }
+import ./reach { is_reachable, reaches }
+import ./terms { BuyerId, Date, Loop, PartId, first_date }
 
 // Whether each of these parts holds one of them, as the parts around any loop do.
 pub spec fn is_loop(items: Items, parts: [PartId], buyer: BuyerId, date: Date) -> Bool {
@@ -35,14 +37,29 @@ pub spec fn adds_no_loop(draft: Draft) -> Bool {
   }
 }
 
+// Whether the assembly holds `through`, and is within it too, on that date for that buyer. If no
+// buyer is named, it's for some buyer.
+pub spec fn is_real(found: Loop, draft: Draft) -> Bool {
+  any buyer: BuyerId, date: Date {
+    (found.buyer is none or found.buyer == buyer)
+      and found.date == date
+      and draft.get(found.assembly)?.holds(found.through, buyer, date) == true
+      and is_within(draft, found.assembly, found.through, buyer, date)
+  }
+}
+
 // A new loop has to pass through a changed item, so only the parts below those are searched.
 pub fn find(draft: Draft) -> Loop? {
   proved require draft.is_closed()
   claim if result is none { adds_no_loop(draft) }
+  claim if result is some(found) { is_real(found, draft) }
 
   network = links.below(draft, draft.changed.keys())
   suspects = endless_parts(network)
-  if suspects.is_empty() { none } else { walk_to_loop(network, suspects) }
+  if suspects.is_empty() { return none }
+  found = walk_to_loop(network, suspects)
+  proof branches.paths_are_branches(draft, network, [found.through])
+  found
 }
 
 // For each part, the buyers and dates for which following its links might never come to an end.
@@ -70,14 +87,32 @@ spec fn has_all_loops(network: Network, suspects: Suspects) -> Bool {
   }
 }
 
+spec fn leads_to_suspect(found: [Link], suspects: Suspects, buyer: BuyerId, date: Date) -> Bool {
+  any link in found {
+    link.coverage.has(buyer, date) and reaches(suspects, link.to, buyer, date)
+  }
+}
+
+// Whether a part leads to a suspect for all that it's suspected for.
+spec fn stays_suspect(network: Network, suspects: Suspects, id: PartId) -> Bool {
+  every buyer: BuyerId, date: Date {
+    if reaches(suspects, id, buyer, date) {
+      network.get(id) is some(found) and leads_to_suspect(found, suspects, buyer, date)
+    }
+  }
+}
+
 // Suspects every part, and then clears those that don't lead to a suspect until no more can be.
 fn endless_parts(network: Network) -> Suspects {
   proved require links.is_closed(network)
   claim has_all_loops(network, result)
+  claim reach.is_tidy(result, network) and every id: PartId { stays_suspect(network, result, id) }
 
   var suspects = Suspects()
   everything = Coverage.of(none, all_time)
+  prove everything.has(BuyerId(0), first_date)
   for next, _ in network {
+    invariant reach.is_tidy(suspects, network)
     invariant every id, _ in network { _rest.has(id) or identical(suspects.get(id), everything) }
 
     suspects[next] = everything
@@ -86,11 +121,13 @@ fn endless_parts(network: Network) -> Suspects {
   order = components_first(network)
   var has_changed = true
   while has_changed {
-    invariant has_all_loops(network, suspects)
+    invariant has_all_loops(network, suspects) and reach.is_tidy(suspects, network)
+    invariant has_changed or every id: PartId { stays_suspect(network, suspects, id) }
 
     has_changed = false
-    for id in order {
-      invariant has_all_loops(network, suspects)
+    for at, id in order {
+      invariant has_all_loops(network, suspects) and reach.is_tidy(suspects, network)
+      invariant has_changed or every done in order[..at] { stays_suspect(network, suspects, done) }
 
       if not suspects.has(id) { continue }
       narrowed = leading_to_suspect(network[id], suspects)
@@ -104,18 +141,16 @@ fn endless_parts(network: Network) -> Suspects {
 }
 
 fn leading_to_suspect(found: [Link], suspects: Suspects) -> Coverage {
-  claim every link in found {
-    every buyer: BuyerId, date: Date {
-      if link.coverage.has(buyer, date)
-          and suspects.get(link.to) is some(coverage)
-          and coverage.has(buyer, date) {
-        result.has(buyer, date)
-      }
-    }
+  claim every buyer: BuyerId, date: Date {
+    result.has(buyer, date) == leads_to_suspect(found, suspects, buyer, date)
   }
 
   var leading = Coverage.empty()
-  for link in found {
+  for at, link in found {
+    invariant every buyer: BuyerId, date: Date {
+      leading.has(buyer, date) == leads_to_suspect(found[..at], suspects, buyer, date)
+    }
+
     coverage = suspects.get(link.to) else continue
     leading = leading.union(link.coverage.intersection(coverage))
   }
@@ -126,6 +161,8 @@ fn leading_to_suspect(found: [Link], suspects: Suspects) -> Coverage {
 // In this order one pass clears every part, unless some links would form a loop if they all applied
 // at once. Any other order would only take more passes.
 fn components_first(network: Network) -> List<PartId> {
+  claim every id, _ in network { result.has(id) }
+
   structure = graph.Graph.filled_by(network.size, (edit edges, at) => {
     for link in network.value_at(at) {
       edges.add(network.position(link.to) else panic("a network is closed"))
@@ -135,12 +172,48 @@ fn components_first(network: Network) -> List<PartId> {
   structure.postorder(List.filled_by(network.size, at => at)).map(at => network.key_at(at))
 }
 
+// Whether each step that was taken follows a link, and goes on to `at`, for all of `common`.
+spec fn is_walk(
+  network: Network,
+  taken: Map<PartId, PartId>,
+  at: PartId,
+  common: Coverage,
+) -> Bool {
+  every id, next in taken {
+    network.get(id) is some(found) and network.has(next) and every buyer: BuyerId, date: Date {
+      if common.has(buyer, date) {
+        links.leads_to(found, next, buyer, date) and is_reachable(network, [next], at, buyer, date)
+      }
+    }
+  }
+}
+
+spec fn is_suspected(suspects: Suspects, id: PartId, common: Coverage) -> Bool {
+  suspects.has(id) and not common.is_empty() and every buyer: BuyerId, date: Date {
+    if common.has(buyer, date) { reaches(suspects, id, buyer, date) }
+  }
+}
+
 // Follows links that apply together, from one suspect to the next, until it meets one again.
 fn walk_to_loop(network: Network, suspects: Suspects) -> Loop {
+  proved require not suspects.is_empty() and reach.is_tidy(suspects, network)
+  proved require every id: PartId { stays_suspect(network, suspects, id) }
+  claim network.has(result.assembly) and network.has(result.through)
+  claim any buyer: BuyerId, date: Date {
+    (result.buyer is none or result.buyer == buyer)
+      and result.date == date
+      and links.leads_to(network[result.assembly], result.through, buyer, date)
+      and is_reachable(network, [result.through], result.assembly, buyer, date)
+  }
+
   var at = network.keys().first_where(id => suspects.has(id)) else panic("there's a suspect")
   var common = copy suspects[at], taken = Map<PartId, PartId>()
   while not taken.has(at) {
+    invariant is_suspected(suspects, at, common)
+    invariant is_walk(network, taken, at, common)
+
     link = step_to_suspect(network[at], suspects, common)
+    proof walk_goes_on(network, at, link.to)
     taken[at] = link.to
     (at, common) = (link.to, link.coverage)
   }
@@ -151,6 +224,17 @@ fn walk_to_loop(network: Network, suspects: Suspects) -> Loop {
 
 // Returns a link to a suspect, narrowed to what it has in common with the walk so far.
 fn step_to_suspect(found: [Link], suspects: Suspects, common: Coverage) -> Link {
+  proved require any buyer: BuyerId, date: Date {
+    common.has(buyer, date) and leads_to_suspect(found, suspects, buyer, date)
+  }
+
+  claim is_suspected(suspects, result.to, result.coverage)
+  claim every buyer: BuyerId, date: Date {
+    if result.coverage.has(buyer, date) {
+      common.has(buyer, date) and links.leads_to(found, result.to, buyer, date)
+    }
+  }
+
   for link in found {
     suspected = suspects.get(link.to) else continue
     coverage = common.intersection(link.coverage).intersection(suspected)
@@ -158,4 +242,19 @@ fn step_to_suspect(found: [Link], suspects: Suspects, common: Coverage) -> Link 
   }
 
   panic("a part stays a suspect only while it leads to one")
+}
+
+proof fn walk_goes_on(network: Network, at: PartId, next: PartId) {
+  require network.has(at)
+  claim every buyer: BuyerId, date: Date { is_reachable(network, [next], next, buyer, date) }
+  claim every start: PartId, buyer: BuyerId, date: Date {
+    if is_reachable(network, [start], at, buyer, date)
+        and links.leads_to(network[at], next, buyer, date) {
+      is_reachable(network, [start], next, buyer, date)
+    }
+  } by {
+    reach.links_extend_paths(network, [start], at)
+  }
+
+  reach.starts_are_reachable(network, [next])
 }

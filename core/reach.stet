@@ -47,7 +47,8 @@ spec fn is_justified(reach: Reach, network: Network, starts: [PartId], scope: Co
   }
 }
 
-spec fn is_tidy(reach: Reach, network: Network) -> Bool {
+// Whether every entry is for a part of the network, and for some buyer and date.
+pub spec fn is_tidy(reach: Reach, network: Network) -> Bool {
   every id, coverage in reach { network.has(id) and not coverage.is_empty() }
 }
 
@@ -183,7 +184,7 @@ fn widen(edit reach: Reach, id: PartId, more: Coverage) -> Bool {
   true
 }
 
-proof fn starts_are_reachable(network: Network, starts: [PartId]) {
+pub proof fn starts_are_reachable(network: Network, starts: [PartId]) {
   claim every start in starts {
     every buyer: BuyerId, date: Date { is_reachable(network, starts, start, buyer, date) }
   } by {
@@ -204,7 +205,7 @@ pub proof fn path_reaches_its_end(
   claim is_reachable(network, starts, path.parts[path.parts.size - 1], buyer, date)
 }
 
-proof fn links_extend_paths(network: Network, starts: [PartId], id: PartId) {
+pub proof fn links_extend_paths(network: Network, starts: [PartId], id: PartId) {
   require network.has(id)
   claim every to: PartId, buyer: BuyerId, date: Date {
     if is_reachable(network, starts, id, buyer, date)

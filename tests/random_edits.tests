@@ -130,7 +130,8 @@ fn is_true(problem: Problem, plain: Model, edits: [Edit]) -> Bool {
   :contains_itself(found) = problem else return plain.first_faults(edits).has(problem)
   next = plain.edited(edits) else return false
   buyer = found.buyer else buyers[buyers.size - 1]
-  next.components(found.assembly, buyer, found.date).any(row => row.part == found.through)
+  days.has(found.date)
+    and next.components(found.assembly, buyer, found.date).any(row => row.part == found.through)
     and next.contains(found.through, found.assembly, buyer, found.date)
 }
 
