@@ -22,6 +22,12 @@ pub spec fn have_fault(problem: Problem, amounts: [Amount]) -> Bool {
 pub fn totals(amounts: [Amount]) -> Totals fails Problem {
   claim if fails problem { have_fault(problem, amounts) }
   claim if succeeds {
+    every part, _ in result {
+      any amount in amounts { amount.part == part }
+    }
+  }
+
+  claim if succeeds {
     every amount in amounts { amount.quantity >= 0 }
   }
 
@@ -36,6 +42,10 @@ pub fn totals(amounts: [Amount]) -> Totals fails Problem {
 
 // Adds each amount, multiplied by `times`.
 pub fn add_times(edit sums: Totals, amounts: [Amount], times: Quantity) fails Problem {
+  claim every part, _ in sums {
+    (old sums).has(part) or any amount in amounts { amount.part == part }
+  }
+
   claim if succeeds {
     every amount in amounts { amount.quantity >= 0 }
   }

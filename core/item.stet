@@ -104,8 +104,19 @@ pub fn Item.components(self, buyer: BuyerId, date: Date) -> List<Amount> {
     amounts.total(result, part) == @quantity_of(part, buyer, date)
   }
 
+  claim every amount in result { amount.quantity >= 1 }
+  claim every part: PartId {
+    @holds(part, buyer, date) == any amount in result { amount.part == part }
+  }
+
   var components = List<Amount>()
   for at in 0..@lines.size {
+    invariant every amount in components { amount.quantity >= 1 }
+    invariant every part: PartId {
+      (any i in 0..at { @lines.value_at(i).holds(part, buyer, date) })
+        == any amount in components { amount.part == part }
+    }
+
     invariant every part: PartId {
       amounts.total(components, part)
         == @lines.entry_list()[..at].sum(entry => entry.value.quantity_of(part, buyer, date))

@@ -57,7 +57,11 @@ pub fn Line.on(self, buyer: BuyerId, date: Date) -> Amount? {
     result == amount_of(@latest(buyer, date))
   }
 
+  claim if result is some(amount) { amount.quantity >= 1 }
+
   proof timelines_give_latest(self, buyer, date)
+  proof latest_is_an_entry(self, buyer, date)
+  proof latest_is_an_entry(self, none, date)
   own = if @variations.get(buyer) is some(variation) { variation.on(date) } else { :standard }
   content = if own is :standard { @standard.on(date) } else { own }
   if content is :component(amount) { amount } else { none }
@@ -192,7 +196,7 @@ pub proof fn held_is_named(line: Line, part: PartId, buyer: BuyerId, date: Date)
   latest_is_an_entry(line, none, date)
 }
 
-pub proof fn latest_is_an_entry(line: Line, buyer: BuyerId?, date: Int) {
+proof fn latest_is_an_entry(line: Line, buyer: BuyerId?, date: Int) {
   claim line.latest(buyer, date) is :standard
     or any from: Int { line.entry(buyer, from) == line.latest(buyer, date) }
   decreases date

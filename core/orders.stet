@@ -1,9 +1,9 @@
 // Expands an order level by level. A part waits until its lowest level, when every assembly that
 // needs it has been planned, and so it meets its stock just once.
 
-import graph
 import ./amounts { Quantity, total }
-import ./item { Item, Items }
+import ./item { Items }
+import ./levels { Design, Levels, are_levels }
 import ./terms { Amount, BuyerId, Date, Need, PartId, Problem }
 
 // Each part has one row, which takes all the stock that it can use, and is short of only the rest.
@@ -55,6 +55,7 @@ pub fn expand(
   ordered: [Amount],
   stock: [Amount],
 ) -> List<Need> fails Problem {
+  proved require Design { items, buyer, date }.is_sound()
   claim if succeeds {
     uses_stock_once(result, stock) and is_within_stock(result, stock)
   }
@@ -67,8 +68,9 @@ pub fn expand(
 
   on_hand = amounts.totals(stock)
   var wanted = amounts.totals(ordered), needs = List<Need>()
-  levels = lowest_levels(items, wanted.keys(), buyer, date)
-  parts = levels.keys().sorted_by(part => (levels[part], part))
+  level_of = levels.lowest(Design { items, buyer, date }, ordered.map(amount => amount.part))
+  parts = level_of.keys().sorted_by(part => (level_of[part], part))
+  prove parts.all_distinct(part => part)
   for at, next in parts {
     invariant uses_stock_once(needs, stock) and is_within_stock(needs, stock)
     invariant every part: PartId { parts[..at].has(part) or taken_of(needs, part) == 0 }
@@ -78,6 +80,9 @@ pub fn expand(
         == total(ordered, part) + used_by(needs, part, items, buyer, date)
     }
 
+    // No part is wanted again once it has been planned.
+    invariant every part, _ in wanted { parts[at..].has(part) }
+
     required = wanted.swap_remove(next) else 0
     if required == 0 { continue }
     item = items[next]
@@ -86,7 +91,7 @@ pub fn expand(
     needs.push(Need {
       part: next,
       source: item.source,
-      level: levels[next],
+      level: level_of[next],
       required,
       from_stock,
       shortfall,
@@ -98,33 +103,12 @@ pub fn expand(
 
     // Making it from nothing would hide a missing design until the factory ran short.
     if item.source is :made and components.is_empty() { fail :empty_assembly(next) }
+    prove every amount in components { parts[at + 1..].has(amount.part) } by {
+      prove level_of.get(amount.part) is some(lower) and lower > level_of[next]
+    }
+
     amounts.add_times(edit wanted, components, shortfall)
   }
 
-  if not wanted.is_empty() {
-    panic("a part is planned after every assembly that needs it")
-  }
-
   needs
-}
-
-// Returns the length of the longest branch to each part below the ordered ones.
-fn lowest_levels(items: Items, ordered: [PartId], buyer: BuyerId, date: Date) -> Map<PartId, Int> {
-  parts = graph.reachable(ordered, id => parts_in(items[id], buyer, date)).keys()
-  edges = parts.flat_map(id => parts_in(items[id], buyer, date).map(part => (part, id)))
-  :sorted(assemblies_first) =
-    graph.dependency_order(parts, edges) else panic("no assembly contains itself")
-
-  var levels = Map.of(parts, id => (id, 0))
-  for id in assemblies_first {
-    for part in parts_in(items[id], buyer, date) {
-      levels[part] = max(levels[part], levels[id] + 1)
-    }
-  }
-
-  levels
-}
-
-fn parts_in(item: Item, buyer: BuyerId, date: Date) -> List<PartId> {
-  item.components(buyer, date).map(amount => amount.part)
 }
