@@ -1,5 +1,8 @@
 // A nested bill of materials with buyer variations and dated changeovers, for a C program to call.
 
+// A panic would abort the C program.
+must not panic
+
 import ./core/amounts
 import ./core/changeovers
 import ./core/dates { Span }

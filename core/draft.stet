@@ -84,8 +84,8 @@ pub fn Draft.products(self) -> List<PartId> {
 fn Draft.has(self, id: PartId) -> Bool { @get(id) is not none }
 
 fn Draft.item(edit self, id: PartId) -> edit Item fails Problem {
-  if not @changed.has(id) { @changed[id] = @saved.get(id) else fail :unknown_part(id) }
-  @changed[id]
+  if not @changed.has(id) and @saved.get(id) is some(saved) { @changed[id] = saved }
+  @changed.get(id) else fail :unknown_part(id)
 }
 
 fn Draft.make(edit self, change: Edit) fails Problem {

@@ -15,6 +15,10 @@ pub spec fn leads_to(links: [Link], part: PartId, buyer: BuyerId, date: Date) ->
   any link in links { link.to == part and link.coverage.has(buyer, date) }
 }
 
+spec fn all_apply(links: [Link]) -> Bool {
+  every link in links { not link.coverage.is_empty() }
+}
+
 // The links of each part. Every part that a link leads to is here too.
 pub type Network = Map<PartId, List<Link>>
 
@@ -45,10 +49,12 @@ pub fn below(draft: Draft, starts: [PartId]) -> Network {
       every link in links { network.has(link.to) or waiting.has(link.to) }
     }
 
+    invariant every id in waiting { draft.get(id) is not none }
     invariant every id, links in network { are_links_of(links, draft, id) }
 
     if network.has(next) { continue }
     found = of_item(draft.get(next) else panic("an entry names only parts that are defined"))
+    proof links_apply(found)
     waiting.append(found.map(link => link.to))
     network[next] = found
   }
@@ -57,6 +63,7 @@ pub fn below(draft: Draft, starts: [PartId]) -> Network {
 }
 
 pub fn of_item(item: Item) -> List<Link> {
+  claim all_apply(result)
   claim every part: PartId, buyer: BuyerId, date: Date {
     leads_to(result, part, buyer, date) == item.holds(part, buyer, date)
   }
@@ -76,6 +83,7 @@ pub fn of_item(item: Item) -> List<Link> {
 }
 
 fn of_line(line: Line) -> List<Link> {
+  claim all_apply(result)
   claim every part: PartId, buyer: BuyerId, date: Date {
     leads_to(result, part, buyer, date) == line.holds(part, buyer, date)
   }
@@ -107,6 +115,7 @@ fn following_standard(line: Line) -> Coverage {
 }
 
 fn of_timeline(timeline: Timeline, scope: Coverage) -> List<Link> {
+  claim all_apply(result)
   claim every part: PartId, buyer: BuyerId, date: Date {
     leads_to(result, part, buyer, date)
       == (scope.has(buyer, date)
@@ -131,4 +140,11 @@ fn of_timeline(timeline: Timeline, scope: Coverage) -> List<Link> {
   }
 
   links
+}
+
+proof fn links_apply(links: [Link]) {
+  require all_apply(links)
+  claim every link in links {
+    any buyer: BuyerId, date: Date { leads_to(links, link.to, buyer, date) }
+  }
 }

@@ -1,7 +1,6 @@
 // Finds an assembly that would contain itself. Links form a loop only if they all apply to one
 // buyer on one date, so a kit may go into a frame this year, and the frame into the kit next year.
 
-import graph
 import ./branches { is_within }
 import ./coverage { Coverage }
 import ./dates { all_time }
@@ -158,18 +157,34 @@ fn leading_to_suspect(found: [Link], suspects: Suspects) -> Coverage {
   leading
 }
 
+type Move = enter(PartId) | leave(PartId)
+
 // In this order one pass clears every part, unless some links would form a loop if they all applied
 // at once. Any other order would only take more passes.
 fn components_first(network: Network) -> List<PartId> {
+  proved require links.is_closed(network)
   claim every id, _ in network { result.has(id) }
 
-  structure = graph.Graph.filled_by(network.size, (edit edges, at) => {
-    for link in network.value_at(at) {
-      edges.add(network.position(link.to) else panic("a network is closed"))
+  var order = List<PartId>(), entered = Set<PartId>()
+  var moves = network.keys().map(id => Move.enter(id))
+  while moves.pop() is some(move) {
+    invariant every waiting in moves {
+      if waiting is :enter(id) { network.has(id) }
     }
-  })
 
-  structure.postorder(List.filled_by(network.size, at => at)).map(at => network.key_at(at))
+    invariant every id, _ in network { entered.has(id) or moves.has(:enter(id)) }
+    invariant every id in entered { order.has(id) or moves.has(:leave(id)) }
+
+    match move {
+      :enter(id) => if entered.add(id) {
+        moves.push(:leave(id))
+        moves.append(network[id].map(link => Move.enter(link.to)))
+      }
+      :leave(id) => order.push(id)
+    }
+  }
+
+  order
 }
 
 // Whether each step that was taken follows a link, and goes on to `at`, for all of `common`.
