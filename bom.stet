@@ -9,6 +9,7 @@ import ./core/dates { Span }
 import ./core/draft { Draft }
 import ./core/editing
 import ./core/item { Items }
+import ./core/levels { Design }
 import ./core/loops
 import ./core/orders
 import ./core/stranding
@@ -145,6 +146,20 @@ export fn Bom.needs(
 
   // An order never takes more of a part than there is.
   claim if succeeds { orders.is_within_stock(result, stock) }
+  claim if succeeds {
+    orders.are_by_level(result, Design { items: @items, buyer, date }, ordered)
+      and orders.can_be_supplied(result, Design { items: @items, buyer, date })
+  }
+
+  claim if fails problem {
+    if is_date(date) {
+      orders.has_fault(problem, Design { items: @items, buyer, date }, ordered, stock)
+    } else {
+      problem == :bad_date(date)
+    }
+  }
+
+  claim terminates
 
   orders.expand(@items, buyer, read_date(date), ordered, stock)
 }

@@ -48,6 +48,49 @@ spec fn used_by(needs: [Need], part: PartId, items: Items, buyer: BuyerId, date:
   needs.sum(need => need.shortfall * (items.get(need.part)?.quantity_of(part, buyer, date) else 0))
 }
 
+spec fn have_levels(needs: [Need], level_of: Levels) -> Bool {
+  every need in needs { level_of.get(need.part) == need.level }
+}
+
+// Each row has its part's level, and the rows are in order of level and then of part.
+pub spec fn are_by_level(needs: [Need], design: Design, ordered: [Amount]) -> Bool {
+  (any level_of: Levels {
+    are_levels(level_of, design, ordered.map(amount => amount.part))
+      and have_levels(needs, level_of)
+  })
+    and every i in 1..needs.size {
+      (needs[i - 1].level, needs[i - 1].part) < (needs[i].level, needs[i].part)
+    }
+}
+
+spec fn is_empty_assembly(design: Design, id: PartId) -> Bool {
+  design.items.get(id)?.source == :made and every part: PartId { not design.holds(id, part) }
+}
+
+// Each row says rightly whether to make or buy, and nothing is to be made from nothing.
+pub spec fn can_be_supplied(needs: [Need], design: Design) -> Bool {
+  every need in needs {
+    design.items.get(need.part)?.source == need.source
+      and (need.shortfall == 0 or not is_empty_assembly(design, need.part))
+  }
+}
+
+// Whether this is true of the order. It leaves out whether a total is really too large, and whether
+// an empty assembly would really have to be made.
+pub spec fn has_fault(
+  problem: Problem,
+  design: Design,
+  ordered: [Amount],
+  stock: [Amount],
+) -> Bool {
+  match problem {
+    :unknown_part(id) => not design.items.has(id) and any amount in ordered { amount.part == id }
+    :empty_assembly(id) => is_empty_assembly(design, id)
+    :too_large(_) => true
+    else => amounts.have_fault(problem, ordered) or amounts.have_fault(problem, stock)
+  }
+}
+
 pub fn expand(
   items: Items,
   buyer: BuyerId,
@@ -55,12 +98,19 @@ pub fn expand(
   ordered: [Amount],
   stock: [Amount],
 ) -> List<Need> fails Problem {
-  proved require Design { items, buyer, date }.is_sound()
+  spec design = Design { items, buyer, date }
+
+  proved require design.is_sound()
   claim if succeeds {
     uses_stock_once(result, stock) and is_within_stock(result, stock)
   }
 
   claim if succeeds { is_balanced(result, ordered, items, buyer, date) }
+  claim if succeeds {
+    are_by_level(result, design, ordered) and can_be_supplied(result, design)
+  }
+
+  claim if fails problem { has_fault(problem, design, ordered, stock) }
 
   if ordered.first_where(amount => not items.has(amount.part)) is some(unknown) {
     fail :unknown_part(unknown.part)
@@ -75,6 +125,11 @@ pub fn expand(
     invariant uses_stock_once(needs, stock) and is_within_stock(needs, stock)
     invariant every part: PartId { parts[..at].has(part) or taken_of(needs, part) == 0 }
     invariant every need in needs { parts[..at].has(need.part) }
+    invariant have_levels(needs, level_of) and can_be_supplied(needs, design)
+    invariant every i in 1..needs.size {
+      (needs[i - 1].level, needs[i - 1].part) < (needs[i].level, needs[i].part)
+    }
+
     invariant every part: PartId {
       required_of(needs, part) + (wanted.get(part) else 0)
         == total(ordered, part) + used_by(needs, part, items, buyer, date)
@@ -100,6 +155,7 @@ pub fn expand(
     if shortfall == 0 { continue }
 
     components = item.components(buyer, date)
+    prove components.is_empty() or design.holds(next, components[0].part)
 
     // Making it from nothing would hide a missing design until the factory ran short.
     if item.source is :made and components.is_empty() { fail :empty_assembly(next) }
