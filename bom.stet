@@ -117,6 +117,10 @@ export fn Bom.remove_part(edit self, part: PartId) fails Problem {
 
 // Returns every part, in order of their numbers.
 export fn Bom.parts(self) -> List<Part> {
+  claim every part: Part {
+    result.has(part) == (@items.get(part.id)?.part(part.id) == part)
+  }
+
   @items
     .map((id, item) => Part { id, source: item.source, is_product: item.is_product })
     .sorted_by(part => part.id)
@@ -125,6 +129,15 @@ export fn Bom.parts(self) -> List<Part> {
 // Returns an assembly's entries by line, then by buyer with the standard design first, and then by
 // date. These and `parts` are all that the caller has to store.
 export fn Bom.entries(self, assembly: PartId) -> List<Entry> fails Problem {
+  claim succeeds == @items.has(assembly)
+  claim if succeeds {
+    every entry: Entry {
+      result.has(entry)
+        == (entry.key.assembly == assembly
+          and editing.entry_in(@items.get(assembly), entry.key) == entry.content)
+    }
+  }
+
   item = @items.get(assembly) else fail :unknown_part(assembly)
   item.entries(assembly)
 }

@@ -2,7 +2,7 @@
 
 import ./amounts
 import ./line { Line, held_is_named, is_valid_entry }
-import ./terms { Amount, BuyerId, Content, Date, Entry, EntryKey, Part, PartId, Source }
+import ./terms { Amount, BuyerId, Content, Date, Entry, Part, PartId, Source }
 
 pub type Item {
   pub readonly source: Source,
@@ -155,20 +155,23 @@ pub fn Item.named_parts(self) -> List<PartId> {
 
 // Returns the entries by line, then by buyer with the standard design first, and then by date.
 pub fn Item.entries(self, assembly: PartId) -> List<Entry> {
+  claim every entry: Entry {
+    result.has(entry)
+      == (entry.key.assembly == assembly
+        and @entry(entry.key.line, entry.key.buyer, entry.key.from) == entry.content)
+  }
+
   var entries = List<Entry>()
-  for number in @lines.keys().sorted() {
-    line = @lines[number]
-    for step in line.standard.steps {
-      key = EntryKey { assembly, line: number, buyer: none, from: step.from }
-      entries.push(Entry { key, content: step.content })
+  numbers = @lines.keys().sorted()
+  for at, number in numbers {
+    invariant every entry: Entry {
+      entries.has(entry)
+        == (entry.key.assembly == assembly
+          and numbers[..at].has(entry.key.line)
+          and @entry(entry.key.line, entry.key.buyer, entry.key.from) == entry.content)
     }
 
-    for buyer in line.variations.keys().sorted() {
-      for step in line.variations[buyer].steps {
-        key = EntryKey { assembly, line: number, buyer, from: step.from }
-        entries.push(Entry { key, content: step.content })
-      }
-    }
+    entries.append(@lines[number].entries(assembly, number))
   }
 
   entries

@@ -1,6 +1,6 @@
 // One line of an assembly, such as its handles, with the variations that buyers have asked for.
 
-import ./terms { Amount, BuyerId, Content, Date, PartId, first_date, is_date }
+import ./terms { Amount, BuyerId, Content, Date, Entry, PartId, first_date, is_date }
 import ./timeline { Timeline }
 
 pub type Line { pub readonly standard: Timeline, pub readonly variations: Map<BuyerId, Timeline> }
@@ -101,6 +101,32 @@ pub fn Line.named_parts(self) -> List<PartId> {
 
   proof named_by_a_timeline(self)
   parts
+}
+
+// Returns the entries by buyer with the standard design first, and then by date.
+pub fn Line.entries(self, assembly: PartId, number: Int) -> List<Entry> {
+  claim every entry: Entry {
+    result.has(entry)
+      == (entry.key.assembly == assembly
+        and entry.key.line == number
+        and @entry(entry.key.buyer, entry.key.from) == entry.content)
+  }
+
+  var entries = @standard.entries(assembly, number, none)
+  buyers = @variations.keys().sorted()
+  for at, buyer in buyers {
+    invariant every entry: Entry {
+      entries.has(entry)
+        == (entry.key.assembly == assembly
+          and entry.key.line == number
+          and @entry(entry.key.buyer, entry.key.from) == entry.content
+          and (if entry.key.buyer is some(id) { buyers[..at].has(id) }))
+    }
+
+    entries.append(@variations[buyer].entries(assembly, number, buyer))
+  }
+
+  entries
 }
 
 // Returns whether the buyer's variation, or else the standard design, has a step on this date.

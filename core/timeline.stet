@@ -1,7 +1,7 @@
 // What one line of an assembly holds as time goes by.
 
 import ./dates { Dates, Span, no_end }
-import ./terms { Content, Date, PartId, first_date }
+import ./terms { BuyerId, Content, Date, Entry, EntryKey, PartId, first_date }
 
 pub data Step { from: Date, content: Content }
 
@@ -92,6 +92,20 @@ pub fn Timeline.named_parts(self) -> List<PartId> {
   }
 
   @steps.filter_map(step => if step.content is :component(amount) { amount.part } else { none })
+}
+
+// Returns the steps as entries of an assembly's line, for a buyer or else the standard design.
+pub fn Timeline.entries(self, assembly: PartId, line: Int, buyer: BuyerId?) -> List<Entry> {
+  claim every entry: Entry {
+    result.has(entry)
+      == (entry.key == EntryKey { assembly, line, buyer, from: entry.key.from }
+        and @entry(entry.key.from) == entry.content)
+  }
+
+  @steps.map(step => Entry {
+    key: EntryKey { assembly, line, buyer, from: step.from },
+    content: step.content,
+  })
 }
 
 // Returns the position of the step that begins on exactly this date.
