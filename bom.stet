@@ -204,10 +204,22 @@ export fn Bom.products_using(
 // quantities, on every line and in every buyer's variation. Pass them to `stranded_by` or `apply`.
 export fn Bom.substitution(self, old_part: PartId, new_part: PartId, from: Int) -> List<Edit>
     fails Problem {
+  claim succeeds == (@items.has(old_part) and @items.has(new_part) and is_date(from))
+
+  // Only a loop could have the edits refused.
+  claim if succeeds { editing.are_faultless(@items, result) }
+  claim if succeeds {
+    every after: Items {
+      if editing.are_made(after, @items, result) {
+        Substitution { old_part, new_part, from }.is_done(after, @items)
+      }
+    }
+  }
+
   if not @items.has(old_part) { fail :unknown_part(old_part) }
   if not @items.has(new_part) { fail :unknown_part(new_part) }
   change = Substitution { old_part, new_part, from: read_date(from) }
-  @users.of(old_part).sorted().flat_map(id => change.edits(@items[id].entries(id)))
+  change.edits(@items, @users.of(old_part).sorted())
 }
 
 // Returns the stock that these edits would leave useless, in order of part, without making them.

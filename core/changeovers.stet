@@ -2,7 +2,7 @@
 
 import ./editing { are_made, entry_after, entry_in, moved_key }
 import ./item { Items }
-import ./line { Line, amount_of }
+import ./line { Line, amount_of, latest_carries_on }
 import ./terms { BuyerId, Content, Date, Edit, EntryKey, PartId, first_date }
 
 // A line that doesn't exist is one with no entries.
@@ -52,7 +52,7 @@ pub spec fn leave_the_rest_alone(after: Items, before: Items, edits: [Edit]) -> 
 spec fn gives(line: Line, key: EntryKey, content: Content) -> Bool {
   every buyer: BuyerId, date: Date {
     if key.from <= date
-        and (every later in key.from + 1..=date { line.entry(key.buyer, later) is none })
+        and line.has_no_entry(key.buyer, key.from, date)
         and (key.buyer == buyer or (key.buyer is none and line.latest(buyer, date) is :standard)) {
       line.on(buyer, date)
         == amount_of(if content is :standard { line.latest(none, date) } else { content })
@@ -222,19 +222,10 @@ proof fn latest_is_given(line: Line, key: EntryKey) {
   claim gives(line, key, line.latest(key.buyer, key.from))
 
   prove every date: Date {
-    if key.from <= date
-        and every later in key.from + 1..=date { line.entry(key.buyer, later) is none } {
+    if key.from <= date and line.has_no_entry(key.buyer, key.from, date) {
       line.latest(key.buyer, date) == line.latest(key.buyer, key.from)
     }
   } by {
     latest_carries_on(line, key.buyer, key.from, date)
   }
-}
-
-proof fn latest_carries_on(line: Line, buyer: BuyerId?, from: Int, date: Int) {
-  require from <= date and every later in from + 1..=date { line.entry(buyer, later) is none }
-  claim line.latest(buyer, date) == line.latest(buyer, from)
-  decreases date - from
-
-  if date > from { latest_carries_on(line, buyer, from, date - 1) }
 }

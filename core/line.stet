@@ -29,6 +29,27 @@ pub spec fn Line.latest(self, buyer: BuyerId?, date: Int) -> Content {
   if date < first_date { :standard } else { @entry(buyer, date) else @latest(buyer, date - 1) }
 }
 
+// Whether no entry begins after `from`, up to and including `date`.
+pub spec fn Line.has_no_entry(self, buyer: BuyerId?, from: Int, date: Int) -> Bool {
+  every later in from + 1..=date { @entry(buyer, later) is none }
+}
+
+pub spec fn Line.start_of_latest(self, buyer: BuyerId?, date: Int) -> Int {
+  claim if @latest(buyer, date) is not :standard {
+    first_date <= result <= date
+      and @entry(buyer, result) == @latest(buyer, date)
+      and @has_no_entry(buyer, result, date)
+  }
+
+  decreases date
+
+  if date < first_date or @entry(buyer, date) is not none {
+    date
+  } else {
+    @start_of_latest(buyer, date - 1)
+  }
+}
+
 pub spec fn amount_of(content: Content) -> Amount? {
   if content is :component(amount) { amount } else { none }
 }
@@ -137,6 +158,16 @@ pub fn Line.has_step(self, buyer: BuyerId?, from: Date) -> Bool {
   @variations.get(id) is some(variation) and variation.find(from) is not none
 }
 
+// Returns whether another step has taken over by a date from the one that begins on `from`.
+pub fn Line.is_over_by(self, buyer: BuyerId?, from: Int, date: Date) -> Bool {
+  claim result == not @has_no_entry(buyer, from, date)
+
+  design = if buyer is some(id) { @variations.get(id) else return false } else { @standard }
+  prove every later: Int { @entry(buyer, later) == design.entry(later) }
+  prove every step in design.steps { @entry(buyer, step.from) is not none }
+  design.steps.any(step => from < step.from <= date)
+}
+
 spec fn Line.differs_only_at(self, before: Line, buyer: BuyerId?, from: Date) -> Bool {
   every other: BuyerId?, date: Int {
     (other == buyer and date == from) or @entry(other, date) == before.entry(other, date)
@@ -222,10 +253,15 @@ pub proof fn held_is_named(line: Line, part: PartId, buyer: BuyerId, date: Date)
   latest_is_an_entry(line, none, date)
 }
 
+pub proof fn latest_carries_on(line: Line, buyer: BuyerId?, from: Int, date: Int) {
+  require from <= date and line.has_no_entry(buyer, from, date)
+  claim line.latest(buyer, date) == line.latest(buyer, from)
+  decreases date - from
+
+  if date > from { latest_carries_on(line, buyer, from, date - 1) }
+}
+
 proof fn latest_is_an_entry(line: Line, buyer: BuyerId?, date: Int) {
   claim line.latest(buyer, date) is :standard
-    or any from: Int { line.entry(buyer, from) == line.latest(buyer, date) }
-  decreases date
-
-  if date >= first_date { latest_is_an_entry(line, buyer, date - 1) }
+    or line.entry(buyer, line.start_of_latest(buyer, date)) == line.latest(buyer, date)
 }
