@@ -86,8 +86,6 @@ fn put_all(edit items: Items, edit users: Users, changed: Items) {
   claim users.knows_all(items)
 
   for id, item in changed {
-    invariant users.knows_all(items)
-
     if items.get(id) is some(replaced) { users.forget(id, replaced) }
     users.record(id, item)
     items[id] = item

@@ -60,8 +60,6 @@ pub proof fn paths_are_branches(draft: Draft, network: Network, starts: [PartId]
       prove every i in 0..path.parts.size { network.has(path.parts[i]) } by {
         branch_is_in_network(draft, network, path.parts, i, buyer, date)
       }
-
-      reach.path_reaches_its_end(network, starts, path, buyer, date)
     }
   }
 }

@@ -99,10 +99,6 @@ pub fn Coverage.union(self, other: Coverage) -> Coverage {
   var all = Coverage { standard: @standard.union(other.standard), exceptions: Map() }
   buyers = @buyers_with(other)
   for at, next in buyers {
-    invariant every date: Date {
-      all.standard.has(date) == (@standard.has(date) or other.standard.has(date))
-    }
-
     invariant every buyer: BuyerId { buyers[..at].has(buyer) or not all.exceptions.has(buyer) }
     invariant every buyer in buyers[..at] {
       every date: Date {
@@ -126,10 +122,6 @@ pub fn Coverage.intersection(self, other: Coverage) -> Coverage {
   var both = Coverage { standard: @standard.intersection(other.standard), exceptions: Map() }
   buyers = @buyers_with(other)
   for at, next in buyers {
-    invariant every date: Date {
-      both.standard.has(date) == (@standard.has(date) and other.standard.has(date))
-    }
-
     invariant every buyer: BuyerId { buyers[..at].has(buyer) or not both.exceptions.has(buyer) }
     invariant every buyer in buyers[..at] {
       every date: Date {

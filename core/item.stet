@@ -59,10 +59,6 @@ pub fn Item.has_entries(self) -> Bool {
   claim result
     == any number: Int, buyer: BuyerId?, from: Int { @entry(number, buyer, from) is not none }
 
-  prove every number, _ in @lines {
-    any buyer: BuyerId?, from: Int { @entry(number, buyer, from) is not none }
-  }
-
   not @lines.is_empty()
 }
 
@@ -111,12 +107,12 @@ pub fn Item.components(self, buyer: BuyerId, date: Date) -> List<Amount> {
 
   var components = List<Amount>()
   for at in 0..@lines.size {
-    invariant every amount in components { amount.quantity >= 1 }
     invariant every part: PartId {
       (any i in 0..at { @lines.value_at(i).holds(part, buyer, date) })
         == any amount in components { amount.part == part }
     }
 
+    // The lines so far are added up.
     invariant every part: PartId {
       amounts.total(components, part)
         == @lines.entry_list()[..at].sum(entry => entry.value.quantity_of(part, buyer, date))
@@ -180,10 +176,6 @@ pub fn Item.entries(self, assembly: PartId) -> List<Entry> {
 proof fn named_by_a_line(item: Item) {
   claim every part: PartId {
     item.names(part) == any _, line in item.lines { line.names(part) }
-  }
-
-  prove every number, line in item.lines {
-    every buyer: BuyerId?, from: Int { item.entry(number, buyer, from) == line.entry(buyer, from) }
   }
 }
 

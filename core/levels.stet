@@ -71,11 +71,7 @@ fn push_down(edit levels: Levels, parts: [PartId], level: Int) {
   proved require every id in parts { levels.has(id) }
   claim is_pushed_down(levels, old levels, parts, level)
 
-  for at, part in parts {
-    invariant is_pushed_down(levels, old levels, parts[..at], level)
-
-    levels[part] = max(levels[part], level)
-  }
+  for part in parts { levels[part] = max(levels[part], level) }
 }
 
 spec fn is_pushed_down(levels: Levels, before: Levels, parts: [PartId], level: Int) -> Bool {
@@ -111,7 +107,6 @@ fn components_first(design: Design, ordered: [PartId]) -> List<PartId> {
 
   var finished = Set<PartId>()
   for at, start in ordered {
-    invariant is_finished(design, finished)
     invariant every id in ordered[..at] { finished.has(id) }
     invariant every id in finished {
       ordered.has(id) or any assembly in finished { design.holds(assembly, id) }
@@ -239,7 +234,6 @@ fn finish(design: Design, id: PartId, edit finished: Set<PartId>) {
   spec before = finished.keys()
   finished.add(id)
   prove finished.keys() == before + [id]
-  prove every j in 0..=before.size { finished.keys()[..j] == before[..j] }
 }
 
 proof fn search_is_bounded(design: Design, branch: [Visit], finished: Set<PartId>) {
@@ -258,5 +252,4 @@ proof fn branch_never_comes_back(design: Design, branch: [Visit], next: PartId) 
 
   parts = branch.map(visit => visit.id)
   prove not loops.is_loop(design.items, parts, design.buyer, design.date)
-  prove every i in 1..parts.size { parts.has(parts[i]) and design.holds(parts[i - 1], parts[i]) }
 }

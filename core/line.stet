@@ -165,7 +165,6 @@ pub fn Line.is_over_by(self, buyer: BuyerId?, from: Int, date: Date) -> Bool {
   claim result == not @has_no_entry(buyer, from, date)
 
   design = if buyer is some(id) { @variations.get(id) else return false } else { @standard }
-  prove every later: Int { @entry(buyer, later) == design.entry(later) }
   prove every step in design.steps { @entry(buyer, step.from) is not none }
   design.steps.any(step => from < step.from <= date)
 }

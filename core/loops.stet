@@ -8,7 +8,7 @@ import ./draft { Draft }
 import ./item { Items }
 import ./links { Link, Network }
 import ./reach { is_reachable, reaches }
-import ./terms { BuyerId, Date, Loop, PartId, first_date }
+import ./terms { BuyerId, Date, Loop, PartId }
 
 // Whether each of these parts holds one of them, as the parts around any loop do.
 pub spec fn is_loop(items: Items, parts: [PartId], buyer: BuyerId, date: Date) -> Bool {
@@ -109,7 +109,6 @@ fn endless_parts(network: Network) -> Suspects {
 
   var suspects = Suspects()
   everything = Coverage.of(none, all_time)
-  prove everything.has(BuyerId(0), first_date)
   for next, _ in network {
     invariant reach.is_tidy(suspects, network)
     invariant every id, _ in network { _rest.has(id) or identical(suspects.get(id), everything) }
@@ -145,11 +144,7 @@ fn leading_to_suspect(found: [Link], suspects: Suspects) -> Coverage {
   }
 
   var leading = Coverage.empty()
-  for at, link in found {
-    invariant every buyer: BuyerId, date: Date {
-      leading.has(buyer, date) == leads_to_suspect(found[..at], suspects, buyer, date)
-    }
-
+  for link in found {
     coverage = suspects.get(link.to) else continue
     leading = leading.union(link.coverage.intersection(coverage))
   }

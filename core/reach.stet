@@ -146,7 +146,6 @@ fn follow(edit reach: Reach, id: PartId, outgoing: [Link], edit grown: Set<PartI
   here = copy reach[id]
   for at, link in outgoing {
     invariant has_followed(reach, old reach, id, outgoing)
-    invariant every other in grown { (old grown).has(other) or reach.has(other) }
     invariant every done in outgoing[..at] {
       every buyer: BuyerId, date: Date {
         if here.has(buyer, date) and done.coverage.has(buyer, date) {

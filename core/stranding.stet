@@ -85,9 +85,7 @@ pub fn find(draft: Draft, today: Date, stock: [Amount]) -> List<Stranded> fails 
     if quantity > 0 and from < end { stranded.push(Stranded { part, quantity, from }) }
   }
 
-  in_order = stranded.sorted_by(row => row.part)
-  prove in_order.all_distinct(row => row.part)
-  in_order
+  stranded.sorted_by(row => row.part)
 }
 
 spec fn has_uses(used: Reach, draft: Draft, today: Date) -> Bool {
@@ -106,7 +104,6 @@ fn uses(draft: Draft, today: Date) -> Reach {
 
   products = draft.products()
   scope = Coverage.of(none, Span { from: today, until: no_end })
-  prove scope.has(BuyerId(0), today)
   network = links.below(draft, products)
   proof branches.paths_are_branches(draft, network, products)
   reach.spread(network, products, scope)
@@ -131,6 +128,4 @@ proof fn ends_when_useless(used: Reach, draft: Draft, part: PartId, today: Date,
   claim every from: Int {
     from < today or is_useless(draft, part, from) == (from >= end)
   }
-
-  prove end == today or is_used(draft, part, end - 1)
 }

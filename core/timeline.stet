@@ -145,10 +145,3 @@ pub fn Timeline.remove(edit self, from: Date) -> Content? {
   at = try @find(from)
   @steps.remove(at).content
 }
-
-// A date has the content of its own step, or else what the day before had.
-pub proof fn carries_on(timeline: Timeline, date: Date) {
-  claim timeline.on(date)
-    == (timeline.entry(date)
-      else if date == first_date { :standard } else { timeline.on(date - 1) })
-}

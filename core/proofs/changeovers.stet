@@ -121,7 +121,5 @@ proof fn latest_is_given(line: Line, key: EntryKey) {
     if key.from <= date and line.has_no_entry(key.buyer, key.from, date) {
       line.latest(key.buyer, date) == line.latest(key.buyer, key.from)
     }
-  } by {
-    latest_carries_on(line, key.buyer, key.from, date)
   }
 }

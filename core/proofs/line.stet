@@ -8,8 +8,6 @@ proof fn timelines_give_latest(line: Line, buyer: BuyerId, date: Date) {
   decreases date
 
   if date > first_date { timelines_give_latest(line, buyer, date - 1) }
-  timeline.carries_on(line.standard, date)
-  if line.variations.get(buyer) is some(variation) { timeline.carries_on(variation, date) }
 }
 
 proof fn named_by_a_timeline(line: Line) {

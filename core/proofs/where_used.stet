@@ -44,10 +44,6 @@ proof fn path_is_a_branch(
   down = up.reversed()
   prove every i in 1..down.size {
     items.get(down[i - 1]) is some(item) and item.holds(down[i], buyer, date)
-  } by {
-    at = up.size - i
-    prove down[i - 1] == up[at] and down[i] == up[at - 1]
-    prove links.leads_to(network[up[at - 1]], up[at], buyer, date)
   }
 
   branches.branch_joins_its_ends(Draft.of(items), Path { parts: down }, buyer, date)
