@@ -27,14 +27,17 @@ pub type Bom { items: Items, users: Users }
   claim item.is_closed(@items)
   claim @users.knows_all(@items)
 
-export fn Bom.new() -> Bom { Bom { items: Map(), users: Users.new() } }
+export fn Bom.new() -> Bom {
+  claim result.items.is_empty()
+
+  Bom { items: Map(), users: Users.new() }
+}
 
 // Makes the edits in order, or none of them if any is refused. A part has to be defined before an
 // entry names it. Only the end result has to be free of loops.
 export fn Bom.apply(edit self, edits: [Edit]) fails Problem {
   claim if fails { identical(self, old self) }
   claim if fails problem { is_reason_to_refuse(problem, @items, edits) }
-
   claim if succeeds { editing.are_faultless(old @items, edits) }
   claim if succeeds { editing.are_made(@items, old @items, edits) }
 
@@ -43,8 +46,7 @@ export fn Bom.apply(edit self, edits: [Edit]) fails Problem {
     changeovers.made_edits_take_effect(@items, old @items, edits)
   }
 
-  // On the day before I still get the old one, and another buyer's variation changes nothing for
-  // me.
+  // Until then I get the old one, and another buyer's variation changes nothing for me.
   claim if succeeds { changeovers.leave_the_rest_alone(@items, old @items, edits) } by {
     changeovers.made_edits_leave_the_rest_alone(@items, old @items, edits)
   }
@@ -66,10 +68,8 @@ fn checked_changes(items: Items, edits: [Edit]) -> Items fails Problem {
   proved require item.is_closed(items)
   claim if succeeds { Draft { saved: items, changed: result }.has_made(edits) }
   claim if succeeds { Draft { saved: items, changed: result }.is_closed() }
-
   claim if succeeds { editing.are_faultless(items, edits) }
   claim if fails problem { is_reason_to_refuse(problem, items, edits) }
-
   claim if succeeds { loops.adds_no_loop(Draft { saved: items, changed: result }) }
 
   changed = draft.changed_items(items, edits)
@@ -225,9 +225,11 @@ export fn Bom.substitution(self, old_part: PartId, new_part: PartId, from: Int) 
 // from `today` on. Edits that `apply` would refuse are refused here too.
 export fn Bom.stranded_by(self, edits: [Edit], today: Int, stock: [Amount]) -> List<Stranded>
     fails Problem {
+  // No stranded stock is missed, and stock that a product can still use is never called useless.
   claim if succeeds {
     any changed: Items {
       Draft { saved: @items, changed }.has_made(edits)
+        and loops.adds_no_loop(Draft { saved: @items, changed })
         and stranding.are_all_stranded(result, Draft { saved: @items, changed }, today, stock)
         and stranding.miss_nothing(result, Draft { saved: @items, changed }, today, stock)
     }

@@ -11,7 +11,12 @@ import ./terms {
 pub data Draft { saved: read Items, changed: Items }
 
 // The saved items as they are.
-pub fn Draft.of(saved: Items) -> Draft { Draft { saved, changed: Map() } }
+pub fn Draft.of(saved: Items) -> Draft {
+  claim identical(result.saved, saved) and result.changed.is_empty()
+  claim every id: PartId { identical(result.get(id), saved.get(id)) }
+
+  Draft { saved, changed: Map() }
+}
 
 spec fn Draft.part(self, id: PartId) -> Part? { @get(id)?.part(id) }
 spec fn Draft.entry(self, key: EntryKey) -> Content? { entry_in(@get(key.assembly), key) }

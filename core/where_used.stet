@@ -156,6 +156,8 @@ pub fn products(
 
 // Whether each part's links lead to just those of these assemblies that it goes into.
 spec fn links_up_to(network: Network, items: Items, assemblies: [PartId]) -> Bool {
+  opaque
+
   every id, upward in network {
     every to: PartId, buyer: BuyerId, date: Date {
       links.leads_to(upward, to, buyer, date)
@@ -188,11 +190,10 @@ fn above(items: Items, users: Users, part: PartId) -> Network {
     invariant links.is_closed(network)
     invariant links_up_to(network, items, parts[..at])
 
-    prove every to: PartId {
-      parts[..at + 1].has(to) == (parts[..at].has(to) or to == assembly)
-    }
-
-    add_reversed(edit network, assembly, links.of_item(items[assembly]))
+    spec before = network
+    downward = links.of_item(items[assembly])
+    add_reversed(edit network, assembly, downward)
+    proof one_more_is_linked(network, before, items, parts, at, downward)
   }
 
   network

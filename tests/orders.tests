@@ -46,6 +46,13 @@ test "a subassembly that's all in stock needs no parts" {
     == [(bed, 0, 1), (drawer, 2, 0), (panel, 0, 4), (screw, 0, 6)]
 }
 
+test "a level counts branches that need nothing made" {
+  ordered = [amount(bed, each(0, 1)), amount(screw, 5)]
+  needs = furniture().needs(oslo, today, ordered, [amount(bed, 1)])
+  expect needs.filter(need => need.part == screw).map(need => (need.level, need.required))
+    == [(3, 5)]
+}
+
 test "spares that are ordered beside a product share its stock" {
   ordered = [amount(screw, 3), amount(screw_bag, 1), amount(screw, 1)]
   expect rows(furniture().needs(oslo, today, ordered, [amount(screw, 5), amount(screw, 5)]))

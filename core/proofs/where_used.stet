@@ -92,3 +92,35 @@ proof fn branch_is_in_network(
     prove links.leads_to(network[parts[at + 1]], parts[at], buyer, date)
   }
 }
+
+proof fn one_more_is_linked(
+  network: Network,
+  before: Network,
+  items: Items,
+  parts: [PartId],
+  at: Int,
+  downward: [Link],
+) {
+  require 0 <= at < parts.size and items.has(parts[at]) and links_up_to(before, items, parts[..at])
+  require has_reversed(network, before, parts[at], downward)
+  require every id: PartId, buyer: BuyerId, date: Date {
+    links.leads_to(downward, id, buyer, date) == items[parts[at]].holds(id, buyer, date)
+  }
+
+  claim links_up_to(network, items, parts[..at + 1])
+
+  // These keep the search short.
+  prove every to: PartId {
+    parts[..at + 1].has(to) == (parts[..at].has(to) or to == parts[at])
+  }
+
+  prove every id, upward in network {
+    every to: PartId, buyer: BuyerId, date: Date {
+      links.leads_to(upward, to, buyer, date)
+        == (parts[..at + 1].has(to) and items.get(to) is some(item) and item.holds(id, buyer, date))
+    }
+  } by {
+    prove links.leads_to(before[id], to, buyer, date)
+      == (parts[..at].has(to) and items.get(to) is some(item) and item.holds(id, buyer, date))
+  }
+}
