@@ -22,6 +22,9 @@
 6. An edit that's refused changes nothing.
 7. No product that uses a part is missed, and stock that a product can still use is never called
    useless.
+8. I'm told of all the stock that a change would strand, and never too late a date.
+9. An edit that's accepted is made, and changes no other part or entry.
+10. No mistake in my parts, dates or quantities aborts my program.
 
 ## Other rules
 - Only a loop whose links all apply to one buyer on one date is refused. Two assemblies may nest in
@@ -32,6 +35,8 @@
 - A part can't become bought while it has entries. Erase them first, in the same call if you like.
 - Any known part can be ordered, even if it isn't a product. Stock of an ordered part is used first too.
 - One date decides the design at every level of an order. There are no lead times.
+- A part's level counts every branch of the design, even one through an assembly that's all in stock
+  or has a row of 0 in the order.
 - An order is refused if it needs an assembly made that has no components for that buyer and date.
 - A row of 0 in an order or in stock is allowed, and stock of an unknown part is passed over.
 - The library doesn't reserve stock. Subtract each `from_stock` before you expand the next order.

@@ -64,34 +64,61 @@ for 100 products 7 ms, the widest `products_using` 60 ms and the widest `strande
 
 ## What's proved
 
-These hold for every call that returns an answer.
+The claims are on the calls that C makes, in bom.stet. They take Stet's own library as correct.
+
+**No call panics,** so nothing here rests on a check at run time. That leaves out running out of
+memory, and a `kind` or `source` that isn't in the header.
+
+**The bill**
 
 - No assembly contains itself, at any depth, for any buyer on any date.
-- On a changeover date a line has the new part in place of the old, and earlier dates are left alone.
-  A standard changeover reaches every buyer who has no variation of that line, and an entry for one
-  buyer changes nothing for the others.
+- An entry names only parts that are defined.
+- A line holds what the buyer's own latest entry says. If that says `standard`, or none has begun, it
+  holds what the standard design's latest entry says.
+- `parts` and `entries` list all that's there, and nothing else.
+
+**Edits**
+
+- An accepted `apply` makes its edits in order, and leaves every other part and entry as it was.
+- A changeover that's put or rescheduled applies from its date until the next entry. Where one is
+  erased or put off, the content of the day before carries on. A standard one reaches every buyer whose
+  variation is absent, hasn't begun or has gone back to `standard`. If a call has several edits to one
+  line for one buyer, or for the standard design, the entries that they leave decide.
+- Other assemblies, other lines, other buyers and earlier dates get what they did before.
+- `apply` is refused just when an edit is faulty or the result would have a loop, and the reason that
+  it gives is true. A loop that names no buyer is only proved to exist for some buyer.
+- `remove_part` is refused just when the part is unknown or an entry names it, and otherwise removes
+  that part alone.
 - A refused `apply` or `remove_part` changes nothing.
-- `needs` has one row for each part that it requires. That takes as much stock as it can use and never
-  more than there is, and is short of just the rest.
-- The search behind `products_using` misses no product, and the one behind `stranded_by` never calls a
-  part useless from a date if some product has it, for some buyer, then or later.
 
-## What's checked on every call
+**Answers**
 
-`needs` requires of each part exactly what was ordered, plus what goes into the assemblies that are
-still to be made. The sums are proved, but they rest on a check that no part was planned too early,
-which would stop the call.
+- `needs` requires of each part exactly what was ordered, plus what goes into the assemblies that are
+  still to be made. Each part has one row, which takes as much stock as it can use and never more than
+  there is, and is short of just the rest. Its level and source are right, the rows are in order, and
+  nothing is to be made from nothing. The call always ends.
+- `products_using` lists every product that uses the part for that buyer and period, and no other,
+  each once and in order.
+- `stranded_by` lists all the stock that would lose its use, and no other, in order. Each row has the
+  earliest date from which no product would use it. It refuses the edits that `apply` would.
+- Applying the edits from `substitution` puts the new part wherever the old one was from that date on,
+  in the same quantity, and changes nothing else that a line holds. Only a loop can have them refused.
+- `entries`, `products_using` and `substitution` are refused just for an unknown part, a bad date or a
+  backward period. `stranded_by` is refused only for a true reason, and so is `needs`, with the two
+  exceptions below.
 
 ## What's only tested
 
-Examples cover the rest, and so do random edits that are compared with a plain model:
+Examples cover the rest, and so do random edits that are compared with a plain model. Those include
+the first and last dates, bad dates and bad quantities, and check each level and each reason for
+refusing an edit.
 
-- That each edit reaches the right line, and that a line picks rightly between a buyer's variation and
-  the standard design. The proofs above take a line's answer as given.
-- That calls are refused only for the reasons given, so that a loop that's reported is a real one, and
-  that they end and don't stop the process.
-- That `products_using` lists no extra product, that `stranded_by` misses nothing and gives the
-  earliest date, and that both hand the right period and edits to their searches.
-- Levels, the order of rows, substitutions, and listing for storage.
-
-test/hosts.sh runs the planner, C tests of each call, and the large catalog above.
+- That `needs` says `too_large` only of a total that doesn't fit, and `empty_assembly` only of one that
+  would have to be made. Also that it refuses every bad order, and that it and `stranded_by` refuse all
+  bad stock.
+- That calls other than `needs` end, and how long any call takes.
+- That a loop which names no buyer is in the standard design.
+- Which reason `entries`, `products_using` and `substitution` give for a refusal.
+- That `parts` and `entries` are in order with no repeats, and that what they list loads again.
+- Passing values to and from C. test/hosts.sh runs the planner, C tests of each call, and the large
+  catalog above.
