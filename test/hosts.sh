@@ -14,6 +14,9 @@ dist/tests
 compile scale
 dist/scale
 
+compile growth
+dist/growth
+
 compile planner
 dist/planner > dist/planner.txt
 diff hosts/c/planner.txt dist/planner.txt
