@@ -40,26 +40,71 @@ static void add(bom_Edit edit) {
 
 static int64_t day(int i) { return 20270101 + i / (12 * 28) * 10000 + i / 28 % 12 * 100 + i % 28; }
 
-// Each level goes into the one above. It goes straight into the wardrobe too, from its own date.
-static void dated_shortcuts(int size) {
-  for (int i = 0; i < size; i++) add(made(i));
+// A search can be fast for one order of the parts or dates and slow for another, so each is tried.
+typedef enum { RISING, FALLING, SCATTERED, ORDERS } Order;
+static const char *const orders[] = {"rising", "falling", "scattered"};
+
+// The size is a power of two, so an odd stride meets each number once.
+static int nth(Order order, int i, int size) {
+  return order == RISING ? i : order == FALLING ? size - 1 - i : (i * 389 + size / 2) % size;
+}
+
+// Each level goes into the one above, from the screw up to the wardrobe.
+static void nest(int size, Order listing) {
+  for (int i = 0; i < size; i++) add(made(nth(listing, i, size)));
+  for (int i = 0; i < size; i++) add(put(standard(i, 0, ALWAYS), i == 0 ? SCREW : i - 1, 1));
+  add(put(standard(WARDROBE, 0, ALWAYS), size - 1, 1));
+}
+
+// Each level goes straight into the wardrobe too, from its own date.
+static void shortcuts_to_the_top(int size, Order listing, Order dates) {
+  nest(size, listing);
   for (int i = 0; i < size; i++) {
-    add(put(standard(i, 0, ALWAYS), i == 0 ? SCREW : i - 1, 1));
-    add(put(standard(WARDROBE, i, day(size - 1 - i)), i, 1));
+    int level = nth(listing, i, size);
+    add(put(standard(WARDROBE, 1 + level, day(nth(dates, level, size))), level, 1));
   }
 }
+
+// Each level has a screw of its own too, from its own date, which is before the lowest level's.
+static void shortcuts_to_the_bottom(int size, Order listing, Order dates) {
+  nest(size, listing);
+  add((bom_Edit){.kind = bom_Edit_reschedule, .reschedule = {standard(0, 0, ALWAYS), day(size)}});
+  for (int i = 1; i < size; i++) add(put(standard(i, 1, day(nth(dates, i, size))), SCREW, 1));
+}
+
+// One buyer nests the same levels in an order of its own.
+static void two_nestings(int size, Order listing, Order nesting) {
+  nest(size, listing);
+  int64_t below = SCREW;
+  for (int i = 0; i <= size; i++) {
+    int64_t assembly = i < size ? nth(nesting, i, size) : WARDROBE;
+    add(put(variation(1, assembly, 0, ALWAYS), below, 1));
+    below = assembly;
+  }
+}
+
+typedef struct {
+  const char *name;
+  void (*build)(int size, Order listing, Order other);
+} Shape;
+
+static const Shape shapes[] = {
+    {"shortcuts to the top", shortcuts_to_the_top},
+    {"shortcuts to the bottom", shortcuts_to_the_bottom},
+    {"two nestings", two_nestings},
+};
 
 static const char *const calls[] = {
     "loading", "needs", "products_using", "substitution", "stranded_by", "refusing a loop",
 };
 
 // Makes each of those calls, checks its answer and records its work.
-static void measure(int size, size_t *work) {
+static void measure(Shape shape, int size, Order listing, Order other, size_t *work) {
   edit_count = 0;
   add(product(WARDROBE));
   add(bought(SCREW));
   add(bought(NEW_SCREW));
-  dated_shortcuts(size);
+  shape.build(size, listing, other);
 
   bom_Bom bom;
   bom_Bom_new(&bom);
@@ -67,7 +112,7 @@ static void measure(int size, size_t *work) {
   *work++ = work_since_last();
 
   bom_AmountSlice order = {&(bom_Amount){WARDROBE, 1}, 1}, stock = {&(bom_Amount){SCREW, 1}, 1};
-  bom_NeedListOrProblem needs = bom_Bom_needs(&bom, 0, day(0), order, stock);
+  bom_NeedListOrProblem needs = bom_Bom_needs(&bom, 0, day(size), order, stock);
   EXPECT(needs.kind == bom_NeedListOrProblem_ok && needs.ok.data[needs.ok.size - 1].part == SCREW);
   *work++ = work_since_last();
 
@@ -99,16 +144,17 @@ static void measure(int size, size_t *work) {
   bom_drop_Bom(&bom);
 }
 
-static int count_slow_calls(void) {
+static int count_slow_calls(Shape shape, Order listing, Order other) {
   size_t small[COUNT(calls)], large[COUNT(calls)];
-  measure(SMALL, small);
-  measure(LARGE, large);
+  measure(shape, SMALL, listing, other, small);
+  measure(shape, LARGE, listing, other, large);
 
   int slow = 0;
   for (size_t i = 0; i < COUNT(calls); i++) {
     EXPECT(small[i] > 0);
     if (large[i] <= MAX_GROWTH * small[i]) continue;
-    fprintf(stderr, "%s grew %zu times\n", calls[i], large[i] / small[i]);
+    fprintf(stderr, "%s, %s and %s: %s grew %zu times\n", shape.name, orders[listing], orders[other],
+            calls[i], large[i] / small[i]);
     slow++;
   }
   return slow;
@@ -122,5 +168,12 @@ int main(void) {
       .release = free,
   };
   bom_use_allocator(&counted);
-  EXPECT(count_slow_calls() == 0);
+
+  int slow = 0;
+  for (size_t i = 0; i < COUNT(shapes); i++) {
+    for (Order listing = 0; listing < ORDERS; listing++) {
+      for (Order other = 0; other < ORDERS; other++) slow += count_slow_calls(shapes[i], listing, other);
+    }
+  }
+  EXPECT(slow == 0);
 }
