@@ -62,6 +62,73 @@ pub fn below(draft: Draft, starts: [PartId]) -> Network {
   network
 }
 
+type Move = enter(PartId) | leave(PartId)
+
+// Returns each part after all that its links lead to, except where some links would form a loop if
+// they all applied at once. Only a search's speed depends on that.
+pub fn ends_first(network: Network) -> List<PartId> {
+  proved require is_closed(network)
+  claim every id, _ in network { result.has(id) }
+
+  var order = List<PartId>(), entered = Set<PartId>()
+  var moves = network.keys().map(id => Move.enter(id))
+  while moves.pop() is some(move) {
+    invariant every waiting in moves {
+      if waiting is :enter(id) { network.has(id) }
+    }
+
+    invariant every id, _ in network { entered.has(id) or moves.has(:enter(id)) }
+    invariant every id in entered { order.has(id) or moves.has(:leave(id)) }
+
+    match move {
+      :enter(id) => if entered.add(id) {
+        moves.push(:leave(id))
+        moves.append(network[id].map(link => Move.enter(link.to)))
+      }
+      :leave(id) => order.push(id)
+    }
+  }
+
+  order
+}
+
+// For each part, those that have a link to it.
+pub type Origins = Map<PartId, List<PartId>>
+
+pub spec fn is_origin(found: Origins, origin: PartId, to: PartId) -> Bool {
+  found.get(to) is some(ids) and ids.has(origin)
+}
+
+pub fn origins(network: Network) -> Origins {
+  claim every id: PartId, to: PartId {
+    is_origin(result, id, to)
+      == (network.get(id) is some(links) and any link in links { link.to == to })
+  }
+
+  var found = Origins()
+  for origin, outgoing in network {
+    invariant every id: PartId, to: PartId {
+      is_origin(found, id, to)
+        == (not _rest.has(id)
+          and network.get(id) is some(links)
+          and any link in links { link.to == to })
+    }
+
+    add_origin(edit found, origin, outgoing)
+  }
+
+  found
+}
+
+fn add_origin(edit found: Origins, origin: PartId, outgoing: [Link]) {
+  claim every id: PartId, to: PartId {
+    is_origin(found, id, to)
+      == (is_origin(old found, id, to) or (id == origin and any link in outgoing { link.to == to }))
+  }
+
+  for link in outgoing { found.get_or_insert(link.to, []).push(origin) }
+}
+
 pub fn of_item(item: Item) -> List<Link> {
   claim all_apply(result)
   claim every part: PartId, buyer: BuyerId, date: Date {

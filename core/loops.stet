@@ -9,6 +9,7 @@ import ./item { Items }
 import ./links { Link, Network }
 import ./reach { is_reachable, reaches }
 import ./terms { BuyerId, Date, Loop, PartId }
+import ./worklist { Worklist }
 
 // Whether each of these parts holds one of them, as the parts around any loop do.
 pub spec fn is_loop(items: Items, parts: [PartId], buyer: BuyerId, date: Date) -> Bool {
@@ -116,23 +117,25 @@ fn endless_parts(network: Network) -> Suspects {
     suspects[next] = everything
   }
 
-  order = components_first(network)
-  var has_changed = true
-  while has_changed {
+  // In this order one visit clears most parts. The rest are visited again if a component changes.
+  assemblies = links.origins(network)
+  var waiting = Worklist.of(links.ends_first(network))
+  while waiting.pop() is some(next) {
     invariant has_all_loops(network, suspects) and reach.is_tidy(suspects, network)
-    invariant has_changed or every id: PartId { stays_suspect(network, suspects, id) }
+    invariant every id: PartId { waiting.has(id) or stays_suspect(network, suspects, id) }
+    invariant every id, _ in network { waiting.knows(id) }
 
-    has_changed = false
-    for at, id in order {
-      invariant has_all_loops(network, suspects) and reach.is_tidy(suspects, network)
-      invariant has_changed or every done in order[..at] { stays_suspect(network, suspects, done) }
-
-      if not suspects.has(id) { continue }
-      narrowed = leading_to_suspect(network[id], suspects)
-      if narrowed == suspects[id] { continue }
-      has_changed = true
-      if narrowed.is_empty() { suspects.swap_remove(id) } else { suspects[id] = narrowed }
+    if not suspects.has(next) { continue }
+    narrowed = leading_to_suspect(network[next], suspects)
+    if narrowed == suspects[next] { continue }
+    spec before = suspects
+    if narrowed.is_empty() { suspects.swap_remove(next) } else { suspects[next] = narrowed }
+    if assemblies.get(next) is some(above) { waiting.add_all(above) }
+    prove every id: PartId {
+      if links.is_origin(assemblies, id, next) { waiting.has(id) }
     }
+
+    proof only_origins_are_affected(network, suspects, before, next)
   }
 
   suspects
@@ -150,36 +153,6 @@ fn leading_to_suspect(found: [Link], suspects: Suspects) -> Coverage {
   }
 
   leading
-}
-
-type Move = enter(PartId) | leave(PartId)
-
-// In this order one pass clears every part, unless some links would form a loop if they all applied
-// at once. Any other order would only take more passes.
-fn components_first(network: Network) -> List<PartId> {
-  proved require links.is_closed(network)
-  claim every id, _ in network { result.has(id) }
-
-  var order = List<PartId>(), entered = Set<PartId>()
-  var moves = network.keys().map(id => Move.enter(id))
-  while moves.pop() is some(move) {
-    invariant every waiting in moves {
-      if waiting is :enter(id) { network.has(id) }
-    }
-
-    invariant every id, _ in network { entered.has(id) or moves.has(:enter(id)) }
-    invariant every id in entered { order.has(id) or moves.has(:leave(id)) }
-
-    match move {
-      :enter(id) => if entered.add(id) {
-        moves.push(:leave(id))
-        moves.append(network[id].map(link => Move.enter(link.to)))
-      }
-      :leave(id) => order.push(id)
-    }
-  }
-
-  order
 }
 
 // Whether each step that was taken follows a link, and goes on to `at`, for all of `common`.
@@ -252,6 +225,26 @@ fn step_to_suspect(found: [Link], suspects: Suspects, common: Coverage) -> Link 
   }
 
   panic("a part stays a suspect only while it leads to one")
+}
+
+proof fn only_origins_are_affected(
+  network: Network,
+  after: Suspects,
+  before: Suspects,
+  next: PartId,
+) {
+  require network.has(next)
+  require every id: PartId { id == next or identical(after.get(id), before.get(id)) }
+  require every buyer: BuyerId, date: Date {
+    if reaches(after, next, buyer, date) { leads_to_suspect(network[next], before, buyer, date) }
+  }
+
+  claim every id, found in network {
+    if (id == next or stays_suspect(network, before, id))
+        and every link in found { link.to != next } {
+      stays_suspect(network, after, id)
+    }
+  }
 }
 
 proof fn walk_goes_on(network: Network, at: PartId, next: PartId) {

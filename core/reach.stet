@@ -5,6 +5,7 @@ part proofs/reach
 import ./coverage { Coverage }
 import ./links { Link, Network }
 import ./terms { BuyerId, Date, PartId }
+import ./worklist { Worklist }
 
 // The buyers and dates for which each part is reached. A part that never is has no entry.
 pub type Reach = Map<PartId, Coverage>
@@ -74,7 +75,7 @@ spec fn has_starts(reach: Reach, starts: [PartId], scope: Coverage) -> Bool {
 }
 
 // Whether `reach` has all that `before` did, and has more only for the parts in `grown`.
-spec fn has_grown(reach: Reach, before: Reach, grown: Set<PartId>) -> Bool {
+spec fn has_grown(reach: Reach, before: Reach, grown: Worklist) -> Bool {
   every id: PartId, buyer: BuyerId, date: Date {
     reaches(reach, id, buyer, date) == reaches(before, id, buyer, date)
       or (grown.has(id) and reaches(reach, id, buyer, date))
@@ -82,7 +83,7 @@ spec fn has_grown(reach: Reach, before: Reach, grown: Set<PartId>) -> Bool {
 }
 
 // Follows links from the starting parts, for the buyers and dates in `scope`. A part is visited
-// again whenever it's reached for more of them.
+// after those that lead to it, where there's such an order, and again if it's reached for more.
 pub fn spread(network: Network, starts: [PartId], scope: Coverage) -> Reach {
   proved require links.is_closed(network) and not scope.is_empty()
   proved require every start in starts { network.has(start) }
@@ -94,27 +95,17 @@ pub fn spread(network: Network, starts: [PartId], scope: Coverage) -> Reach {
   claim is_tidy(result, network)
 
   proof starts_are_reachable(network, starts)
-  var reach = Map.of(starts, start => (start, scope)), waiting = Set.of(starts)
-  while not waiting.is_empty() {
+  var reach = Map.of(starts, start => (start, scope))
+  var waiting = Worklist.of(links.ends_first(network).reversed())
+  while waiting.pop() is some(next) {
     invariant has_starts(reach, starts, scope)
     invariant is_justified(reach, network, starts, scope) and is_tidy(reach, network)
-    invariant every id in waiting { reach.has(id) }
     invariant every id, outgoing in network { waiting.has(id) or is_settled(reach, id, outgoing) }
+    invariant every id, _ in network { waiting.knows(id) }
 
-    var grown = Set<PartId>()
-    for next in waiting {
-      invariant has_starts(reach, starts, scope)
-      invariant is_justified(reach, network, starts, scope) and is_tidy(reach, network)
-      invariant (every id in waiting { reach.has(id) }) and every id in grown { reach.has(id) }
-      invariant every id, outgoing in network {
-        _rest.has(id) or grown.has(id) or is_settled(reach, id, outgoing)
-      }
-
-      proof links_extend_paths(network, starts, next)
-      follow(edit reach, next, network[next], edit grown)
-    }
-
-    waiting = grown
+    if not reach.has(next) { continue }
+    proof links_extend_paths(network, starts, next)
+    follow(edit reach, next, network[next], edit waiting)
   }
 
   proof paths_are_followed(network, starts, scope, reach)
@@ -136,12 +127,15 @@ spec fn has_followed(reach: Reach, before: Reach, id: PartId, outgoing: [Link]) 
 }
 
 // Follows one part's links, and adds the parts that they reach for more than before to `grown`.
-fn follow(edit reach: Reach, id: PartId, outgoing: [Link], edit grown: Set<PartId>) {
-  proved require reach.has(id)
-  claim has_grown(reach, old reach, grown) and every other in old grown { grown.has(other) }
+fn follow(edit reach: Reach, id: PartId, outgoing: [Link], edit grown: Worklist) {
+  proved require reach.has(id) and every link in outgoing { grown.knows(link.to) }
+  claim has_grown(reach, old reach, grown)
   claim grown.has(id) or is_settled(reach, id, outgoing)
   claim has_followed(reach, old reach, id, outgoing)
-  claim every other in grown { (old grown).has(other) or reach.has(other) }
+  claim every other: PartId {
+    grown.knows(other) == (old grown).knows(other)
+      and (grown.has(other) or not (old grown).has(other))
+  }
 
   here = copy reach[id]
   for at, link in outgoing {
