@@ -83,6 +83,15 @@ static void two_nestings(int size, Order listing, Order nesting) {
   }
 }
 
+// Every buyer has its own number of screws in the wardrobe.
+static void many_buyers(int size, Order listing, Order dates) {
+  add(put(standard(WARDROBE, 0, ALWAYS), NEW_SCREW, 1));
+  for (int i = 0; i < size; i++) {
+    int buyer = nth(listing, i, size);
+    add(put(variation(buyer, WARDROBE, 0, day(nth(dates, buyer, size))), SCREW, 1 + buyer));
+  }
+}
+
 typedef struct {
   const char *name;
   void (*build)(int size, Order listing, Order other);
@@ -92,6 +101,7 @@ static const Shape shapes[] = {
     {"shortcuts to the top", shortcuts_to_the_top},
     {"shortcuts to the bottom", shortcuts_to_the_bottom},
     {"two nestings", two_nestings},
+    {"many buyers", many_buyers},
 };
 
 static const char *const calls[] = {
