@@ -92,6 +92,37 @@ static void many_buyers(int size, Order listing, Order dates) {
   }
 }
 
+// The wardrobe has a bag of screws on every other day, and loose screws on the rest.
+static void many_changeovers(int size, Order listing, Order dates) {
+  add(made(0));
+  add(put(standard(0, 0, ALWAYS), SCREW, 8));
+  for (int i = 0; i < size; i++) {
+    int date = nth(dates, nth(listing, i, size), size);
+    add(put(standard(WARDROBE, 0, day(date)), date % 2 == 0 ? 0 : SCREW, 1));
+  }
+}
+
+// Every buyer has its own number of bags in the wardrobe, and of screws in a bag.
+static void buyers_at_two_levels(int size, Order upper, Order lower) {
+  add(made(0));
+  for (int i = 0; i < size; i++) {
+    add(put(variation(nth(upper, i, size), WARDROBE, 0, ALWAYS), 0, 1 + i));
+    add(put(variation(nth(lower, i, size), 0, 0, ALWAYS), SCREW, 1 + i));
+  }
+}
+
+// The same for every other day, each on a line of its own.
+static void dates_at_two_levels(int size, Order upper, Order lower) {
+  add(made(0));
+  for (int i = 0; i < size; i++) {
+    int bags = 2 * nth(upper, i, size), screws = 2 * nth(lower, i, size);
+    add(put(standard(WARDROBE, i, day(bags)), 0, 1 + i));
+    add(put(standard(WARDROBE, i, day(bags + 1)), NEW_SCREW, 1));
+    add(put(standard(0, i, day(screws)), SCREW, 1 + i));
+    add(put(standard(0, i, day(screws + 1)), NEW_SCREW, 1));
+  }
+}
+
 typedef struct {
   const char *name;
   void (*build)(int size, Order listing, Order other);
@@ -102,6 +133,9 @@ static const Shape shapes[] = {
     {"shortcuts to the bottom", shortcuts_to_the_bottom},
     {"two nestings", two_nestings},
     {"many buyers", many_buyers},
+    {"many changeovers", many_changeovers},
+    {"buyers at two levels", buyers_at_two_levels},
+    {"dates at two levels", dates_at_two_levels},
 };
 
 static const char *const calls[] = {
