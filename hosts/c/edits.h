@@ -36,4 +36,9 @@ static inline bom_Edit put(bom_EntryKey key, int64_t part, int64_t quantity) {
   return (bom_Edit){.kind = bom_Edit_put, .put = {.key = key, .content = content}};
 }
 
+static inline bom_Edit leave_out(bom_EntryKey key) {
+  bom_Content content = {.kind = bom_Content_nothing};
+  return (bom_Edit){.kind = bom_Edit_put, .put = {.key = key, .content = content}};
+}
+
 #endif

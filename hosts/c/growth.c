@@ -117,9 +117,9 @@ static void dates_at_two_levels(int size, Order upper, Order lower) {
   for (int i = 0; i < size; i++) {
     int bags = 2 * nth(upper, i, size), screws = 2 * nth(lower, i, size);
     add(put(standard(WARDROBE, i, day(bags)), 0, 1 + i));
-    add(put(standard(WARDROBE, i, day(bags + 1)), NEW_SCREW, 1));
+    add(leave_out(standard(WARDROBE, i, day(bags + 1))));
     add(put(standard(0, i, day(screws)), SCREW, 1 + i));
-    add(put(standard(0, i, day(screws + 1)), NEW_SCREW, 1));
+    add(leave_out(standard(0, i, day(screws + 1))));
   }
 }
 
