@@ -89,29 +89,56 @@ pub fn Coverage.set(edit self, buyer: BuyerId, take dates: Dates) {
   if dates == @standard { @exceptions.swap_remove(buyer) } else { @exceptions[buyer] = dates }
 }
 
-pub fn Coverage.union(self, other: Coverage) -> Coverage {
-  claim every buyer: BuyerId {
-    every date: Date {
-      result.has(buyer, date) == (@has(buyer, date) or other.has(buyer, date))
-    }
+// Returns whether that added anything.
+pub fn Coverage.add_all(edit self, other: Coverage) -> ignorable Bool {
+  claim every buyer: BuyerId, date: Date {
+    @has(buyer, date) == ((old self).has(buyer, date) or other.has(buyer, date))
   }
 
-  var all = Coverage { standard: @standard.union(other.standard), exceptions: Map() }
-  buyers = @buyers_with(other)
+  claim result
+    or every buyer: BuyerId, date: Date { @has(buyer, date) == (old self).has(buyer, date) }
+
+  buyers = @buyers_meeting(other)
+  var has_grown = false
   for at, next in buyers {
-    invariant every buyer: BuyerId { buyers[..at].has(buyer) or not all.exceptions.has(buyer) }
-    invariant every buyer in buyers[..at] {
-      every date: Date {
-        all.has(buyer, date) == (@has(buyer, date) or other.has(buyer, date))
+    invariant every buyer: BuyerId {
+      if buyers[..at].has(buyer) {
+        @exceptions.get(buyer) is some(dates)
+          and (has_grown or dates == (old self).dates_of(buyer))
+          and every date: Date {
+            dates.has(date) == ((old self).has(buyer, date) or other.has(buyer, date))
+          }
+      } else {
+        @exceptions.get(buyer) == (old @exceptions).get(buyer)
       }
     }
 
-    all.set(next, @dates_of(next).union(other.dates_of(next)))
+    if not @exceptions.has(next) { @exceptions[next] = @standard }
+    if @exceptions[next].add_all(other.dates_of(next)) { has_grown = true }
   }
 
-  all
+  if @standard.add_all(other.standard) { has_grown = true }
+  remove_standard(edit @exceptions, buyers, @standard)
+  has_grown
 }
 
+// Removes those of these buyers whose dates are the standard ones.
+fn remove_standard(edit exceptions: Map<BuyerId, Dates>, buyers: [BuyerId], standard: Dates) {
+  claim every buyer: BuyerId {
+    exceptions.get(buyer)
+      == if buyers.has(buyer) and (old exceptions).get(buyer) == standard {
+        none
+      } else {
+        (old exceptions).get(buyer)
+      }
+  }
+
+  for next in buyers {
+    if exceptions.get(next) == standard { exceptions.swap_remove(next) }
+  }
+}
+
+// This is fastest if `other` is the smaller set.
 pub fn Coverage.intersection(self, other: Coverage) -> Coverage {
   claim every buyer: BuyerId {
     every date: Date {
@@ -120,7 +147,7 @@ pub fn Coverage.intersection(self, other: Coverage) -> Coverage {
   }
 
   var both = Coverage { standard: @standard.intersection(other.standard), exceptions: Map() }
-  buyers = @buyers_with(other)
+  buyers = @buyers_meeting(other)
   for at, next in buyers {
     invariant every buyer: BuyerId { buyers[..at].has(buyer) or not both.exceptions.has(buyer) }
     invariant every buyer in buyers[..at] {
@@ -135,12 +162,15 @@ pub fn Coverage.intersection(self, other: Coverage) -> Coverage {
   both
 }
 
-// Returns the buyers who are an exception in either set.
-fn Coverage.buyers_with(self, other: Coverage) -> List<BuyerId> {
+// Returns the buyers who are an exception in either set. If `other` has no standard dates, only its
+// own buyers matter, so following one buyer's link takes no longer when there are many.
+fn Coverage.buyers_meeting(self, other: Coverage) -> List<BuyerId> {
   claim every buyer: BuyerId {
-    result.has(buyer) == (@exceptions.has(buyer) or other.exceptions.has(buyer))
+    result.has(buyer)
+      == (other.exceptions.has(buyer) or (@exceptions.has(buyer) and not other.standard.is_empty()))
   }
 
+  if other.standard.is_empty() { return other.exceptions.keys() }
   @exceptions.keys() + other.exceptions.keys().filter(buyer => not @exceptions.has(buyer))
 }
 

@@ -2,6 +2,18 @@ const spring = Span { from: 2027_03_01, until: 2027_06_01 }
 const summer = Span { from: 2027_06_01, until: 2027_09_01 }
 const year = Span { from: 2027_01_01, until: 2028_01_01 }
 
+fn Coverage.union(self, other: Coverage) -> Coverage {
+  var all = copy self
+  has_grown = all.add_all(other)
+  expect has_grown == (all != self)
+  all
+}
+
+test "adding what's already there changes nothing" {
+  all_year = Coverage.of(none, year)
+  expect all_year.union(Coverage.of(each(none, BuyerId(1)), spring)) == all_year
+}
+
 test "a buyer's own dates join everyone's" {
   both = Coverage.of(none, spring).union(Coverage.of(1, summer))
   expect both.dates_of(1) == Dates.of(Span { from: spring.from, until: summer.until })

@@ -12,6 +12,13 @@ pub const all_time = Span { from: first_date, until: no_end }
 
 // The spans are in order and don't touch, so two equal sets are `==`.
 pub type Dates { pub readonly spans: List<Span> }
+  claim are_apart(@spans)
+
+spec fn are_apart(spans: [Span]) -> Bool {
+  every j in 0..spans.size {
+    every i in 0..j { spans[i].until < spans[j].from }
+  }
+}
 
 spec fn covers(spans: [Span], date: Date) -> Bool {
   any span in spans { span.from <= date < span.until }
@@ -54,56 +61,85 @@ pub fn Dates.end(self, start: Date) -> Int {
   end
 }
 
-pub fn Dates.add(edit self, added: Span) {
+// Returns the range of the spans that overlap this one or touch it.
+fn Dates.meeting(self, other: Span) -> (Size, Size) {
+  claim result.0 <= result.1 <= @spans.size
+  claim every at, span in @spans {
+    (at < result.0) == (span.until < other.from) and (at < result.1) == (span.from <= other.until)
+  }
+
+  first = @spans.partition_point(span => span.until < other.from)
+  end = @spans.partition_point(span => span.from <= other.until)
+  (first, end)
+}
+
+// Returns whether that added anything.
+pub fn Dates.add(edit self, added: Span) -> ignorable Bool {
   claim every date: Date {
     @has(date) == ((old self).has(date) or added.from <= date < added.until)
   }
 
-  var merged = added, earlier = List<Span>(), later = List<Span>()
-  for at, span in @spans {
-    invariant every date: Date {
-      (covers(earlier, date) or merged.from <= date < merged.until or covers(later, date))
-        == (covers(@spans[..at], date) or added.from <= date < added.until)
-    }
+  claim result or self == old self
 
-    if span.until < merged.from {
-      earlier.push(span)
-    } else if span.from > merged.until {
-      later.push(span)
-    } else {
-      merged = Span { from: min(span.from, merged.from), until: max(span.until, merged.until) }
-    }
+  (first, end) = @meeting(added)
+  if first == end {
+    @spans.insert(first, added)
+    return true
   }
 
-  earlier.push(merged)
-  @spans = earlier + later
+  from = min(added.from, @spans[first].from)
+  until = max(added.until, @spans[end - 1].until)
+  if @spans[first] == Span { from, until } { return false }
+  @spans[first] = Span { from, until }
+  @spans.remove_range(first + 1, end)
+  true
 }
 
-pub fn Dates.union(self, other: Dates) -> Dates {
-  claim every date: Date { result.has(date) == (@has(date) or other.has(date)) }
+// Returns whether that added anything.
+pub fn Dates.add_all(edit self, other: Dates) -> ignorable Bool {
+  claim every date: Date { @has(date) == ((old self).has(date) or other.has(date)) }
+  claim if result { not other.is_empty() } else { self == old self }
 
-  var all = copy self
-  for span in other.spans { all.add(span) }
-  all
+  var has_grown = false
+  for span in other.spans {
+    if @add(span) { has_grown = true }
+  }
+
+  has_grown
 }
 
+// This is fastest if `other` is the smaller set.
 pub fn Dates.intersection(self, other: Dates) -> Dates {
   claim every date: Date { result.has(date) == (@has(date) and other.has(date)) }
 
-  var spans = List<Span>()
-  for i, mine in @spans {
-    for j, theirs in other.spans {
-      invariant every date: Date {
-        covers(spans, date)
-          == ((covers(@spans[..i], date) and other.has(date))
-            or (mine.from <= date < mine.until and covers(other.spans[..j], date)))
-      }
-
-      from = max(mine.from, theirs.from)
-      until = min(mine.until, theirs.until)
-      if from < until { spans.push(Span { from, until }) }
+  var both = Dates.empty()
+  for at, theirs in other.spans {
+    invariant every date: Date {
+      both.has(date) == (@has(date) and covers(other.spans[..at], date))
     }
+
+    both.add_within(self, theirs)
   }
 
-  Dates { spans }
+  both
+}
+
+// Adds those of the other dates that are in a period.
+fn Dates.add_within(edit self, other: Dates, period: Span) {
+  claim every date: Date {
+    @has(date) == ((old self).has(date) or (other.has(date) and period.from <= date < period.until))
+  }
+
+  (first, end) = other.meeting(period)
+  for at in first..end {
+    invariant every date: Date {
+      @has(date)
+        == ((old self).has(date)
+          or (covers(other.spans[..at], date) and period.from <= date < period.until))
+    }
+
+    from = max(other.spans[at].from, period.from)
+    until = min(other.spans[at].until, period.until)
+    if from < until { @add(Span { from, until }) }
+  }
 }

@@ -12,6 +12,13 @@ fn of_bits(bits: Int, days: [Int]) -> Dates {
   dates
 }
 
+fn Dates.union(self, other: Dates) -> Dates {
+  var all = copy self
+  has_grown = all.add_all(other)
+  expect has_grown == (all != self)
+  all
+}
+
 test "spans that touch are joined, and the rest are kept in order" {
   expect of_bits(0b11101, [4, 0, 2, 3]).spans
     == [Span { from: start, until: start + 1 }, Span { from: start + 2, until: start + 5 }]

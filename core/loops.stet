@@ -149,7 +149,7 @@ fn leading_to_suspect(found: [Link], suspects: Suspects) -> Coverage {
   var leading = Coverage.empty()
   for link in found {
     coverage = suspects.get(link.to) else continue
-    leading = leading.union(link.coverage.intersection(coverage))
+    leading.add_all(coverage.intersection(link.coverage))
   }
 
   leading
@@ -220,7 +220,7 @@ fn step_to_suspect(found: [Link], suspects: Suspects, common: Coverage) -> Link 
 
   for link in found {
     suspected = suspects.get(link.to) else continue
-    coverage = common.intersection(link.coverage).intersection(suspected)
+    coverage = suspected.intersection(common.intersection(link.coverage))
     if not coverage.is_empty() { return Link { to: link.to, coverage } }
   }
 

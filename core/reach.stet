@@ -164,7 +164,7 @@ fn widen(edit reach: Reach, id: PartId, more: Coverage) -> Bool {
   }
 
   claim every other: PartId {
-    if result and other == id {
+    if other == id and not more.is_empty() {
       reach.get(id) is some(coverage) and not coverage.is_empty()
     } else {
       identical(reach.get(other), (old reach).get(other))
@@ -172,9 +172,5 @@ fn widen(edit reach: Reach, id: PartId, more: Coverage) -> Bool {
   }
 
   if more.is_empty() { return false }
-  edit known = reach.get_or_insert(id, Coverage.empty())
-  wider = known.union(more)
-  if wider == known { return false }
-  known = wider
-  true
+  reach.get_or_insert(id, Coverage.empty()).add_all(more)
 }
