@@ -162,6 +162,14 @@ export fn Bom.needs(
       and orders.can_be_supplied(result, Design { items: @items, buyer, date })
   }
 
+  // A mistake in my order or stock is never passed over, and a good order is never refused.
+  claim if succeeds {
+    amounts.are_valid(ordered)
+      and amounts.are_valid(stock)
+      and is_date(date)
+      and every amount in ordered { @items.has(amount.part) }
+  }
+
   claim if fails problem {
     if is_date(date) {
       orders.has_fault(problem, Design { items: @items, buyer, date }, ordered, stock)
@@ -236,7 +244,10 @@ export fn Bom.stranded_by(self, edits: [Edit], today: Int, stock: [Amount]) -> L
   }
 
   claim if succeeds {
-    stranding.are_in_order(result) and is_date(today) and editing.are_faultless(@items, edits)
+    stranding.are_in_order(result)
+      and is_date(today)
+      and editing.are_faultless(@items, edits)
+      and amounts.are_valid(stock)
   }
 
   claim if fails problem {

@@ -19,6 +19,13 @@ pub spec fn have_fault(problem: Problem, amounts: [Amount]) -> Bool {
   }
 }
 
+// Whether no quantity is negative, and each part's total fits in 64 bits.
+pub spec fn are_valid(amounts: [Amount]) -> Bool {
+  every amount in amounts {
+    amount.quantity >= 0 and total(amounts, amount.part) <= Int.max_value()
+  }
+}
+
 pub fn totals(amounts: [Amount]) -> Totals fails Problem {
   claim if fails problem { have_fault(problem, amounts) }
   claim if succeeds {
@@ -27,9 +34,7 @@ pub fn totals(amounts: [Amount]) -> Totals fails Problem {
     }
   }
 
-  claim if succeeds {
-    every amount in amounts { amount.quantity >= 0 }
-  }
+  claim if succeeds { are_valid(amounts) }
 
   claim if succeeds {
     every part: PartId { (result.get(part) else 0) == total(amounts, part) }
@@ -66,6 +71,12 @@ pub fn add_times(edit sums: Totals, amounts: [Amount], times: Quantity) fails Pr
     }
   }
 
+  claim if fails :too_large(part) and every amount in amounts { amount.quantity >= 0 } {
+    ((old sums).get(part) else 0) + times * total(amounts, part) > Int.max_value()
+  } by {
+    totals_only_grow(amounts)
+  }
+
   for at, amount in amounts {
     invariant every part: PartId {
       (sums.get(part) else 0) == ((old sums).get(part) else 0) + times * total(amounts[..at], part)
@@ -77,5 +88,12 @@ pub fn add_times(edit sums: Totals, amounts: [Amount], times: Quantity) fails Pr
     added = times.checked_mul(amount.quantity) else fail :too_large(amount.part)
     edit sum = sums.get_or_insert(amount.part, 0)
     sum = sum.checked_add(added) else fail :too_large(amount.part)
+  }
+}
+
+proof fn totals_only_grow(amounts: [Amount]) {
+  require every amount in amounts { amount.quantity >= 0 }
+  claim every part: PartId {
+    every end in 0..=amounts.size { 0 <= total(amounts[..end], part) <= total(amounts, part) }
   }
 }

@@ -75,19 +75,50 @@ pub spec fn can_be_supplied(needs: [Need], design: Design) -> Bool {
   }
 }
 
-// Whether this is true of the order. It leaves out whether a total is really too large, and whether
-// an empty assembly would really have to be made.
+// How much of a part was ordered, or goes into what these rows have yet to make.
+spec fn demand(needs: [Need], part: PartId, design: Design, ordered: [Amount]) -> Int {
+  total(ordered, part) + used_by(needs, part, design.items, design.buyer, design.date)
+}
+
+// Whether these rows use stock first and ask for nothing extra, so that the whole order needs at
+// least as much as they do.
+spec fn is_unpadded(needs: [Need], design: Design, ordered: [Amount], stock: [Amount]) -> Bool {
+  uses_stock_once(needs, stock) and every part: PartId {
+    required_of(needs, part) <= demand(needs, part, design, ordered)
+  }
+}
+
+spec fn has_to_be_made(id: PartId, design: Design, ordered: [Amount], stock: [Amount]) -> Bool {
+  opaque
+
+  any needs: List<Need> {
+    is_unpadded(needs, design, ordered, stock)
+      and any need in needs { need.part == id and need.shortfall > 0 }
+  }
+}
+
+spec fn needs_too_many(id: PartId, design: Design, ordered: [Amount], stock: [Amount]) -> Bool {
+  opaque
+
+  any needs: List<Need> {
+    is_unpadded(needs, design, ordered, stock)
+      and demand(needs, id, design, ordered) > Int.max_value()
+  }
+}
+
+// Whether this is a true reason to refuse the order.
 pub spec fn has_fault(
   problem: Problem,
   design: Design,
   ordered: [Amount],
   stock: [Amount],
 ) -> Bool {
-  match problem {
+  amounts.have_fault(problem, ordered) or amounts.have_fault(problem, stock) or match problem {
     :unknown_part(id) => not design.items.has(id) and any amount in ordered { amount.part == id }
-    :empty_assembly(id) => is_empty_assembly(design, id)
-    :too_large(_) => true
-    else => amounts.have_fault(problem, ordered) or amounts.have_fault(problem, stock)
+    :empty_assembly(id) =>
+      is_empty_assembly(design, id) and has_to_be_made(id, design, ordered, stock)
+    :too_large(id) => needs_too_many(id, design, ordered, stock)
+    else => false
   }
 }
 
@@ -111,6 +142,11 @@ pub fn expand(
   }
 
   claim if fails problem { has_fault(problem, design, ordered, stock) }
+  claim if succeeds {
+    amounts.are_valid(ordered)
+      and amounts.are_valid(stock)
+      and every amount in ordered { items.has(amount.part) }
+  }
 
   if ordered.first_where(amount => not items.has(amount.part)) is some(unknown) {
     fail :unknown_part(unknown.part)
@@ -156,6 +192,21 @@ pub fn expand(
 
     components = item.components(buyer, date)
     prove components.is_empty() or design.holds(next, components[0].part)
+    prove every part: PartId {
+      demand(needs, part, design, ordered)
+        == required_of(needs, part)
+          + (wanted.get(part) else 0)
+          + shortfall * total(components, part)
+    }
+
+    proof rows_show_faults(needs, design, ordered, stock)
+    prove every part: PartId {
+      if (wanted.get(part) else 0) + shortfall * total(components, part) > Int.max_value() {
+        needs_too_many(part, design, ordered, stock)
+      }
+    } by {
+      prove required_of(needs, part) >= 0
+    }
 
     // Making it from nothing would hide a missing design until the factory ran short.
     if item.source is :made and components.is_empty() { fail :empty_assembly(next) }
@@ -167,4 +218,16 @@ pub fn expand(
   }
 
   needs
+}
+
+proof fn rows_show_faults(needs: List<Need>, design: Design, ordered: [Amount], stock: [Amount]) {
+  require is_unpadded(needs, design, ordered, stock)
+  claim every need in needs {
+    need.shortfall <= 0 or has_to_be_made(need.part, design, ordered, stock)
+  }
+
+  claim every id: PartId {
+    demand(needs, id, design, ordered) <= Int.max_value()
+      or needs_too_many(id, design, ordered, stock)
+  }
 }

@@ -57,7 +57,7 @@ pub fn find(draft: Draft, today: Date, stock: [Amount]) -> List<Stranded> fails 
   proved require draft.is_closed() and item.is_closed(draft.saved)
   claim if succeeds { are_all_stranded(result, draft, today, stock) }
   claim if succeeds { miss_nothing(result, draft, today, stock) }
-  claim if succeeds { are_in_order(result) }
+  claim if succeeds { are_in_order(result) and amounts.are_valid(stock) }
   claim if fails problem { amounts.have_fault(problem, stock) }
 
   on_hand = amounts.totals(stock)
