@@ -127,7 +127,7 @@ export fn Bom.parts(self) -> List<Part> {
 // Returns an assembly's entries by line, then by buyer with the standard design first, and then by
 // date. These and `parts` are all that the caller has to store.
 export fn Bom.entries(self, assembly: PartId) -> List<Entry> fails Problem {
-  claim succeeds == @items.has(assembly)
+  claim if @items.has(assembly) { succeeds } else { fails :unknown_part(assembly) }
   claim if succeeds {
     every entry: Entry {
       result.has(entry)
@@ -198,6 +198,14 @@ export fn Bom.products_using(
   }
 
   claim succeeds == (@items.has(part) and is_date(first) and is_date(last) and first <= last)
+  claim if fails problem {
+    match problem {
+      :unknown_part(id) => id == part and not @items.has(id)
+      :bad_date(number) => (number == first or number == last) and not is_date(number)
+      :backward_period => last < first
+      else => false
+    }
+  }
 
   if not @items.has(part) { fail :unknown_part(part) }
   from = read_date(first)
@@ -211,6 +219,18 @@ export fn Bom.products_using(
 export fn Bom.substitution(self, old_part: PartId, new_part: PartId, from: Int) -> List<Edit>
     fails Problem {
   claim succeeds == (@items.has(old_part) and @items.has(new_part) and is_date(from))
+  claim if fails problem {
+    match problem {
+      :unknown_part(id) => (id == old_part or id == new_part) and not @items.has(id)
+      :bad_date(number) => number == from and not is_date(number)
+      else => false
+    }
+  }
+
+  // No part is redefined, and no buyer is given a variation that would hide later changeovers.
+  claim if succeeds {
+    every change in result { substitution.is_to_existing_design(change, @items) }
+  }
 
   // Only a loop could have the edits refused.
   claim if succeeds { editing.are_faultless(@items, result) }

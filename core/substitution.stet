@@ -28,6 +28,14 @@ pub spec fn Substitution.is_done(self, after: Items, before: Items) -> Bool {
   }
 }
 
+// Whether the edit puts an entry on a line that already has one for the same buyer, or for none.
+pub spec fn is_to_existing_design(change: Edit, items: Items) -> Bool {
+  change is :put(entry) and any key: EntryKey {
+    entry.key == EntryKey { ..key, from: entry.key.from }
+      and entry_in(items.get(key.assembly), key) is not none
+  }
+}
+
 // Returns the edits to these assemblies, which are all that name the old part.
 pub fn Substitution.edits(self, items: Items, assemblies: [PartId]) -> List<Edit> {
   proved require every id: PartId {
@@ -36,6 +44,7 @@ pub fn Substitution.edits(self, items: Items, assemblies: [PartId]) -> List<Edit
 
   proved require items.has(@new_part) and is_date(@from)
   claim editing.are_faultless(items, result)
+  claim every change in result { is_to_existing_design(change, items) }
   claim every after: Items {
     if are_made(after, items, result) { @is_done(after, items) }
   }
