@@ -115,6 +115,7 @@ export fn Bom.remove_part(edit self, part: PartId) fails Problem {
 
 // Returns every part, in order of their numbers.
 export fn Bom.parts(self) -> List<Part> {
+  claim every i in 1..result.size { result[i - 1].id < result[i].id }
   claim every part: Part {
     result.has(part) == (@items.get(part.id)?.part(part.id) == part)
   }
@@ -128,6 +129,7 @@ export fn Bom.parts(self) -> List<Part> {
 // date. These and `parts` are all that the caller has to store.
 export fn Bom.entries(self, assembly: PartId) -> List<Entry> fails Problem {
   claim if @items.has(assembly) { succeeds } else { fails :unknown_part(assembly) }
+  claim if succeeds { terms.are_in_order(result) }
   claim if succeeds {
     every entry: Entry {
       result.has(entry)

@@ -157,9 +157,13 @@ pub fn Item.entries(self, assembly: PartId) -> List<Entry> {
         and @entry(entry.key.line, entry.key.buyer, entry.key.from) == entry.content)
   }
 
+  claim terms.are_in_order(result)
+
   var entries = List<Entry>()
   numbers = @lines.keys().sorted()
+  prove numbers.all_distinct(number => number)
   for at, number in numbers {
+    invariant terms.are_in_order(entries)
     invariant every entry: Entry {
       entries.has(entry)
         == (entry.key.assembly == assembly

@@ -135,9 +135,13 @@ pub fn Line.entries(self, assembly: PartId, number: Int) -> List<Entry> {
         and @entry(entry.key.buyer, entry.key.from) == entry.content)
   }
 
+  claim terms.are_in_order(result)
+
   var entries = @standard.entries(assembly, number, none)
   buyers = @variations.keys().sorted()
+  prove buyers.all_distinct(id => id)
   for at, buyer in buyers {
+    invariant terms.are_in_order(entries)
     invariant every entry: Entry {
       entries.has(entry)
         == (entry.key.assembly == assembly

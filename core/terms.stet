@@ -98,6 +98,18 @@ pub type Problem =
   // A total for this part doesn't fit in 64 bits.
   | too_large(PartId)
 
+spec fn EntryKey.position(self) -> (Int, Bool, BuyerId, Int) {
+  (@line, @buyer is not none, @buyer else BuyerId(0), @from)
+}
+
+// Whether they're by line, then by buyer with the standard design first, and then by date, with no
+// key twice.
+pub spec fn are_in_order(entries: [Entry]) -> Bool {
+  opaque
+
+  every i in 1..entries.size { entries[i - 1].key.position() < entries[i].key.position() }
+}
+
 pub spec fn is_date(number: Int) -> Bool {
   opaque
 

@@ -102,6 +102,8 @@ pub fn Timeline.entries(self, assembly: PartId, line: Int, buyer: BuyerId?) -> L
         and @entry(entry.key.from) == entry.content)
   }
 
+  claim terms.are_in_order(result)
+
   @steps.map(step => Entry {
     key: EntryKey { assembly, line, buyer, from: step.from },
     content: step.content,
