@@ -56,6 +56,8 @@ pub fn Coverage.example(self) -> (BuyerId?, Date)? {
     any buyer: BuyerId { (named is none or named == buyer) and @has(buyer, date) }
   }
 
+  claim if result is some((none, date)) { @standard.has(date) }
+
   proof someone_is_standard(self)
   if @standard.spans.first() is some(span) { return (none, span.from) }
   for buyer, dates in @exceptions {

@@ -37,14 +37,22 @@ pub spec fn adds_no_loop(draft: Draft) -> Bool {
   }
 }
 
-// Whether the assembly holds `through`, and is within it too, on that date for that buyer. If no
-// buyer is named, it's for some buyer.
+// Whether the assembly holds `through`, and is within it too.
+spec fn goes_around(found: Loop, draft: Draft, buyer: BuyerId, date: Date) -> Bool {
+  draft.get(found.assembly)?.holds(found.through, buyer, date) == true
+    and is_within(draft, found.assembly, found.through, buyer, date)
+}
+
+// Whether the loop is there on its date for its buyer. If it names none, it's there for every buyer
+// but some with variations. A List is far too small to have all buyers' numbers.
 pub spec fn is_real(found: Loop, draft: Draft) -> Bool {
-  any buyer: BuyerId, date: Date {
+  any buyer: BuyerId, date: Date, varied: List<BuyerId> {
     (found.buyer is none or found.buyer == buyer)
       and found.date == date
-      and draft.get(found.assembly)?.holds(found.through, buyer, date) == true
-      and is_within(draft, found.assembly, found.through, buyer, date)
+      and goes_around(found, draft, buyer, date)
+      and if found.buyer is none {
+        every other: BuyerId { varied.has(other) or goes_around(found, draft, other, date) }
+      }
   }
 }
 
@@ -56,6 +64,7 @@ pub fn find(draft: Draft) -> Loop? {
 
   network = links.below(draft, draft.changed.keys())
   suspects = endless_parts(network)
+  proof loops_are_suspected(draft, network, suspects)
   if suspects.is_empty() { return none }
   found = walk_to_loop(network, suspects)
   proof branches.paths_are_branches(draft, network, [found.through])
@@ -177,16 +186,26 @@ spec fn is_suspected(suspects: Suspects, id: PartId, common: Coverage) -> Bool {
   }
 }
 
+spec fn links_go_around(found: Loop, network: Network, buyer: BuyerId, date: Date) -> Bool {
+  network.get(found.assembly) is some(outgoing)
+    and links.leads_to(outgoing, found.through, buyer, date)
+    and is_reachable(network, [found.through], found.assembly, buyer, date)
+}
+
 // Follows links that apply together, from one suspect to the next, until it meets one again.
 fn walk_to_loop(network: Network, suspects: Suspects) -> Loop {
   proved require not suspects.is_empty() and reach.is_tidy(suspects, network)
   proved require every id: PartId { stays_suspect(network, suspects, id) }
   claim network.has(result.assembly) and network.has(result.through)
-  claim any buyer: BuyerId, date: Date {
+  claim any buyer: BuyerId, date: Date, varied: List<BuyerId> {
     (result.buyer is none or result.buyer == buyer)
       and result.date == date
-      and links.leads_to(network[result.assembly], result.through, buyer, date)
-      and is_reachable(network, [result.through], result.assembly, buyer, date)
+      and links_go_around(result, network, buyer, date)
+      and if result.buyer is none {
+        every other: BuyerId {
+          varied.has(other) or links_go_around(result, network, other, date)
+        }
+      }
   }
 
   var at = network.keys().first_where(id => suspects.has(id)) else panic("there's a suspect")
@@ -202,6 +221,11 @@ fn walk_to_loop(network: Network, suspects: Suspects) -> Loop {
   }
 
   (buyer, date) = common.example() else panic("each step leaves a buyer and a date")
+  spec varied = common.exceptions.keys()
+  prove if buyer is none {
+    every other: BuyerId { varied.has(other) or common.has(other, date) }
+  }
+
   Loop { assembly: at, through: taken[at], buyer, date }
 }
 
@@ -225,6 +249,16 @@ fn step_to_suspect(found: [Link], suspects: Suspects, common: Coverage) -> Link 
   }
 
   panic("a part stays a suspect only while it leads to one")
+}
+
+proof fn loops_are_suspected(draft: Draft, network: Network, suspects: Suspects) {
+  require branches.is_network_of(network, draft) and has_all_loops(network, suspects)
+  require every id, _ in draft.changed { network.has(id) }
+  claim if suspects.is_empty() { adds_no_loop(draft) }
+
+  prove every parts: List<PartId>, buyer: BuyerId, date: Date {
+    if is_draft_loop(draft, parts, buyer, date) { is_endless(network, parts, buyer, date) }
+  }
 }
 
 proof fn only_origins_are_affected(
