@@ -113,13 +113,7 @@ pub fn Dates.intersection(self, other: Dates) -> Dates {
   claim every date: Date { result.has(date) == (@has(date) and other.has(date)) }
 
   var both = Dates.empty()
-  for at, theirs in other.spans {
-    invariant every date: Date {
-      both.has(date) == (@has(date) and covers(other.spans[..at], date))
-    }
-
-    both.add_within(self, theirs)
-  }
+  for theirs in other.spans { both.add_within(self, theirs) }
 
   both
 }
@@ -132,12 +126,6 @@ fn Dates.add_within(edit self, other: Dates, period: Span) {
 
   (first, end) = other.meeting(period)
   for at in first..end {
-    invariant every date: Date {
-      @has(date)
-        == ((old self).has(date)
-          or (covers(other.spans[..at], date) and period.from <= date < period.until))
-    }
-
     from = max(other.spans[at].from, period.from)
     until = min(other.spans[at].until, period.until)
     if from < until { @add(Span { from, until }) }

@@ -61,6 +61,8 @@ pub fn changed_items(items: Items, edits: [Edit]) -> Items fails Problem {
   var draft = Draft.of(items)
   for at, change in edits {
     invariant identical(draft.saved, items) and draft.has_made(edits[..at])
+
+    // A faulty edit would have ended the loop.
     invariant editing.are_faultless(items, edits[..at])
     invariant draft.defines_named_parts()
 

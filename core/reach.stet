@@ -98,6 +98,7 @@ pub fn spread(network: Network, starts: [PartId], scope: Coverage) -> Reach {
   var reach = Map.of(starts, start => (start, scope))
   var waiting = Worklist.of(links.ends_first(network).reversed())
   while waiting.pop() is some(next) {
+    // The starts stay reached, and only a waiting part has links left to follow.
     invariant has_starts(reach, starts, scope)
     invariant is_justified(reach, network, starts, scope) and is_tidy(reach, network)
     invariant every id, outgoing in network { waiting.has(id) or is_settled(reach, id, outgoing) }

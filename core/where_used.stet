@@ -183,11 +183,8 @@ fn above(items: Items, users: Users, part: PartId) -> Network {
   claim links.is_closed(result) and links_up(result, items)
 
   parts = users.above(part)
-  prove every id in parts { items.has(id) }
   var network = Map.of(parts, id => (id, List<Link>()))
   for at, assembly in parts {
-    invariant every id: PartId { network.has(id) == parts.has(id) }
-    invariant links.is_closed(network)
     invariant links_up_to(network, items, parts[..at])
 
     spec before = network

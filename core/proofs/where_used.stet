@@ -42,10 +42,6 @@ proof fn path_is_a_branch(
   claim is_within(Draft.of(items), up[0], up[up.size - 1], buyer, date)
 
   down = up.reversed()
-  prove every i in 1..down.size {
-    items.get(down[i - 1]) is some(item) and item.holds(down[i], buyer, date)
-  }
-
   branches.branch_joins_its_ends(Draft.of(items), Path { parts: down }, buyer, date)
 }
 
