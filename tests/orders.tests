@@ -1,8 +1,8 @@
 import ../bom { Bom }
-import ../core/terms { Amount, BuyerId, Need, PartId }
+import ../core/terms { Amount, BuyerId, Need, PartId, Reschedule, last_date }
 import ./factory {
-  amount, bed, brass_handle, drawer, furniture, handle_line, key, made, march, osaka, oslo, panel,
-  put, screw, screw_bag, some_of, steel_handle, today, wardrobe, zinc_handle,
+  amount, bed, brass_handle, drawer, furniture, handle_line, june, key, made, march, osaka, oslo,
+  panel, put, screw, screw_bag, some_of, steel_handle, today, wardrobe, zinc_handle,
 }
 
 // Returns each part with what's taken from stock and what's left to make or buy.
@@ -93,4 +93,35 @@ test "bad orders and stock are refused" {
   expect bom.needs(oslo, today, [amount(screw_bag, most / 8 + 1)], []) fails :too_large(_)
   expect bom.needs(oslo, today, [], [amount(screw, most), amount(screw, 1)]) fails :too_large(_)
   expect bom.needs(oslo, today, [amount(screw_bag, most / 8)], [])[1].required == most - 7
+}
+
+test "a drawer in stock is used whichever handle the buyer's design has" {
+  var bom = furniture()
+  bom.apply([put(key(drawer, handle_line, buyer: oslo), some_of(brass_handle, 2))])
+  needs = bom.needs(each(oslo, osaka), today, [amount(drawer, 2)], [amount(drawer, 2)])
+  expect rows(needs) == [(drawer, 2, 0)]
+}
+
+test "a changeover that's put off past the next one takes that one's place for good" {
+  var bom = furniture()
+  bom.apply([
+    put(key(drawer, handle_line, march), some_of(zinc_handle, 1)),
+    put(key(drawer, handle_line, june), some_of(brass_handle, 1)),
+    :reschedule(Reschedule { key: key(drawer, handle_line, march), to: 2027_07_01 }),
+  ])
+
+  expect handles_of_a_bed(bom, oslo, june) == [amount(brass_handle, 2)]
+  expect handles_of_a_bed(bom, oslo, last_date) == [amount(zinc_handle, 2)]
+}
+
+test "a date that's written without its century is long past" {
+  var bom = furniture()
+  bom.apply([put(key(drawer, handle_line, 27_03_01), some_of(zinc_handle, 1))])
+  expect handles_of_a_bed(bom, oslo, today) == [amount(zinc_handle, 2)]
+}
+
+test "negative stock is refused even if the order doesn't need that part" {
+  row = amount(each(zinc_handle, PartId(99)), -1)
+  expect furniture().needs(oslo, today, [amount(bed, 1)], [row]) fails :bad_quantity(bad)
+    and bad == row
 }

@@ -1,8 +1,8 @@
 import ../bom { Bom }
 import ../core/terms { Edit, PartId, Reschedule }
 import ./factory {
-  amount, bed, brass_handle, drawer, furniture, handle_line, june, key, made, march, oslo, product,
-  put, screw, some_of, steel_handle, today, wardrobe, zinc_handle,
+  amount, bed, brass_handle, drawer, furniture, handle_line, june, key, made, march, osaka, oslo,
+  product, put, screw, some_of, steel_handle, today, wardrobe, zinc_handle,
 }
 
 // Returns each part that the edits strand and from when, if every part is in stock.
@@ -76,4 +76,10 @@ test "a change that couldn't be made is refused, and so are bad dates and stock"
   expect stranded(bom, [put(key(drawer, 9), some_of(bed, 1))]) fails :contains_itself(_)
   expect bom.stranded_by([], 0, []) fails :bad_date(0)
   expect bom.stranded_by([], today, [amount(screw, -1)]) fails :bad_quantity(_)
+}
+
+test "the standard design keeps a part in use, even if every buyer so far has changed over" {
+  edits =
+    [oslo, osaka].map(buyer => put(key(drawer, handle_line, march, buyer), some_of(zinc_handle, 1)))
+  expect stranded(furniture(), edits) == []
 }

@@ -1,6 +1,6 @@
 import ./factory {
   amount, bed, brass_handle, drawer, furniture, handle_line, june, key, march, osaka, oslo, put,
-  some_of, steel_handle, today, zinc_handle,
+  screw, screw_bag, some_of, steel_handle, today, zinc_handle,
 }
 
 test "a substitution reaches every line and variation, and later entries too" {
@@ -32,4 +32,13 @@ test "unknown parts and bad dates are refused" {
   expect bom.substitution(99, zinc_handle, march) fails :unknown_part(99)
   expect bom.substitution(steel_handle, 99, march) fails :unknown_part(99)
   expect bom.substitution(steel_handle, zinc_handle, 0) fails :bad_date(0)
+}
+
+test "if the new part is made from the old, its own edit has to be left out" {
+  var bom = furniture()
+  edits = bom.substitution(screw, screw_bag, march)
+  expect bom.apply(edits) fails :contains_itself(_)
+  expect bom.apply(
+    edits.filter(it => it is :put(entry) and entry.key.assembly != screw_bag)
+  ) succeeds
 }
