@@ -4,12 +4,23 @@
 - **Is a finished subassembly in stock good for every buyer and date?** SPEC.md doesn't say. Stock is
   counted by part number alone, so a drawer in stock is used whichever handle it was built with. The
   caller has to pass only the stock that suits the order, or give drawers that differ their own
-  numbers.
+  numbers. For the same reason, changing a drawer's handle doesn't strand finished drawers.
 - **May old parts be used up after their changeover date?** Taken as no, since exactly one of the old
-  and new parts applies. To use them up, move the date.
+  and new parts applies. To use them up, move the date. That won't bring the old part back to an entry
+  that a substitution replaced.
 - **Do open orders save stock from being stranded?** The library keeps no orders, so it reports all
   the stock of a part and the date from which nothing uses it. The caller subtracts what its orders
   will take before then.
+- **Does a standard design that nobody orders keep a part in use?** Taken as yes, since the library
+  isn't told who buys what. So if a product's only buyer changes handles by a variation, the old ones
+  aren't reported as stranded. The alternative is to list each product's buyers.
+- **May a changeover be moved past another entry of its line?** Taken as yes, and they swap order. If
+  zinc is due in March and brass in June, putting zinc off until July gives zinc for good. The
+  alternative is to refuse the move.
+- **Should a substitution leave out a new part that's made from the old one?** Taken as no, so changing
+  screws to bags of screws is refused as a loop until the caller drops the bag's own edit.
+- **Should a date that's centuries ago be refused?** Any year from 1 is accepted, so 270301, mistyped
+  for 20270301, makes a changeover apply at once. The alternative is an earliest year.
 
 ## Rules that must always hold
 1. No assembly contains itself, at any depth, for any buyer on any date.
@@ -38,7 +49,8 @@
 - A part's level counts every branch of the design, even one through an assembly that's all in stock
   or has a row of 0 in the order.
 - An order is refused if it needs an assembly made that has no components for that buyer and date.
-- A row of 0 in an order or in stock is allowed, and stock of an unknown part is passed over.
+- A row of 0 in an order or in stock is allowed, and stock of an unknown part is passed over. But a
+  negative row of stock has the call refused, even if its part is unknown or isn't needed.
 - The library doesn't reserve stock. Subtract each `from_stock` before you expand the next order.
 - A total that doesn't fit in 64 bits is refused.
 - A product isn't listed as using itself, but its stock has a use for as long as it's a product.

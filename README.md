@@ -10,6 +10,8 @@ strand. The C program keeps the names, orders, stock and storage.
     cc -O2 -iquote dist/c hosts/c/planner.c dist/c/libbom.a -pthread -o dist/planner
     dist/planner
 
+To ship it, write `release` in place of `build`, which proves the claims too.
+
 [planner.c](hosts/c/planner.c) is a small caller to start from. Its output begins:
 
     Oslo orders 10 wardrobes and 5 beds, for today:
@@ -56,11 +58,15 @@ dist/c/bom.h describes each of them, and [edits.h](hosts/c/edits.h) has short wa
 
 A bad date, quantity or part number comes back as a `bom_Problem`, which needs no freeing. Free each
 list that you get with its `bom_drop_…`. Running out of memory, or passing a `kind` or `source` that
-isn't in the header, aborts the process unless the call is inside `bom_TRY`. Nothing else may use a
-bill while a call edits it.
+isn't in the header, aborts the process unless the call is inside `bom_TRY`. Even there, treat the bill
+as lost, and load it again with a new heap. Nothing else may use a bill while a call edits it.
 
-With 20,000 parts, 127,000 entries and 200 buyers, loading takes about 0.2 s, an edit 0.4 ms, an order
-for 100 products 7 ms, the widest `products_using` 60 ms and the widest `stranded_by` 0.3 s.
+With 20,000 parts, 127,000 entries and 200 buyers, loading takes about 0.2 s, an edit 0.6 ms, an order
+for 100 products 7 ms, the widest `products_using` 70 ms and `stranded_by` 0.35 s. That catalog is mostly
+standard designs. If every product is designed for one buyer alone, `stranded_by` takes about 1.5 s
+and 370 MB, however small the change. A search's time and memory grow with the entries that it follows,
+times the buyers and separate periods for which it reaches each. Every `apply` searches all that's below
+the assemblies that it edits, so make many edits in one call.
 
 ## What's proved
 
@@ -75,7 +81,7 @@ memory, and a `kind` or `source` that isn't in the header.
 - An entry names only parts that are defined.
 - A line holds what the buyer's own latest entry says. If that says `standard`, or none has begun, it
   holds what the standard design's latest entry says.
-- `parts` and `entries` list all that's there, and nothing else.
+- `parts` and `entries` list all that's there and nothing else, each once and in order.
 
 **Edits**
 
@@ -86,7 +92,7 @@ memory, and a `kind` or `source` that isn't in the header.
   line for one buyer, or for the standard design, the entries that they leave decide.
 - Other assemblies, other lines, other buyers and earlier dates get what they did before.
 - `apply` is refused just when an edit is faulty or the result would have a loop, and the reason that
-  it gives is true. A loop that names no buyer is only proved to exist for some buyer.
+  it gives is true. A loop that names no buyer is there for every buyer but a list of exceptions.
 - `remove_part` is refused just when the part is unknown or an entry names it, and otherwise removes
   that part alone.
 - A refused `apply` or `remove_part` changes nothing.
@@ -97,15 +103,19 @@ memory, and a `kind` or `source` that isn't in the header.
   still to be made. Each part has one row, which takes as much stock as it can use and never more than
   there is, and is short of just the rest. Its level and source are right, the rows are in order, and
   nothing is to be made from nothing. The call always ends.
+- `needs` is refused just for a bad date, an unknown part in the order, a negative quantity, a total that
+  doesn't fit, or an empty assembly that would have to be made.
 - `products_using` lists every product that uses the part for that buyer and period, and no other,
   each once and in order.
 - `stranded_by` lists all the stock that would lose its use, and no other, in order. Each row has the
-  earliest date from which no product would use it. It refuses the edits that `apply` would.
+  earliest date from which no product would use it. It's refused just for a bad date, bad stock or edits
+  that `apply` would refuse.
 - Applying the edits from `substitution` puts the new part wherever the old one was from that date on,
-  in the same quantity, and changes nothing else that a line holds. Only a loop can have them refused.
+  in the same quantity, and changes nothing else that a line holds. They redefine no part and give no
+  buyer a new variation. Only a loop can have them refused.
 - `entries`, `products_using` and `substitution` are refused just for an unknown part, a bad date or a
-  backward period. `stranded_by` is refused only for a true reason, and so is `needs`, with the two
-  exceptions below.
+  backward period.
+- The reason that any of these calls gives for a refusal is true.
 
 ## What's only tested
 
@@ -113,12 +123,10 @@ Examples cover the rest, and so do random edits that are compared with a plain m
 the first and last dates, bad dates and bad quantities, and check each level and each reason for
 refusing an edit.
 
-- That `needs` says `too_large` only of a total that doesn't fit, and `empty_assembly` only of one that
-  would have to be made. Also that it refuses every bad order, and that it and `stranded_by` refuse all
-  bad stock.
-- That calls other than `needs` end, and how long any call takes.
-- That a loop which names no buyer is in the standard design.
-- Which reason `entries`, `products_using` and `substitution` give for a refusal.
-- That `parts` and `entries` are in order with no repeats, and that what they list loads again.
+- That calls other than `needs` end.
+- How work grows. On 63 deep or wide bills, hosts/c/growth.c checks that the memory which each search
+  asks for keeps in proportion to the bill. No test puts a limit on time.
+- That the exceptions to a loop which names no buyer are only buyers with variations.
+- That what `parts` and `entries` list loads again.
 - Passing values to and from C. test/hosts.sh runs the planner, C tests of each call, and the large
   catalog above.
