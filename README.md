@@ -65,8 +65,9 @@ With 20,000 parts, 127,000 entries and 200 buyers, loading takes about 0.2 s, an
 for 100 products 7 ms, the widest `products_using` 70 ms and `stranded_by` 0.35 s. That catalog is mostly
 standard designs. If every product is designed for one buyer alone, `stranded_by` takes about 1.5 s
 and 370 MB, however small the change. A search's time and memory grow with the entries that it follows,
-times the buyers and separate periods for which it reaches each. Every `apply` searches all that's below
-the assemblies that it edits, so make many edits in one call.
+times the buyers and separate periods for which it reaches each. Where assemblies nest in opposite ways,
+it may visit a part many times. Every `apply` searches all that's below the assemblies that it edits, so
+make many edits in one call.
 
 ## What's proved
 
