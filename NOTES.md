@@ -1,26 +1,7 @@
 # Notes
 
 ## Open questions
-- **Is a finished subassembly in stock good for every buyer and date?** SPEC.md doesn't say. Stock is
-  counted by part number alone, so a drawer in stock is used whichever handle it was built with. The
-  caller has to pass only the stock that suits the order, or give drawers that differ their own
-  numbers. For the same reason, changing a drawer's handle doesn't strand finished drawers.
-- **May old parts be used up after their changeover date?** Taken as no, since exactly one of the old
-  and new parts applies. To use them up, move the date. That won't bring the old part back to an entry
-  that a substitution replaced.
-- **Do open orders save stock from being stranded?** The library keeps no orders, so it reports all
-  the stock of a part and the date from which nothing uses it. The caller subtracts what its orders
-  will take before then.
-- **Does a standard design that nobody orders keep a part in use?** Taken as yes, since the library
-  isn't told who buys what. So if a product's only buyer changes handles by a variation, the old ones
-  aren't reported as stranded. The alternative is to list each product's buyers.
-- **May a changeover be moved past another entry of its line?** Taken as yes, and they swap order. If
-  zinc is due in March and brass in June, putting zinc off until July gives zinc for good. The
-  alternative is to refuse the move.
-- **Should a substitution leave out a new part that's made from the old one?** Taken as no, so changing
-  screws to bags of screws is refused as a loop until the caller drops the bag's own edit.
-- **Should a date that's centuries ago be refused?** Any year from 1 is accepted, so 270301, mistyped
-  for 20270301, makes a changeover apply at once. The alternative is an earliest year.
+None.
 
 ## Rules that must always hold
 1. No assembly contains itself, at any depth, for any buyer on any date.
@@ -36,6 +17,9 @@
 8. I'm told of all the stock that a change would strand, and never too late a date.
 9. An edit that's accepted is made, and changes no other part or entry.
 10. No mistake in my parts, dates or quantities aborts my program.
+11. Moving a changeover never changes the order of its line's entries for that buyer, or for the
+    standard design.
+12. No call accepts a date before 1900, other than the first date.
 
 ## Other rules
 - Only a loop whose links all apply to one buyer on one date is refused. Two assemblies may nest in
@@ -43,6 +27,8 @@
 - A buyer needn't be declared. One who has no variations gets the standard design.
 - A line holds nothing before its first entry. A part may be on several lines, which add up.
 - Putting an entry replaces the one with the same key, but rescheduling onto another's date is refused.
+- A move past another entry of the same line and buyer is refused, and names the one nearest its old
+  date. Any other fault of that move is reported first, and a loop only if no edit has a fault.
 - A part can't become bought while it has entries. Erase them first, in the same call if you like.
 - Any known part can be ordered, even if it isn't a product. Stock of an ordered part is used first too.
 - One date decides the design at every level of an order. There are no lead times.
@@ -57,3 +43,9 @@
 - A change strands a part only if it brings the part's last use forward. Stock that was already useless
   isn't reported, and nor is a part that comes back into use for good at a later date.
 - A substitution also replaces the old part in entries that begin after its date.
+- Stock that's given as a part number and a quantity suits any buyer and date.
+- An old part isn't used on or after its changeover date.
+- When the library isn't told of any orders, it reports all the stock of a stranded part.
+- A product's standard design keeps its parts in use, whether or not anyone orders it.
+- A substitution by a part that's made from the old one is refused as a loop, until the caller drops
+  the edit that makes the loop.
