@@ -29,6 +29,10 @@ To ship it, write `release` in place of `build`, which proves the claims too.
 You choose the numbers of parts, buyers and lines. Quantities are whole numbers, so count edge banding
 in millimeters and glue in grams. A date is a number too: 1 March 2027 is 20270301.
 
+Every call refuses a date before 19000101 as a `bad_date`, so 270301 can't pass for 20270301. The one
+exception is `bom_first_date`, 10101, which means "always". A stored entry with any other date before
+1900 no longer loads: the whole `apply` is refused with that number, until you correct the entry.
+
 A *part* is made or bought, and is a *product* if it's sold. A made part has *lines*, and an *entry*
 says what a line holds from a date on, in the standard design or for one buyer. These are the entries
 of a drawer's line for its handle:

@@ -9,6 +9,9 @@ pub type BuyerId = distinct Int
 // The earliest date. An entry from this date has always applied.
 export const first_date = 1_01_01
 
+// Apart from `first_date`, a number below this is taken for a slip, such as 270301 for 20270301.
+const start_of_1900 = 1900_01_01
+
 // The latest date.
 export const last_date = 9999_12_31
 
@@ -76,7 +79,8 @@ pub data Loop { assembly: PartId, through: PartId, buyer: BuyerId?, date: Int }
 
 // Why a call was refused. A call that's refused changes nothing.
 pub type Problem =
-  // This isn't a date of the calendar, written as yyyymmdd.
+  // This isn't a date of the calendar, written as yyyymmdd, or it's before 1900 and isn't
+  // `first_date`.
   | bad_date(Int)
   // A period's last date is before its first.
   | backward_period
@@ -114,13 +118,15 @@ pub spec fn is_date(number: Int) -> Bool {
   opaque
 
   (year, month, day) = (number / 10_000, number / 100 % 100, number % 100)
-  1 <= year <= 9999 and 1 <= month <= 12 and 1 <= day <= time.month_length(year, month)
+  number == first_date
+    or (1900 <= year <= 9999 and 1 <= month <= 12 and 1 <= day <= time.month_length(year, month))
 }
 
 pub fn read_date(number: Int) -> Date fails Problem {
   claim if is_date(number) { succeeds and result == number } else { fails :bad_date(number) }
 
   date = Date.of(number) else fail :bad_date(number)
+  if first_date < date < start_of_1900 { fail :bad_date(number) }
   if time.Date.of(date / 10_000, date / 100 % 100, date % 100) is none { fail :bad_date(number) }
   date
 }

@@ -1,5 +1,5 @@
 test "a date of the calendar is read as it's written" {
-  number = each(first_date, 2027_03_01, 2028_02_29, last_date)
+  number = each(first_date, 1900_01_01, 2027_03_01, 2028_02_29, last_date)
   expect read_date(number) == number
 }
 

@@ -2,7 +2,9 @@
 // into all three.
 
 import ../bom { Bom }
-import ../core/terms { Amount, BuyerId, Content, Edit, Entry, EntryKey, Part, PartId, first_date }
+import ../core/terms {
+  Amount, BuyerId, Content, Edit, Entry, EntryKey, Part, PartId, Reschedule, first_date,
+}
 
 pub const wardrobe: PartId = 1
 pub const bed: PartId = 2
@@ -41,6 +43,7 @@ pub fn key(
 }
 
 pub fn put(key: EntryKey, content: Content) -> Edit { :put(Entry { key, content }) }
+pub fn move(key: EntryKey, to: Int) -> Edit { :reschedule(Reschedule { key, to }) }
 
 pub fn furniture() -> Bom {
   var bom = Bom.new()
@@ -60,4 +63,30 @@ pub fn furniture() -> Bom {
   ])
 
   bom
+}
+
+pub const steel_entry = key(drawer, handle_line)
+pub const zinc_entry = key(drawer, handle_line, march)
+pub const brass_entry = key(drawer, handle_line, june)
+
+// Just a wardrobe of drawers, whose steel handle changes to zinc in March and to brass in June.
+pub fn three_handles() -> Bom {
+  var bom = Bom.new()
+  bom.apply([product(wardrobe), made(drawer)])
+  bom.apply([screw, steel_handle, zinc_handle, brass_handle].map(id => bought(id)))
+  bom.apply([
+    put(key(wardrobe, 1), some_of(drawer, 3)),
+    put(steel_entry, some_of(steel_handle, 1)),
+    put(zinc_entry, some_of(zinc_handle, 1)),
+    put(brass_entry, some_of(brass_handle, 1)),
+  ])
+
+  bom
+}
+
+// Returns what has to be bought for a drawer, if Osaka orders it.
+pub fn parts_of_a_drawer(bom: Bom, date: Int) -> List<PartId> {
+  bom.needs(osaka, date, [amount(drawer, 1)], [])
+    .filter(need => need.source is :bought)
+    .map(need => need.part)
 }

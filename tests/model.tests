@@ -15,7 +15,7 @@ pub const buyers: List<BuyerId> = [1, 2, 3]
 // Entries begin only on these, so each stands for all the dates up to the next.
 pub const days: List<Int> = [
   first_date,
-  1_01_02,
+  1900_01_01,
   2027_02_26,
   2027_02_27,
   2027_02_28,
@@ -25,8 +25,16 @@ pub const days: List<Int> = [
   last_date,
 ]
 
-// These numbers aren't dates.
-pub const bad_days: List<Int> = [0, first_date - 1, 2027_02_29, last_date + 1]
+// These numbers aren't dates, or are before 1900.
+pub const bad_days: List<Int> = [
+  0,
+  first_date - 1,
+  1_01_02,
+  27_03_01,
+  1899_12_31,
+  2027_02_29,
+  last_date + 1,
+]
 
 pub data Model { parts: List<Part> = [], entries: List<Entry> = [] }
 

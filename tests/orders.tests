@@ -114,12 +114,6 @@ test "a changeover that's put off past the next one takes that one's place for g
   expect handles_of_a_bed(bom, oslo, last_date) == [amount(zinc_handle, 2)]
 }
 
-test "a date that's written without its century is long past" {
-  var bom = furniture()
-  bom.apply([put(key(drawer, handle_line, 27_03_01), some_of(zinc_handle, 1))])
-  expect handles_of_a_bed(bom, oslo, today) == [amount(zinc_handle, 2)]
-}
-
 test "negative stock is refused even if the order doesn't need that part" {
   row = amount(each(zinc_handle, PartId(99)), -1)
   expect furniture().needs(oslo, today, [amount(bed, 1)], [row]) fails :bad_quantity(bad)

@@ -49,6 +49,9 @@ static void test_mistyped_values_are_failures(bom_Bom *bom) {
   bom_Problem problem = refusal(bom, put(standard(DRAWER, 1, 20270230), SCREW, 1));
   EXPECT(problem.kind == bom_Problem_bad_date && problem.bad_date == 20270230);
 
+  problem = refusal(bom, put(standard(DRAWER, 1, 270301), SCREW, 1));
+  EXPECT(problem.kind == bom_Problem_bad_date && problem.bad_date == 270301);
+
   problem = refusal(bom, put(standard(DRAWER, 1, MARCH), SCREW, INT64_MIN));
   EXPECT(problem.kind == bom_Problem_bad_quantity && problem.bad_quantity.part == SCREW);
 }
