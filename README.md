@@ -45,6 +45,11 @@ of a drawer's line for its handle:
 | Oslo | 20270601 | `standard` | From June, Oslo gets what everyone does |
 | Osaka | 20270401 | `nothing` | Osaka fits its own handles |
 
+An entry can't be rescheduled past another of the same line and buyer, or past another standard one
+if it's standard. That's refused as `entry_in_the_way`, with the key of the one nearest the old date.
+Each move meets the entries as the edits before it left them, so to put off two changeovers, move the
+later one first. If you do want a new order, erase the entry and put it again.
+
 ## Calls
 
 dist/c/bom.h describes each of them, and [edits.h](hosts/c/edits.h) has short ways to write edits.

@@ -192,9 +192,14 @@ fn Draft.reschedule(edit self, move: Reschedule) fails Problem {
   key = EntryKey { ..move.key, from: move.to }
   to = read_date(move.to)
 
-  // Replacing the entry that's there would silently lose a changeover.
-  if @item(key.assembly).lines.get(key.line) is some(line) and line.has_step(key.buyer, to) {
-    fail :date_taken(key)
+  if @item(key.assembly).lines.get(key.line) is some(line) {
+    // Replacing the entry that's there would silently lose a changeover.
+    if line.has_step(key.buyer, to) { fail :date_taken(key) }
+
+    // Passing one would silently swap the order of their parts.
+    if line.first_between(key.buyer, move.key.from, to) is some(from) {
+      fail :entry_in_the_way(EntryKey { ..key, from })
+    }
   }
 
   @put(Entry { key, content })

@@ -1,7 +1,9 @@
 // What a list of edits should do, in terms of parts and entries alone. Only claims use this.
 
 import ./item { Item, Items }
-import ./terms { Content, Edit, Entry, EntryKey, Part, PartId, Problem, Reschedule, is_date }
+import ./terms {
+  Content, Edit, Entry, EntryKey, Part, PartId, Problem, Reschedule, is_between, is_date,
+}
 
 pub spec fn entry_in(item: Item?, key: EntryKey) -> Content? {
   item?.entry(key.line, key.buyer, key.from)
@@ -51,9 +53,32 @@ pub spec fn is_fault(problem: Problem, items: Items, earlier: [Edit], change: Ed
       :bad_date(number) => number == move.to and not is_date(number)
       :date_taken(key) =>
         key == moved_key(move) and key != move.key and entry_after(items, earlier, key) is not none
+      // This is a reason only if the move has no other fault.
+      :entry_in_the_way(key) => is_first_in_the_way(key, items, earlier, move)
+        and is_date(move.key.from)
+        and is_date(move.to)
+        and entry_after(items, earlier, move.key) is not none
+        and entry_after(items, earlier, moved_key(move)) is none
       else => false
     }
   }
+}
+
+// Whether the move would pass this entry of its own line and buyer, before it passed any other.
+spec fn is_first_in_the_way(
+  key: EntryKey,
+  items: Items,
+  earlier: [Edit],
+  move: Reschedule,
+) -> Bool {
+  key == EntryKey { ..move.key, from: key.from }
+    and entry_after(items, earlier, key) is not none
+    and is_between(key.from, move.key.from, move.to)
+    and every from: Int {
+      if is_between(from, move.key.from, key.from) {
+        entry_after(items, earlier, EntryKey { ..key, from }) is none
+      }
+    }
 }
 
 spec fn is_fault_of_entry(problem: Problem, items: Items, earlier: [Edit], entry: Entry) -> Bool {

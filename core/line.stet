@@ -164,6 +164,13 @@ pub fn Line.has_step(self, buyer: BuyerId?, from: Date) -> Bool {
   @variations.get(id) is some(variation) and variation.find(from) is not none
 }
 
+// Returns the date of the first step that a move would pass, in the buyer's variation or else in
+// the standard design.
+pub fn Line.first_between(self, buyer: BuyerId?, from: Int, to: Int) -> Date? {
+  design = if buyer is some(id) { try @variations.get(id) } else { @standard }
+  design.first_between(from, to)
+}
+
 // Returns whether another step has taken over by a date from the one that begins on `from`.
 pub fn Line.is_over_by(self, buyer: BuyerId?, from: Int, date: Date) -> Bool {
   claim result == not @has_no_entry(buyer, from, date)

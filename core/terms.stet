@@ -54,7 +54,7 @@ pub type Edit =
   | put(Entry)
   // Removes an entry, so that the one before it carries on.
   | erase(EntryKey)
-  // Moves an entry to another date.
+  // Moves an entry to another date, but not onto or past another of the same line and buyer.
   | reschedule(Reschedule)
 
 // What an order needs of one part, over all of its branches.
@@ -101,6 +101,8 @@ pub type Problem =
   | empty_assembly(PartId)
   // A total for this part doesn't fit in 64 bits.
   | too_large(PartId)
+  // An entry can't be moved past this one, which is the nearest to its old date of any in the way.
+  | entry_in_the_way(EntryKey)
 
 spec fn EntryKey.position(self) -> (Int, Bool, BuyerId, Int) {
   (@line, @buyer is not none, @buyer else BuyerId(0), @from)
@@ -113,6 +115,9 @@ pub spec fn are_in_order(entries: [Entry]) -> Bool {
 
   every i in 1..entries.size { entries[i - 1].key.position() < entries[i].key.position() }
 }
+
+// Whether a date is strictly between two others, which may be in either order.
+pub spec fn is_between(date: Int, a: Int, b: Int) -> Bool { a < date < b or b < date < a }
 
 pub spec fn is_date(number: Int) -> Bool {
   opaque

@@ -113,6 +113,19 @@ pub fn Timeline.entries(self, assembly: PartId, line: Int, buyer: BuyerId?) -> L
 // Returns the position of the step that begins on exactly this date.
 pub fn Timeline.find(self, from: Date) -> Size? { @steps.find_where(step => step.from == from) }
 
+// Returns the date of the step that's nearest to `from`, of those strictly between the two dates.
+pub fn Timeline.first_between(self, from: Int, to: Int) -> Date? {
+  if from < to {
+    next = try @steps.get(@steps.partition_point(step => step.from <= from))
+    if next.from < to { return next.from }
+  } else {
+    previous = try @steps.get(@steps.partition_point(step => step.from < from) - 1)
+    if to < previous.from { return previous.from }
+  }
+
+  none
+}
+
 // Adds a changeover, or replaces the one on that date.
 pub fn Timeline.put(edit self, from: Date, content: Content) {
   // The new content applies from its date until the next changeover, and on no other date.

@@ -100,10 +100,21 @@ fn Model.faults_of(self, change: Edit) -> List<Problem> {
       moved = EntryKey { ..move.key, from: move.to }
       if bad_days.has(move.to) { faults.push(:bad_date(move.to)) }
       if moved != move.key and @entry(moved) is not none { faults.push(:date_taken(moved)) }
+      if faults.is_empty() and @in_the_way(move.key, move.to) is some(key) {
+        faults.push(:entry_in_the_way(key))
+      }
     }
   }
 
   faults
+}
+
+fn Model.in_the_way(self, moved: EntryKey, to: Int) -> EntryKey? {
+  @entries
+    .map(entry => entry.key)
+    .filter(key => key == EntryKey { ..moved, from: key.from })
+    .filter(key => min(moved.from, to) < key.from < max(moved.from, to))
+    .min_by(key => (key.from - moved.from).abs())
 }
 
 fn Model.faults_of_key(self, key: EntryKey) -> List<Problem> {

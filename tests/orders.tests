@@ -1,8 +1,8 @@
 import ../bom { Bom }
-import ../core/terms { Amount, BuyerId, Need, PartId, Reschedule, last_date }
+import ../core/terms { Amount, BuyerId, Need, PartId }
 import ./factory {
-  amount, bed, brass_handle, drawer, furniture, handle_line, june, key, made, march, osaka, oslo,
-  panel, put, screw, screw_bag, some_of, steel_handle, today, wardrobe, zinc_handle,
+  amount, bed, brass_handle, drawer, furniture, handle_line, key, made, march, osaka, oslo, panel,
+  put, screw, screw_bag, some_of, steel_handle, today, wardrobe, zinc_handle,
 }
 
 // Returns each part with what's taken from stock and what's left to make or buy.
@@ -100,18 +100,6 @@ test "a drawer in stock is used whichever handle the buyer's design has" {
   bom.apply([put(key(drawer, handle_line, buyer: oslo), some_of(brass_handle, 2))])
   needs = bom.needs(each(oslo, osaka), today, [amount(drawer, 2)], [amount(drawer, 2)])
   expect rows(needs) == [(drawer, 2, 0)]
-}
-
-test "a changeover that's put off past the next one takes that one's place for good" {
-  var bom = furniture()
-  bom.apply([
-    put(key(drawer, handle_line, march), some_of(zinc_handle, 1)),
-    put(key(drawer, handle_line, june), some_of(brass_handle, 1)),
-    :reschedule(Reschedule { key: key(drawer, handle_line, march), to: 2027_07_01 }),
-  ])
-
-  expect handles_of_a_bed(bom, oslo, june) == [amount(brass_handle, 2)]
-  expect handles_of_a_bed(bom, oslo, last_date) == [amount(zinc_handle, 2)]
 }
 
 test "negative stock is refused even if the order doesn't need that part" {

@@ -65,6 +65,17 @@ static void test_a_loop_is_refused(bom_Bom *bom) {
   EXPECT(loop.buyer.is_some && loop.buyer.value == OSAKA);
 }
 
+static void test_a_move_past_another_entry_is_refused(bom_Bom *bom) {
+  apply(bom, put(variation(OSLO, DRAWER, 2, MARCH), ZINC_HANDLE, 2));
+  bom_Reschedule move = {.key = variation(OSLO, DRAWER, 2, bom_first_date), .to = 20270701};
+  bom_Problem problem = refusal(bom, (bom_Edit){.kind = bom_Edit_reschedule, .reschedule = move});
+  EXPECT(problem.kind == bom_Problem_entry_in_the_way);
+
+  bom_EntryKey key = problem.entry_in_the_way;
+  EXPECT(key.assembly == DRAWER && key.line == 2 && key.from == MARCH);
+  EXPECT(key.buyer.is_some && key.buyer.value == OSLO);
+}
+
 static bool is_need(bom_Need need, int64_t part, int64_t from_stock, int64_t shortfall) {
   return need.part == part && need.from_stock == from_stock && need.shortfall == shortfall;
 }
@@ -129,6 +140,7 @@ int main(void) {
       test_listing,
       test_mistyped_values_are_failures,
       test_a_loop_is_refused,
+      test_a_move_past_another_entry_is_refused,
       test_an_order,
       test_stranded_stock,
       test_where_used,
