@@ -2,7 +2,7 @@
 
 part proofs/line
 
-import ./terms { Amount, BuyerId, Content, Date, Entry, PartId, first_date, is_date }
+import ./terms { Amount, BuyerId, Content, Date, Entry, PartId, first_date, is_between, is_date }
 import ./timeline { Timeline }
 
 pub type Line { pub readonly standard: Timeline, pub readonly variations: Map<BuyerId, Timeline> }
@@ -167,6 +167,14 @@ pub fn Line.has_step(self, buyer: BuyerId?, from: Date) -> Bool {
 // Returns the date of the first step that a move would pass, in the buyer's variation or else in
 // the standard design.
 pub fn Line.first_between(self, buyer: BuyerId?, from: Int, to: Int) -> Date? {
+  claim if result is some(date) {
+    is_between(date, from, to) and @entry(buyer, date) is not none
+  }
+
+  claim every date: Int {
+    if is_between(date, from, result else to) { @entry(buyer, date) is none }
+  }
+
   design = if buyer is some(id) { try @variations.get(id) } else { @standard }
   design.first_between(from, to)
 }

@@ -1,7 +1,7 @@
 // What one line of an assembly holds as time goes by.
 
 import ./dates { Dates, Span, no_end }
-import ./terms { BuyerId, Content, Date, Entry, EntryKey, PartId, first_date }
+import ./terms { BuyerId, Content, Date, Entry, EntryKey, PartId, first_date, is_between }
 
 pub data Step { from: Date, content: Content }
 
@@ -115,6 +115,11 @@ pub fn Timeline.find(self, from: Date) -> Size? { @steps.find_where(step => step
 
 // Returns the date of the step that's nearest to `from`, of those strictly between the two dates.
 pub fn Timeline.first_between(self, from: Int, to: Int) -> Date? {
+  claim if result is some(date) { is_between(date, from, to) and @entry(date) is not none }
+  claim every date: Int {
+    if is_between(date, from, result else to) { @entry(date) is none }
+  }
+
   if from < to {
     next = try @steps.get(@steps.partition_point(step => step.from <= from))
     if next.from < to { return next.from }
