@@ -51,6 +51,11 @@ export fn Bom.apply(edit self, edits: [Edit]) fails Problem {
     changeovers.made_edits_leave_the_rest_alone(@items, old @items, edits)
   }
 
+  // Moving a changeover never changes which part follows which.
+  claim if succeeds { changeovers.moves_keep_order(@items, old @items, edits) } by {
+    changeovers.faultless_moves_keep_order(@items, old @items, edits)
+  }
+
   changed = checked_changes(@items, edits)
   put_all(edit @items, edit @users, changed)
 }

@@ -2,10 +2,13 @@
 
 part proofs/changeovers
 
-import ./editing { are_made, entry_after, entry_in, moved_key }
+import ./editing { are_faultless, are_made, entry_after, entry_in, is_fault, moved_key }
 import ./item { Items }
 import ./line { Line, amount_of, latest_carries_on }
-import ./terms { BuyerId, Content, Date, Edit, EntryKey, PartId, first_date }
+import ./terms {
+  BuyerId, Content, Date, Edit, EntryKey, PartId, Reschedule, first_date, is_between, is_date,
+  last_date,
+}
 
 // A line that doesn't exist is one with no entries.
 pub spec fn line_of(items: Items, assembly: PartId, number: Int) -> Line {
@@ -105,5 +108,36 @@ pub spec fn take_effect(after: Items, before: Items, edits: [Edit]) -> Bool {
         change,
       )
     }
+  }
+}
+
+// What the entries of a key's line and buyer say after some edits, from the earliest up to a date.
+spec fn sequence(items: Items, edits: [Edit], key: EntryKey, date: Date) -> [Content] {
+  decreases date
+
+  earlier: [Content] = if date > first_date { sequence(items, edits, key, date - 1) } else { [] }
+  content = entry_after(items, edits, EntryKey { ..key, from: date }) else return earlier
+  earlier + [content]
+}
+
+spec fn puts_or_erases(change: Edit, key: EntryKey) -> Bool {
+  change is not :reschedule(_)
+    and key_of(change) is some(other)
+    and other == EntryKey { ..key, from: other.from }
+}
+
+// No move changes any line's sequence, for any buyer or the standard design. So a call leaves a
+// sequence as it was, unless it puts or erases one of those entries.
+pub spec fn moves_keep_order(after: Items, before: Items, edits: [Edit]) -> Bool {
+  every key: EntryKey {
+    (every at, change in edits {
+      if change is :reschedule(_) {
+        sequence(before, edits[..at + 1], key, last_date)
+          == sequence(before, edits[..at], key, last_date)
+      }
+    })
+      and if every change in edits { not puts_or_erases(change, key) } {
+        sequence(after, [], key, last_date) == sequence(before, [], key, last_date)
+      }
   }
 }
