@@ -15,7 +15,8 @@ import ./core/orders
 import ./core/stranding
 import ./core/substitution { Substitution }
 import ./core/terms {
-  Amount, BuyerId, Edit, Entry, Need, Part, PartId, Problem, Stranded, is_date, read_date,
+  Amount, BuyerId, Edit, Entry, Need, Part, PartId, Problem, Stranded, is_date, is_too_early,
+  read_date,
 }
 import ./core/where_used { Users }
 
@@ -40,6 +41,9 @@ export fn Bom.apply(edit self, edits: [Edit]) fails Problem {
   claim if fails problem { is_reason_to_refuse(problem, @items, edits) }
   claim if succeeds { editing.are_faultless(old @items, edits) }
   claim if succeeds { editing.are_made(@items, old @items, edits) }
+  claim if editing.have_early_date(edits) { fails } by {
+    editing.early_date_is_a_fault(old @items, edits)
+  }
 
   // On a changeover date I get the new part in place of the old.
   claim if succeeds { changeovers.take_effect(@items, old @items, edits) } by {
@@ -185,6 +189,7 @@ export fn Bom.needs(
     }
   }
 
+  claim if is_too_early(date) { fails }
   claim terminates
 
   orders.expand(@items, buyer, read_date(date), ordered, stock)
@@ -205,6 +210,7 @@ export fn Bom.products_using(
   }
 
   claim succeeds == (@items.has(part) and is_date(first) and is_date(last) and first <= last)
+  claim if is_too_early(first) or is_too_early(last) { fails }
   claim if fails problem {
     match problem {
       :unknown_part(id) => id == part and not @items.has(id)
@@ -226,6 +232,7 @@ export fn Bom.products_using(
 export fn Bom.substitution(self, old_part: PartId, new_part: PartId, from: Int) -> List<Edit>
     fails Problem {
   claim succeeds == (@items.has(old_part) and @items.has(new_part) and is_date(from))
+  claim if is_too_early(from) { fails }
   claim if fails problem {
     match problem {
       :unknown_part(id) => (id == old_part or id == new_part) and not @items.has(id)
@@ -275,6 +282,10 @@ export fn Bom.stranded_by(self, edits: [Edit], today: Int, stock: [Amount]) -> L
       and is_date(today)
       and editing.are_faultless(@items, edits)
       and amounts.are_valid(stock)
+  }
+
+  claim if is_too_early(today) or editing.have_early_date(edits) { fails } by {
+    editing.early_date_is_a_fault(@items, edits)
   }
 
   claim if fails problem {

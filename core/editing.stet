@@ -3,6 +3,7 @@
 import ./item { Item, Items }
 import ./terms {
   Content, Edit, Entry, EntryKey, Part, PartId, Problem, Reschedule, is_between, is_date,
+  is_too_early,
 }
 
 pub spec fn entry_in(item: Item?, key: EntryKey) -> Content? {
@@ -110,5 +111,32 @@ pub spec fn have_fault(problem: Problem, items: Items, edits: [Edit]) -> Bool {
 pub spec fn are_faultless(items: Items, edits: [Edit]) -> Bool {
   every at, change in edits {
     every problem: Problem { not is_fault(problem, items, edits[..at], change) }
+  }
+}
+
+spec fn has_date(change: Edit, date: Int) -> Bool {
+  match change {
+    :define(_) => false
+    :put(entry) => date == entry.key.from
+    :erase(key) => date == key.from
+    :reschedule(move) => date == move.key.from or date == move.to
+  }
+}
+
+pub spec fn have_early_date(edits: [Edit]) -> Bool {
+  any change in edits {
+    any date: Int { has_date(change, date) and is_too_early(date) }
+  }
+}
+
+pub proof fn early_date_is_a_fault(items: Items, edits: [Edit]) {
+  claim if have_early_date(edits) { not are_faultless(items, edits) }
+
+  prove every at, change in edits {
+    every date: Int {
+      if has_date(change, date) and is_too_early(date) {
+        is_fault(:bad_date(date), items, edits[..at], change)
+      }
+    }
   }
 }

@@ -127,6 +127,10 @@ pub spec fn is_date(number: Int) -> Bool {
     or (1900 <= year <= 9999 and 1 <= month <= 12 and 1 <= day <= time.month_length(year, month))
 }
 
+// Whether a number is before 1900, and isn't the first date. Its limits are written out, so that it
+// can't share a mistake with `is_date` or `read_date`.
+pub spec fn is_too_early(number: Int) -> Bool { number < 1900_01_01 and number != 1_01_01 }
+
 pub fn read_date(number: Int) -> Date fails Problem {
   claim if is_date(number) { succeeds and result == number } else { fails :bad_date(number) }
 
