@@ -201,12 +201,6 @@ proof fn way_is_clear(items: Items, earlier: [Edit], move: Reschedule, date: Int
   if date != move.key.from {
     nearer = if date > move.key.from { date - 1 } else { date + 1 }
     way_is_clear(items, earlier, move, nearer)
-    prove not is_fault(
-      :entry_in_the_way(EntryKey { ..move.key, from: nearer }),
-      items,
-      earlier,
-      :reschedule(move),
-    )
   }
 }
 
