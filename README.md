@@ -78,6 +78,22 @@ times the buyers and separate periods for which it reaches each. Where assemblie
 it may visit a part many times. Every `apply` searches all that's below the assemblies that it edits, so
 make many edits in one call.
 
+## Limits
+
+- **Stock suits any buyer and date,** since it's just a part number and a quantity: a finished drawer is
+  used whichever handle it has, and changing the handle doesn't strand it. Pass only the stock that suits
+  the order, or give drawers that differ their own numbers.
+- **An old part isn't used on or after its changeover date,** even if it's in stock. To use it up, put
+  the changeover off, and put back any later entry that a substitution replaced.
+- **All the stock of a stranded part is reported,** since the library isn't told of any orders. Subtract
+  what your open orders will take before the row's date.
+- **A product's standard design keeps its parts in use,** whether or not anyone orders it, so they
+  aren't reported as stranded. For a product that's sold to one buyer alone, write its lines as that
+  buyer's entries.
+- **A substitution by a part that's made from the old one is refused as a loop** by `apply` and
+  `stranded_by`. Drop the edit that makes the loop: in changing screws to bags of screws, that's the
+  bag's own.
+
 ## What's proved
 
 The claims are on the calls that C makes, in bom.stet. They take Stet's own library as correct.

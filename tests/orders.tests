@@ -1,8 +1,9 @@
 import ../bom { Bom }
 import ../core/terms { Amount, BuyerId, Need, PartId }
 import ./factory {
-  amount, bed, brass_handle, drawer, furniture, handle_line, key, made, march, osaka, oslo, panel,
-  put, screw, screw_bag, some_of, steel_handle, today, wardrobe, zinc_handle,
+  amount, bed, brass_handle, drawer, furniture, handle_line, key, made, march, move, osaka, oslo,
+  panel, put, screw, screw_bag, some_of, steel_handle, three_handles, today, wardrobe, zinc_entry,
+  zinc_handle,
 }
 
 // Returns each part with what's taken from stock and what's left to make or buy.
@@ -100,6 +101,15 @@ test "a drawer in stock is used whichever handle the buyer's design has" {
   bom.apply([put(key(drawer, handle_line, buyer: oslo), some_of(brass_handle, 2))])
   needs = bom.needs(each(oslo, osaka), today, [amount(drawer, 2)], [amount(drawer, 2)])
   expect rows(needs) == [(drawer, 2, 0)]
+}
+
+test "stock of an old part is used up only if its changeover is put off" {
+  var bom = three_handles()
+  (ordered, stock) = ([amount(drawer, 2)], [amount(steel_handle, 9)])
+  expect rows(bom.needs(oslo, march, ordered, stock)) == [(drawer, 0, 2), (zinc_handle, 0, 2)]
+
+  bom.apply([move(zinc_entry, march + 1)])
+  expect rows(bom.needs(oslo, march, ordered, stock)) == [(drawer, 0, 2), (steel_handle, 2, 0)]
 }
 
 test "negative stock is refused even if the order doesn't need that part" {

@@ -83,3 +83,16 @@ test "the standard design keeps a part in use, even if every buyer so far has ch
     [oslo, osaka].map(buyer => put(key(drawer, handle_line, march, buyer), some_of(zinc_handle, 1)))
   expect stranded(furniture(), edits) == []
 }
+
+test "if the products' lines are one buyer's entries, that buyer's changeover strands the old part" {
+  var bom = furniture()
+  for entry in bom.entries(wardrobe) + bom.entries(bed) {
+    bom.apply([
+      :erase(entry.key),
+      put(key(entry.key.assembly, entry.key.line, buyer: oslo), entry.content),
+    ])
+  }
+
+  changeover = put(key(drawer, handle_line, march, oslo), some_of(zinc_handle, 1))
+  expect stranded(bom, [changeover]) == [(steel_handle, march)]
+}
