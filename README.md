@@ -101,6 +101,8 @@ The claims are on the calls that C makes, in bom.stet. They take Stet's own libr
 **No call panics,** so nothing here rests on a check at run time. That leaves out running out of
 memory, and a `kind` or `source` that isn't in the header.
 
+**No call accepts a date before 1900,** other than the first date.
+
 **The bill**
 
 - No assembly contains itself, at any depth, for any buyer on any date.
@@ -117,6 +119,9 @@ memory, and a `kind` or `source` that isn't in the header.
   variation is absent, hasn't begun or has gone back to `standard`. If a call has several edits to one
   line for one buyer, or for the standard design, the entries that they leave decide.
 - Other assemblies, other lines, other buyers and earlier dates get what they did before.
+- No move changes the order of a line's entries, for any buyer or for the standard design. A move that
+  would pass another of them is refused. `entry_in_the_way` names the one nearest the old date, and is
+  given only for a move that has no other fault.
 - `apply` is refused just when an edit is faulty or the result would have a loop, and the reason that
   it gives is true. A loop that names no buyer is there for every buyer but a list of exceptions.
 - `remove_part` is refused just when the part is unknown or an entry names it, and otherwise removes
