@@ -20,6 +20,10 @@ None.
 11. Moving a changeover never changes the order of its line's entries for that buyer, or for the
     standard design.
 12. No call accepts a date before 1900, other than the first date.
+13. An order never takes a lot that doesn't suit it, and never makes or buys a part while a suitable
+    lot of it has some left.
+14. A part's picks add up to what its row takes from stock, and none exceeds its lot.
+15. I'm told of every lot that a change would strand, and of no other.
 
 ## Other rules
 - Only a loop whose links all apply to one buyer on one date is refused. Two assemblies may nest in
@@ -43,9 +47,21 @@ None.
 - A change strands a part only if it brings the part's last use forward. Stock that was already useless
   isn't reported, and nor is a part that comes back into use for good at a later date.
 - A substitution also replaces the old part in entries that begin after its date.
-- Stock that's given as a part number and a quantity suits any buyer and date.
+- Stock that's given as a part number and a quantity suits any buyer and date, as an unmarked lot does.
 - An old part isn't used on or after its changeover date.
 - When the library isn't told of any orders, it reports all the stock of a stranded part.
 - A product's standard design keeps its parts in use, whether or not anyone orders it.
 - A substitution by a part that's made from the old one is refused as a loop, until the caller drops
   the edit that makes the loop.
+- A marked lot suits if its part matches. A part that the order would buy always does. A made part does
+  if it holds the same total of each component under the mark as for the order, and each matches in turn.
+- Suitable lots are taken in list order, each in full before the next, and none is taken apart.
+- A marked lot has a use only where one design, on one date, both uses its part and is suited by it.
+- What a lot holds is judged by the bill before a change, and whether its part is bought by the bill
+  after. So a marked lot of a bought part holds nothing, and stops suiting once that part is made of
+  something.
+- A mark that a change would make untrue is reported even if its date is past, or the lot has no use.
+- A bad date in a mark, a negative lot or a part's total of lots that doesn't fit has the call refused,
+  even if the part is unknown or isn't needed, or the lots don't suit.
+- A lot of 0 or of an unknown part is in no list, even if the proposed change defines that part.
+- The totals that decide a match are compared exactly, even where they don't fit in 64 bits.
