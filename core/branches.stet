@@ -6,14 +6,20 @@ import ./reach { Path }
 import ./terms { BuyerId, Date, PartId }
 
 // Whether each of these parts goes directly into the one before.
-pub spec fn is_branch(draft: Draft, parts: [PartId], buyer: BuyerId, date: Date) -> Bool {
+pub spec fn is_branch(draft: Draft, parts: [PartId], buyer: BuyerId?, date: Date) -> Bool {
   every i in 1..parts.size {
     draft.get(parts[i - 1]) is some(item) and item.holds(parts[i], buyer, date)
   }
 }
 
 // Whether a part is `top` itself, or goes into it at any depth.
-pub spec fn is_within(draft: Draft, part: PartId, top: PartId, buyer: BuyerId, date: Date) -> Bool {
+pub spec fn is_within(
+  draft: Draft,
+  part: PartId,
+  top: PartId,
+  buyer: BuyerId?,
+  date: Date,
+) -> Bool {
   opaque
 
   any path: Path {
@@ -25,7 +31,7 @@ pub spec fn is_within(draft: Draft, part: PartId, top: PartId, buyer: BuyerId, d
 
 pub spec fn is_product(draft: Draft, id: PartId) -> Bool { draft.get(id)?.is_product == true }
 
-pub proof fn branch_joins_its_ends(draft: Draft, path: Path, buyer: BuyerId, date: Date) {
+pub proof fn branch_joins_its_ends(draft: Draft, path: Path, buyer: BuyerId?, date: Date) {
   require path.parts.size > 0 and is_branch(draft, path.parts, buyer, date)
   claim is_within(draft, path.parts[path.parts.size - 1], path.parts[0], buyer, date)
 }
@@ -38,7 +44,7 @@ pub spec fn is_network_of(network: Network, draft: Draft) -> Bool {
 
 pub proof fn paths_are_branches(draft: Draft, network: Network, starts: [PartId]) {
   require is_network_of(network, draft) and every start in starts { network.has(start) }
-  claim every id: PartId, buyer: BuyerId, date: Date {
+  claim every id: PartId, buyer: BuyerId?, date: Date {
     reach.is_reachable(network, starts, id, buyer, date)
       == any start in starts { is_within(draft, id, start, buyer, date) }
   } by {
@@ -69,7 +75,7 @@ proof fn branch_is_in_network(
   network: Network,
   parts: [PartId],
   at: Int,
-  buyer: BuyerId,
+  buyer: BuyerId?,
   date: Date,
 ) {
   require is_network_of(network, draft)

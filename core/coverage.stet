@@ -1,5 +1,6 @@
 // A set of buyers and dates, such as those for which a drawer has a steel handle. A search that
-// carries these answers for every buyer and date in one pass.
+// carries these answers for every buyer and date in one pass. A buyer of none stands for the
+// standard design.
 
 import ./dates { Dates, Span, no_end }
 import ./terms { BuyerId, Date }
@@ -8,10 +9,12 @@ import ./terms { BuyerId, Date }
 pub type Coverage { pub readonly standard: Dates, pub readonly exceptions: Map<BuyerId, Dates> }
   claim every _, dates in @exceptions { dates != @standard }
 
-pub spec fn Coverage.has(self, buyer: BuyerId, date: Date) -> Bool { @dates_of(buyer).has(date) }
+pub spec fn Coverage.has(self, buyer: BuyerId?, date: Date) -> Bool {
+  if buyer is some(id) { @dates_of(id).has(date) } else { @standard.has(date) }
+}
 
 pub fn Coverage.empty() -> Coverage {
-  claim every buyer: BuyerId {
+  claim every buyer: BuyerId? {
     every date: Date { not result.has(buyer, date) }
   }
 
@@ -20,7 +23,7 @@ pub fn Coverage.empty() -> Coverage {
 
 // Covers these dates for one buyer, or else for all.
 pub fn Coverage.of(buyer: BuyerId?, span: Span) -> Coverage {
-  claim every other: BuyerId {
+  claim every other: BuyerId? {
     every date: Date {
       result.has(other, date)
         == ((buyer is none or buyer == other) and span.from <= date < span.until)
@@ -38,10 +41,11 @@ pub fn Coverage.dates_of(self, buyer: BuyerId) -> read Dates {
 }
 
 pub fn Coverage.is_empty(self) -> Bool {
-  claim result == every buyer: BuyerId, date: Date { not @has(buyer, date) }
+  claim result == every buyer: BuyerId?, date: Date { not @has(buyer, date) }
+  claim result or any buyer: BuyerId, date: Date { @has(buyer, date) }
 
   proof someone_is_standard(self)
-  prove every span in @standard.spans { @standard.has(span.from) }
+  prove every span in @standard.spans { @has(none, span.from) }
   prove every buyer, dates in @exceptions {
     every span in dates.spans { @has(buyer, span.from) }
   }
@@ -71,13 +75,20 @@ pub fn Coverage.example(self) -> (BuyerId?, Date)? {
 pub fn Coverage.end(self, start: Date) -> Int {
   claim start <= result <= no_end
   claim result == start or any buyer: BuyerId { @has(buyer, result - 1) }
-  claim every buyer: BuyerId, date: Date {
+  claim every buyer: BuyerId?, date: Date {
     if @has(buyer, date) { date < result }
   }
 
   proof someone_is_standard(self)
   var end = @standard.end(start)
-  for _, dates in @exceptions { end = max(end, dates.end(start)) }
+  for _, dates in @exceptions {
+    invariant end == start or any buyer: BuyerId { @dates_of(buyer).has(end - 1) }
+    invariant every buyer: BuyerId, date: Date {
+      if not _rest.has(buyer) and @dates_of(buyer).has(date) { date < end }
+    }
+
+    end = max(end, dates.end(start))
+  }
 
   end
 }
@@ -93,12 +104,12 @@ pub fn Coverage.set(edit self, buyer: BuyerId, take dates: Dates) {
 
 // Returns whether that added anything.
 pub fn Coverage.add_all(edit self, other: Coverage) -> ignorable Bool {
-  claim every buyer: BuyerId, date: Date {
+  claim every buyer: BuyerId?, date: Date {
     @has(buyer, date) == ((old self).has(buyer, date) or other.has(buyer, date))
   }
 
   claim result
-    or every buyer: BuyerId, date: Date { @has(buyer, date) == (old self).has(buyer, date) }
+    or every buyer: BuyerId?, date: Date { @has(buyer, date) == (old self).has(buyer, date) }
 
   buyers = @buyers_meeting(other)
   var has_grown = false
@@ -142,7 +153,7 @@ fn remove_standard(edit exceptions: Map<BuyerId, Dates>, buyers: [BuyerId], stan
 
 // This is fastest if `other` is the smaller set.
 pub fn Coverage.intersection(self, other: Coverage) -> Coverage {
-  claim every buyer: BuyerId {
+  claim every buyer: BuyerId? {
     every date: Date {
       result.has(buyer, date) == (@has(buyer, date) and other.has(buyer, date))
     }

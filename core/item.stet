@@ -81,21 +81,21 @@ pub fn Item.remove(edit self, number: Int, buyer: BuyerId?, from: Date) -> Conte
 }
 
 // Whether a part goes directly into this one, for a buyer on a date.
-pub spec fn Item.holds(self, part: PartId, buyer: BuyerId, date: Date) -> Bool {
+pub spec fn Item.holds(self, part: PartId, buyer: BuyerId?, date: Date) -> Bool {
   opaque
 
   any _, line in @lines { line.holds(part, buyer, date) }
 }
 
 // How much of a part goes directly into one unit, over all of the lines.
-pub spec fn Item.quantity_of(self, part: PartId, buyer: BuyerId, date: Date) -> Int {
+pub spec fn Item.quantity_of(self, part: PartId, buyer: BuyerId?, date: Date) -> Int {
   opaque
 
   @lines.entry_list().sum(entry => entry.value.quantity_of(part, buyer, date))
 }
 
 // Returns what goes into one unit. A part that's on several lines is listed for each.
-pub fn Item.components(self, buyer: BuyerId, date: Date) -> List<Amount> {
+pub fn Item.components(self, buyer: BuyerId?, date: Date) -> List<Amount> {
   claim every part: PartId {
     amounts.total(result, part) == @quantity_of(part, buyer, date)
   }
@@ -183,7 +183,7 @@ proof fn named_by_a_line(item: Item) {
   }
 }
 
-pub proof fn holds_only_named(item: Item, part: PartId, buyer: BuyerId, date: Date) {
+pub proof fn holds_only_named(item: Item, part: PartId, buyer: BuyerId?, date: Date) {
   about item.holds(part, buyer, date)
   claim if item.holds(part, buyer, date) { item.names(part) }
 

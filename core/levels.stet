@@ -6,8 +6,8 @@ import ./terms { BuyerId, Date, PartId }
 
 pub type Levels = Map<PartId, Int>
 
-// One buyer's design on one date.
-pub data Design { items: read Items, buyer: BuyerId, date: Date }
+// One buyer's design on one date, or with none, the standard design.
+pub data Design { items: read Items, buyer: BuyerId?, date: Date }
 
 pub spec fn Design.holds(self, assembly: PartId, part: PartId) -> Bool {
   @items.get(assembly) is some(item) and item.holds(part, @buyer, @date)

@@ -62,6 +62,8 @@ pub fn Line.new() -> Line {
   Line { standard: Timeline.new(), variations: Map() }
 }
 
+pub fn Line.variation_of(self, buyer: BuyerId?) -> read Timeline? { @variations.get(try buyer) }
+
 pub fn Line.is_empty(self) -> Bool {
   claim result == every buyer: BuyerId?, from: Int { @entry(buyer, from) is none }
 
@@ -70,8 +72,9 @@ pub fn Line.is_empty(self) -> Bool {
   @standard.steps.is_empty() and @variations.is_empty()
 }
 
-// Returns what goes into the assembly for a buyer on a date, if anything does.
-pub fn Line.on(self, buyer: BuyerId, date: Date) -> Amount? {
+// Returns what goes into the assembly on a date, if anything does, for a buyer or else in the
+// standard design.
+pub fn Line.on(self, buyer: BuyerId?, date: Date) -> Amount? {
   // The buyer's own latest entry decides. If that says `standard`, or none has begun yet, the
   // standard design's latest entry does.
   claim if @latest(buyer, date) is :standard {
@@ -85,18 +88,18 @@ pub fn Line.on(self, buyer: BuyerId, date: Date) -> Amount? {
   proof timelines_give_latest(self, buyer, date)
   proof latest_is_an_entry(self, buyer, date)
   proof latest_is_an_entry(self, none, date)
-  own = if @variations.get(buyer) is some(variation) { variation.on(date) } else { :standard }
+  own = @variation_of(buyer)?.on(date) else :standard
   content = if own is :standard { @standard.on(date) } else { own }
   if content is :component(amount) { amount } else { none }
 }
 
-pub spec fn Line.holds(self, part: PartId, buyer: BuyerId, date: Date) -> Bool {
+pub spec fn Line.holds(self, part: PartId, buyer: BuyerId?, date: Date) -> Bool {
   opaque
 
   @on(buyer, date) is some(amount) and amount.part == part
 }
 
-pub spec fn Line.quantity_of(self, part: PartId, buyer: BuyerId, date: Date) -> Int {
+pub spec fn Line.quantity_of(self, part: PartId, buyer: BuyerId?, date: Date) -> Int {
   if @on(buyer, date) is some(amount) and amount.part == part { amount.quantity } else { 0 }
 }
 

@@ -19,6 +19,12 @@ test "the new part applies on the changeover date, and the old one on the day be
   expect line.on(oslo, 2027_03_01) == zinc and line.on(oslo, last_date) == zinc
 }
 
+test "the standard design gets no buyer's variation" {
+  var line = steel_then_zinc()
+  line.put(oslo, first_date, :component(brass))
+  expect line.on(none, 2027_02_28) == steel and line.on(none, 2027_03_01) == zinc
+}
+
 test "a line holds nothing before its first date" {
   var line = Line.new()
   line.put(none, 2027_03_01, :component(zinc))

@@ -11,7 +11,7 @@ import ./timeline { Timeline }
 
 pub data Link { to: PartId, coverage: Coverage }
 
-pub spec fn leads_to(links: [Link], part: PartId, buyer: BuyerId, date: Date) -> Bool {
+pub spec fn leads_to(links: [Link], part: PartId, buyer: BuyerId?, date: Date) -> Bool {
   any link in links { link.to == part and link.coverage.has(buyer, date) }
 }
 
@@ -30,7 +30,7 @@ pub spec fn is_closed(network: Network) -> Bool {
 
 // Whether these are exactly the links of the draft's item.
 pub spec fn are_links_of(links: [Link], draft: Draft, id: PartId) -> Bool {
-  draft.get(id) is some(item) and every part: PartId, buyer: BuyerId, date: Date {
+  draft.get(id) is some(item) and every part: PartId, buyer: BuyerId?, date: Date {
     leads_to(links, part, buyer, date) == item.holds(part, buyer, date)
   }
 }
@@ -131,13 +131,13 @@ fn add_origin(edit found: Origins, origin: PartId, outgoing: [Link]) {
 
 pub fn of_item(item: Item) -> List<Link> {
   claim all_apply(result)
-  claim every part: PartId, buyer: BuyerId, date: Date {
+  claim every part: PartId, buyer: BuyerId?, date: Date {
     leads_to(result, part, buyer, date) == item.holds(part, buyer, date)
   }
 
   var links = List<Link>()
   for _, line in item.lines {
-    invariant every part: PartId, buyer: BuyerId, date: Date {
+    invariant every part: PartId, buyer: BuyerId?, date: Date {
       leads_to(links, part, buyer, date) == any number, done in item.lines {
         not _rest.has(number) and done.holds(part, buyer, date)
       }
@@ -151,16 +151,18 @@ pub fn of_item(item: Item) -> List<Link> {
 
 fn of_line(line: Line) -> List<Link> {
   claim all_apply(result)
-  claim every part: PartId, buyer: BuyerId, date: Date {
+  claim every part: PartId, buyer: BuyerId?, date: Date {
     leads_to(result, part, buyer, date) == line.holds(part, buyer, date)
   }
 
   var links = of_timeline(line.standard, following_standard(line))
   for id, variation in line.variations {
-    invariant every part: PartId, buyer: BuyerId, date: Date {
+    invariant every part: PartId, buyer: BuyerId?, date: Date {
       leads_to(links, part, buyer, date)
         == (line.holds(part, buyer, date)
-          and (not _rest.has(buyer) or line.variations[buyer].on(date) is :standard))
+          and (if buyer is some(other) and _rest.has(other) {
+            line.variations[other].on(date) is :standard
+          }))
     }
 
     links.append(of_timeline(variation, Coverage.of(id, all_time)))
@@ -171,19 +173,28 @@ fn of_line(line: Line) -> List<Link> {
 
 // Returns the buyers and dates for which no variation takes the place of the standard design.
 fn following_standard(line: Line) -> Coverage {
-  claim every buyer: BuyerId, date: Date {
-    result.has(buyer, date)
-      == (not line.variations.has(buyer) or line.variations[buyer].on(date) is :standard)
+  claim every buyer: BuyerId?, date: Date {
+    result.has(buyer, date) == ((line.variation_of(buyer)?.on(date) else :standard) is :standard)
   }
 
   var following = Coverage.of(none, all_time)
-  for buyer, variation in line.variations { following.set(buyer, variation.standard_dates()) }
+  for id, variation in line.variations {
+    invariant every buyer: BuyerId?, date: Date {
+      following.has(buyer, date)
+        == (if buyer is some(other) and line.variations.has(other) and not _rest.has(other) {
+          line.variations[other].on(date) is :standard
+        })
+    }
+
+    following.set(id, variation.standard_dates())
+  }
+
   following
 }
 
 fn of_timeline(timeline: Timeline, scope: Coverage) -> List<Link> {
   claim all_apply(result)
-  claim every part: PartId, buyer: BuyerId, date: Date {
+  claim every part: PartId, buyer: BuyerId?, date: Date {
     leads_to(result, part, buyer, date)
       == (scope.has(buyer, date)
         and timeline.on(date) is :component(amount)
@@ -192,7 +203,7 @@ fn of_timeline(timeline: Timeline, scope: Coverage) -> List<Link> {
 
   var links = List<Link>()
   for at, step in timeline.steps {
-    invariant every part: PartId, buyer: BuyerId, date: Date {
+    invariant every part: PartId, buyer: BuyerId?, date: Date {
       leads_to(links, part, buyer, date)
         == (scope.has(buyer, date)
           and timeline.on(date) is :component(amount)
@@ -212,6 +223,6 @@ fn of_timeline(timeline: Timeline, scope: Coverage) -> List<Link> {
 proof fn links_apply(links: [Link]) {
   require all_apply(links)
   claim every link in links {
-    any buyer: BuyerId, date: Date { leads_to(links, link.to, buyer, date) }
+    any buyer: BuyerId?, date: Date { leads_to(links, link.to, buyer, date) }
   }
 }

@@ -14,17 +14,17 @@ import ./terms { BuyerId, Date, Loop, PartId }
 import ./worklist { Worklist }
 
 // Whether each of these parts holds one of them, as the parts around any loop do.
-pub spec fn is_loop(items: Items, parts: [PartId], buyer: BuyerId, date: Date) -> Bool {
+pub spec fn is_loop(items: Items, parts: [PartId], buyer: BuyerId?, date: Date) -> Bool {
   parts.size > 0 and every id in parts {
     items.get(id) is some(item) and any next in parts { item.holds(next, buyer, date) }
   }
 }
 
 pub spec fn has_no_loop(items: Items) -> Bool {
-  every parts: List<PartId>, buyer: BuyerId, date: Date { not is_loop(items, parts, buyer, date) }
+  every parts: List<PartId>, buyer: BuyerId?, date: Date { not is_loop(items, parts, buyer, date) }
 }
 
-spec fn is_draft_loop(draft: Draft, parts: [PartId], buyer: BuyerId, date: Date) -> Bool {
+spec fn is_draft_loop(draft: Draft, parts: [PartId], buyer: BuyerId?, date: Date) -> Bool {
   every id in parts {
     draft.get(id) is some(item) and any next in parts { item.holds(next, buyer, date) }
   }
@@ -32,7 +32,7 @@ spec fn is_draft_loop(draft: Draft, parts: [PartId], buyer: BuyerId, date: Date)
 
 // Whether none of the changed items is on a loop.
 pub spec fn adds_no_loop(draft: Draft) -> Bool {
-  every parts: List<PartId>, buyer: BuyerId, date: Date {
+  every parts: List<PartId>, buyer: BuyerId?, date: Date {
     if is_draft_loop(draft, parts, buyer, date) {
       every id in parts { not draft.changed.has(id) }
     }
@@ -40,7 +40,7 @@ pub spec fn adds_no_loop(draft: Draft) -> Bool {
 }
 
 // Whether the assembly holds `through`, and is within it too.
-spec fn goes_around(found: Loop, draft: Draft, buyer: BuyerId, date: Date) -> Bool {
+spec fn goes_around(found: Loop, draft: Draft, buyer: BuyerId?, date: Date) -> Bool {
   draft.get(found.assembly)?.holds(found.through, buyer, date) == true
     and is_within(draft, found.assembly, found.through, buyer, date)
 }
@@ -77,7 +77,7 @@ pub fn find(draft: Draft) -> Loop? {
 type Suspects = Map<PartId, Coverage>
 
 // Whether each of these parts that's in the network has a link to one of them.
-spec fn is_endless(network: Network, parts: [PartId], buyer: BuyerId, date: Date) -> Bool {
+spec fn is_endless(network: Network, parts: [PartId], buyer: BuyerId?, date: Date) -> Bool {
   every id in parts {
     if network.get(id) is some(found) {
       any link in found { parts.has(link.to) and link.coverage.has(buyer, date) }
@@ -87,7 +87,7 @@ spec fn is_endless(network: Network, parts: [PartId], buyer: BuyerId, date: Date
 
 // Whether no part has been cleared for a buyer and date that it's on a loop for.
 spec fn has_all_loops(network: Network, suspects: Suspects) -> Bool {
-  every parts: List<PartId>, buyer: BuyerId, date: Date {
+  every parts: List<PartId>, buyer: BuyerId?, date: Date {
     if is_endless(network, parts, buyer, date) {
       every id in parts {
         if network.has(id) {
@@ -98,7 +98,7 @@ spec fn has_all_loops(network: Network, suspects: Suspects) -> Bool {
   }
 }
 
-spec fn leads_to_suspect(found: [Link], suspects: Suspects, buyer: BuyerId, date: Date) -> Bool {
+spec fn leads_to_suspect(found: [Link], suspects: Suspects, buyer: BuyerId?, date: Date) -> Bool {
   any link in found {
     link.coverage.has(buyer, date) and reaches(suspects, link.to, buyer, date)
   }
@@ -106,7 +106,7 @@ spec fn leads_to_suspect(found: [Link], suspects: Suspects, buyer: BuyerId, date
 
 // Whether a part leads to a suspect for all that it's suspected for.
 spec fn stays_suspect(network: Network, suspects: Suspects, id: PartId) -> Bool {
-  every buyer: BuyerId, date: Date {
+  every buyer: BuyerId?, date: Date {
     if reaches(suspects, id, buyer, date) {
       network.get(id) is some(found) and leads_to_suspect(found, suspects, buyer, date)
     }
@@ -153,7 +153,7 @@ fn endless_parts(network: Network) -> Suspects {
 }
 
 fn leading_to_suspect(found: [Link], suspects: Suspects) -> Coverage {
-  claim every buyer: BuyerId, date: Date {
+  claim every buyer: BuyerId?, date: Date {
     result.has(buyer, date) == leads_to_suspect(found, suspects, buyer, date)
   }
 
@@ -174,7 +174,7 @@ spec fn is_walk(
   common: Coverage,
 ) -> Bool {
   every id, next in taken {
-    network.get(id) is some(found) and network.has(next) and every buyer: BuyerId, date: Date {
+    network.get(id) is some(found) and network.has(next) and every buyer: BuyerId?, date: Date {
       if common.has(buyer, date) {
         links.leads_to(found, next, buyer, date) and is_reachable(network, [next], at, buyer, date)
       }
@@ -183,12 +183,12 @@ spec fn is_walk(
 }
 
 spec fn is_suspected(suspects: Suspects, id: PartId, common: Coverage) -> Bool {
-  suspects.has(id) and not common.is_empty() and every buyer: BuyerId, date: Date {
+  suspects.has(id) and not common.is_empty() and every buyer: BuyerId?, date: Date {
     if common.has(buyer, date) { reaches(suspects, id, buyer, date) }
   }
 }
 
-spec fn links_go_around(found: Loop, network: Network, buyer: BuyerId, date: Date) -> Bool {
+spec fn links_go_around(found: Loop, network: Network, buyer: BuyerId?, date: Date) -> Bool {
   network.get(found.assembly) is some(outgoing)
     and links.leads_to(outgoing, found.through, buyer, date)
     and is_reachable(network, [found.through], found.assembly, buyer, date)
@@ -233,12 +233,12 @@ fn walk_to_loop(network: Network, suspects: Suspects) -> Loop {
 
 // Returns a link to a suspect, narrowed to what it has in common with the walk so far.
 fn step_to_suspect(found: [Link], suspects: Suspects, common: Coverage) -> Link {
-  proved require any buyer: BuyerId, date: Date {
+  proved require any buyer: BuyerId?, date: Date {
     common.has(buyer, date) and leads_to_suspect(found, suspects, buyer, date)
   }
 
   claim is_suspected(suspects, result.to, result.coverage)
-  claim every buyer: BuyerId, date: Date {
+  claim every buyer: BuyerId?, date: Date {
     if result.coverage.has(buyer, date) {
       common.has(buyer, date) and links.leads_to(found, result.to, buyer, date)
     }

@@ -44,7 +44,7 @@ spec fn required_of(needs: [Need], part: PartId) -> Int {
   needs.sum(need => if need.part == part { need.required } else { 0 })
 }
 
-spec fn used_by(needs: [Need], part: PartId, items: Items, buyer: BuyerId, date: Date) -> Int {
+spec fn used_by(needs: [Need], part: PartId, items: Items, buyer: BuyerId?, date: Date) -> Int {
   needs.sum(need => need.shortfall * (items.get(need.part)?.quantity_of(part, buyer, date) else 0))
 }
 

@@ -10,7 +10,7 @@ import ./worklist { Worklist }
 // The buyers and dates for which each part is reached. A part that never is has no entry.
 pub type Reach = Map<PartId, Coverage>
 
-pub spec fn reaches(reach: Reach, id: PartId, buyer: BuyerId, date: Date) -> Bool {
+pub spec fn reaches(reach: Reach, id: PartId, buyer: BuyerId?, date: Date) -> Bool {
   opaque
 
   reach.get(id) is some(coverage) and coverage.has(buyer, date)
@@ -19,7 +19,7 @@ pub spec fn reaches(reach: Reach, id: PartId, buyer: BuyerId, date: Date) -> Boo
 // A list of parts that may be of any length.
 pub spec data Path { parts: List<PartId> }
 
-pub spec fn is_path(network: Network, parts: [PartId], buyer: BuyerId, date: Date) -> Bool {
+pub spec fn is_path(network: Network, parts: [PartId], buyer: BuyerId?, date: Date) -> Bool {
   every i in 1..parts.size {
     network.get(parts[i - 1]) is some(outgoing) and links.leads_to(outgoing, parts[i], buyer, date)
   }
@@ -29,7 +29,7 @@ pub spec fn is_reachable(
   network: Network,
   starts: [PartId],
   id: PartId,
-  buyer: BuyerId,
+  buyer: BuyerId?,
   date: Date,
 ) -> Bool {
   opaque
@@ -43,7 +43,7 @@ pub spec fn is_reachable(
 
 // Whether every part has a path to it, for all that it's reached for.
 spec fn is_justified(reach: Reach, network: Network, starts: [PartId], scope: Coverage) -> Bool {
-  every id: PartId, buyer: BuyerId, date: Date {
+  every id: PartId, buyer: BuyerId?, date: Date {
     if reaches(reach, id, buyer, date) {
       scope.has(buyer, date) and is_reachable(network, starts, id, buyer, date)
     }
@@ -58,7 +58,7 @@ pub spec fn is_tidy(reach: Reach, network: Network) -> Bool {
 // Whether following this part's links would reach nothing new.
 spec fn is_settled(reach: Reach, id: PartId, outgoing: [Link]) -> Bool {
   every link in outgoing {
-    every buyer: BuyerId, date: Date {
+    every buyer: BuyerId?, date: Date {
       if reaches(reach, id, buyer, date) and link.coverage.has(buyer, date) {
         reaches(reach, link.to, buyer, date)
       }
@@ -68,7 +68,7 @@ spec fn is_settled(reach: Reach, id: PartId, outgoing: [Link]) -> Bool {
 
 spec fn has_starts(reach: Reach, starts: [PartId], scope: Coverage) -> Bool {
   every start in starts {
-    every buyer: BuyerId, date: Date {
+    every buyer: BuyerId?, date: Date {
       if scope.has(buyer, date) { reaches(reach, start, buyer, date) }
     }
   }
@@ -76,7 +76,7 @@ spec fn has_starts(reach: Reach, starts: [PartId], scope: Coverage) -> Bool {
 
 // Whether `reach` has all that `before` did, and has more only for the parts in `grown`.
 spec fn has_grown(reach: Reach, before: Reach, grown: Worklist) -> Bool {
-  every id: PartId, buyer: BuyerId, date: Date {
+  every id: PartId, buyer: BuyerId?, date: Date {
     reaches(reach, id, buyer, date) == reaches(before, id, buyer, date)
       or (grown.has(id) and reaches(reach, id, buyer, date))
   }
@@ -87,7 +87,7 @@ spec fn has_grown(reach: Reach, before: Reach, grown: Worklist) -> Bool {
 pub fn spread(network: Network, starts: [PartId], scope: Coverage) -> Reach {
   proved require links.is_closed(network) and not scope.is_empty()
   proved require every start in starts { network.has(start) }
-  claim every id: PartId, buyer: BuyerId, date: Date {
+  claim every id: PartId, buyer: BuyerId?, date: Date {
     reaches(result, id, buyer, date)
       == (scope.has(buyer, date) and is_reachable(network, starts, id, buyer, date))
   }
@@ -120,7 +120,7 @@ spec fn has_followed(reach: Reach, before: Reach, id: PartId, outgoing: [Link]) 
       identical(before.get(other), coverage)
         or (not coverage.is_empty() and any link in outgoing { link.to == other })
     })
-    and every other: PartId, buyer: BuyerId, date: Date {
+    and every other: PartId, buyer: BuyerId?, date: Date {
       if reaches(reach, other, buyer, date) and not reaches(before, other, buyer, date) {
         reaches(before, id, buyer, date) and links.leads_to(outgoing, other, buyer, date)
       }
@@ -142,7 +142,7 @@ fn follow(edit reach: Reach, id: PartId, outgoing: [Link], edit grown: Worklist)
   for at, link in outgoing {
     invariant has_followed(reach, old reach, id, outgoing)
     invariant every done in outgoing[..at] {
-      every buyer: BuyerId, date: Date {
+      every buyer: BuyerId?, date: Date {
         if here.has(buyer, date) and done.coverage.has(buyer, date) {
           reaches(reach, done.to, buyer, date)
         }
@@ -155,12 +155,12 @@ fn follow(edit reach: Reach, id: PartId, outgoing: [Link], edit grown: Worklist)
 
 // Returns whether that added anything.
 fn widen(edit reach: Reach, id: PartId, more: Coverage) -> Bool {
-  claim every other: PartId, buyer: BuyerId, date: Date {
+  claim every other: PartId, buyer: BuyerId?, date: Date {
     reaches(reach, other, buyer, date)
       == (reaches(old reach, other, buyer, date) or (other == id and more.has(buyer, date)))
   }
 
-  claim result or every buyer: BuyerId, date: Date {
+  claim result or every buyer: BuyerId?, date: Date {
     reaches(reach, id, buyer, date) == reaches(old reach, id, buyer, date)
   }
 

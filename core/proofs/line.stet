@@ -2,9 +2,12 @@
 
 part of line
 
-proof fn timelines_give_latest(line: Line, buyer: BuyerId, date: Date) {
+proof fn timelines_give_latest(line: Line, buyer: BuyerId?, date: Date) {
   claim line.latest(none, date) == line.standard.on(date)
-  claim line.latest(buyer, date) == (line.variations.get(buyer)?.on(date) else :standard)
+  claim if buyer is some(id) {
+    line.latest(id, date) == (line.variations.get(id)?.on(date) else :standard)
+  }
+
   decreases date
 
   if date > first_date { timelines_give_latest(line, buyer, date - 1) }
@@ -23,7 +26,7 @@ proof fn named_by_a_timeline(line: Line) {
   }
 }
 
-pub proof fn held_is_named(line: Line, part: PartId, buyer: BuyerId, date: Date) {
+pub proof fn held_is_named(line: Line, part: PartId, buyer: BuyerId?, date: Date) {
   require line.holds(part, buyer, date)
   claim line.names(part)
 

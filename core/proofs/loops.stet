@@ -7,7 +7,7 @@ proof fn loops_are_suspected(draft: Draft, network: Network, suspects: Suspects)
   require every id, _ in draft.changed { network.has(id) }
   claim if suspects.is_empty() { adds_no_loop(draft) }
 
-  prove every parts: List<PartId>, buyer: BuyerId, date: Date {
+  prove every parts: List<PartId>, buyer: BuyerId?, date: Date {
     if is_draft_loop(draft, parts, buyer, date) { is_endless(network, parts, buyer, date) }
   }
 }
@@ -20,7 +20,7 @@ proof fn only_origins_are_affected(
 ) {
   require network.has(next)
   require every id: PartId { id == next or identical(after.get(id), before.get(id)) }
-  require every buyer: BuyerId, date: Date {
+  require every buyer: BuyerId?, date: Date {
     if reaches(after, next, buyer, date) { leads_to_suspect(network[next], before, buyer, date) }
   }
 
@@ -34,8 +34,8 @@ proof fn only_origins_are_affected(
 
 proof fn walk_goes_on(network: Network, at: PartId, next: PartId) {
   require network.has(at)
-  claim every buyer: BuyerId, date: Date { is_reachable(network, [next], next, buyer, date) }
-  claim every start: PartId, buyer: BuyerId, date: Date {
+  claim every buyer: BuyerId?, date: Date { is_reachable(network, [next], next, buyer, date) }
+  claim every start: PartId, buyer: BuyerId?, date: Date {
     if is_reachable(network, [start], at, buyer, date)
         and links.leads_to(network[at], next, buyer, date) {
       is_reachable(network, [start], next, buyer, date)

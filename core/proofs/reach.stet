@@ -4,7 +4,7 @@ part of reach
 
 pub proof fn starts_are_reachable(network: Network, starts: [PartId]) {
   claim every start in starts {
-    every buyer: BuyerId, date: Date { is_reachable(network, starts, start, buyer, date) }
+    every buyer: BuyerId?, date: Date { is_reachable(network, starts, start, buyer, date) }
   } by {
     path_reaches_its_end(network, starts, Path { parts: [start] }, buyer, date)
   }
@@ -14,7 +14,7 @@ pub proof fn path_reaches_its_end(
   network: Network,
   starts: [PartId],
   path: Path,
-  buyer: BuyerId,
+  buyer: BuyerId?,
   date: Date,
 ) {
   require path.parts.size > 0
@@ -25,7 +25,7 @@ pub proof fn path_reaches_its_end(
 
 pub proof fn links_extend_paths(network: Network, starts: [PartId], id: PartId) {
   require network.has(id)
-  claim every to: PartId, buyer: BuyerId, date: Date {
+  claim every to: PartId, buyer: BuyerId?, date: Date {
     if is_reachable(network, starts, id, buyer, date)
         and links.leads_to(network[id], to, buyer, date) {
       is_reachable(network, starts, to, buyer, date)
@@ -46,7 +46,7 @@ pub proof fn links_extend_paths(network: Network, starts: [PartId], id: PartId) 
 proof fn paths_are_followed(network: Network, starts: [PartId], scope: Coverage, reach: Reach) {
   require has_starts(reach, starts, scope)
   require every id, outgoing in network { is_settled(reach, id, outgoing) }
-  claim every id: PartId, buyer: BuyerId, date: Date {
+  claim every id: PartId, buyer: BuyerId?, date: Date {
     if scope.has(buyer, date) and is_reachable(network, starts, id, buyer, date) {
       reaches(reach, id, buyer, date)
     }
@@ -68,7 +68,7 @@ proof fn path_is_followed(
   reach: Reach,
   parts: [PartId],
   at: Int,
-  buyer: BuyerId,
+  buyer: BuyerId?,
   date: Date,
 ) {
   require every id, outgoing in network { is_settled(reach, id, outgoing) }
