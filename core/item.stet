@@ -1,6 +1,7 @@
 // A part together with its lines.
 
 import ./amounts
+import ./dates { no_end }
 import ./line { Line, held_is_named, is_valid_entry }
 import ./terms { Amount, BuyerId, Content, Date, Entry, Part, PartId, Source }
 
@@ -122,6 +123,20 @@ pub fn Item.components(self, buyer: BuyerId?, date: Date) -> List<Amount> {
   }
 
   components
+}
+
+// Returns the buyers who have a variation on some line.
+pub fn Item.buyers(self) -> Set<BuyerId> {
+  var buyers = Set<BuyerId>()
+  for _, line in @lines { buyers.extend(line.variations.keys()) }
+  buyers
+}
+
+// Returns the first date after `from` on which a line may hold something else, or else `no_end`.
+pub fn Item.next_change(self, buyer: BuyerId?, from: Date) -> Int {
+  var next: Int = no_end
+  for _, line in @lines { next = line.next_change(buyer, from, next) }
+  next
 }
 
 // Whether an entry has this part, whatever its buyer and date.

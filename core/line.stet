@@ -182,6 +182,15 @@ pub fn Line.first_between(self, buyer: BuyerId?, from: Int, to: Int) -> Date? {
   design.first_between(from, to)
 }
 
+// Returns the first date after `from` on which this may hold something else, or `limit` if that's
+// sooner.
+pub fn Line.next_change(self, buyer: BuyerId?, from: Date, limit: Int) -> Int {
+  proved require from < limit
+
+  own = @first_between(buyer, from, limit) else limit
+  @first_between(none, from, own) else own
+}
+
 // Returns whether another step has taken over by a date from the one that begins on `from`.
 pub fn Line.is_over_by(self, buyer: BuyerId?, from: Int, date: Date) -> Bool {
   claim result == not @has_no_entry(buyer, from, date)
