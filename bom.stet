@@ -12,11 +12,12 @@ import ./core/item { Items }
 import ./core/levels { Design }
 import ./core/loops
 import ./core/orders
+import ./core/picking
 import ./core/stranding
 import ./core/substitution { Substitution }
 import ./core/terms {
-  Amount, BuyerId, Edit, Entry, Need, Part, PartId, Problem, Stranded, is_date, is_too_early,
-  read_date,
+  Amount, BuyerId, Edit, Entry, Lot, Need, Part, PartId, Plan, Problem, Stranded, is_date,
+  is_too_early, read_date,
 }
 import ./core/where_used { Users }
 
@@ -193,6 +194,19 @@ export fn Bom.needs(
   claim terminates
 
   orders.expand(@items, buyer, read_date(date), ordered, stock)
+}
+
+// Returns what `needs` does, counting only the lots that suit the buyer's design on that date, and
+// a picking list. A marked lot suits if its part is bought, or else holds the same total of each
+// component under the mark as for the order, and each of those matches in turn.
+export fn Bom.needs_from_lots(
+  self,
+  buyer: BuyerId,
+  date: Int,
+  ordered: [Amount],
+  lots: [Lot],
+) -> Plan fails Problem {
+  picking.plan(@items, buyer, read_date(date), ordered, lots)
 }
 
 // Returns every product that a part goes into, at any depth, on some date from `first` through

@@ -40,6 +40,12 @@ pub fn Coverage.dates_of(self, buyer: BuyerId) -> read Dates {
   @exceptions.get(buyer) else @standard
 }
 
+pub fn Coverage.includes(self, buyer: BuyerId?, date: Date) -> Bool {
+  claim result == @has(buyer, date)
+
+  if buyer is some(id) { @dates_of(id).includes(date) } else { @standard.includes(date) }
+}
+
 pub fn Coverage.is_empty(self) -> Bool {
   claim result == every buyer: BuyerId?, date: Date { not @has(buyer, date) }
   claim result or any buyer: BuyerId, date: Date { @has(buyer, date) }

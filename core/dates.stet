@@ -49,6 +49,12 @@ pub fn Dates.is_empty(self) -> Bool {
   @spans.is_empty()
 }
 
+pub fn Dates.includes(self, date: Date) -> Bool {
+  claim result == @has(date)
+
+  @spans.any(span => span.from <= date < span.until)
+}
+
 // Returns the first date that's past all of these, counting from `start`.
 pub fn Dates.end(self, start: Date) -> Int {
   claim start <= result <= no_end and (result == start or @has(result - 1))

@@ -85,7 +85,7 @@ spec fn is_pushed_down(levels: Levels, before: Levels, parts: [PartId], level: I
   }
 }
 
-spec fn has_components_first(design: Design, parts: [PartId]) -> Bool {
+pub spec fn has_components_first(design: Design, parts: [PartId]) -> Bool {
   opaque
 
   every j in 0..parts.size {
@@ -96,7 +96,7 @@ spec fn has_components_first(design: Design, parts: [PartId]) -> Bool {
 }
 
 // Returns the ordered parts and all that goes into them, each after its own components.
-fn components_first(design: Design, ordered: [PartId]) -> List<PartId> {
+pub fn components_first(design: Design, ordered: [PartId]) -> List<PartId> {
   proved require design.is_sound() and every id in ordered { design.items.has(id) }
   claim has_components_first(design, result) and result.all_distinct(id => id)
   claim every id in ordered { result.has(id) }

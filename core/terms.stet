@@ -70,6 +70,19 @@ pub data Need {
   shortfall: Int,
 }
 
+// The design that a lot was built to: a buyer's on a date, or with none, the standard design.
+pub data Mark { buyer: BuyerId?, date: Int }
+
+// Some stock of one part. A lot is known by its position in the caller's list, counting from 0.
+// With no mark, it suits any buyer and date.
+pub data Lot { part: PartId, quantity: Int, mark: Mark? }
+
+// Whether the lot at a position suits an order, and how much of it to take.
+pub data Pick { lot: Int, part: PartId, suits: Bool, quantity: Int }
+
+// What an order needs, and a pick for every lot of those parts, in list order.
+pub data Plan { needs: List<Need>, picks: List<Pick> }
+
 // Stock of a part that no product would use, for any buyer, on or after the date `from`.
 pub data Stranded { part: PartId, quantity: Int, from: Int }
 

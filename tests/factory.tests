@@ -3,7 +3,7 @@
 
 import ../bom { Bom }
 import ../core/terms {
-  Amount, BuyerId, Content, Edit, Entry, EntryKey, Part, PartId, Reschedule, first_date,
+  Amount, BuyerId, Content, Edit, Entry, EntryKey, Lot, Mark, Part, PartId, Reschedule, first_date,
 }
 
 pub const wardrobe: PartId = 1
@@ -89,4 +89,29 @@ pub fn parts_of_a_drawer(bom: Bom, date: Int) -> List<PartId> {
   bom.needs(osaka, date, [amount(drawer, 1)], [])
     .filter(need => need.source is :bought)
     .map(need => need.part)
+}
+
+// Just a wardrobe of drawers, each with a handle and a bag of screws. Oslo's have brass handles.
+pub fn brass_for_oslo() -> Bom {
+  var bom = Bom.new()
+  bom.apply([product(wardrobe), made(drawer), made(screw_bag)])
+  bom.apply([screw, steel_handle, zinc_handle, brass_handle].map(id => bought(id)))
+  bom.apply([
+    put(key(wardrobe, 1), some_of(drawer, 3)),
+    put(key(drawer, 2), some_of(screw_bag, 1)),
+    put(steel_entry, some_of(steel_handle, 1)),
+    put(key(drawer, handle_line, buyer: oslo), some_of(brass_handle, 2)),
+    put(key(screw_bag, 1), some_of(screw, 8)),
+  ])
+
+  bom
+}
+
+// In a mark, this is the standard design.
+pub const standard: BuyerId? = none
+
+pub fn unmarked(part: PartId, quantity: Int) -> Lot { Lot { part, quantity, mark: none } }
+
+pub fn marked(part: PartId, quantity: Int, buyer: BuyerId?, date: Int = 2027_01_01) -> Lot {
+  Lot { part, quantity, mark: Mark { buyer, date } }
 }

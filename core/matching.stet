@@ -1,0 +1,41 @@
+// Finds every buyer and date for which a part matches what it is in one design.
+
+import ./coverage { Coverage }
+import ./draft { Draft }
+import ./levels { Design }
+import ./terms { BuyerId, Date, PartId }
+import ./versions { Versions }
+
+// The buyers and dates for which each part matches. A part that isn't made always does, and has no
+// entry.
+pub type Matches = Map<PartId, Coverage>
+
+// The versions of a draft's assemblies, as far as they've been needed. Searches share them, since
+// many designs have the same assemblies.
+pub type Known = Map<PartId, Versions>
+
+pub fn has(found: Matches, id: PartId, buyer: BuyerId?, date: Date) -> Bool {
+  coverage = found.get(id) else return true
+  coverage.includes(buyer, date)
+}
+
+// Compares these parts, and all that's in them, in one design and in all of the draft's.
+pub fn find(design: Design, draft: Draft, parts: [PartId], edit known: Known) -> Matches {
+  proved require design.is_sound() and every id in parts { design.items.has(id) }
+
+  var found = Matches()
+  for id in levels.components_first(design, parts) {
+    item = draft.get(id) else continue
+    if item.source is :bought { continue }
+    if not known.has(id) { known[id] = versions.of_item(item) }
+    components = design.items[id].components(design.buyer, design.date)
+    var same = known[id].get(versions.recipe(components)) else Coverage.empty()
+    for amount in components {
+      if found.get(amount.part) is some(below) { same = same.intersection(below) }
+    }
+
+    found[id] = same
+  }
+
+  found
+}
