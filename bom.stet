@@ -12,11 +12,12 @@ import ./core/item { Items }
 import ./core/levels { Design }
 import ./core/loops
 import ./core/orders
+import ./core/outlook
 import ./core/picking
 import ./core/stranding
 import ./core/substitution { Substitution }
 import ./core/terms {
-  Amount, BuyerId, Edit, Entry, Lot, Need, Part, PartId, Plan, Problem, Stranded, is_date,
+  Amount, BuyerId, Edit, Entry, Impact, Lot, Need, Part, PartId, Plan, Problem, Stranded, is_date,
   is_too_early, read_date,
 }
 import ./core/where_used { Users }
@@ -310,4 +311,13 @@ export fn Bom.stranded_by(self, edits: [Edit], today: Int, stock: [Amount]) -> L
 
   changed = checked_changes(@items, edits)
   stranding.find(Draft { saved: @items, changed }, read_date(today), stock)
+}
+
+// Returns the lots that these edits would leave useless, and those whose marks they would make
+// untrue, without making them. A marked lot has a use only for a design that it suits. What it
+// holds is read from the bill as it stands, so correct the untrue marks once you make the edits.
+export fn Bom.lots_stranded_by(self, edits: [Edit], today: Int, lots: [Lot]) -> Impact
+    fails Problem {
+  changed = checked_changes(@items, edits)
+  outlook.impact(Draft { saved: @items, changed }, read_date(today), lots)
 }

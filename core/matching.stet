@@ -3,7 +3,7 @@
 import ./coverage { Coverage }
 import ./draft { Draft }
 import ./levels { Design }
-import ./terms { BuyerId, Date, PartId }
+import ./terms { Lot, PartId }
 import ./versions { Versions }
 
 // The buyers and dates for which each part matches. A part that isn't made always does, and has no
@@ -14,9 +14,11 @@ pub type Matches = Map<PartId, Coverage>
 // many designs have the same assemblies.
 pub type Known = Map<PartId, Versions>
 
-pub fn has(found: Matches, id: PartId, buyer: BuyerId?, date: Date) -> Bool {
-  coverage = found.get(id) else return true
-  coverage.includes(buyer, date)
+// Returns whether the lot's part matches for its mark's buyer and date, if it has a mark.
+pub fn has_mark(found: Matches, lot: Lot) -> Bool {
+  mark = lot.mark else return true
+  coverage = found.get(lot.part) else return true
+  coverage.includes(mark.buyer, mark.date)
 }
 
 // Compares these parts, and all that's in them, in one design and in all of the draft's.

@@ -4,7 +4,7 @@ import ./draft { Draft }
 import ./item { Items }
 import ./levels { Design }
 import ./shelves
-import ./matching { Known, Matches }
+import ./matching { Known }
 import ./orders
 import ./terms { Amount, BuyerId, Date, Lot, Need, Pick, Plan, Problem }
 
@@ -29,13 +29,8 @@ fn suitable_stock(items: Items, buyer: BuyerId, date: Date, lots: [Lot]) -> List
   found = matching.find(Design { items, buyer, date }, Draft.of(items), marked, edit known)
   lots.map(lot => Amount {
     part: lot.part,
-    quantity: if is_found(found, lot) { lot.quantity } else { 0 },
+    quantity: if matching.has_mark(found, lot) { lot.quantity } else { 0 },
   })
-}
-
-fn is_found(found: Matches, lot: Lot) -> Bool {
-  mark = lot.mark else return true
-  matching.has(found, lot.part, mark.buyer, mark.date)
 }
 
 // Shares out what each row takes from stock, to its part's lots in list order.

@@ -98,7 +98,7 @@ spec fn has_uses(used: Reach, draft: Draft, today: Date) -> Bool {
 }
 
 // Returns the buyers and dates for which each part is a product or goes into one.
-fn uses(draft: Draft, today: Date) -> Reach {
+pub fn uses(draft: Draft, today: Date) -> Reach {
   proved require draft.is_closed()
   claim has_uses(result, draft, today)
 

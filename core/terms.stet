@@ -86,6 +86,16 @@ pub data Plan { needs: List<Need>, picks: List<Pick> }
 // Stock of a part that no product would use, for any buyer, on or after the date `from`.
 pub data Stranded { part: PartId, quantity: Int, from: Int }
 
+// The lot at a position would have no use on or after the date `from`.
+pub data StrandedLot { lot: Int, part: PartId, quantity: Int, from: Int }
+
+// What a change would do to some lots. Both lists are in list order, and a lot may be in both.
+pub data Impact {
+  stranded: List<StrandedLot>,
+  // The positions of the lots that would no longer suit their own mark's buyer and date.
+  untrue_marks: List<Int>,
+}
+
 // `assembly` would contain itself by way of its component `through`. This is one date on which it
 // would, for one buyer, or with none, in the standard design.
 pub data Loop { assembly: PartId, through: PartId, buyer: BuyerId?, date: Int }
