@@ -2,8 +2,8 @@
 // the library. Its world is small, so that random edits often meet.
 
 import ../core/terms {
-  Amount, BuyerId, Content, Edit, Entry, EntryKey, Part, PartId, Problem, Stranded, first_date,
-  last_date,
+  Amount, BuyerId, Content, Edit, Entry, EntryKey, Impact, Lot, Mark, Part, PartId, Problem,
+  Stranded, StrandedLot, first_date, last_date,
 }
 
 pub const part_count = 7
@@ -11,6 +11,9 @@ pub const line_count = 3
 
 // No entry is for the last buyer, who therefore gets the standard design.
 pub const buyers: List<BuyerId> = [1, 2, 3]
+
+// None is the standard design.
+pub const designs: List<BuyerId?> = [none, 1, 2, 3]
 
 // Entries begin only on these, so each stands for all the dates up to the next.
 pub const days: List<Int> = [
@@ -165,7 +168,7 @@ fn Model.latest(self, assembly: PartId, line: Int, buyer: BuyerId?, day: Int) ->
   begun.max_by(it => it.key.from)?.content else :standard
 }
 
-pub fn Model.components(self, assembly: PartId, buyer: BuyerId, day: Int) -> List<Amount> {
+pub fn Model.components(self, assembly: PartId, buyer: BuyerId?, day: Int) -> List<Amount> {
   var found = List<Amount>()
   for line in 0..line_count {
     var content = @latest(assembly, line, buyer, day)
@@ -176,7 +179,7 @@ pub fn Model.components(self, assembly: PartId, buyer: BuyerId, day: Int) -> Lis
   found
 }
 
-pub fn Model.contains(self, assembly: PartId, part: PartId, buyer: BuyerId, day: Int) -> Bool {
+pub fn Model.contains(self, assembly: PartId, part: PartId, buyer: BuyerId?, day: Int) -> Bool {
   var inside = Set.of(@components(assembly, buyer, day).map(amount => amount.part)), at = 0
   while at < inside.size {
     inside.extend(@components(inside.key_at(at), buyer, day).map(amount => amount.part))
@@ -240,3 +243,47 @@ pub fn Model.stranded(self, next: Model, today: Int, stock: [Amount]) -> List<St
 }
 
 fn since(first: Int) -> List<Int> { days.filter(day => day >= first) }
+
+// Whether a lot that was built by this bill suits a design of the `wanted` one.
+pub fn Model.suits(self, lot: Lot, wanted: Model, buyer: BuyerId?, day: Int) -> Bool {
+  mark = lot.mark else return true
+  @matches(lot.part, mark, wanted, buyer, day)
+}
+
+fn Model.matches(self, id: PartId, mark: Mark, wanted: Model, buyer: BuyerId?, day: Int) -> Bool {
+  if wanted.part(id)?.source == :bought { return true }
+  built = @components(id, mark.buyer, mark.date)
+  units(built) == units(wanted.components(id, buyer, day))
+    and built.all(amount => @matches(amount.part, mark, wanted, buyer, day))
+}
+
+// Lists a part once for each unit of it.
+fn units(amounts: [Amount]) -> List<PartId> {
+  amounts.flat_map(amount => List.filled(amount.quantity, amount.part)).sorted()
+}
+
+fn Model.has_use_for(self, lot: Lot, wanted: Model, day: Int) -> Bool {
+  designs.any(buyer => {
+    @suits(lot, wanted, buyer, day) and wanted.parts.any(top => {
+      top.is_product and (top.id == lot.part or wanted.contains(top.id, lot.part, buyer, day))
+    })
+  })
+}
+
+pub fn Model.impact(self, next: Model, today: Int, lots: [Lot]) -> Impact {
+  var found = Impact { stranded: [], untrue_marks: [] }
+  for at, lot in lots {
+    if lot.quantity == 0 or @part(lot.part) is none { continue }
+    if lot.mark is some(mark) and not @suits(lot, next, mark.buyer, mark.date) {
+      found.untrue_marks.push(at)
+    }
+
+    last_use = since(today).last_where(day => @has_use_for(lot, next, day))
+    from = since(today).first_where(day => day > (last_use else 0)) else continue
+    if since(from).any(day => @has_use_for(lot, self, day)) {
+      found.stranded.push(StrandedLot { lot: at, part: lot.part, quantity: lot.quantity, from })
+    }
+  }
+
+  found
+}

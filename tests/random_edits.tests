@@ -2,9 +2,11 @@
 
 import random { Rng }
 import ../bom { Bom }
-import ../core/terms { Amount, BuyerId, Edit, PartId, Problem, Reschedule, first_date, last_date }
-import ./factory { amount, bought, key, made, product, put, some_of }
-import ./model { Model, Walk, bad_days, buyers, days, line_count, part_count }
+import ../core/terms {
+  Amount, BuyerId, Edit, Lot, Pick, PartId, Problem, Reschedule, first_date, last_date,
+}
+import ./factory { amount, bought, key, made, marked, product, put, some_of, unmarked }
+import ./model { Model, Walk, bad_days, buyers, days, designs, line_count, part_count }
 
 fn any_part(edit rng: Rng) -> PartId { PartId(rng.below(part_count)) }
 fn any_day(edit rng: Rng) -> Int { days[rng.below(days.size)] }
@@ -25,6 +27,19 @@ fn any_quantity(edit rng: Rng) -> Int {
 
 fn any_stock(edit rng: Rng) -> List<Amount> {
   List.filled_by(part_count, id => amount(PartId(id), rng.below(6)))
+}
+
+// One part in eight is never defined.
+fn any_lots(edit rng: Rng) -> List<Lot> {
+  List.filled_by(8, _ => {
+    (part, quantity) = (PartId(rng.below(part_count + 1)), rng.below(6))
+    design = designs[rng.below(designs.size)]
+    if rng.below(5) == 0 {
+      unmarked(part, quantity)
+    } else {
+      marked(part, quantity, design, any_day(edit rng))
+    }
+  })
 }
 
 fn any_edit(edit rng: Rng, plain: Model) -> Edit {
@@ -77,6 +92,32 @@ fn expect_same_needs(edit rng: Rng, bom: Bom, plain: Model) {
   }
 }
 
+// The rows are those that `needs` gives for the lots that the model finds suitable.
+fn expect_same_picks(edit rng: Rng, bom: Bom, plain: Model) {
+  (buyer, day, lots) = (any_buyer(edit rng), any_day(edit rng), any_lots(edit rng))
+  ordered = List.filled_by(3, _ => amount(any_part(edit rng), rng.below(9)))
+  suitable = lots.filter(lot => plain.suits(lot, plain, buyer, day))
+  stock = suitable.map(lot => amount(lot.part, lot.quantity))
+  needs = bom.needs(buyer, day, ordered, stock) catch reason {
+    expect bom.needs_from_lots(buyer, day, ordered, lots) fails problem and problem == reason
+    return
+  }
+
+  var picks = List<Pick>()
+  for at, lot in lots {
+    need = needs.first_where(need => need.part == lot.part) else continue
+    taken = picks.filter(pick => pick.part == lot.part).sum(pick => pick.quantity)
+    suits = suitable.has(lot)
+    quantity = if suits { min(lot.quantity, need.required - taken) } else { 0 }
+    if lot.quantity > 0 {
+      picks.push(Pick { lot: at, part: lot.part, suits, quantity })
+    }
+  }
+
+  plan = bom.needs_from_lots(buyer, day, ordered, lots)
+  expect plan.needs == needs and plan.picks == picks
+}
+
 fn expect_same_products(edit rng: Rng, bom: Bom, plain: Model) {
   part = rng.choice(plain.parts)?.id else return
   first = rng.below(days.size)
@@ -116,12 +157,16 @@ fn edit_both(edit rng: Rng, edit bom: Bom, plain: Model) -> Model {
   edits = List.filled_by(1 + rng.below(3), _ => any_edit(edit rng, plain))
   next = plain.after(edits) else {
     expect bom.stranded_by(edits, last_date, []) fails problem and is_true(problem, plain, edits)
+    expect bom.lots_stranded_by(edits, last_date, []) fails problem
+      and is_true(problem, plain, edits)
     expect bom.apply(edits) fails problem and is_true(problem, plain, edits)
     return plain
   }
 
   (today, stock) = (any_day(edit rng), any_stock(edit rng))
   expect bom.stranded_by(edits, today, stock) == plain.stranded(next, today, stock)
+  lots = any_lots(edit rng)
+  expect bom.lots_stranded_by(edits, today, lots) == plain.impact(next, today, lots)
   bom.apply(edits)
   next
 }
@@ -165,6 +210,7 @@ test "the library agrees with the plain model" (seed: u64) {
 
     expect_same_contents(bom, plain)
     expect_same_needs(edit rng, bom, plain)
+    expect_same_picks(edit rng, bom, plain)
     expect_same_products(edit rng, bom, plain)
   }
 
