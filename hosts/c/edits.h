@@ -1,4 +1,4 @@
-// Short ways to write the library's edits, for the C programs in this folder.
+// Short ways to write the library's edits and lots, for the C programs in this folder.
 #ifndef EDITS_H
 #define EDITS_H
 
@@ -39,6 +39,23 @@ static inline bom_Edit put(bom_EntryKey key, int64_t part, int64_t quantity) {
 static inline bom_Edit leave_out(bom_EntryKey key) {
   bom_Content content = {.kind = bom_Content_nothing};
   return (bom_Edit){.kind = bom_Edit_put, .put = {.key = key, .content = content}};
+}
+
+static inline bom_Lot unmarked(int64_t part, int64_t quantity) {
+  return (bom_Lot){.part = part, .quantity = quantity};
+}
+
+// A lot that was built to the standard design of a date.
+static inline bom_Lot built_standard(int64_t part, int64_t quantity, int64_t date) {
+  bom_MarkOrNone mark = {.is_some = true, .value = {.date = date}};
+  return (bom_Lot){.part = part, .quantity = quantity, .mark = mark};
+}
+
+// A lot that was built to one buyer's design of a date.
+static inline bom_Lot built_for(int64_t buyer, int64_t part, int64_t quantity, int64_t date) {
+  bom_Lot lot = built_standard(part, quantity, date);
+  lot.mark.value.buyer = (bom_IntOrNone){.is_some = true, .value = buyer};
+  return lot;
 }
 
 #endif

@@ -47,16 +47,51 @@ static size_t count_products(const bom_Bom *bom, int64_t part) {
 static const int64_t tiers[] = {0, 5000, 8000, 9500, 10000, 20000};
 enum { PRODUCTS = 5000, ASSEMBLIES = 10000, SCREW = 20000, NEW_SCREW, PARTS, BUYERS = 200 };
 
+static int64_t any_date(void) { return 20270001 + 10000 * below(2) + 100 * (1 + below(12)) + below(28); }
+
 static void add_assembly(int64_t id, int tier) {
   add(put(standard(id, 0, bom_first_date), SCREW, 8));
   for (int line = 1; line < 10; line++) {
     int from = line < 4 ? tier + 1 : 4;
     int64_t first = tiers[from], count = tiers[from + 1] - first;
-    int64_t date = 20270001 + 10000 * below(2) + 100 * (1 + below(12)) + below(28);
+    int64_t date = any_date();
     add(put(standard(id, line, bom_first_date), first + below(count), 1 + below(4)));
     if (below(10) == 0) add(put(standard(id, line, date), first + below(count), 1));
     if (below(5) == 0) add(put(variation(below(BUYERS), id, line, date), first + below(count), 1));
   }
+}
+
+// Every product has a lot, since products have the most to compare, and few lots share a mark.
+static void many_marks(const bom_Bom *bom, bom_EditSlice new_screws) {
+  static bom_Lot lots[PRODUCTS];
+  static bom_Amount ordered[PRODUCTS];
+  for (int64_t id = 0; id < PRODUCTS; id++) {
+    lots[id] = id % 100 == 0 ? built_for(7, id, 10, MARCH) : built_for(below(BUYERS), id, 10, any_date());
+    ordered[id] = (bom_Amount){id, 500};
+  }
+
+  bom_LotSlice all_lots = {ALL(lots)};
+  bom_PlanOrProblem plan = bom_Bom_needs_from_lots(bom, 7, MARCH, (bom_AmountSlice){ALL(ordered)}, all_lots);
+  EXPECT(plan.kind == bom_PlanOrProblem_ok && plan.ok.picks.size == PRODUCTS);
+  size_t suitable = 0;
+  for (size_t i = 0; i < PRODUCTS; i++) {
+    bom_Pick pick = plan.ok.picks.data[i];
+    EXPECT((pick.suits || i % 100 != 0) && pick.quantity == (pick.suits ? 10 : 0));
+    suitable += pick.suits;
+  }
+  EXPECT(suitable < PRODUCTS / 2);
+  bom_drop_Plan(&plan.ok);
+  report("an order for every product, from 5,000 lots of many marks");
+
+  // Every lot has the old screw, so each mark from March on becomes untrue.
+  bom_ImpactOrProblem impact = bom_Bom_lots_stranded_by(bom, new_screws, TODAY, all_lots);
+  EXPECT(impact.kind == bom_ImpactOrProblem_ok);
+  size_t late = 0;
+  for (size_t i = 0; i < PRODUCTS; i++) late += lots[i].mark.value.date >= MARCH;
+  EXPECT(impact.ok.untrue_marks.size == late && impact.ok.stranded.size >= late);
+  for (size_t i = 0; i < impact.ok.stranded.size; i++) EXPECT(impact.ok.stranded.data[i].from <= MARCH);
+  bom_drop_Impact(&impact.ok);
+  report("which of those lots replacing that screw would strand");
 }
 
 static void large_catalog(bom_Bom *bom) {
@@ -94,8 +129,10 @@ static void large_catalog(bom_Bom *bom) {
   EXPECT(stranded.kind == bom_StrandedListOrProblem_ok && stranded.ok.size == 1);
   EXPECT(stranded.ok.data[0].part == SCREW && stranded.ok.data[0].from == MARCH);
   bom_drop_StrandedList(&stranded.ok);
-  bom_drop_EditList(&change.ok);
   report("what replacing that screw would strand");
+
+  many_marks(bom, proposal);
+  bom_drop_EditList(&change.ok);
 }
 
 // Each assembly has the next one, `ways` times over, so there are ways^depth branches.
@@ -124,6 +161,19 @@ static void ladder(bom_Bom *bom, int64_t depth, int ways, int64_t expected) {
       bom_Bom_stranded_by(bom, (bom_EditSlice){&retiring, 1}, TODAY, (bom_AmountSlice){&last, 1});
   EXPECT(stranded.kind == bom_StrandedListOrProblem_ok && stranded.ok.size == 1);
   bom_drop_StrandedList(&stranded.ok);
+
+  bom_Lot top = built_standard(0, 1, MARCH);
+  bom_PlanOrProblem plan =
+      bom_Bom_needs_from_lots(bom, 1, TODAY, (bom_AmountSlice){&one, 1}, (bom_LotSlice){&top, 1});
+  EXPECT(plan.kind == bom_PlanOrProblem_ok && plan.ok.needs.size == 1);
+  bom_drop_Plan(&plan.ok);
+
+  bom_Edit lowest = put(standard(depth - 1, 0, MARCH), depth, 2);
+  bom_ImpactOrProblem impact =
+      bom_Bom_lots_stranded_by(bom, (bom_EditSlice){&lowest, 1}, TODAY, (bom_LotSlice){&top, 1});
+  EXPECT(impact.kind == bom_ImpactOrProblem_ok && impact.ok.untrue_marks.size == 1);
+  EXPECT(impact.ok.stranded.size == 1 && impact.ok.stranded.data[0].from == MARCH);
+  bom_drop_Impact(&impact.ok);
 }
 
 static void many_branches(bom_Bom *bom) {

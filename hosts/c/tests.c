@@ -107,6 +107,41 @@ static void test_stranded_stock(bom_Bom *bom) {
   bom_drop_StrandedList(&stranded.ok);
 }
 
+static bool is_pick(bom_Pick pick, int64_t lot, bool suits, int64_t quantity) {
+  return pick.lot == lot && pick.suits == suits && pick.quantity == quantity;
+}
+
+static void test_an_order_from_lots(bom_Bom *bom) {
+  bom_AmountSlice order = {&(bom_Amount){WARDROBE, 100}, 1};
+  bom_Lot lots[] = {built_standard(DRAWER, 300, TODAY), unmarked(BED, 1), built_for(OSLO, DRAWER, 40, TODAY)};
+  bom_PlanOrProblem plan = bom_Bom_needs_from_lots(bom, OSLO, MARCH, order, (bom_LotSlice){ALL(lots)});
+  EXPECT(plan.kind == bom_PlanOrProblem_ok && is_need(plan.ok.needs.data[1], DRAWER, 40, 260));
+  EXPECT(plan.ok.picks.size == 2 && plan.ok.picks.data[0].part == DRAWER);
+  EXPECT(is_pick(plan.ok.picks.data[0], 0, false, 0) && is_pick(plan.ok.picks.data[1], 2, true, 40));
+  bom_drop_Plan(&plan.ok);
+
+  lots[1] = built_standard(99, 0, 270101);
+  plan = bom_Bom_needs_from_lots(bom, OSLO, MARCH, order, (bom_LotSlice){ALL(lots)});
+  EXPECT(plan.kind == bom_PlanOrProblem_failed && plan.failed.kind == bom_Problem_bad_date);
+  EXPECT(plan.failed.bad_date == 270101);
+}
+
+static void test_stranded_lots(bom_Bom *bom) {
+  bom_EditSlice change = {(bom_Edit[]){put(standard(DRAWER, 2, MARCH), ZINC_HANDLE, 1)}, 1};
+  bom_Lot lots[] = {built_for(OSLO, DRAWER, 40, MARCH), built_standard(DRAWER, 300, MARCH)};
+  bom_ImpactOrProblem impact = bom_Bom_lots_stranded_by(bom, change, TODAY, (bom_LotSlice){ALL(lots)});
+  EXPECT(impact.kind == bom_ImpactOrProblem_ok && impact.ok.stranded.size == 1);
+
+  bom_StrandedLot row = impact.ok.stranded.data[0];
+  EXPECT(row.lot == 1 && row.part == DRAWER && row.quantity == 300 && row.from == MARCH);
+  EXPECT(impact.ok.untrue_marks.size == 1 && impact.ok.untrue_marks.data[0] == 1);
+  bom_drop_Impact(&impact.ok);
+
+  lots[0].quantity = INT64_MAX;
+  impact = bom_Bom_lots_stranded_by(bom, change, TODAY, (bom_LotSlice){ALL(lots)});
+  EXPECT(impact.kind == bom_ImpactOrProblem_failed && impact.failed.kind == bom_Problem_too_large);
+}
+
 static void test_where_used(bom_Bom *bom) {
   bom_IntOrNone anyone = {.is_some = false}, osaka = {.is_some = true, .value = OSAKA};
   bom_IntListOrProblem found = bom_Bom_products_using(bom, BRASS_HANDLE, anyone, TODAY, bom_last_date);
@@ -143,6 +178,8 @@ int main(void) {
       test_a_move_past_another_entry_is_refused,
       test_an_order,
       test_stranded_stock,
+      test_an_order_from_lots,
+      test_stranded_lots,
       test_where_used,
       test_a_substitution,
       test_removing_a_part,
