@@ -1,5 +1,5 @@
 // A small planning program. It keeps the names, the stock and the order, and asks the library what
-// the order needs, where a part is used and what a design change would strand.
+// the order needs, which lots to pick, where a part is used and what a design change would strand.
 #include <inttypes.h>
 #include <stdio.h>
 #include <stdlib.h>
@@ -46,13 +46,10 @@ static void load_design(bom_Bom *bom) {
   apply(bom, (bom_EditSlice){ALL(edits)});
 }
 
-static void print_needs(const bom_Bom *bom, int64_t buyer, int64_t date, bom_AmountSlice order) {
-  bom_NeedListOrProblem needs = bom_Bom_needs(bom, buyer, date, order, (bom_AmountSlice){ALL(stock)});
-  if (needs.kind == bom_NeedListOrProblem_failed) give_up(needs.failed);
-
+static void print_rows(bom_NeedList needs) {
   printf("  level  part          required  from stock\n");
-  for (size_t i = 0; i < needs.ok.size; i++) {
-    bom_Need need = needs.ok.data[i];
+  for (size_t i = 0; i < needs.size; i++) {
+    bom_Need need = needs.data[i];
     printf("  %5" PRId64 "  %-12s  %8" PRId64 "  %10" PRId64, need.level, names[need.part],
            need.required, need.from_stock);
     if (need.shortfall > 0) {
@@ -60,7 +57,42 @@ static void print_needs(const bom_Bom *bom, int64_t buyer, int64_t date, bom_Amo
     }
     printf("\n");
   }
+}
+
+static void print_needs(const bom_Bom *bom, int64_t buyer, int64_t date, bom_AmountSlice order) {
+  bom_NeedListOrProblem needs = bom_Bom_needs(bom, buyer, date, order, (bom_AmountSlice){ALL(stock)});
+  if (needs.kind == bom_NeedListOrProblem_failed) give_up(needs.failed);
+
+  print_rows(needs.ok);
   bom_drop_NeedList(&needs.ok);
+}
+
+static void print_plan(const bom_Bom *bom, int64_t buyer, bom_AmountSlice order, bom_LotSlice lots) {
+  bom_PlanOrProblem plan = bom_Bom_needs_from_lots(bom, buyer, TODAY, order, lots);
+  if (plan.kind == bom_PlanOrProblem_failed) give_up(plan.failed);
+
+  print_rows(plan.ok.needs);
+  for (size_t i = 0; i < plan.ok.picks.size; i++) {
+    bom_Pick pick = plan.ok.picks.data[i];
+    printf("  lot %" PRId64 ": take %" PRId64 " x %s%s\n", pick.lot, pick.quantity, names[pick.part],
+           pick.suits ? "" : ", as it doesn't suit");
+  }
+  bom_drop_Plan(&plan.ok);
+}
+
+static void print_impact(const bom_Bom *bom, bom_Edit change, bom_LotSlice lots) {
+  bom_ImpactOrProblem impact = bom_Bom_lots_stranded_by(bom, (bom_EditSlice){&change, 1}, TODAY, lots);
+  if (impact.kind == bom_ImpactOrProblem_failed) give_up(impact.failed);
+
+  for (size_t i = 0; i < impact.ok.stranded.size; i++) {
+    bom_StrandedLot row = impact.ok.stranded.data[i];
+    printf("  lot %" PRId64 ": %" PRId64 " x %s stranded, from %" PRId64 "\n", row.lot, row.quantity,
+           names[row.part], row.from);
+  }
+  for (size_t i = 0; i < impact.ok.untrue_marks.size; i++) {
+    printf("  lot %" PRId64 ": its mark would have to be corrected\n", impact.ok.untrue_marks.data[i]);
+  }
+  bom_drop_Impact(&impact.ok);
 }
 
 static void print_products_using(const bom_Bom *bom, int64_t part) {
@@ -99,6 +131,18 @@ int main(void) {
   printf("Oslo orders 10 wardrobes and 5 beds, for today:\n");
   bom_Amount order[] = {{WARDROBE, 10}, {BED, 5}};
   print_needs(&bom, OSLO, TODAY, (bom_AmountSlice){ALL(order)});
+
+  bom_Lot lots[] = {
+      built_standard(DRAWER, 300, TODAY),
+      built_for(OSLO, DRAWER, 25, TODAY),
+      built_for(OSAKA, WARDROBE, 5, MARCH),
+      unmarked(SCREW, 100),
+  };
+  printf("\nThe same order, from lots that are marked with their designs:\n");
+  print_plan(&bom, OSLO, (bom_AmountSlice){ALL(order)}, (bom_LotSlice){ALL(lots)});
+
+  printf("\nWhat zinc handles from 1 March would do to those lots:\n");
+  print_impact(&bom, put(standard(DRAWER, 3, MARCH), ZINC_HANDLE, 1), (bom_LotSlice){ALL(lots)});
 
   printf("\nProducts with a steel handle:\n");
   print_products_using(&bom, STEEL_HANDLE);

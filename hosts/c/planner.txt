@@ -8,6 +8,25 @@ Oslo orders 10 wardrobes and 5 beds, for today:
       2  brass handle        50          20  buy 30
       3  screw              320         100  buy 220
 
+The same order, from lots that are marked with their designs:
+  level  part          required  from stock
+      0  wardrobe            10           0  make 10
+      0  bed                  5           0  make 5
+      1  drawer              40          25  make 15
+      2  screw bag           35           0  make 35
+      2  panel               85           0  buy 85
+      2  brass handle        30           0  buy 30
+      3  screw              280         100  buy 180
+  lot 0: take 0 x drawer, as it doesn't suit
+  lot 1: take 25 x drawer
+  lot 2: take 0 x wardrobe, as it doesn't suit
+  lot 3: take 100 x screw
+
+What zinc handles from 1 March would do to those lots:
+  lot 0: 300 x drawer stranded, from 20270301
+  lot 2: 5 x wardrobe stranded, from 20270301
+  lot 2: its mark would have to be corrected
+
 Products with a steel handle:
   wardrobe
   bed
