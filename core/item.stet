@@ -95,6 +95,20 @@ pub spec fn Item.quantity_of(self, part: PartId, buyer: BuyerId?, date: Date) ->
   @lines.entry_list().sum(entry => entry.value.quantity_of(part, buyer, date))
 }
 
+// Whether this holds as much of each part, for a buyer on a date, as the other does for its own.
+pub spec fn Item.has_same_totals(
+  self,
+  buyer: BuyerId?,
+  date: Date,
+  other: Item,
+  other_buyer: BuyerId?,
+  other_date: Date,
+) -> Bool {
+  every part: PartId {
+    @quantity_of(part, buyer, date) == other.quantity_of(part, other_buyer, other_date)
+  }
+}
+
 // Returns what goes into one unit. A part that's on several lines is listed for each.
 pub fn Item.components(self, buyer: BuyerId?, date: Date) -> List<Amount> {
   claim every part: PartId {
@@ -127,15 +141,44 @@ pub fn Item.components(self, buyer: BuyerId?, date: Date) -> List<Amount> {
 
 // Returns the buyers who have a variation on some line.
 pub fn Item.buyers(self) -> Set<BuyerId> {
+  claim every buyer: BuyerId, date: Date {
+    result.has(buyer) or @has_same_totals(none, date, self, buyer, date)
+  }
+
   var buyers = Set<BuyerId>()
   for _, line in @lines { buyers.extend(line.variations.keys()) }
+  prove every buyer: BuyerId, date: Date {
+    if not buyers.has(buyer) { @has_same_totals(none, date, self, buyer, date) }
+  } by {
+    same_lines_give_same_totals(self, none, date, buyer, date)
+  }
+
   buyers
 }
 
 // Returns the first date after `from` on which a line may hold something else, or else `no_end`.
 pub fn Item.next_change(self, buyer: BuyerId?, from: Date) -> Int {
+  claim from < result <= no_end
+  claim every date: Date {
+    if from <= date < result { @has_same_totals(buyer, from, self, buyer, date) }
+  } by {
+    same_lines_give_same_totals(self, buyer, from, buyer, date)
+  }
+
   var next: Int = no_end
-  for _, line in @lines { next = line.next_change(buyer, from, next) }
+  for _, line in @lines {
+    invariant from < next <= no_end
+    invariant every number, done in @lines {
+      every date: Date {
+        if not _rest.has(number) and from <= date < next {
+          done.on(buyer, date) == done.on(buyer, from)
+        }
+      }
+    }
+
+    next = line.next_change(buyer, from, next)
+  }
+
   next
 }
 
@@ -190,6 +233,17 @@ pub fn Item.entries(self, assembly: PartId) -> List<Entry> {
   }
 
   entries
+}
+
+proof fn same_lines_give_same_totals(
+  item: Item,
+  buyer: BuyerId?,
+  date: Date,
+  other_buyer: BuyerId?,
+  other_date: Date,
+) {
+  require every _, line in item.lines { line.on(buyer, date) == line.on(other_buyer, other_date) }
+  claim item.has_same_totals(buyer, date, item, other_buyer, other_date)
 }
 
 proof fn named_by_a_line(item: Item) {

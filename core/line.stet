@@ -186,6 +186,13 @@ pub fn Line.first_between(self, buyer: BuyerId?, from: Int, to: Int) -> Date? {
 // sooner.
 pub fn Line.next_change(self, buyer: BuyerId?, from: Date, limit: Int) -> Int {
   proved require from < limit
+  claim from < result <= limit
+  claim every date: Date {
+    if from <= date < result { @on(buyer, date) == @on(buyer, from) }
+  } by {
+    latest_carries_on(self, buyer, from, date)
+    latest_carries_on(self, none, from, date)
+  }
 
   own = @first_between(buyer, from, limit) else limit
   @first_between(none, from, own) else own

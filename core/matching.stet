@@ -30,10 +30,10 @@ pub fn find(design: Design, draft: Draft, parts: [PartId], edit known: Known) ->
     item = draft.get(id) else continue
     if item.source is :bought { continue }
     if not known.has(id) { known[id] = versions.of_item(item) }
-    components = design.items[id].components(design.buyer, design.date)
-    var same = known[id].get(versions.recipe(components)) else Coverage.empty()
-    for amount in components {
-      if found.get(amount.part) is some(below) { same = same.intersection(below) }
+    recipe = versions.recipe_of(design.items[id], design.buyer, design.date)
+    var same = known[id].get(recipe) else Coverage.empty()
+    for (part, _) in recipe {
+      if found.get(part) is some(below) { same = same.intersection(below) }
     }
 
     found[id] = same

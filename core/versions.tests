@@ -15,9 +15,12 @@ fn steel_drawer() -> Item {
 }
 
 test "a recipe adds up each part's lines, even past 64 bits" {
-  most = Amount { part: zinc, quantity: Int.max_value() }
-  expect recipe([most, Amount { part: steel, quantity: 3 }, most])
-    == [(steel, 3), (zinc, 2 * i128(Int.max_value()))]
+  var drawer = steel_drawer()
+  for line in [0, 2] {
+    drawer.put(line, none, first_date, some_of(zinc, Int.max_value()))
+  }
+
+  expect recipe_of(drawer, none, march) == [(steel, 2), (zinc, 2 * i128(Int.max_value()))]
 }
 
 test "a variation with the same totals on other lines isn't another version" {
@@ -35,7 +38,7 @@ test "a buyer who goes back to the standard design has its version from then on"
   versions = of_item(drawer)
   expect versions.size == 2
 
-  with_zinc = versions[recipe([Amount { part: zinc, quantity: 1 }])]
+  with_zinc = versions[[(zinc, 1)]]
   expect with_zinc.standard == Dates.of(Span { from: march, until: no_end })
   expect with_zinc.dates_of(oslo) == Dates.of(Span { from: june, until: no_end })
 }
