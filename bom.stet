@@ -14,11 +14,12 @@ import ./core/loops
 import ./core/orders
 import ./core/outlook
 import ./core/picking
+import ./core/shelves
 import ./core/stranding
 import ./core/substitution { Substitution }
 import ./core/terms {
-  Amount, BuyerId, Edit, Entry, Impact, Lot, Need, Part, PartId, Plan, Problem, Stranded, is_date,
-  is_too_early, read_date,
+  Amount, BuyerId, Date, Edit, Entry, Impact, Lot, Need, Part, PartId, Plan, Problem, Stranded,
+  first_date, is_date, is_too_early, read_date,
 }
 import ./core/where_used { Users }
 
@@ -207,6 +208,35 @@ export fn Bom.needs_from_lots(
   ordered: [Amount],
   lots: [Lot],
 ) -> Plan fails Problem {
+  spec order = Design { items: @items, buyer, date: Date.of(date) else first_date }
+
+  claim if succeeds { picking.takes_only_what_suits(result, lots, order) }
+  claim if succeeds { picking.leaves_no_suitable_lot(result, lots, order) }
+  claim if succeeds { picking.add_up(result.picks, result.needs) }
+  claim if succeeds {
+    picking.are_needs(result.needs, order, ordered, picking.suitable(lots, order))
+      and picking.is_picking_list(result.picks, result.needs, lots, picking.suitable(lots, order))
+  }
+
+  // A mistake in my order or lots is never passed over, and a good order is never refused.
+  claim if succeeds {
+    amounts.are_valid(ordered)
+      and shelves.are_valid(lots)
+      and is_date(date)
+      and every amount in ordered { @items.has(amount.part) }
+  }
+
+  claim if fails problem {
+    if is_date(date) {
+      shelves.have_fault(problem, lots)
+        or orders.has_fault(problem, order, ordered, picking.suitable(lots, order))
+    } else {
+      problem == :bad_date(date)
+    }
+  }
+
+  claim if is_too_early(date) or shelves.have_early_date(lots) { fails }
+
   picking.plan(@items, buyer, read_date(date), ordered, lots)
 }
 

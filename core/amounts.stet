@@ -91,7 +91,7 @@ pub fn add_times(edit sums: Totals, amounts: [Amount], times: Quantity) fails Pr
   }
 }
 
-proof fn totals_only_grow(amounts: [Amount]) {
+pub proof fn totals_only_grow(amounts: [Amount]) {
   require every amount in amounts { amount.quantity >= 0 }
   claim every part: PartId {
     every end in 0..=amounts.size { 0 <= total(amounts[..end], part) <= total(amounts, part) }

@@ -263,3 +263,9 @@ pub proof fn holds_only_named(item: Item, part: PartId, buyer: BuyerId?, date: D
     held_is_named(line, part, buyer, date)
   }
 }
+
+pub proof fn holds_what_it_has_some_of(item: Item, buyer: BuyerId?, date: Date) {
+  claim every part: PartId {
+    item.holds(part, buyer, date) == (item.quantity_of(part, buyer, date) > 0)
+  }
+}

@@ -32,7 +32,7 @@ pub spec fn is_balanced(
   needs: [Need],
   ordered: [Amount],
   items: Items,
-  buyer: BuyerId,
+  buyer: BuyerId?,
   date: Date,
 ) -> Bool {
   every part: PartId {

@@ -1,49 +1,226 @@
 // Expands an order from the lots that suit it, and says how much to take from each.
 
+import ./amounts { total }
 import ./draft { Draft }
 import ./item { Items }
 import ./levels { Design }
-import ./shelves
 import ./matching { Known }
 import ./orders
-import ./terms { Amount, BuyerId, Date, Lot, Need, Pick, Plan, Problem }
+import ./shelves
+import ./terms { Amount, BuyerId, Date, Lot, Need, PartId, Pick, Plan, Problem }
+
+spec fn suits(lot: Lot, order: Design) -> Bool {
+  matching.suits(lot, Draft.of(order.items), order.buyer, order.date)
+}
+
+// How much of each lot the order may take, which is all of it or none.
+pub spec fn suitable(lots: [Lot], order: Design) -> [Amount] {
+  opaque
+
+  claim result.size == lots.size
+  claim every at, lot in lots {
+    result[at].part == lot.part
+      and result[at].quantity == if suits(lot, order) { lot.quantity } else { 0 }
+  }
+
+  lots.map(lot => Amount {
+    part: lot.part,
+    quantity: if suits(lot, order) { lot.quantity } else { 0 },
+  })
+}
+
+// The rows follow the rules for any order, with this as its stock.
+pub spec fn are_needs(needs: [Need], order: Design, ordered: [Amount], stock: [Amount]) -> Bool {
+  orders.uses_stock_once(needs, stock)
+    and orders.is_within_stock(needs, stock)
+    and orders.is_balanced(needs, ordered, order.items, order.buyer, order.date)
+    and orders.are_by_level(needs, order, ordered)
+    and orders.can_be_supplied(needs, order)
+}
+
+// Whether the pick takes all that its row still wants after the earlier lots, as far as it can.
+spec fn is_pick(pick: Pick, needs: [Need], lots: [Lot], stock: [Amount]) -> Bool {
+  lots.get(pick.lot) is some(lot)
+    and stock.get(pick.lot) is some(offered)
+    and lot.quantity > 0
+    and pick.part == lot.part
+    and pick.suits == (offered.quantity > 0)
+    and any need in needs {
+      need.part == lot.part
+        and pick.quantity
+          == min(offered.quantity, max(0, need.from_stock - total(stock[..pick.lot], lot.part)))
+    }
+}
+
+// Every lot that has some of a part with a row is listed, in list order, and nothing else is.
+pub spec fn is_picking_list(picks: [Pick], needs: [Need], lots: [Lot], stock: [Amount]) -> Bool {
+  (every i in 1..picks.size { picks[i - 1].lot < picks[i].lot })
+    and (every pick in picks { is_pick(pick, needs, lots, stock) })
+    and every at, lot in lots {
+      if lot.quantity > 0 and any need in needs { need.part == lot.part } {
+        any pick in picks { pick.lot == at }
+      }
+    }
+}
+
+// Each pick says truly whether its lot suits, takes none if it doesn't, and never exceeds it.
+pub spec fn takes_only_what_suits(plan: Plan, lots: [Lot], order: Design) -> Bool {
+  every pick in plan.picks {
+    lots.get(pick.lot) is some(lot)
+      and pick.suits == suits(lot, order)
+      and 0 <= pick.quantity <= (if suits(lot, order) { lot.quantity } else { 0 })
+  }
+}
+
+// A part is made or bought only if every suitable lot of it is taken in full.
+pub spec fn leaves_no_suitable_lot(plan: Plan, lots: [Lot], order: Design) -> Bool {
+  every need in plan.needs {
+    every at, lot in lots {
+      if need.shortfall > 0 and lot.part == need.part and lot.quantity > 0 and suits(lot, order) {
+        any pick in plan.picks { pick.lot == at and pick.quantity == lot.quantity }
+      }
+    }
+  }
+}
+
+pub spec fn add_up(picks: [Pick], needs: [Need]) -> Bool {
+  every need in needs { picked(picks, need.part) == need.from_stock }
+}
+
+spec fn picked(picks: [Pick], part: PartId) -> Int {
+  picks.sum(pick => if pick.part == part { pick.quantity } else { 0 })
+}
 
 pub fn plan(items: Items, buyer: BuyerId, date: Date, ordered: [Amount], lots: [Lot]) -> Plan
     fails Problem {
-  proved require Design { items, buyer, date }.is_sound()
+  spec order = Design { items, buyer, date }
+
+  proved require order.is_sound()
+  claim if succeeds {
+    are_needs(result.needs, order, ordered, suitable(lots, order))
+  }
+
+  claim if succeeds {
+    is_picking_list(result.picks, result.needs, lots, suitable(lots, order))
+      and add_up(result.picks, result.needs)
+  }
+
+  claim if succeeds { takes_only_what_suits(result, lots, order) } by {
+    picks_suit(result, lots, order)
+  }
+
+  claim if succeeds { leaves_no_suitable_lot(result, lots, order) } by {
+    shortfalls_empty_lots(result, lots, order)
+  }
+
+  claim if succeeds {
+    shelves.are_valid(lots)
+      and not shelves.have_early_date(lots)
+      and amounts.are_valid(ordered)
+      and every amount in ordered { items.has(amount.part) }
+  }
+
+  claim if fails problem {
+    shelves.have_fault(problem, lots)
+      or orders.has_fault(problem, order, ordered, suitable(lots, order))
+  }
 
   shelves.check(lots)
-  suitable = suitable_stock(items, buyer, date, lots)
-  needs = orders.expand(items, buyer, date, ordered, suitable)
-  Plan { picks: pick(needs, lots, suitable), needs }
+  stock = suitable_stock(items, buyer, date, lots)
+  needs = orders.expand(items, buyer, date, ordered, stock)
+  Plan { picks: share_out(needs, lots, stock), needs }
 }
 
-// Returns how much of each lot the order may take, which is all of it or none.
 fn suitable_stock(items: Items, buyer: BuyerId, date: Date, lots: [Lot]) -> List<Amount> {
-  proved require Design { items, buyer, date }.is_sound()
+  spec order = Design { items, buyer, date }
+
+  proved require order.is_sound() and every lot in lots { shelves.is_well_formed(lot) }
+  claim result == suitable(lots, order)
 
   // Within one bill, matching goes both ways. So one search from the order's design finds all the
   // marks that suit it, where a search from each mark would take thousands.
   marked = lots.filter(lot => lot.mark is not none and items.has(lot.part)).map(lot => lot.part)
   var known = Known()
   found = matching.find(Design { items, buyer, date }, Draft.of(items), marked, edit known)
+  prove every lot in lots { matching.has_mark(found, lot) == suits(lot, order) } by {
+    if lot.mark is some(mark) {
+      matching.goes_both_ways(lot.part, items, buyer, date, mark.buyer, mark.date)
+      matching.matches_by_components(lot.part, order, Draft.of(items))
+      prove not items.has(lot.part) or marked.has(lot.part)
+    }
+  }
+
   lots.map(lot => Amount {
     part: lot.part,
     quantity: if matching.has_mark(found, lot) { lot.quantity } else { 0 },
   })
 }
 
+spec fn is_stock_from(stock: [Amount], lots: [Lot]) -> Bool {
+  stock.size == lots.size and every at, lot in lots {
+    stock[at].part == lot.part and 0 <= stock[at].quantity <= lot.quantity
+  }
+}
+
 // Shares out what each row takes from stock, to its part's lots in list order.
-fn pick(needs: [Need], lots: [Lot], suitable: [Amount]) -> List<Pick> {
+fn share_out(needs: [Need], lots: [Lot], stock: [Amount]) -> List<Pick> {
+  proved require is_stock_from(stock, lots) and orders.uses_stock_once(needs, stock)
+  claim is_picking_list(result, needs, lots, stock)
+  claim add_up(result, needs)
+
+  proof amounts.totals_only_grow(stock)
   var left = Map.of(needs, need => (need.part, need.from_stock)), picks = List<Pick>()
   for at, lot in lots {
+    invariant every part, _ in left {
+      any need in needs { need.part == part }
+    }
+
+    invariant every need in needs {
+      left.get(need.part) == max(0, need.from_stock - total(stock[..at], need.part))
+        and picked(picks, need.part) == min(need.from_stock, total(stock[..at], need.part))
+    }
+
+    invariant every pick in picks { pick.lot < at and is_pick(pick, needs, lots, stock) }
+    invariant every i in 1..picks.size { picks[i - 1].lot < picks[i].lot }
+    invariant every i in 0..at {
+      if lots[i].quantity > 0 and left.has(lots[i].part) {
+        any pick in picks { pick.lot == i }
+      }
+    }
+
+    prove every part: PartId {
+      total(stock[..at + 1], part)
+        == total(stock[..at], part) + (if part == lot.part { stock[at].quantity } else { 0 })
+    }
+
     if lot.quantity == 0 { continue }
     edit wanted = left.get(lot.part) else continue
-    offered = suitable[at].quantity
+    offered = stock[at].quantity
     quantity = min(wanted, offered)
     wanted -= quantity
     picks.push(Pick { lot: at, part: lot.part, suits: offered > 0, quantity })
   }
 
   picks
+}
+
+proof fn picks_suit(plan: Plan, lots: [Lot], order: Design) {
+  require is_picking_list(plan.picks, plan.needs, lots, suitable(lots, order))
+  claim takes_only_what_suits(plan, lots, order)
+}
+
+proof fn shortfalls_empty_lots(plan: Plan, lots: [Lot], order: Design) {
+  spec stock = suitable(lots, order)
+
+  require is_stock_from(stock, lots) and orders.uses_stock_once(plan.needs, stock)
+  require is_picking_list(plan.picks, plan.needs, lots, stock)
+
+  claim leaves_no_suitable_lot(plan, lots, order)
+
+  amounts.totals_only_grow(stock)
+  prove every at, amount in stock {
+    total(stock[..at], amount.part) + amount.quantity <= total(stock, amount.part)
+  } by {
+    prove total(stock[..at + 1], amount.part) == total(stock[..at], amount.part) + amount.quantity
+  }
 }
