@@ -348,6 +348,31 @@ export fn Bom.stranded_by(self, edits: [Edit], today: Int, stock: [Amount]) -> L
 // holds is read from the bill as it stands, so correct the untrue marks once you make the edits.
 export fn Bom.lots_stranded_by(self, edits: [Edit], today: Int, lots: [Lot]) -> Impact
     fails Problem {
+  // I'm told of every lot that would be stranded and every mark that would be untrue, and no other.
+  claim if succeeds {
+    any changed: Items {
+      Draft { saved: @items, changed }.has_made(edits)
+        and loops.adds_no_loop(Draft { saved: @items, changed })
+        and outlook.is_impact(result, Draft { saved: @items, changed }, today, lots)
+    }
+  }
+
+  claim if succeeds {
+    is_date(today) and editing.are_faultless(@items, edits) and shelves.are_valid(lots)
+  }
+
+  claim if is_too_early(today) or editing.have_early_date(edits) or shelves.have_early_date(lots) {
+    fails
+  } by {
+    editing.early_date_is_a_fault(@items, edits)
+  }
+
+  claim if fails problem {
+    is_reason_to_refuse(problem, @items, edits)
+      or (problem == :bad_date(today) and not is_date(today))
+      or shelves.have_fault(problem, lots)
+  }
+
   changed = checked_changes(@items, edits)
   outlook.impact(Draft { saved: @items, changed }, read_date(today), lots)
 }

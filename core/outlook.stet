@@ -1,17 +1,104 @@
 // Finds the lots that a change would leave useless, and those whose marks it would make untrue.
 
+import ./dates { no_end }
 import ./draft { Draft }
+import ./item
 import ./levels { Design }
-import ./matching { Known, Matches }
+import ./loops
+import ./matching { Known, Matches, suits }
 import ./reach { Reach }
 import ./shelves
 import ./stranding
-import ./terms { Date, Impact, Lot, PartId, Problem, StrandedLot }
+import ./terms { BuyerId, Date, Impact, Lot, Mark, PartId, Problem, StrandedLot }
+
+// Whether one design, a buyer's or the standard one, both uses the lot's part and is suited by it.
+spec fn has_use(lot: Lot, draft: Draft, date: Date) -> Bool {
+  opaque
+
+  any buyer: BuyerId? {
+    stranding.is_used_by(draft, lot.part, buyer, date) and suits(lot, draft, buyer, date)
+  }
+}
+
+spec fn is_useless(lot: Lot, draft: Draft, from: Int) -> Bool {
+  opaque
+
+  every date: Date { date < from or not has_use(lot, draft, date) }
+}
+
+// Whether the lot has a use on this date or later, and would have none after the change.
+spec fn loses_its_use(lot: Lot, draft: Draft, from: Int) -> Bool {
+  is_useless(lot, draft, from) and not is_useless(lot, Draft.of(draft.saved), from)
+}
+
+spec fn suits_its_mark(lot: Lot, draft: Draft) -> Bool {
+  if lot.mark is some(mark) {
+    Date.of(mark.date) is some(date) and suits(lot, draft, mark.buyer, date)
+  }
+}
+
+// Any other lot is passed over.
+spec fn counts(lot: Lot, draft: Draft) -> Bool { lot.quantity > 0 and draft.saved.has(lot.part) }
+
+// A lot that some design can still use is never called useless. A row has the whole lot, and the
+// earliest date.
+pub spec fn are_all_stranded(rows: [StrandedLot], draft: Draft, today: Int, lots: [Lot]) -> Bool {
+  (every i in 1..rows.size { rows[i - 1].lot < rows[i].lot }) and every row in rows {
+    lots.get(row.lot) is some(lot)
+      and counts(lot, draft)
+      and row.part == lot.part
+      and row.quantity == lot.quantity
+      and loses_its_use(lot, draft, row.from)
+      and (row.from == today or (row.from > today and not is_useless(lot, draft, row.from - 1)))
+  }
+}
+
+// I'm told of every lot that would lose its use, and the date that I'm given is never too late.
+pub spec fn miss_nothing(rows: [StrandedLot], draft: Draft, today: Int, lots: [Lot]) -> Bool {
+  every at, lot in lots {
+    every from: Date {
+      if from >= today and counts(lot, draft) and loses_its_use(lot, draft, from) {
+        any row in rows { row.lot == at and row.from <= from }
+      }
+    }
+  }
+}
+
+pub spec fn are_untrue_marks(positions: [Int], draft: Draft, lots: [Lot]) -> Bool {
+  (every i in 1..positions.size { positions[i - 1] < positions[i] }) and every at: Int {
+    positions.has(at)
+      == (lots.get(at) is some(lot) and counts(lot, draft) and not suits_its_mark(lot, draft))
+  }
+}
+
+pub spec fn is_impact(found: Impact, draft: Draft, today: Int, lots: [Lot]) -> Bool {
+  are_all_stranded(found.stranded, draft, today, lots)
+    and miss_nothing(found.stranded, draft, today, lots)
+    and are_untrue_marks(found.untrue_marks, draft, lots)
+}
 
 // `end` is the first date, from today on, from which a lot would never have a use.
 data Outlook { end: Int, is_mark_true: Bool }
 
+spec fn is_outlook(outlook: Outlook, lot: Lot, draft: Draft, today: Date) -> Bool {
+  today <= outlook.end <= no_end
+    and (every from: Int {
+      from < today or is_useless(lot, draft, from) == (from >= outlook.end)
+    })
+    and outlook.is_mark_true == suits_its_mark(lot, draft)
+}
+
 pub fn impact(draft: Draft, today: Date, lots: [Lot]) -> Impact fails Problem {
+  proved require draft.is_closed()
+    and item.is_closed(draft.saved)
+    and loops.has_no_loop(draft.saved)
+  claim if succeeds { is_impact(result, draft, today, lots) }
+  claim if succeeds {
+    shelves.are_valid(lots) and not shelves.have_early_date(lots)
+  }
+
+  claim if fails problem { shelves.have_fault(problem, lots) }
+
   shelves.check(lots)
   counted = lots.filter(lot => lot.quantity > 0 and draft.saved.has(lot.part))
   before = outlooks(Draft.of(draft.saved), today, counted)
@@ -19,7 +106,14 @@ pub fn impact(draft: Draft, today: Date, lots: [Lot]) -> Impact fails Problem {
 
   var stranded = List<StrandedLot>(), untrue_marks = List<Int>()
   for at, lot in lots {
+    invariant are_all_stranded(stranded, draft, today, lots[..at])
+    invariant miss_nothing(stranded, draft, today, lots[..at])
+    invariant are_untrue_marks(untrue_marks, draft, lots[..at])
+
+    prove after.has(lot) == counts(lot, draft)
     outlook = after.get(lot) else continue
+    prove is_outlook(outlook, lot, draft, today)
+      and is_outlook(before[lot], lot, Draft.of(draft.saved), today)
     if outlook.end < before[lot].end {
       stranded.push(StrandedLot {
         lot: at,
@@ -35,31 +129,112 @@ pub fn impact(draft: Draft, today: Date, lots: [Lot]) -> Impact fails Problem {
   Impact { stranded, untrue_marks }
 }
 
-// The lots with one mark share a search, which reads what they hold from the saved items.
 fn outlooks(draft: Draft, today: Date, lots: [Lot]) -> Map<Lot, Outlook> {
+  proved require draft.is_closed()
+    and item.is_closed(draft.saved)
+    and loops.has_no_loop(draft.saved)
+  proved require every lot in lots { shelves.is_well_formed(lot) and draft.saved.has(lot.part) }
+  claim every lot: Lot { result.has(lot) == lots.has(lot) }
+  claim every lot, outlook in result { is_outlook(outlook, lot, draft, today) }
+
   used = stranding.uses(draft, today)
   var all = Map<Lot, Outlook>(), known = Known()
-  for shared_mark, group in lots.group_by(lot => lot.mark) {
-    found = if shared_mark is some(mark) {
-      design = Design { items: draft.saved, buyer: mark.buyer, date: mark.date }
-      matching.find(design, draft, group.map(lot => lot.part), edit known)
-    } else {
-      Matches()
-    }
+  groups = lots.group_by(lot => lot.mark)
+  for mark, group in groups {
+    invariant matching.is_known(known, draft)
+    invariant every lot: Lot { all.has(lot) == (lots.has(lot) and not _rest.has(lot.mark)) }
+    invariant every lot, outlook in all { is_outlook(outlook, lot, draft, today) }
 
-    for lot in group {
-      all[lot] = Outlook {
-        end: end_of_use(used, found, lot.part, today),
-        is_mark_true: matching.has_mark(found, lot),
-      }
+    prove every lot: Lot { group.has(lot) == (lots.has(lot) and lot.mark == mark) }
+    found = designs_suited(draft, mark, group, edit known)
+    spec earlier = all
+    for at, next in group {
+      invariant every lot: Lot { all.has(lot) == (earlier.has(lot) or group[..at].has(lot)) }
+      invariant every lot, outlook in all { is_outlook(outlook, lot, draft, today) }
+
+      all[next] = outlook_of(next, used, found, today)
     }
   }
 
   all
 }
 
+spec fn is_suited(found: Matches, lot: Lot, draft: Draft) -> Bool {
+  every buyer: BuyerId?, date: Date {
+    matching.allows(found, lot.part, buyer, date) == suits(lot, draft, buyer, date)
+  }
+}
+
+// The lots with one mark share a search, which reads what they hold from the saved items.
+fn designs_suited(draft: Draft, shared_mark: Mark?, lots: [Lot], edit known: Known) -> Matches {
+  proved require item.is_closed(draft.saved)
+    and loops.has_no_loop(draft.saved)
+    and matching.is_known(known, draft)
+  proved require not lots.is_empty() and every lot in lots {
+    lot.mark == shared_mark and shelves.is_well_formed(lot) and draft.saved.has(lot.part)
+  }
+
+  claim matching.is_known(known, draft) and every lot in lots { is_suited(result, lot, draft) }
+
+  mark = shared_mark else return Matches()
+  prove lots[0].mark == mark
+  design = Design { items: draft.saved, buyer: mark.buyer, date: mark.date }
+  matching.find(design, draft, lots.map(lot => lot.part), edit known)
+}
+
+fn outlook_of(lot: Lot, used: Reach, found: Matches, today: Date) -> Outlook {
+  proved require shelves.is_well_formed(lot)
+  claim every draft: Draft {
+    if stranding.has_uses_by_design(used, draft, today) and is_suited(found, lot, draft) {
+      is_outlook(result, lot, draft, today)
+    }
+  } by {
+    ends_when_useless(lot, used, found, draft, today, result.end)
+  }
+
+  Outlook {
+    end: end_of_use(used, found, lot.part, today),
+    is_mark_true: matching.has_mark(found, lot),
+  }
+}
+
+spec fn is_end(used: Reach, found: Matches, part: PartId, today: Date, end: Int) -> Bool {
+  today <= end <= no_end
+    and (end == today or any buyer: BuyerId? {
+      reach.reaches(used, part, buyer, end - 1) and matching.allows(found, part, buyer, end - 1)
+    })
+    and every buyer: BuyerId?, date: Date {
+      if reach.reaches(used, part, buyer, date) and matching.allows(found, part, buyer, date) {
+        date < end
+      }
+    }
+}
+
 fn end_of_use(used: Reach, found: Matches, part: PartId, today: Date) -> Int {
+  claim is_end(used, found, part, today, result)
+
   wanted = used.get(part) else return today
   suited = found.get(part) else return wanted.end(today)
   wanted.intersection(suited).end(today)
+}
+
+proof fn ends_when_useless(
+  lot: Lot,
+  used: Reach,
+  found: Matches,
+  draft: Draft,
+  today: Date,
+  end: Int,
+) {
+  require stranding.has_uses_by_design(used, draft, today)
+    and is_suited(found, lot, draft)
+    and is_end(used, found, lot.part, today, end)
+  claim every from: Int {
+    from < today or is_useless(lot, draft, from) == (from >= end)
+  }
+
+  prove end == today or has_use(lot, draft, end - 1)
+  prove every date: Date {
+    if date >= today and has_use(lot, draft, date) { date < end }
+  }
 }

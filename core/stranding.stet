@@ -97,10 +97,29 @@ spec fn has_uses(used: Reach, draft: Draft, today: Date) -> Bool {
   }
 }
 
+// Whether the part is a product or goes into one, for a buyer or else in the standard design.
+pub spec fn is_used_by(draft: Draft, part: PartId, buyer: BuyerId?, date: Date) -> Bool {
+  opaque
+
+  any product: PartId {
+    is_product(draft, product) and is_within(draft, part, product, buyer, date)
+  }
+}
+
+pub spec fn has_uses_by_design(used: Reach, draft: Draft, today: Date) -> Bool {
+  opaque
+
+  every part: PartId, buyer: BuyerId?, date: Date {
+    reach.reaches(used, part, buyer, date)
+      == (date >= today and is_used_by(draft, part, buyer, date))
+  }
+}
+
 // Returns the buyers and dates for which each part is a product or goes into one.
 pub fn uses(draft: Draft, today: Date) -> Reach {
   proved require draft.is_closed()
   claim has_uses(result, draft, today)
+  claim has_uses_by_design(result, draft, today)
 
   products = draft.products()
   scope = Coverage.of(none, Span { from: today, until: no_end })
