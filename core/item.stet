@@ -166,18 +166,7 @@ pub fn Item.next_change(self, buyer: BuyerId?, from: Date) -> Int {
   }
 
   var next: Int = no_end
-  for _, line in @lines {
-    invariant from < next <= no_end
-    invariant every number, done in @lines {
-      every date: Date {
-        if not _rest.has(number) and from <= date < next {
-          done.on(buyer, date) == done.on(buyer, from)
-        }
-      }
-    }
-
-    next = line.next_change(buyer, from, next)
-  }
+  for _, line in @lines { next = line.next_change(buyer, from, next) }
 
   next
 }

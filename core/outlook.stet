@@ -141,16 +141,13 @@ fn outlooks(draft: Draft, today: Date, lots: [Lot]) -> Map<Lot, Outlook> {
   var all = Map<Lot, Outlook>(), known = Known()
   groups = lots.group_by(lot => lot.mark)
   for mark, group in groups {
-    invariant matching.is_known(known, draft)
     invariant every lot: Lot { all.has(lot) == (lots.has(lot) and not _rest.has(lot.mark)) }
-    invariant every lot, outlook in all { is_outlook(outlook, lot, draft, today) }
 
     prove every lot: Lot { group.has(lot) == (lots.has(lot) and lot.mark == mark) }
     found = designs_suited(draft, mark, group, edit known)
     spec earlier = all
     for at, next in group {
       invariant every lot: Lot { all.has(lot) == (earlier.has(lot) or group[..at].has(lot)) }
-      invariant every lot, outlook in all { is_outlook(outlook, lot, draft, today) }
 
       all[next] = outlook_of(next, used, found, today)
     }
@@ -177,7 +174,6 @@ fn designs_suited(draft: Draft, shared_mark: Mark?, lots: [Lot], edit known: Kno
   claim matching.is_known(known, draft) and every lot in lots { is_suited(result, lot, draft) }
 
   mark = shared_mark else return Matches()
-  prove lots[0].mark == mark
   design = Design { items: draft.saved, buyer: mark.buyer, date: mark.date }
   matching.find(design, draft, lots.map(lot => lot.part), edit known)
 }
@@ -231,10 +227,5 @@ proof fn ends_when_useless(
     and is_end(used, found, lot.part, today, end)
   claim every from: Int {
     from < today or is_useless(lot, draft, from) == (from >= end)
-  }
-
-  prove end == today or has_use(lot, draft, end - 1)
-  prove every date: Date {
-    if date >= today and has_use(lot, draft, date) { date < end }
   }
 }

@@ -105,13 +105,8 @@ pub fn plan(items: Items, buyer: BuyerId, date: Date, ordered: [Amount], lots: [
       and add_up(result.picks, result.needs)
   }
 
-  claim if succeeds { takes_only_what_suits(result, lots, order) } by {
-    picks_suit(result, lots, order)
-  }
-
-  claim if succeeds { leaves_no_suitable_lot(result, lots, order) } by {
-    shortfalls_empty_lots(result, lots, order)
-  }
+  claim if succeeds { takes_only_what_suits(result, lots, order) }
+  claim if succeeds { leaves_no_suitable_lot(result, lots, order) }
 
   claim if succeeds {
     shelves.are_valid(lots)
@@ -145,7 +140,6 @@ fn suitable_stock(items: Items, buyer: BuyerId, date: Date, lots: [Lot]) -> List
   prove every lot in lots { matching.has_mark(found, lot) == suits(lot, order) } by {
     if lot.mark is some(mark) {
       matching.goes_both_ways(lot.part, items, buyer, date, mark.buyer, mark.date)
-      matching.matches_by_components(lot.part, order, Draft.of(items))
       prove not items.has(lot.part) or marked.has(lot.part)
     }
   }
@@ -202,25 +196,4 @@ fn share_out(needs: [Need], lots: [Lot], stock: [Amount]) -> List<Pick> {
   }
 
   picks
-}
-
-proof fn picks_suit(plan: Plan, lots: [Lot], order: Design) {
-  require is_picking_list(plan.picks, plan.needs, lots, suitable(lots, order))
-  claim takes_only_what_suits(plan, lots, order)
-}
-
-proof fn shortfalls_empty_lots(plan: Plan, lots: [Lot], order: Design) {
-  spec stock = suitable(lots, order)
-
-  require is_stock_from(stock, lots) and orders.uses_stock_once(plan.needs, stock)
-  require is_picking_list(plan.picks, plan.needs, lots, stock)
-
-  claim leaves_no_suitable_lot(plan, lots, order)
-
-  amounts.totals_only_grow(stock)
-  prove every at, amount in stock {
-    total(stock[..at], amount.part) + amount.quantity <= total(stock, amount.part)
-  } by {
-    prove total(stock[..at + 1], amount.part) == total(stock[..at], amount.part) + amount.quantity
-  }
 }

@@ -112,7 +112,6 @@ fn add_design(edit versions: Versions, item: Item, design: BuyerId?, scope: Cove
 
   var from: Int = first_date
   while from < no_end {
-    invariant first_date <= from
     invariant every recipe: Recipe, buyer: BuyerId?, date: Date {
       lists(versions, recipe, buyer, date)
         == (lists(old versions, recipe, buyer, date)

@@ -3,7 +3,7 @@
 part of matching
 
 // This is the rule itself, with no count of levels.
-pub proof fn matches_by_components(id: PartId, design: Design, draft: Draft) {
+proof fn matches_by_components(id: PartId, design: Design, draft: Draft) {
   claim every buyer: BuyerId?, date: Date {
     matches(id, design, draft, buyer, date)
       == if draft.get(id) is some(item) and item.source is :made {
