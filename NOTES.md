@@ -8,8 +8,8 @@ None.
 2. On a changeover date I get the new part and not the old one, and on the day before I get the old
    one and not the new.
 3. Stock of a shared part is deducted only once, however many branches of my order need it.
-4. My order is never short and never padded. Finished subassemblies in stock are used first, and
-   only those still to be made need parts.
+4. My order is never short and never padded. Finished subassemblies in stock that suit it are used
+   first, and only those still to be made need parts.
 5. One buyer's variation never changes what another buyer gets.
 6. An edit that's refused changes nothing.
 7. No product that uses a part is missed, and stock that a product can still use is never called
@@ -53,15 +53,11 @@ None.
 - A product's standard design keeps its parts in use, whether or not anyone orders it.
 - A substitution by a part that's made from the old one is refused as a loop, until the caller drops
   the edit that makes the loop.
-- A marked lot suits if its part matches. A part that the order would buy always does. A made part does
-  if it holds the same total of each component under the mark as for the order, and each matches in turn.
-- Suitable lots are taken in list order, each in full before the next, and none is taken apart.
-- A marked lot has a use only where one design, on one date, both uses its part and is suited by it.
+- No lot is taken apart, even if it doesn't suit and its components would.
 - What a lot holds is judged by the bill before a change, and whether its part is bought by the bill
   after. So a marked lot of a bought part holds nothing, and stops suiting once that part is made of
   something.
 - A mark that a change would make untrue is reported even if its date is past, or the lot has no use.
-- A bad date in a mark, a negative lot or a part's total of lots that doesn't fit has the call refused,
-  even if the part is unknown or isn't needed, or the lots don't suit.
+- A mistake in a lot has the call refused, even if its part is unknown or isn't needed, or it doesn't suit.
 - A lot of 0 or of an unknown part is in no list, even if the proposed change defines that part.
 - The totals that decide a match are compared exactly, even where they don't fit in 64 bits.

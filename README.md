@@ -50,9 +50,32 @@ if it's standard. That's refused as `entry_in_the_way`, with the key of the one 
 Each move meets the entries as the edits before it left them, so to put off two changeovers, move the
 later one first. If you do want a new order, erase the entry and put it again.
 
+## Lots
+
+A *lot* is some stock of one part, known by its position in your list, counting from 0. Its *mark*, if it
+has one, says which design it was built to: a buyer's or the standard one, on a date, which may be in the
+future. An unmarked lot suits any buyer and date. A marked lot suits if its part matches:
+
+- A part that the order would buy always matches.
+- A made part matches if it holds the same total of each component under the mark as for the order's buyer
+  and date, and each component matches in turn. It doesn't matter which lines or entries put them there.
+
+`needs_from_lots` counts only the lots that suit, and takes a part's lots in list order, each in full
+before the next. It returns the same kind of rows as `needs`, and a pick for every lot of a part that has
+a row, which says whether it suits and how much to take.
+
+`lots_stranded_by` returns two lists. One has the lots whose last use a change would bring forward. A
+marked lot has a use while one design, a buyer's or the standard one, both uses its part and is suited by
+it. The other has the lots that would no longer suit their own mark. What a lot holds is always judged by
+the bill before the change.
+
+Both calls refuse a bad date in any mark, a negative quantity, and a total of one part's lots that doesn't
+fit in 64 bits. Otherwise a lot of 0, or of an unknown part, is in no list.
+
 ## Calls
 
-dist/c/bom.h describes each of them, and [edits.h](hosts/c/edits.h) has short ways to write edits.
+dist/c/bom.h describes each of them, and [edits.h](hosts/c/edits.h) has short ways to write edits
+and lots.
 
 | `bom_Bom_…` | What it does |
 |-|-|
@@ -61,14 +84,17 @@ dist/c/bom.h describes each of them, and [edits.h](hosts/c/edits.h) has short wa
 | `remove_part` | Removes a part that no entry names |
 | `parts`, `entries` | List what to store. To load it, define the parts and put the entries in one `apply` |
 | `needs` | Expands an order for a buyer and date into parts to take from stock, make and buy |
+| `needs_from_lots` | Does the same from the lots that suit the order, and says how much to take from each |
 | `products_using` | Lists the products that a part goes into during a period, for one buyer or any |
 | `substitution` | Writes the edits that change one part over to another everywhere, from a date |
 | `stranded_by` | Lists the stock that some edits would leave useless, and from when, without making them |
+| `lots_stranded_by` | Does the same for lots, and lists those whose marks the edits would make untrue |
 
 A bad date, quantity or part number comes back as a `bom_Problem`, which needs no freeing. Free each
-list that you get with its `bom_drop_…`. Running out of memory, or passing a `kind` or `source` that
-isn't in the header, aborts the process unless the call is inside `bom_TRY`. Even there, treat the bill
-as lost, and load it again with a new heap. Nothing else may use a bill while a call edits it.
+list, `bom_Plan` or `bom_Impact` that you get with its `bom_drop_…`. Running out of memory, or passing
+a `kind` or `source` that isn't in the header, aborts the process unless the call is inside `bom_TRY`.
+Even there, treat the bill as lost, and load it again with a new heap. Nothing else may use a bill while a
+call edits it.
 
 With 20,000 parts, 127,000 entries and 200 buyers, loading takes about 0.2 s, an edit 0.6 ms, an order
 for 100 products 7 ms, the widest `products_using` 70 ms and `stranded_by` 0.35 s. That catalog is mostly
@@ -78,11 +104,21 @@ times the buyers and separate periods for which it reaches each. Where assemblie
 it may visit a part many times. Every `apply` searches all that's below the assemblies that it edits, so
 make many edits in one call.
 
+With a lot of each of that catalog's 5,000 products, nearly all with different marks, `needs_from_lots`
+takes about 0.2 s and `lots_stranded_by` 2 s. Both read every assembly within a marked lot, even one that
+the order doesn't need, and each costs its lines times its changeover dates times its buyers with
+variations. `lots_stranded_by` also searches below each different mark's lots, so 100,000 such lots take
+about 30 s.
+
 ## Limits
 
-- **Stock suits any buyer and date,** since it's just a part number and a quantity: a finished drawer is
-  used whichever handle it has, and changing the handle doesn't strand it. Pass only the stock that suits
-  the order, or give drawers that differ their own numbers.
+- **Stock with no mark suits any buyer and date,** and that's all the stock that `needs` and `stranded_by`
+  are given: a finished drawer is used whichever handle it has, and changing the handle doesn't strand it.
+  Where that matters, give it as marked lots.
+- **Marks are read from the bill as it stands,** so a change can make one untrue, as when you put off a
+  changeover that you've already built for. Ask `lots_stranded_by` first, and once you make the change,
+  correct the mark of each lot in `untrue_marks` to a buyer and date whose design it does have. Until then,
+  it's taken to hold what its mark now says. If no design is left that it has, keep it out of your list.
 - **An old part isn't used on or after its changeover date,** even if it's in stock. To use it up, put
   the changeover off, and put back any later entry that a substitution replaced.
 - **All the stock of a stranded part is reported,** since the library isn't told of any orders. Subtract
@@ -148,15 +184,30 @@ memory, and a `kind` or `source` that isn't in the header.
   backward period.
 - The reason that any of these calls gives for a refusal is true.
 
+**Lots**
+
+- An order never takes a lot that doesn't suit it, by the rule above, and never makes or buys a part while
+  a suitable lot of it has some left. Its rows follow the rules for `needs`, with the suitable lots as stock.
+- A part's picks add up to what its row takes from stock, and none exceeds its lot. The picking list has
+  just the lots, other than those of 0, whose part has a row. They're listed and taken in list order, and
+  each says truly whether it suits.
+- `lots_stranded_by` lists every lot that would lose its use, and no other, in list order, with its whole
+  quantity and the earliest date. It lists just the marks that would be untrue, in list order too.
+- `needs_from_lots` is refused just for a mistake in the lots, or for what `needs` would be with the
+  suitable ones. `lots_stranded_by` is refused just for a mistake in the lots, a bad date, or edits that
+  `apply` would refuse. The reason that either gives is true.
+
 ## What's only tested
 
-Examples cover the rest, and so do random edits that are compared with a plain model. Those include
+Examples cover the rest, and so do random edits and lots that are compared with a plain model. Those include
 the first and last dates, bad dates and bad quantities, and check each level and each reason for
 refusing an edit.
 
 - That calls other than `needs` end.
 - How work grows. On 63 deep or wide bills, hosts/c/growth.c checks that the memory which each search
-  asks for keeps in proportion to the bill. No test puts a limit on time.
+  asks for keeps in proportion to the bill. The calls on lots are given one marked lot, and on the nine
+  bills where one assembly has as many dates as lines, they may grow with its square. No test puts a limit
+  on time.
 - That the exceptions to a loop which names no buyer are only buyers with variations.
 - That what `parts` and `entries` list loads again.
 - Passing values to and from C. test/hosts.sh runs the planner, C tests of each call, and the large
