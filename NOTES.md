@@ -1,13 +1,16 @@
 # Notes
 
 ## Open questions
-None.
+- Should the earliest shipment have first call on a lot that suits several? The ticket expands each
+  shipment "by today's rules", and none of its cases has two that want the same lot. Offering each the
+  whole lot would deduct it twice, against rules 3 and 14. So shipments draw on the lots in the order of
+  the answer, and each gets only what those before it left.
 
 ## Rules that must always hold
 1. No assembly contains itself, at any depth, for any buyer on any date.
 2. On a changeover date I get the new part and not the old one, and on the day before I get the old
    one and not the new.
-3. Stock of a shared part is deducted only once, however many branches of my order need it.
+3. Stock of a shared part is deducted only once, however many branches or shipments of my order need it.
 4. My order is never short and never padded. Finished subassemblies in stock that suit it are used
    first, and only those still to be made need parts.
 5. One buyer's variation never changes what another buyer gets.
@@ -22,8 +25,11 @@ None.
 12. No call accepts a date before 1900, other than the first date.
 13. An order never takes a lot that doesn't suit it, and never makes or buys a part while a suitable
     lot of it has some left.
-14. A part's picks add up to what its row takes from stock, and none exceeds its lot.
+14. A part's picks add up to what its row takes from stock, and none exceeds its lot. Nor do a lot's
+    picks over all of an order's shipments.
 15. I'm told of every lot that a change would strand, and of no other.
+16. Each shipment gets the design of its own date, at every level.
+17. An order of one shipment gets the same rows and picks as `needs_from_lots` gives.
 
 ## Other rules
 - Only a loop whose links all apply to one buyer on one date is refused. Two assemblies may nest in
@@ -35,7 +41,7 @@ None.
   date. Any other fault of that move is reported first, and a loop only if no edit has a fault.
 - A part can't become bought while it has entries. Erase them first, in the same call if you like.
 - Any known part can be ordered, even if it isn't a product. Stock of an ordered part is used first too.
-- One date decides the design at every level of an order. There are no lead times.
+- One date decides the design at every level of an order, or of a shipment. There are no lead times.
 - A part's level counts every branch of the design, even one through an assembly that's all in stock
   or has a row of 0 in the order.
 - An order is refused if it needs an assembly made that has no components for that buyer and date.
@@ -61,3 +67,8 @@ None.
 - A mistake in a lot has the call refused, even if its part is unknown or isn't needed, or it doesn't suit.
 - A lot of 0 or of an unknown part is in no list, even if the proposed change defines that part.
 - The totals that decide a match are compared exactly, even where they don't fit in 64 bits.
+- A lot that earlier shipments used up is still in a later one's picking list, with 0 to take and whether
+  it suits that date.
+- A shipment takes its suitable lots in list order, even one that a later shipment has no other lot to replace.
+- Only each shipment's own totals have to fit in 64 bits, and not the whole order's.
+- An order is refused if a shipment has to make an empty assembly because earlier ones used up its lots.
