@@ -44,7 +44,6 @@ spec fn is_pick(pick: Pick, needs: [Need], lots: [Lot], stock: [Amount]) -> Bool
     and stock.get(pick.lot) is some(offered)
     and lot.quantity > 0
     and pick.part == lot.part
-    and pick.suits == (offered.quantity > 0)
     and any need in needs {
       need.part == lot.part
         and pick.quantity
@@ -121,21 +120,88 @@ pub fn plan(items: Items, buyer: BuyerId, date: Date, ordered: [Amount], lots: [
   }
 
   shelves.check(lots)
-  stock = suitable_stock(items, buyer, date, lots)
-  needs = orders.expand(items, buyer, date, ordered, stock)
-  Plan { picks: share_out(needs, lots, stock), needs }
+  var known = Known()
+  plan_from(items, buyer, date, ordered, lots, lots, edit known)
 }
 
-fn suitable_stock(items: Items, buyer: BuyerId, date: Date, lots: [Lot]) -> List<Amount> {
+// Whether these are the same lots, with some, all or none of each taken.
+pub spec fn are_left_of(left: [Lot], lots: [Lot]) -> Bool {
+  left.size == lots.size and every at, lot in lots {
+    left[at].part == lot.part
+      and left[at].mark == lot.mark
+      and 0 <= left[at].quantity <= lot.quantity
+  }
+}
+
+// Takes only from what's `left` of the lots. One that's used up still gets a pick, of 0.
+pub fn plan_from(
+  items: Items,
+  buyer: BuyerId,
+  date: Date,
+  ordered: [Amount],
+  lots: [Lot],
+  left: [Lot],
+  edit known: Known,
+) -> Plan fails Problem {
+  spec order = Design { items, buyer, date }
+
+  proved require order.is_sound() and shelves.are_valid(lots) and are_left_of(left, lots)
+  proved require matching.is_known(known, Draft.of(items))
+  claim matching.is_known(known, Draft.of(items))
+  claim if succeeds {
+    are_needs(result.needs, order, ordered, suitable(left, order))
+  }
+
+  claim if succeeds {
+    is_picking_list(result.picks, result.needs, lots, suitable(left, order))
+      and add_up(result.picks, result.needs)
+  }
+
+  claim if succeeds { takes_only_what_suits(result, left, order) }
+  claim if succeeds { leaves_no_suitable_lot(result, left, order) }
+  claim if succeeds {
+    amounts.are_valid(ordered) and every amount in ordered { items.has(amount.part) }
+  }
+
+  claim if fails problem {
+    orders.has_fault(problem, order, ordered, suitable(left, order))
+  }
+
+  suiting = which_suit(items, buyer, date, left, edit known)
+  stock = List.filled_by(left.size, at => Amount {
+    part: left[at].part,
+    quantity: if suiting[at] { left[at].quantity } else { 0 },
+  })
+
+  prove stock == suitable(left, order)
+  needs = orders.expand(items, buyer, date, ordered, stock)
+  prove every at, lot in left {
+    total(stock[..at], lot.part) + stock[at].quantity <= total(stock, lot.part)
+  } by {
+    amounts.totals_only_grow(stock)
+    prove total(stock[..at + 1], lot.part) == total(stock[..at], lot.part) + stock[at].quantity
+  }
+
+  Plan { picks: share_out(needs, lots, suiting, stock), needs }
+}
+
+fn which_suit(
+  items: Items,
+  buyer: BuyerId,
+  date: Date,
+  lots: [Lot],
+  edit known: Known,
+) -> List<Bool> {
   spec order = Design { items, buyer, date }
 
   proved require order.is_sound() and every lot in lots { shelves.is_well_formed(lot) }
-  claim result == suitable(lots, order)
+  proved require matching.is_known(known, Draft.of(items))
+  claim matching.is_known(known, Draft.of(items))
+  claim result.size == lots.size and every at, lot in lots { result[at] == suits(lot, order) }
 
   // Within one bill, matching goes both ways. So one search from the order's design finds all the
   // marks that suit it, where a search from each mark would take thousands.
   marked = lots.filter(lot => lot.mark is not none and items.has(lot.part)).map(lot => lot.part)
-  var known = Known()
   found = matching.find(Design { items, buyer, date }, Draft.of(items), marked, edit known)
   prove every lot in lots { matching.has_mark(found, lot) == suits(lot, order) } by {
     if lot.mark is some(mark) {
@@ -144,10 +210,7 @@ fn suitable_stock(items: Items, buyer: BuyerId, date: Date, lots: [Lot]) -> List
     }
   }
 
-  lots.map(lot => Amount {
-    part: lot.part,
-    quantity: if matching.has_mark(found, lot) { lot.quantity } else { 0 },
-  })
+  lots.map(lot => matching.has_mark(found, lot))
 }
 
 spec fn is_stock_from(stock: [Amount], lots: [Lot]) -> Bool {
@@ -157,10 +220,12 @@ spec fn is_stock_from(stock: [Amount], lots: [Lot]) -> Bool {
 }
 
 // Shares out what each row takes from stock, to its part's lots in list order.
-fn share_out(needs: [Need], lots: [Lot], stock: [Amount]) -> List<Pick> {
+fn share_out(needs: [Need], lots: [Lot], suiting: [Bool], stock: [Amount]) -> List<Pick> {
+  proved require suiting.size == lots.size
   proved require is_stock_from(stock, lots) and orders.uses_stock_once(needs, stock)
   claim is_picking_list(result, needs, lots, stock)
   claim add_up(result, needs)
+  claim every pick in result { suiting.get(pick.lot) == pick.suits }
 
   proof amounts.totals_only_grow(stock)
   var left = Map.of(needs, need => (need.part, need.from_stock)), picks = List<Pick>()
@@ -175,6 +240,7 @@ fn share_out(needs: [Need], lots: [Lot], stock: [Amount]) -> List<Pick> {
     }
 
     invariant every pick in picks { pick.lot < at and is_pick(pick, needs, lots, stock) }
+    invariant every pick in picks { suiting.get(pick.lot) == pick.suits }
     invariant every i in 1..picks.size { picks[i - 1].lot < picks[i].lot }
     invariant every i in 0..at {
       if lots[i].quantity > 0 and left.has(lots[i].part) {
@@ -189,10 +255,9 @@ fn share_out(needs: [Need], lots: [Lot], stock: [Amount]) -> List<Pick> {
 
     if lot.quantity == 0 { continue }
     edit wanted = left.get(lot.part) else continue
-    offered = stock[at].quantity
-    quantity = min(wanted, offered)
+    quantity = min(wanted, stock[at].quantity)
     wanted -= quantity
-    picks.push(Pick { lot: at, part: lot.part, suits: offered > 0, quantity })
+    picks.push(Pick { lot: at, part: lot.part, suits: suiting[at], quantity })
   }
 
   picks
