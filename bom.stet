@@ -15,11 +15,12 @@ import ./core/orders
 import ./core/outlook
 import ./core/picking
 import ./core/shelves
+import ./core/shipping
 import ./core/stranding
 import ./core/substitution { Substitution }
 import ./core/terms {
-  Amount, BuyerId, Date, Edit, Entry, Impact, Lot, Need, Part, PartId, Plan, Problem, Stranded,
-  first_date, is_date, is_too_early, read_date,
+  Amount, BuyerId, Date, Edit, Entry, Impact, Lot, Need, Part, PartId, Plan, Problem, Shipment,
+  ShipmentPlan, Stranded, first_date, is_date, is_too_early, read_date,
 }
 import ./core/where_used { Users }
 
@@ -238,6 +239,17 @@ export fn Bom.needs_from_lots(
   claim if is_too_early(date) or shelves.have_early_date(lots) { fails }
 
   picking.plan(@items, buyer, read_date(date), ordered, lots)
+}
+
+// Expands each shipment as `needs_from_lots` would for its date, earliest first and then in list
+// order. They share the lots, so each takes only from what those before it left.
+export fn Bom.needs_by_shipment(
+  self,
+  buyer: BuyerId,
+  shipments: [Shipment],
+  lots: [Lot],
+) -> List<ShipmentPlan> fails Problem {
+  shipping.plan(@items, buyer, shipments, lots)
 }
 
 // Returns every product that a part goes into, at any depth, on some date from `first` through

@@ -83,6 +83,13 @@ pub data Pick { lot: Int, part: PartId, suits: Bool, quantity: Int }
 // What an order needs, and a pick for every lot of those parts, in list order.
 pub data Plan { needs: List<Need>, picks: List<Pick> }
 
+// The parts of an order that leave on one date. A shipment is known by its position in the caller's
+// list, counting from 0.
+pub data Shipment { date: Int, ordered: [Amount] }
+
+// What the shipment at a position needs, and what to take for it from the lots.
+pub data ShipmentPlan { shipment: Int, date: Int, plan: Plan }
+
 // Stock of a part that no product would use, for any buyer, on or after the date `from`.
 pub data Stranded { part: PartId, quantity: Int, from: Int }
 

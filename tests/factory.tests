@@ -3,7 +3,8 @@
 
 import ../bom { Bom }
 import ../core/terms {
-  Amount, BuyerId, Content, Edit, Entry, EntryKey, Lot, Mark, Part, PartId, Reschedule, first_date,
+  Amount, BuyerId, Content, Edit, Entry, EntryKey, Lot, Mark, Part, PartId, Plan, Reschedule,
+  first_date,
 }
 
 pub const wardrobe: PartId = 1
@@ -114,4 +115,13 @@ pub fn unmarked(part: PartId, quantity: Int) -> Lot { Lot { part, quantity, mark
 
 pub fn marked(part: PartId, quantity: Int, buyer: BuyerId?, date: Int = 2027_01_01) -> Lot {
   Lot { part, quantity, mark: Mark { buyer, date } }
+}
+
+// Returns each row's part, what comes from stock, and what's made or bought.
+pub fn rows(plan: Plan) -> List<(PartId, Int, Int)> {
+  plan.needs.map(need => (need.part, need.from_stock, need.shortfall))
+}
+
+pub fn picks(plan: Plan) -> List<(Int, Bool, Int)> {
+  plan.picks.map(pick => (pick.lot, pick.suits, pick.quantity))
 }

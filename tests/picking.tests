@@ -2,22 +2,14 @@ import ../bom { Bom }
 import ../core/terms { BuyerId, Lot, PartId, Plan }
 import ./factory {
   amount, brass_for_oslo, brass_handle, drawer, handle_line, june, key, made, march, marked, osaka,
-  oslo, put, screw, screw_bag, some_of, standard, steel_handle, unmarked, wardrobe, zinc_handle,
+  oslo, picks, put, rows, screw, screw_bag, some_of, standard, steel_handle, unmarked, wardrobe,
+  zinc_handle,
 }
 
 const february = 2027_02_01
 
 fn order(bom: Bom, buyer: BuyerId, wardrobes: Int, lots: [Lot], date: Int = february) -> Plan {
   bom.needs_from_lots(buyer, date, [amount(wardrobe, wardrobes)], lots)
-}
-
-// Returns each row's part, what comes from stock, and what's made or bought.
-fn rows(plan: Plan) -> List<(PartId, Int, Int)> {
-  plan.needs.map(need => (need.part, need.from_stock, need.shortfall))
-}
-
-fn picks(plan: Plan) -> List<(Int, Bool, Int)> {
-  plan.picks.map(pick => (pick.lot, pick.suits, pick.quantity))
 }
 
 fn suits(bom: Bom, lot: Lot, buyer: BuyerId, date: Int = february) -> Bool {
