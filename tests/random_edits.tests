@@ -3,7 +3,8 @@
 import random { Rng }
 import ../bom { Bom }
 import ../core/terms {
-  Amount, BuyerId, Edit, Lot, Pick, PartId, Problem, Reschedule, first_date, last_date,
+  Amount, BuyerId, Edit, Lot, Pick, PartId, Plan, Problem, Reschedule, Shipment, ShipmentPlan,
+  first_date, last_date,
 }
 import ./factory { amount, bought, key, made, marked, product, put, some_of, unmarked }
 import ./model { Model, Walk, bad_days, buyers, days, designs, line_count, part_count }
@@ -92,30 +93,75 @@ fn expect_same_needs(edit rng: Rng, bom: Bom, plain: Model) {
   }
 }
 
-// The rows are those that `needs` gives for the lots that the model finds suitable.
-fn expect_same_picks(edit rng: Rng, bom: Bom, plain: Model) {
-  (buyer, day, lots) = (any_buyer(edit rng), any_day(edit rng), any_lots(edit rng))
-  ordered = List.filled_by(3, _ => amount(any_part(edit rng), rng.below(9)))
-  suitable = lots.filter(lot => plain.suits(lot, plain, buyer, day))
-  stock = suitable.map(lot => amount(lot.part, lot.quantity))
-  needs = bom.needs(buyer, day, ordered, stock) catch reason {
-    expect bom.needs_from_lots(buyer, day, ordered, lots) fails problem and problem == reason
-    return
-  }
+// The rows are those that `needs` gives for what's left of the lots that the model finds suitable.
+fn expected_plan(
+  bom: Bom,
+  plain: Model,
+  buyer: BuyerId,
+  shipment: Shipment,
+  lots: [Lot],
+  earlier: [Pick],
+) -> Plan {
+  stock = List.filled_by(lots.size, at => {
+    left = lots[at].quantity - earlier.filter(pick => pick.lot == at).sum(pick => pick.quantity)
+    amount(lots[at].part, if plain.suits(lots[at], plain, buyer, shipment.date) { left } else { 0 })
+  })
 
+  needs = bom.needs(buyer, shipment.date, shipment.ordered, stock)
   var picks = List<Pick>()
   for at, lot in lots {
     need = needs.first_where(need => need.part == lot.part) else continue
     taken = picks.filter(pick => pick.part == lot.part).sum(pick => pick.quantity)
-    suits = suitable.has(lot)
-    quantity = if suits { min(lot.quantity, need.required - taken) } else { 0 }
+    suits = plain.suits(lot, plain, buyer, shipment.date)
+    quantity = min(stock[at].quantity, need.required - taken)
     if lot.quantity > 0 {
       picks.push(Pick { lot: at, part: lot.part, suits, quantity })
     }
   }
 
-  plan = bom.needs_from_lots(buyer, day, ordered, lots)
-  expect plan.needs == needs and plan.picks == picks
+  Plan { needs, picks }
+}
+
+fn any_order(edit rng: Rng, size: Size) -> List<Amount> {
+  List.filled_by(size, _ => amount(any_part(edit rng), rng.below(9)))
+}
+
+fn expect_same_picks(edit rng: Rng, bom: Bom, plain: Model) {
+  (buyer, day, lots) = (any_buyer(edit rng), any_day(edit rng), any_lots(edit rng))
+  ordered = any_order(edit rng, 3)
+  only = Shipment { date: day, ordered }
+  plan = expected_plan(bom, plain, buyer, only, lots, []) catch reason {
+    expect bom.needs_from_lots(buyer, day, ordered, lots) fails problem and problem == reason
+    expect bom.needs_by_shipment(buyer, [only], lots) fails problem and problem == reason
+    return
+  }
+
+  expect bom.needs_from_lots(buyer, day, ordered, lots) == plan
+  expect bom.needs_by_shipment(buyer, [only], lots).map(it => it.plan) == [plan]
+}
+
+fn expect_same_shipments(edit rng: Rng, bom: Bom, plain: Model) {
+  (buyer, lots) = (any_buyer(edit rng), any_lots(edit rng))
+  loads = List.filled_by(rng.below(6), _ => any_order(edit rng, rng.below(3)))
+  var shipments = List<Shipment>(), plans = List<ShipmentPlan>()
+  for ordered in loads {
+    shipments.push(Shipment { date: any_day(edit rng), ordered })
+  }
+
+  for date in days {
+    for at, shipment in shipments {
+      if shipment.date != date { continue }
+      earlier = plans.flat_map(it => it.plan.picks)
+      plan = expected_plan(bom, plain, buyer, shipment, lots, earlier) catch reason {
+        expect bom.needs_by_shipment(buyer, shipments, lots) fails problem and problem == reason
+        return
+      }
+
+      plans.push(ShipmentPlan { shipment: at, date, plan })
+    }
+  }
+
+  expect bom.needs_by_shipment(buyer, shipments, lots) == plans
 }
 
 fn expect_same_products(edit rng: Rng, bom: Bom, plain: Model) {
@@ -211,6 +257,7 @@ test "the library agrees with the plain model" (seed: u64) {
     expect_same_contents(bom, plain)
     expect_same_needs(edit rng, bom, plain)
     expect_same_picks(edit rng, bom, plain)
+    expect_same_shipments(edit rng, bom, plain)
     expect_same_products(edit rng, bom, plain)
   }
 
