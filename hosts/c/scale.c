@@ -61,6 +61,28 @@ static void add_assembly(int64_t id, int tier) {
   }
 }
 
+// Each shipment has the same 500 products, and the four of 1 March want more than their lots have.
+static void many_shipments(const bom_Bom *bom, bom_LotSlice lots) {
+  static int64_t taken[PRODUCTS];
+  bom_Amount ordered[500];
+  bom_Shipment shipments[24];
+  for (size_t i = 0; i < COUNT(ordered); i++) ordered[i] = (bom_Amount){(int64_t)i, 3};
+  for (size_t i = 0; i < COUNT(shipments); i++) {
+    shipments[i] = (bom_Shipment){i % 6 == 0 ? MARCH : any_date(), {ALL(ordered)}};
+  }
+
+  bom_ShipmentPlanListOrProblem plans = bom_Bom_needs_by_shipment(bom, 7, (bom_ShipmentSlice){ALL(shipments)}, lots);
+  EXPECT(plans.kind == bom_ShipmentPlanListOrProblem_ok && plans.ok.size == COUNT(shipments));
+  for (size_t i = 0; i < plans.ok.size; i++) {
+    bom_PickList picks = plans.ok.data[i].plan.picks;
+    EXPECT(picks.size == COUNT(ordered));
+    for (size_t j = 0; j < picks.size; j++) taken[picks.data[j].lot] += picks.data[j].quantity;
+  }
+  for (size_t i = 0; i < COUNT(ordered); i++) EXPECT(i % 100 == 0 ? taken[i] == 10 : taken[i] <= 10);
+  bom_drop_ShipmentPlanList(&plans.ok);
+  report("24 shipments of 500 products, from those lots");
+}
+
 // Every product has a lot, since products have the most to compare, and few lots share a mark.
 static void many_marks(const bom_Bom *bom, bom_EditSlice new_screws) {
   static bom_Lot lots[PRODUCTS];
@@ -92,6 +114,8 @@ static void many_marks(const bom_Bom *bom, bom_EditSlice new_screws) {
   for (size_t i = 0; i < impact.ok.stranded.size; i++) EXPECT(impact.ok.stranded.data[i].from <= MARCH);
   bom_drop_Impact(&impact.ok);
   report("which of those lots replacing that screw would strand");
+
+  many_shipments(bom, all_lots);
 }
 
 static void large_catalog(bom_Bom *bom) {

@@ -126,6 +126,33 @@ static void test_an_order_from_lots(bom_Bom *bom) {
   EXPECT(plan.failed.bad_date == 270101);
 }
 
+static void test_shipments(bom_Bom *bom) {
+  apply(bom, put(standard(DRAWER, 2, MARCH), ZINC_HANDLE, 1));
+  bom_Amount wardrobes[] = {{WARDROBE, 10}}, beds[] = {{BED, 5}};
+  bom_Shipment shipments[] = {{MARCH, {ALL(wardrobes)}}, {TODAY, {ALL(beds)}}, {MARCH, {NULL, 0}}};
+  bom_ShipmentSlice order = {ALL(shipments)};
+  bom_LotSlice lots = {(bom_Lot[]){built_standard(DRAWER, 4, TODAY), unmarked(SCREW, 100)}, 2};
+  bom_ShipmentPlanListOrProblem plans = bom_Bom_needs_by_shipment(bom, OSAKA, order, lots);
+  EXPECT(plans.kind == bom_ShipmentPlanListOrProblem_ok && plans.ok.size == 3);
+
+  bom_ShipmentPlan first = plans.ok.data[0], second = plans.ok.data[1], empty = plans.ok.data[2];
+  EXPECT(first.shipment == 1 && first.date == TODAY && is_need(first.plan.needs.data[3], STEEL_HANDLE, 0, 6));
+  EXPECT(is_pick(first.plan.picks.data[0], 0, true, 4) && is_pick(first.plan.picks.data[1], 1, true, 48));
+  EXPECT(second.shipment == 0 && second.date == MARCH && is_need(second.plan.needs.data[3], ZINC_HANDLE, 0, 30));
+  EXPECT(is_pick(second.plan.picks.data[0], 0, false, 0) && is_pick(second.plan.picks.data[1], 1, true, 52));
+  EXPECT(empty.shipment == 2 && empty.plan.needs.size == 0 && empty.plan.picks.size == 0);
+  bom_drop_ShipmentPlanList(&plans.ok);
+
+  plans = bom_Bom_needs_by_shipment(bom, OSAKA, (bom_ShipmentSlice){NULL, 0}, lots);
+  EXPECT(plans.kind == bom_ShipmentPlanListOrProblem_ok && plans.ok.size == 0);
+  bom_drop_ShipmentPlanList(&plans.ok);
+
+  shipments[2].date = 20270229;
+  plans = bom_Bom_needs_by_shipment(bom, OSAKA, order, lots);
+  EXPECT(plans.kind == bom_ShipmentPlanListOrProblem_failed && plans.failed.kind == bom_Problem_bad_date);
+  EXPECT(plans.failed.bad_date == 20270229);
+}
+
 static void test_stranded_lots(bom_Bom *bom) {
   bom_EditSlice change = {(bom_Edit[]){put(standard(DRAWER, 2, MARCH), ZINC_HANDLE, 1)}, 1};
   bom_Lot lots[] = {built_for(OSLO, DRAWER, 40, MARCH), built_standard(DRAWER, 300, MARCH)};
@@ -179,6 +206,7 @@ int main(void) {
       test_an_order,
       test_stranded_stock,
       test_an_order_from_lots,
+      test_shipments,
       test_stranded_lots,
       test_where_used,
       test_a_substitution,
