@@ -11,7 +11,7 @@ static const char *const names[] = {"wardrobe", "bed",          "drawer",      "
                                     "screw",    "steel handle", "zinc handle", "brass handle"};
 
 enum { OSLO = 1, OSAKA };
-enum { ALWAYS = bom_first_date, TODAY = 20270107, MARCH = 20270301 };
+enum { ALWAYS = bom_first_date, TODAY = 20270107, FEBRUARY = 20270201, MARCH = 20270301 };
 
 static const bom_Amount stock[] = {
     {DRAWER, 15}, {SCREW_BAG, 5}, {SCREW, 100}, {STEEL_HANDLE, 700}, {BRASS_HANDLE, 20},
@@ -67,17 +67,34 @@ static void print_needs(const bom_Bom *bom, int64_t buyer, int64_t date, bom_Amo
   bom_drop_NeedList(&needs.ok);
 }
 
+static void print_picks(bom_PickList picks) {
+  for (size_t i = 0; i < picks.size; i++) {
+    bom_Pick pick = picks.data[i];
+    printf("  lot %" PRId64 ": take %" PRId64 " x %s%s\n", pick.lot, pick.quantity, names[pick.part],
+           pick.suits ? "" : ", as it doesn't suit");
+  }
+}
+
 static void print_plan(const bom_Bom *bom, int64_t buyer, bom_AmountSlice order, bom_LotSlice lots) {
   bom_PlanOrProblem plan = bom_Bom_needs_from_lots(bom, buyer, TODAY, order, lots);
   if (plan.kind == bom_PlanOrProblem_failed) give_up(plan.failed);
 
   print_rows(plan.ok.needs);
-  for (size_t i = 0; i < plan.ok.picks.size; i++) {
-    bom_Pick pick = plan.ok.picks.data[i];
-    printf("  lot %" PRId64 ": take %" PRId64 " x %s%s\n", pick.lot, pick.quantity, names[pick.part],
-           pick.suits ? "" : ", as it doesn't suit");
-  }
+  print_picks(plan.ok.picks);
   bom_drop_Plan(&plan.ok);
+}
+
+static void print_shipments(const bom_Bom *bom, int64_t buyer, bom_ShipmentSlice order, bom_LotSlice lots) {
+  bom_ShipmentPlanListOrProblem plans = bom_Bom_needs_by_shipment(bom, buyer, order, lots);
+  if (plans.kind == bom_ShipmentPlanListOrProblem_failed) give_up(plans.failed);
+
+  for (size_t i = 0; i < plans.ok.size; i++) {
+    bom_ShipmentPlan row = plans.ok.data[i];
+    printf("Shipment %" PRId64 ", on %" PRId64 ":\n", row.shipment, row.date);
+    print_rows(row.plan.needs);
+    print_picks(row.plan.picks);
+  }
+  bom_drop_ShipmentPlanList(&plans.ok);
 }
 
 static void print_impact(const bom_Bom *bom, bom_Edit change, bom_LotSlice lots) {
@@ -149,9 +166,15 @@ int main(void) {
 
   printf("\nStranded by changing to zinc handles on 1 March:\n");
   change_over(&bom, STEEL_HANDLE, ZINC_HANDLE, MARCH);
+  lots[2].mark.value.date = TODAY;  // Those wardrobes have steel handles, so their mark has to be corrected.
 
   printf("\nOsaka orders the same, for 1 March:\n");
   print_needs(&bom, OSAKA, MARCH, (bom_AmountSlice){ALL(order)});
+
+  printf("\nOsaka orders 200 wardrobes from the lots, half for February and half for March:\n");
+  bom_Amount half[] = {{WARDROBE, 100}};
+  bom_Shipment shipments[] = {{FEBRUARY, {ALL(half)}}, {MARCH, {ALL(half)}}};
+  print_shipments(&bom, OSAKA, (bom_ShipmentSlice){ALL(shipments)}, (bom_LotSlice){ALL(lots)});
 
   bom_drop_Bom(&bom);
 }

@@ -43,3 +43,28 @@ Osaka orders the same, for 1 March:
       2  panel               95           0  buy 95
       2  zinc handle         25           0  buy 25
       3  screw              320         100  buy 220
+
+Osaka orders 200 wardrobes from the lots, half for February and half for March:
+Shipment 0, on 20270201:
+  level  part          required  from stock
+      0  wardrobe           100           5  make 95
+      1  drawer             285         285
+      2  screw bag          190           0  make 190
+      2  panel              475           0  buy 475
+      3  screw             1520         100  buy 1420
+  lot 0: take 285 x drawer
+  lot 1: take 0 x drawer, as it doesn't suit
+  lot 2: take 5 x wardrobe
+  lot 3: take 100 x screw
+Shipment 1, on 20270301:
+  level  part          required  from stock
+      0  wardrobe           100           0  make 100
+      1  drawer             300           0  make 300
+      2  screw bag          500           0  make 500
+      2  panel              800           0  buy 800
+      2  zinc handle        300           0  buy 300
+      3  screw             4000           0  buy 4000
+  lot 0: take 0 x drawer, as it doesn't suit
+  lot 1: take 0 x drawer, as it doesn't suit
+  lot 2: take 0 x wardrobe, as it doesn't suit
+  lot 3: take 0 x screw
