@@ -15,7 +15,7 @@ import ./core/orders
 import ./core/outlook
 import ./core/picking
 import ./core/shelves
-import ./core/shipping
+import ./core/shipping { Order }
 import ./core/stranding
 import ./core/substitution { Substitution }
 import ./core/terms {
@@ -249,7 +249,28 @@ export fn Bom.needs_by_shipment(
   shipments: [Shipment],
   lots: [Lot],
 ) -> List<ShipmentPlan> fails Problem {
-  shipping.plan(@items, buyer, shipments, lots)
+  spec order = Order { items: @items, buyer, shipments, lots }
+
+  claim if succeeds { shipping.answers_each_by_date(result, shipments) }
+
+  // Each shipment gets the design of its own date, at every level.
+  claim if succeeds { order.is_planned_in_turn(result) }
+
+  // No stock is promised twice, however many shipments want it.
+  claim if succeeds { shipping.is_within_lots(result, lots) }
+
+  // A mistake in my shipments or lots is never passed over, and a good order is never refused.
+  claim if succeeds {
+    shelves.are_valid(lots) and every shipment in shipments { shipping.is_valid(shipment, @items) }
+  }
+
+  claim if fails problem {
+    shelves.have_fault(problem, lots) or order.has_fault(problem)
+  }
+
+  claim if shipping.have_early_date(shipments) or shelves.have_early_date(lots) { fails }
+
+  Order { items: @items, buyer, shipments, lots }.plan()
 }
 
 // Returns every product that a part goes into, at any depth, on some date from `first` through

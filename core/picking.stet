@@ -133,6 +133,21 @@ pub spec fn are_left_of(left: [Lot], lots: [Lot]) -> Bool {
   }
 }
 
+// Whether the plan follows the rules for an order from lots, when only `left` remains of them.
+pub spec fn is_plan_from(
+  plan: Plan,
+  order: Design,
+  ordered: [Amount],
+  lots: [Lot],
+  left: [Lot],
+) -> Bool {
+  are_needs(plan.needs, order, ordered, suitable(left, order))
+    and is_picking_list(plan.picks, plan.needs, lots, suitable(left, order))
+    and add_up(plan.picks, plan.needs)
+    and takes_only_what_suits(plan, left, order)
+    and leaves_no_suitable_lot(plan, left, order)
+}
+
 // Takes only from what's `left` of the lots. One that's used up still gets a pick, of 0.
 pub fn plan_from(
   items: Items,
@@ -148,17 +163,7 @@ pub fn plan_from(
   proved require order.is_sound() and shelves.are_valid(lots) and are_left_of(left, lots)
   proved require matching.is_known(known, Draft.of(items))
   claim matching.is_known(known, Draft.of(items))
-  claim if succeeds {
-    are_needs(result.needs, order, ordered, suitable(left, order))
-  }
-
-  claim if succeeds {
-    is_picking_list(result.picks, result.needs, lots, suitable(left, order))
-      and add_up(result.picks, result.needs)
-  }
-
-  claim if succeeds { takes_only_what_suits(result, left, order) }
-  claim if succeeds { leaves_no_suitable_lot(result, left, order) }
+  claim if succeeds { is_plan_from(result, order, ordered, lots, left) }
   claim if succeeds {
     amounts.are_valid(ordered) and every amount in ordered { items.has(amount.part) }
   }
