@@ -273,6 +273,23 @@ export fn Bom.needs_by_shipment(
   Order { items: @items, buyer, shipments, lots }.plan()
 }
 
+// An order of one shipment gets the same rows and picks from both calls, or an answer from neither.
+pub proof fn one_shipment_is_an_order_from_lots(
+  bom: Bom,
+  buyer: BuyerId,
+  shipments: [Shipment],
+  lots: [Lot],
+) {
+  require shipments.size == 1
+  claim if bom.needs_from_lots(buyer, shipments[0].date, shipments[0].ordered, lots) returns plan {
+    bom.needs_by_shipment(buyer, shipments, lots) returns rows
+      and rows.size == 1
+      and rows[0].plan == plan
+  } else {
+    not (bom.needs_by_shipment(buyer, shipments, lots) returns _)
+  }
+}
+
 // Returns every product that a part goes into, at any depth, on some date from `first` through
 // `last`. That's for one buyer, or with none, for any. They're in order of their numbers.
 export fn Bom.products_using(

@@ -120,6 +120,13 @@ pub fn Order.plan(self) -> List<ShipmentPlan> fails Problem {
   }
 
   claim if fails problem { shelves.have_fault(problem, @lots) or @has_fault(problem) }
+  claim if @shipments is [only] and is_date(only.date) {
+    if picking.plan(@items, @buyer, only.date, only.ordered, @lots) returns alone {
+      succeeds and result.size == 1 and result[0].plan == alone
+    } else {
+      fails
+    }
+  }
 
   shelves.check(@lots)
   turns = by_date(@shipments)
@@ -129,6 +136,10 @@ pub fn Order.plan(self) -> List<ShipmentPlan> fails Problem {
     invariant are_by_date(plans, @shipments) and @is_planned_in_turn(plans)
     invariant every done in turns[..at] { is_valid(@shipments[done], @items) }
     invariant are_left_after(left, plans, @lots) and matching.is_known(known, Draft.of(@items))
+    invariant if at == 0 { identical(left, @lots) and identical(known, Known()) }
+    invariant if at > 0 and @shipments is [only] and is_date(only.date) {
+      plans[0].plan == picking.plan(@items, @buyer, only.date, only.ordered, @lots)
+    }
 
     prove @leaves_for(next, left)
     shipment = @shipments[next]
