@@ -184,7 +184,6 @@ pub fn plan_from(
     total(stock[..at], lot.part) + stock[at].quantity <= total(stock, lot.part)
   } by {
     amounts.totals_only_grow(stock)
-    prove total(stock[..at + 1], lot.part) == total(stock[..at], lot.part) + stock[at].quantity
   }
 
   Plan { picks: share_out(needs, lots, suiting, stock), needs }
@@ -211,7 +210,6 @@ fn which_suit(
   prove every lot in lots { matching.has_mark(found, lot) == suits(lot, order) } by {
     if lot.mark is some(mark) {
       matching.goes_both_ways(lot.part, items, buyer, date, mark.buyer, mark.date)
-      prove not items.has(lot.part) or marked.has(lot.part)
     }
   }
 

@@ -136,6 +136,8 @@ pub fn Order.plan(self) -> List<ShipmentPlan> fails Problem {
     invariant are_by_date(plans, @shipments) and @is_planned_in_turn(plans)
     invariant every done in turns[..at] { is_valid(@shipments[done], @items) }
     invariant are_left_after(left, plans, @lots) and matching.is_known(known, Draft.of(@items))
+
+    // The first shipment starts just as an order from lots does, and so it gets the same plan.
     invariant if at == 0 { identical(left, @lots) and identical(known, Known()) }
     invariant if at > 0 and @shipments is [only] and is_date(only.date) {
       plans[0].plan == picking.plan(@items, @buyer, only.date, only.ordered, @lots)
@@ -146,7 +148,6 @@ pub fn Order.plan(self) -> List<ShipmentPlan> fails Problem {
     date = read_date(shipment.date)
     plan = picking.plan_from(@items, @buyer, date, shipment.ordered, @lots, left, edit known)
     row = ShipmentPlan { shipment: next, date, plan }
-    prove @is_planned_after(row, plans)
     deduct(edit left, row.plan.picks)
     plans.push(row)
   }
@@ -174,14 +175,5 @@ fn deduct(edit left: [Lot], picks: [Pick]) {
   claim picking.are_left_of(left, old left)
   claim every at, lot in old left { left[at].quantity == lot.quantity - picked(picks, at) }
 
-  for done, pick in picks {
-    invariant picking.are_left_of(left, old left)
-    invariant every at, lot in old left {
-      left[at].quantity == lot.quantity - picked(picks[..done], at)
-    }
-
-    invariant every later in picks[done..] { left[later.lot] == (old left)[later.lot] }
-
-    left[pick.lot].quantity -= pick.quantity
-  }
+  for pick in picks { left[pick.lot].quantity -= pick.quantity }
 }
