@@ -142,7 +142,7 @@ static const Shape shapes[] = {
 
 static const char *const calls[] = {
     "loading", "needs", "products_using", "substitution", "stranded_by",
-    "needs_from_lots", "lots_stranded_by", "refusing a loop",
+    "needs_from_lots", "two shipments from lots", "lots_stranded_by", "refusing a loop",
 };
 
 // Makes each of those calls, checks its answer and records its work.
@@ -183,6 +183,12 @@ static void measure(Shape shape, int size, Order listing, Order other, size_t *w
   EXPECT(plan.kind == bom_PlanOrProblem_ok && plan.ok.needs.size == 1);
   *work++ = work_since_last();
 
+  bom_ShipmentSlice shipments = {(bom_Shipment[]){{day(size), order}, {day(size), order}}, 2};
+  bom_ShipmentPlanListOrProblem plans = bom_Bom_needs_by_shipment(&bom, 0, shipments, (bom_LotSlice){ALL(lots)});
+  EXPECT(plans.kind == bom_ShipmentPlanListOrProblem_ok && plans.ok.data[0].plan.needs.size == 1);
+  EXPECT(plans.ok.data[1].plan.needs.size == needs.ok.size);
+  *work++ = work_since_last();
+
   bom_ImpactOrProblem impact = bom_Bom_lots_stranded_by(&bom, proposal, day(0), (bom_LotSlice){ALL(lots)});
   EXPECT(impact.kind == bom_ImpactOrProblem_ok && impact.ok.untrue_marks.size == 1);
   *work++ = work_since_last();
@@ -198,6 +204,7 @@ static void measure(Shape shape, int size, Order listing, Order other, size_t *w
   bom_drop_EditList(&change.ok);
   bom_drop_StrandedList(&stranded.ok);
   bom_drop_Plan(&plan.ok);
+  bom_drop_ShipmentPlanList(&plans.ok);
   bom_drop_Impact(&impact.ok);
   bom_drop_Bom(&bom);
 }
