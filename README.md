@@ -72,6 +72,19 @@ the bill before the change.
 Both calls refuse a bad date in any mark, a negative quantity, and a total of one part's lots that doesn't
 fit in 64 bits. Otherwise a lot of 0, or of an unknown part, is in no list.
 
+## Shipments
+
+A *shipment* is a date, and the parts and quantities of an order that leave then. `needs_by_shipment` takes
+one buyer's shipments and your lots, and expands each as `needs_from_lots` would for its date. It answers
+earliest date first, and in list order where dates are equal, with each one's position in your list, its
+date, its rows and its picks. Levels and totals are each shipment's own, and an empty one is still listed.
+
+**The shipments share the lots.** Each takes only from what those before it in the answer left, so no stock
+is promised twice. With a lot of 40 drawers and two shipments that need 30 each, the first takes 30, and the
+second takes 10 and makes 20. A lot that's been used up is still in later picking lists, with 0 to take.
+
+A fault in any shipment has the whole call refused. So does a mistake in the lots, even with no shipments.
+
 ## Calls
 
 dist/c/bom.h describes each of them, and [edits.h](hosts/c/edits.h) has short ways to write edits
@@ -85,6 +98,7 @@ and lots.
 | `parts`, `entries` | List what to store. To load it, define the parts and put the entries in one `apply` |
 | `needs` | Expands an order for a buyer and date into parts to take from stock, make and buy |
 | `needs_from_lots` | Does the same from the lots that suit the order, and says how much to take from each |
+| `needs_by_shipment` | Does that for each shipment of an order, by its own date, from what earlier ones left |
 | `products_using` | Lists the products that a part goes into during a period, for one buyer or any |
 | `substitution` | Writes the edits that change one part over to another everywhere, from a date |
 | `stranded_by` | Lists the stock that some edits would leave useless, and from when, without making them |
@@ -108,7 +122,8 @@ With a lot of each of that catalog's 5,000 products, nearly all with different m
 takes about 0.2 s and `lots_stranded_by` 2 s. Both read every assembly within a marked lot, even one that
 the order doesn't need, and each costs its lines times its changeover dates times its buyers with
 variations. `lots_stranded_by` also searches below each different mark's lots, so 100,000 such lots take
-about 30 s.
+about 30 s. `needs_by_shipment` compares all of the marked lots again for each shipment, which with those
+5,000 takes about 0.12 s a shipment.
 
 ## Limits
 
@@ -197,11 +212,22 @@ memory, and a `kind` or `source` that isn't in the header.
   suitable ones. `lots_stranded_by` is refused just for a mistake in the lots, a bad date, or edits that
   `apply` would refuse. The reason that either gives is true.
 
+**Shipments**
+
+- `needs_by_shipment` lists each shipment once, with its date, earliest first and then in list order.
+- Each shipment gets the design of its own date, at every level. Its rows and picks follow the rules for an
+  order from lots, with what the shipments before it left of each lot.
+- A lot's picks over all the shipments never come to more than the lot has.
+- An order of one shipment gets the same rows and picks as from `needs_from_lots`, and gets an answer just
+  when that does.
+- The call is refused just for a mistake in the lots, or for what `needs` would be for one of the shipments,
+  with the suitable stock that's left for it. The reason that it gives is true.
+
 ## What's only tested
 
-Examples cover the rest, and so do random edits and lots that are compared with a plain model. Those include
-the first and last dates, bad dates and bad quantities, and check each level and each reason for
-refusing an edit.
+Examples cover the rest, and so do random edits, lots and shipments that are compared with a plain model.
+Those include the first and last dates, bad dates and bad quantities, and check each level and each reason
+for refusing an edit.
 
 - That calls other than `needs` end.
 - How work grows. On 63 deep or wide bills, hosts/c/growth.c checks that the memory which each search
