@@ -219,7 +219,7 @@ memory, and a `kind` or `source` that isn't in the header.
   order from lots, with what the shipments before it left of each lot.
 - A lot's picks over all the shipments never come to more than the lot has.
 - An order of one shipment gets the same rows and picks as from `needs_from_lots`, and gets an answer just
-  when that does.
+  when that does, so long as both calls end.
 - The call is refused just for a mistake in the lots, or for what `needs` would be for one of the shipments,
   with the suitable stock that's left for it. The reason that it gives is true.
 
