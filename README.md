@@ -94,7 +94,7 @@ and lots.
 |-|-|
 | `new` | Makes an empty bill. Free it with `bom_drop_Bom` |
 | `apply` | Defines parts, and puts, erases or reschedules entries. It makes all of the edits or none |
-| `remove_part` | Removes a part that no entry names |
+| `remove_part` | Removes a part that's no entry's component, along with its own entries |
 | `parts`, `entries` | List what to store. To load it, define the parts and put the entries in one `apply` |
 | `needs` | Expands an order for a buyer and date into parts to take from stock, make and buy |
 | `needs_from_lots` | Does the same from the lots that suit the order, and says how much to take from each |
@@ -147,10 +147,11 @@ about 30 s. `needs_by_shipment` compares all of the marked lots again for each s
 
 ## What's proved
 
-The claims are on the calls that C makes, in bom.stet. They take Stet's own library as correct.
+These rules are proved of the calls in bom.stet, taking Stet's own library as correct. `needs` is also
+proved to end. That the other calls end is only tested, and so is passing values to and from C.
 
-**No call panics,** so nothing here rests on a check at run time. That leaves out running out of
-memory, and a `kind` or `source` that isn't in the header.
+**No call aborts your program,** unless it runs out of memory, or is given a `kind` or `source` that
+isn't in the header.
 
 **No call accepts a date before 1900,** other than the first date.
 
@@ -174,24 +175,26 @@ memory, and a `kind` or `source` that isn't in the header.
   would pass another of them is refused. `entry_in_the_way` names the one nearest the old date, and is
   given only for a move that has no other fault.
 - `apply` is refused just when an edit is faulty or the result would have a loop, and the reason that
-  it gives is true. A loop that names no buyer is there for every buyer but a list of exceptions.
-- `remove_part` is refused just when the part is unknown or an entry names it, and otherwise removes
-  that part alone.
+  it gives is true. If a loop names no buyer, buyers in general would have it, though some might not.
+- `remove_part` is refused just when the part is unknown or is some entry's component. Otherwise it
+  removes the part and its own entries, and nothing else.
 - A refused `apply` or `remove_part` changes nothing.
 
 **Answers**
 
 - `needs` requires of each part exactly what was ordered, plus what goes into the assemblies that are
-  still to be made. Each part has one row, which takes as much stock as it can use and never more than
-  there is, and is short of just the rest. Its level and source are right, the rows are in order, and
-  nothing is to be made from nothing. The call always ends.
+  still to be made. Each required part has one row, which takes as much stock as it can use and never
+  more than there is, and is short of just the rest. Its level and source are right, the rows are in
+  order, and no assembly with no components is to be made.
 - `needs` is refused just for a bad date, an unknown part in the order, a negative quantity, a total that
   doesn't fit, or an empty assembly that would have to be made.
 - `products_using` lists every product that uses the part for that buyer and period, and no other,
   each once and in order.
-- `stranded_by` lists all the stock that would lose its use, and no other, in order. Each row has the
-  earliest date from which no product would use it. It's refused just for a bad date, bad stock or edits
-  that `apply` would refuse.
+- `stranded_by` lists all the stock that a change would strand, and no other, in order. Each row has the
+  earliest date, from today on, from which no product would ever use it. It's refused just for a bad date,
+  bad stock or edits that `apply` would refuse.
+- Stock or a lot counts as stranded only if the change brings its *last* use forward. So it isn't listed if
+  it was already useless, or if it would lie idle, however long, and then be used as late as before.
 - Applying the edits from `substitution` puts the new part wherever the old one was from that date on,
   in the same quantity, and changes nothing else that a line holds. They redefine no part and give no
   buyer a new variation. Only a loop can have them refused.
@@ -201,16 +204,19 @@ memory, and a `kind` or `source` that isn't in the header.
 
 **Lots**
 
-- An order never takes a lot that doesn't suit it, by the rule above, and never makes or buys a part while
-  a suitable lot of it has some left. Its rows follow the rules for `needs`, with the suitable lots as stock.
+Here and for shipments, a lot suits by [its mark](#lots), read from the bill as it stands. So a lot that's
+unmarked, or whose mark has become untrue, can be taken for a design that it wasn't built to.
+
+- An order never takes a lot that doesn't suit it, and never makes or buys a part while a suitable lot of
+  it has some left. Its rows follow the rules for `needs`, with the suitable lots as stock.
 - A part's picks add up to what its row takes from stock, and none exceeds its lot. The picking list has
   just the lots, other than those of 0, whose part has a row. They're listed and taken in list order, and
   each says truly whether it suits.
-- `lots_stranded_by` lists every lot that would lose its use, and no other, in list order, with its whole
+- `lots_stranded_by` lists every lot that a change would strand, and no other, in list order, with its whole
   quantity and the earliest date. It lists just the marks that would be untrue, in list order too.
-- `needs_from_lots` is refused just for a mistake in the lots, or for what `needs` would be with the
-  suitable ones. `lots_stranded_by` is refused just for a mistake in the lots, a bad date, or edits that
-  `apply` would refuse. The reason that either gives is true.
+- `needs_from_lots` is refused just when the lots have a mistake, or `needs` would refuse the order with
+  the suitable lots as stock. `lots_stranded_by` is refused just for a mistake in the lots, a bad date, or
+  edits that `apply` would refuse. The reason that either gives is true.
 
 **Shipments**
 
@@ -218,10 +224,9 @@ memory, and a `kind` or `source` that isn't in the header.
 - Each shipment gets the design of its own date, at every level. Its rows and picks follow the rules for an
   order from lots, with what the shipments before it left of each lot.
 - A lot's picks over all the shipments never come to more than the lot has.
-- An order of one shipment gets the same rows and picks as from `needs_from_lots`, and gets an answer just
-  when that does, so long as both calls end.
-- The call is refused just for a mistake in the lots, or for what `needs` would be for one of the shipments,
-  with the suitable stock that's left for it. The reason that it gives is true.
+- An order of one shipment gets the same rows and picks as from `needs_from_lots`, or is refused by both.
+- The call is refused just when the lots have a mistake, or `needs` would refuse one of the shipments with
+  the suitable stock that's left for it. The reason that it gives is true.
 
 ## What's only tested
 
@@ -234,7 +239,7 @@ for refusing an edit.
   asks for keeps in proportion to the bill. The calls on lots are given one marked lot, and on the nine
   bills where one assembly has as many dates as lines, they may grow with its square. No test puts a limit
   on time.
-- That the exceptions to a loop which names no buyer are only buyers with variations.
+- That when a loop names no buyer, every buyer with no variations would have it.
 - That what `parts` and `entries` list loads again.
 - Passing values to and from C. test/hosts.sh runs the planner, C tests of each call, and the large
   catalog above.
