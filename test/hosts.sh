@@ -14,6 +14,9 @@ dist/tests
 compile scale
 dist/scale
 
+compile lots
+dist/lots
+
 compile growth
 dist/growth
 

@@ -1,38 +1,10 @@
 // Runs each call on a large catalog, and on shapes that would defeat a naive search. It checks the
 // answers, and prints how long each step took.
-#include <time.h>
-
-#include "edits.h"
-#include "expect.h"
+#include "large.h"
 
 enum { TODAY = 20270107, MARCH = 20270301 };
 
-static bom_Edit edits[400000];
 static bom_Amount stock[100000];
-static size_t edit_count;
-
-static void add(bom_Edit edit) {
-  EXPECT(edit_count < COUNT(edits));
-  edits[edit_count++] = edit;
-}
-
-static void apply_all(bom_Bom *bom) {
-  EXPECT(bom_Bom_apply(bom, (bom_EditSlice){edits, edit_count}).kind == bom_NothingOrProblem_ok);
-  edit_count = 0;
-}
-
-static void report(const char *step) {
-  static clock_t last;
-  clock_t now = clock();
-  printf("%8.1f ms  %s\n", 1000.0 * (double)(now - last) / CLOCKS_PER_SEC, step);
-  last = now;
-}
-
-static int64_t below(int64_t limit) {
-  static uint64_t state = 1;
-  state = state * 6364136223846793005u + 1442695040888963407u;
-  return (int64_t)(state >> 33) % limit;
-}
 
 static size_t count_products(const bom_Bom *bom, int64_t part) {
   bom_IntOrNone anyone = {.is_some = false};
@@ -103,7 +75,7 @@ static void many_marks(const bom_Bom *bom, bom_EditSlice new_screws) {
   }
   EXPECT(suitable < PRODUCTS / 2);
   bom_drop_Plan(&plan.ok);
-  report("an order for every product, from 5,000 lots of many marks");
+  report_within(ORDER_SECONDS, "an order for every product, from 5,000 lots of many marks");
 
   // Every lot has the old screw, so each mark from March on becomes untrue.
   bom_ImpactOrProblem impact = bom_Bom_lots_stranded_by(bom, new_screws, TODAY, all_lots);
@@ -113,7 +85,7 @@ static void many_marks(const bom_Bom *bom, bom_EditSlice new_screws) {
   EXPECT(impact.ok.untrue_marks.size == late && impact.ok.stranded.size >= late);
   for (size_t i = 0; i < impact.ok.stranded.size; i++) EXPECT(impact.ok.stranded.data[i].from <= MARCH);
   bom_drop_Impact(&impact.ok);
-  report("which of those lots replacing that screw would strand");
+  report_within(CHANGE_SECONDS, "which of those lots replacing that screw would strand");
 
   many_shipments(bom, all_lots);
 }

@@ -1,0 +1,64 @@
+// Builds large catalogs and measures the calls on them, for the C tests in this folder.
+#ifndef LARGE_H
+#define LARGE_H
+
+#include <sys/resource.h>
+#include <time.h>
+
+#include "edits.h"
+#include "expect.h"
+
+// The owner's limits for the calls on lots.
+enum { ORDER_SECONDS = 1, CHANGE_SECONDS = 10, MAX_MEGABYTES = 1000 };
+
+static bom_Edit edits[700000];
+static size_t edit_count;
+
+static inline void add(bom_Edit edit) {
+  EXPECT(edit_count < COUNT(edits));
+  edits[edit_count++] = edit;
+}
+
+// The slice is good until the next `add`.
+static inline bom_EditSlice take_edits(void) {
+  bom_EditSlice all = {edits, edit_count};
+  edit_count = 0;
+  return all;
+}
+
+static inline void apply_all(bom_Bom *bom) {
+  EXPECT(bom_Bom_apply(bom, take_edits()).kind == bom_NothingOrProblem_ok);
+}
+
+static inline int64_t below(int64_t limit) {
+  static uint64_t state = 1;
+  state = state * 6364136223846793005u + 1442695040888963407u;
+  return (int64_t)(state >> 33) % limit;
+}
+
+static inline long peak_megabytes(void) {
+  struct rusage usage;
+  EXPECT(getrusage(RUSAGE_SELF, &usage) == 0);
+#ifdef __APPLE__
+  return usage.ru_maxrss / 1000000;
+#else
+  return usage.ru_maxrss * 1024 / 1000000;
+#endif
+}
+
+// Prints and returns the processor's time since the last report, which leaves out other programs.
+static inline double report(const char *step) {
+  static clock_t last;
+  clock_t now = clock();
+  double seconds = (double)(now - last) / CLOCKS_PER_SEC;
+  printf("%8.1f ms %5ld MB  %s\n", 1000 * seconds, peak_megabytes(), step);
+  last = now;
+  return seconds;
+}
+
+static inline void report_within(double max_seconds, const char *step) {
+  EXPECT(report(step) < max_seconds);
+  EXPECT(peak_megabytes() < MAX_MEGABYTES);
+}
+
+#endif

@@ -1,0 +1,136 @@
+// Runs the calls on lots on the owner's heaviest catalogs, with a lot of each product. It checks
+// their answers, their time and the program's memory.
+#include "large.h"
+
+enum { ALWAYS = bom_first_date, NEW_YEAR = 20270101, TODAY = 20270108, MARCH = 20270301 };
+
+// Products are numbered from 0, and each other kind of part from its own number.
+enum { PRODUCTS = 5000, BOUGHT_PARTS = 10000 };
+enum { SUBASSEMBLY = 10000, BOUGHT = 20000, LABEL = 30000, UNUSED = 40000 };
+
+static bom_Lot lots[PRODUCTS];
+
+// Returns the date that's so many days after a year begins.
+static int64_t day_of(int year, int64_t days) {
+  struct tm date = {.tm_year = year - 1900, .tm_mday = 1 + (int)days};
+  timegm(&date);
+  return (date.tm_year + 1900) * 10000 + (date.tm_mon + 1) * 100 + date.tm_mday;
+}
+
+// Returns a number below the limit that isn't taken yet, and takes it.
+static int64_t draw(bool *taken, int64_t limit) {
+  int64_t number = below(limit);
+  while (taken[number]) number = below(limit);
+  taken[number] = true;
+  return number;
+}
+
+static int64_t any_bought(void) { return BOUGHT + below(BOUGHT_PARTS); }
+static int64_t buyer_of(bom_Lot lot) { return lot.mark.value.buyer.value; }
+
+static void define_parts(int subassemblies, int labels) {
+  for (int i = 0; i < PRODUCTS; i++) add(product(i));
+  for (int i = 0; i < subassemblies; i++) add(made(SUBASSEMBLY + i));
+  for (int i = 0; i < BOUGHT_PARTS; i++) add(bought(BOUGHT + i));
+  for (int i = 0; i < labels; i++) add(bought(LABEL + i));
+  add(bought(UNUSED));
+}
+
+// Orders 100 each of the first few products for today, from the first few lots.
+static bom_Plan order(const bom_Bom *bom, int64_t buyer, size_t products, size_t lot_count) {
+  static bom_Amount ordered[PRODUCTS];
+  for (size_t i = 0; i < products; i++) ordered[i] = (bom_Amount){(int64_t)i, 100};
+  bom_PlanOrProblem plan = bom_Bom_needs_from_lots(bom, buyer, TODAY, (bom_AmountSlice){ordered, products},
+                                                   (bom_LotSlice){lots, lot_count});
+  EXPECT(plan.kind == bom_PlanOrProblem_ok && plan.ok.picks.size == products);
+  return plan.ok;
+}
+
+static void expect_pick(bom_Plan plan, int64_t id, bool suits) {
+  bom_Pick pick = plan.picks.data[id];
+  bom_Need need = plan.needs.data[id];
+  EXPECT(pick.lot == id && pick.suits == suits && pick.quantity == (suits ? 10 : 0));
+  EXPECT(need.part == id && need.shortfall == (suits ? 90 : 100));
+}
+
+static void expect_same_rows(bom_NeedList rows, bom_NeedList expected) {
+  EXPECT(rows.size == expected.size);
+  for (size_t i = 0; i < rows.size; i++) {
+    bom_Need a = rows.data[i], b = expected.data[i];
+    EXPECT(a.part == b.part && a.source == b.source && a.level == b.level);
+    EXPECT(a.required == b.required && a.from_stock == b.from_stock && a.shortfall == b.shortfall);
+  }
+}
+
+// The edits that were added would strand just the first few lots, from March, and leave every mark true.
+static void expect_stranded(const bom_Bom *bom, size_t count) {
+  bom_ImpactOrProblem impact = bom_Bom_lots_stranded_by(bom, take_edits(), TODAY, (bom_LotSlice){ALL(lots)});
+  EXPECT(impact.kind == bom_ImpactOrProblem_ok);
+  EXPECT(impact.ok.stranded.size == count && impact.ok.untrue_marks.size == 0);
+  for (size_t i = 0; i < count; i++) {
+    EXPECT(impact.ok.stranded.data[i].lot == (int64_t)i && impact.ok.stranded.data[i].from == MARCH);
+  }
+  bom_drop_Impact(&impact.ok);
+}
+
+static void add_product_with_a_past(int64_t id) {
+  for (int line = 0; line < 40; line++) {
+    add(put(standard(id, line, ALWAYS), 1 <= line && line <= 4 ? SUBASSEMBLY + below(500) : any_bought(), 1));
+  }
+
+  bool buyers[200] = {false}, days[3652] = {false};
+  for (int i = 0; i < 30; i++) {
+    int64_t buyer = draw(buyers, COUNT(buyers));
+    add(put(variation(buyer, id, 0, ALWAYS), LABEL + buyer, 1));
+    if (i == 0) lots[id] = built_for(buyer, id, 10, NEW_YEAR);
+  }
+  for (int i = 0; i < 50; i++) {
+    int64_t line = 5 + below(35), date = day_of(2017, draw(days, COUNT(days)));
+    add(put(standard(id, line, date), any_bought(), 1));
+  }
+}
+
+static void years_of_changeovers(bom_Bom *bom) {
+  define_parts(500, 200);
+  for (int i = 0; i < 500; i++) {
+    for (int line = 0; line < 6; line++) add(put(standard(SUBASSEMBLY + i, line, ALWAYS), any_bought(), 1));
+  }
+  for (int id = 0; id < PRODUCTS; id++) add_product_with_a_past(id);
+  apply_all(bom);
+  report("load 603,000 entries, with ten years of changeovers");
+
+  int64_t buyer = buyer_of(lots[0]);
+  bom_Plan plan = order(bom, buyer, 1, PRODUCTS), alone = order(bom, buyer, 1, 1);
+  expect_pick(plan, 0, true);
+  expect_same_rows(plan.needs, alone.needs);
+  bom_drop_Plan(&plan);
+  bom_drop_Plan(&alone);
+  report_within(ORDER_SECONDS, "an order for one product");
+
+  plan = order(bom, buyer, PRODUCTS, PRODUCTS);
+  for (int id = 0; id < PRODUCTS; id++) expect_pick(plan, id, buyer_of(lots[id]) == buyer);
+  bom_drop_Plan(&plan);
+  report_within(ORDER_SECONDS, "an order for every product");
+
+  add(put(standard(0, 5, MARCH), UNUSED, 1));
+  expect_stranded(bom, 1);
+  report_within(CHANGE_SECONDS, "a change to one product");
+
+  for (int i = 0; i < 500; i++) add(put(standard(SUBASSEMBLY + i, 0, MARCH), UNUSED, 1));
+  expect_stranded(bom, PRODUCTS);
+  report_within(CHANGE_SECONDS, "a change to every subassembly");
+
+  for (int id = 0; id < PRODUCTS; id++) add(put(standard(id, 5, MARCH), UNUSED, 1));
+  expect_stranded(bom, PRODUCTS);
+  report_within(CHANGE_SECONDS, "a change to every product");
+}
+
+int main(void) {
+  void (*runs[])(bom_Bom *) = {years_of_changeovers};
+  for (size_t i = 0; i < COUNT(runs); i++) {
+    bom_Bom bom;
+    bom_Bom_new(&bom);
+    runs[i](&bom);
+    bom_drop_Bom(&bom);
+  }
+}
