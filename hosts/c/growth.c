@@ -1,7 +1,5 @@
 // Checks that the work of each call grows no faster than the bill. Work is counted in the bytes that
 // the library asks for, since a clock would make the test depend on the machine.
-#include <string.h>
-
 #include "edits.h"
 #include "expect.h"
 
@@ -10,7 +8,7 @@ enum { WARDROBE = -1, SCREW = -2, NEW_SCREW = -3 };
 enum { ALWAYS = bom_first_date, SMALL = 256, LARGE = 4 * SMALL };
 
 // Between those sizes, linear work grows 4 times and quadratic work 16 times.
-enum { MAX_GROWTH = 6, QUADRATIC_GROWTH = 16 };
+enum { MAX_GROWTH = 6 };
 
 static size_t bytes_asked;
 
@@ -125,6 +123,30 @@ static void dates_at_two_levels(int size, Order upper, Order lower) {
   }
 }
 
+// The wardrobe's lines, changeovers and buyers grow together. There are fewer of each, so that a call
+// which multiplies them fails the test before it runs out of memory.
+static void add_busy_wardrobe(int size, Order listing, Order dates, bool is_one_line_varied) {
+  int count = size / 8;
+  add(made(0));
+  add(put(standard(0, 0, ALWAYS), SCREW, 8));
+  add(put(standard(WARDROBE, count, ALWAYS), 0, 1));
+  for (int id = 1; id <= 3 * count; id++) add(bought(id));
+  for (int i = 0; i < count; i++) {
+    int line = nth(listing, i, count);
+    add(put(standard(WARDROBE, line, ALWAYS), 1 + 3 * line, 1));
+    add(put(standard(WARDROBE, line, day(nth(dates, line, count))), 2 + 3 * line, 1));
+    add(put(variation(line, WARDROBE, is_one_line_varied ? 0 : line, ALWAYS), 3 + 3 * line, 1));
+  }
+}
+
+static void buyers_on_one_line(int size, Order listing, Order dates) {
+  add_busy_wardrobe(size, listing, dates, true);
+}
+
+static void buyers_on_every_line(int size, Order listing, Order dates) {
+  add_busy_wardrobe(size, listing, dates, false);
+}
+
 typedef struct {
   const char *name;
   void (*build)(int size, Order listing, Order other);
@@ -138,6 +160,8 @@ static const Shape shapes[] = {
     {"many changeovers", many_changeovers},
     {"buyers at two levels", buyers_at_two_levels},
     {"dates at two levels", dates_at_two_levels},
+    {"changeovers, and buyers on one line", buyers_on_one_line},
+    {"changeovers, and buyers on every line", buyers_on_every_line},
 };
 
 static const char *const calls[] = {
@@ -209,12 +233,6 @@ static void measure(Shape shape, int size, Order listing, Order other, size_t *w
   bom_drop_Bom(&bom);
 }
 
-// The calls on lots list all that an assembly holds in each of its periods. In this one shape, the
-// wardrobe's lines and its periods both grow with the bill.
-static size_t max_growth(Shape shape, const char *call) {
-  return shape.build == shortcuts_to_the_top && strstr(call, "lots") ? QUADRATIC_GROWTH : MAX_GROWTH;
-}
-
 static int count_slow_calls(Shape shape, Order listing, Order other) {
   size_t small[COUNT(calls)], large[COUNT(calls)];
   measure(shape, SMALL, listing, other, small);
@@ -223,7 +241,7 @@ static int count_slow_calls(Shape shape, Order listing, Order other) {
   int slow = 0;
   for (size_t i = 0; i < COUNT(calls); i++) {
     EXPECT(small[i] > 0);
-    if (large[i] <= max_growth(shape, calls[i]) * small[i]) continue;
+    if (large[i] <= MAX_GROWTH * small[i]) continue;
     fprintf(stderr, "%s, %s and %s: %s grew %zu times\n", shape.name, orders[listing], orders[other],
             calls[i], large[i] / small[i]);
     slow++;
