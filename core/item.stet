@@ -1,7 +1,6 @@
 // A part together with its lines.
 
 import ./amounts
-import ./dates { no_end }
 import ./line { Line, held_is_named, is_valid_entry }
 import ./terms { Amount, BuyerId, Content, Date, Entry, Part, PartId, Source }
 
@@ -154,21 +153,6 @@ pub fn Item.buyers(self) -> Set<BuyerId> {
   }
 
   buyers
-}
-
-// Returns the first date after `from` on which a line may hold something else, or else `no_end`.
-pub fn Item.next_change(self, buyer: BuyerId?, from: Date) -> Int {
-  claim from < result <= no_end
-  claim every date: Date {
-    if from <= date < result { @has_same_totals(buyer, from, self, buyer, date) }
-  } by {
-    same_lines_give_same_totals(self, buyer, from, buyer, date)
-  }
-
-  var next: Int = no_end
-  for _, line in @lines { next = line.next_change(buyer, from, next) }
-
-  next
 }
 
 // Whether an entry has this part, whatever its buyer and date.

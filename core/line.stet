@@ -2,6 +2,7 @@
 
 part proofs/line
 
+import ./dates { no_end }
 import ./terms { Amount, BuyerId, Content, Date, Entry, PartId, first_date, is_between, is_date }
 import ./timeline { Timeline }
 
@@ -182,20 +183,20 @@ pub fn Line.first_between(self, buyer: BuyerId?, from: Int, to: Int) -> Date? {
   design.first_between(from, to)
 }
 
-// Returns the first date after `from` on which this may hold something else, or `limit` if that's
-// sooner.
-pub fn Line.next_change(self, buyer: BuyerId?, from: Date, limit: Int) -> Int {
-  proved require from < limit
-  claim from < result <= limit
+// Returns what a buyer's own entries say on a date, and when the next begins, or else `no_end`.
+pub fn Line.own_content(self, buyer: BuyerId, from: Date) -> (Content, Int) {
+  claim from < result.1 <= no_end
   claim every date: Date {
-    if from <= date < result { @on(buyer, date) == @on(buyer, from) }
+    if from <= date < result.1 {
+      @on(buyer, date) == if result.0 is :standard { @on(none, date) } else { amount_of(result.0) }
+    }
   } by {
     latest_carries_on(self, buyer, from, date)
-    latest_carries_on(self, none, from, date)
+    timelines_give_latest(self, buyer, from)
   }
 
-  own = @first_between(buyer, from, limit) else limit
-  @first_between(none, from, own) else own
+  own = @variations.get(buyer) else return (:standard, no_end)
+  (own.on(from), own.first_between(from, no_end) else no_end)
 }
 
 // Returns whether another step has taken over by a date from the one that begins on `from`.

@@ -74,9 +74,7 @@ pub spec fn is_found(found: Matches, id: PartId, design: Design, draft: Draft) -
 pub type Known = Map<PartId, Versions>
 
 pub spec fn is_known(known: Known, draft: Draft) -> Bool {
-  every id, all in known {
-    draft.get(id) is some(item) and versions.are_versions_of(all, item)
-  }
+  every id, all in known { draft.get(id) is some(item) and all.are_of(item) }
 }
 
 // Returns whether the lot's part matches for its mark's buyer and date, if it has a mark.
@@ -107,12 +105,12 @@ pub fn find(design: Design, draft: Draft, parts: [PartId], edit known: Known) ->
     proof matches_by_components(next, design, draft)
     item = draft.get(next) else continue
     if item.source is :bought { continue }
-    if not known.has(next) { known[next] = versions.of_item(item) }
+    if not known.has(next) { known[next] = Versions.of(item) }
     prove every part: PartId {
       if design.holds(next, part) { is_found(found, part, design, draft) }
     }
 
-    found[next] = matching_assembly(next, design, item, known[next], found)
+    found[next] = matching_assembly(next, design, item, edit known[next], found)
   }
 
   found
@@ -123,10 +121,11 @@ fn matching_assembly(
   id: PartId,
   design: Design,
   item: Item,
-  all: Versions,
+  edit all: Versions,
   found: Matches,
 ) -> Coverage {
-  proved require design.items.has(id) and versions.are_versions_of(all, item)
+  proved require design.items.has(id) and all.are_of(item)
+  claim all.are_of(item)
   claim every buyer: BuyerId?, date: Date {
     result.has(buyer, date)
       == (design.items[id].has_same_totals(design.buyer, design.date, item, buyer, date)
@@ -135,31 +134,16 @@ fn matching_assembly(
         })
   }
 
-  recipe = versions.recipe_of(design.items[id], design.buyer, design.date)
-  var same = all.get(recipe) else Coverage.empty()
-  prove every buyer: BuyerId?, date: Date {
-    versions.lists(all, recipe, buyer, date)
-      == design.items[id].has_same_totals(design.buyer, design.date, item, buyer, date)
-  } by {
-    versions.recipes_tell_totals_apart(
-      recipe,
-      design.items[id],
-      design.buyer,
-      design.date,
-      item,
-      buyer,
-      date,
-    )
-  }
-
-  for at, row in recipe {
+  components = design.items[id].components(design.buyer, design.date)
+  var same = all.holding(item, components)
+  for at, amount in components {
     invariant every buyer: BuyerId?, date: Date {
       same.has(buyer, date)
-        == (versions.lists(all, recipe, buyer, date)
-          and every done in recipe[..at] { allows(found, done.0, buyer, date) })
+        == (design.items[id].has_same_totals(design.buyer, design.date, item, buyer, date)
+          and every done in components[..at] { allows(found, done.part, buyer, date) })
     }
 
-    if found.get(row.0) is some(below) { same = same.intersection(below) }
+    if found.get(amount.part) is some(below) { same = same.intersection(below) }
   }
 
   same

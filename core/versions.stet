@@ -1,156 +1,255 @@
-// Sorts an assembly's buyers and dates by what it holds for them, whichever lines and entries put
-// it there.
+// Finds the buyers and dates for which an assembly holds given totals, whichever lines and entries
+// put them there. Listing all that it holds for each would multiply its lines, buyers and dates. So
+// this follows what the standard design lacks from one changeover to the next, and looks up the
+// variations that would supply just that.
+
+part proofs/versions
 
 import ./amounts
 import ./coverage { Coverage }
-import ./dates { Dates, Span, all_time, no_end }
+import ./dates { Span, no_end }
 import ./item { Item }
+import ./line { Line, amount_of, latest_carries_on, timelines_give_latest }
+import ./tally { Recipe, Tally }
 import ./terms { Amount, BuyerId, Date, PartId, first_date }
+import ./variations { Variation, Variations, standard_total }
 
-// The total of each component, in order of part. The totals are wide, since a line's quantity may
-// take all 64 bits and a part may be on several lines.
-pub type Recipe = List<(PartId, i128)>
+// What a line of the standard design holds before a date, and from then on.
+data Changeover { from: Date, before: Amount?, after: Amount? }
 
-// The buyers and dates for which an assembly has each of its recipes.
-pub type Versions = Map<Recipe, Coverage>
+spec fn quantity_in(held: Amount?, part: PartId) -> Int {
+  if held is some(amount) and amount.part == part { amount.quantity } else { 0 }
+}
 
-pub spec fn is_recipe_of(recipe: Recipe, item: Item, buyer: BuyerId?, date: Date) -> Bool {
+spec fn total_by(changeovers: [Changeover], part: PartId, date: Int) -> Int {
+  changeovers.sum(it => {
+    if it.from <= date { quantity_in(it.after, part) - quantity_in(it.before, part) } else { 0 }
+  })
+}
+
+spec fn have_dates_of(changeovers: [Changeover], line: Line) -> Bool {
+  every step in line.standard.steps {
+    any it in changeovers { it.from == step.from }
+  }
+}
+
+spec fn are_changeovers_of(changeovers: [Changeover], item: Item) -> Bool {
+  changeovers.sorted((a, b) => a.from < b.from)
+    and (every _, line in item.lines { have_dates_of(changeovers, line) })
+    and every part: PartId, date: Date {
+      total_by(changeovers, part, date) == item.quantity_of(part, none, date)
+    }
+}
+
+fn changeovers_of(item: Item) -> List<Changeover> {
+  claim are_changeovers_of(result, item)
+
+  var changeovers = List<Changeover>()
+  for at in 0..item.lines.size {
+    invariant every i in 0..at { have_dates_of(changeovers, item.lines.value_at(i)) }
+    invariant every part: PartId, date: Date {
+      total_by(changeovers, part, date)
+        == item.lines.entry_list()[..at].sum(entry => entry.value.quantity_of(part, none, date))
+    }
+
+    changeovers.append(changeovers_on(item.lines.value_at(at)))
+  }
+
+  changeovers.sorted_by(it => it.from)
+}
+
+fn changeovers_on(line: Line) -> List<Changeover> {
+  claim have_dates_of(result, line)
+  claim every part: PartId, date: Date {
+    total_by(result, part, date) == line.quantity_of(part, none, date)
+  } by {
+    timelines_give_latest(line, none, date)
+  }
+
+  steps = line.standard.steps
+  var changeovers = List<Changeover>(), before: Amount? = none
+  for at, step in steps {
+    invariant changeovers.size == at and every i in 0..at { changeovers[i].from == steps[i].from }
+    invariant before == if at == 0 { none } else { amount_of(steps[at - 1].content) }
+    invariant every part: PartId, date: Date {
+      total_by(changeovers, part, date)
+        == if at == steps.size or date < steps[at].from {
+          quantity_in(amount_of(line.standard.on(date)), part)
+        } else {
+          quantity_in(before, part)
+        }
+    }
+
+    after: Amount? = if step.content is :component(amount) { amount } else { none }
+    changeovers.push(Changeover { from: step.from, before, after })
+    before = after
+  }
+
+  changeovers
+}
+
+pub type Versions {
+  changeovers: List<Changeover>,
+  variations: Variations,
+  // The answers so far, since many designs have the same assembly.
+  found: Map<Recipe, Coverage>,
+}
+
+pub spec fn Versions.are_of(self, item: Item) -> Bool {
   opaque
 
-  recipe.strictly_sorted((a, b) => a.0 < b.0)
-    and (every row in recipe { row.1 > 0 and row.1 == item.quantity_of(row.0, buyer, date) })
-    and every part: PartId {
-      item.quantity_of(part, buyer, date) == 0 or any row in recipe { row.0 == part }
+  are_changeovers_of(@changeovers, item)
+    and @variations.are_of(item)
+    and every recipe, coverage in @found {
+      every buyer: BuyerId?, date: Date {
+        coverage.has(buyer, date)
+          == every part: PartId { item.quantity_of(part, buyer, date) == recipe.total(part) }
+      }
     }
 }
 
-pub spec fn lists(versions: Versions, recipe: Recipe, buyer: BuyerId?, date: Date) -> Bool {
-  versions.get(recipe) is some(coverage) and coverage.has(buyer, date)
+pub fn Versions.of(item: Item) -> Versions {
+  claim result.are_of(item)
+
+  Versions { changeovers: changeovers_of(item), variations: Variations.of(item), found: Map() }
 }
 
-pub spec fn are_versions_of(versions: Versions, item: Item) -> Bool {
+// Returns the buyers and dates for which the item has the same total of each part as these amounts.
+pub fn Versions.holding(edit self, item: Item, components: [Amount]) -> Coverage {
+  proved require @are_of(item)
+  claim @are_of(item)
+  claim every buyer: BuyerId?, date: Date {
+    result.has(buyer, date) == every part: PartId {
+      item.quantity_of(part, buyer, date) == amounts.total(components, part)
+    }
+  }
+
+  wanted = Tally.of(components)
+  recipe = wanted.recipe()
+  if @found.get(recipe) is some(coverage) { return coverage }
+  coverage = @search(item, wanted)
+  @found[recipe] = coverage
+  coverage
+}
+
+spec fn has_totals(item: Item, wanted: Tally, buyer: BuyerId?, date: Date) -> Bool {
   opaque
 
-  every recipe: Recipe, buyer: BuyerId?, date: Date {
-    lists(versions, recipe, buyer, date) == is_recipe_of(recipe, item, buyer, date)
+  every part: PartId { item.quantity_of(part, buyer, date) == wanted.total(part) }
+}
+
+// Whether the standard design stays the same throughout a period, and lacks just this.
+spec fn lacks(item: Item, wanted: Tally, lacking: Tally, period: Span) -> Bool {
+  opaque
+
+  every date: Date {
+    if period.from <= date < period.until {
+      (every _, line in item.lines { line.on(none, date) == line.on(none, period.from) })
+        and every part: PartId {
+          lacking.total(part) == wanted.total(part) - item.quantity_of(part, none, date)
+        }
+    }
   }
 }
 
-pub fn recipe_of(item: Item, buyer: BuyerId?, date: Date) -> Recipe {
-  claim is_recipe_of(result, item, buyer, date)
-  claim every part: PartId {
-    item.holds(part, buyer, date) == any row in result { row.0 == part }
+fn Versions.search(self, item: Item, wanted: Tally) -> Coverage {
+  proved require are_changeovers_of(@changeovers, item) and @variations.are_of(item)
+  proved require wanted.is_within(1 << 60)
+  claim every buyer: BuyerId?, date: Date {
+    result.has(buyer, date) == has_totals(item, wanted, buyer, date)
   }
 
-  totals = wide_totals(item.components(buyer, date))
-  parts = totals.keys().sorted()
-  prove parts.all_distinct(part => part)
-  parts.map(part => (part, totals[part]))
-}
-
-fn wide_totals(components: [Amount]) -> Map<PartId, i128> {
-  proved require every amount in components { amount.quantity >= 1 }
-  claim every part: PartId { (result.get(part) else 0) == amounts.total(components, part) }
-  claim every part: PartId {
-    result.has(part) == any amount in components { amount.part == part }
-  }
-
-  claim every _, total in result { total > 0 }
-
-  var totals = Map<PartId, i128>()
-  for at, next in components {
-    invariant every part: PartId {
-      (totals.get(part) else 0) == amounts.total(components[..at], part)
-    }
-
-    invariant every part: PartId {
-      totals.has(part) == any amount in components[..at] { amount.part == part }
-    }
-
-    invariant every _, total in totals { 0 < total <= at * Int.max_value() }
-
-    totals.get_or_insert(next.part, 0) += next.quantity
-  }
-
-  totals
-}
-
-pub fn of_item(item: Item) -> Versions {
-  claim are_versions_of(result, item)
-
-  var versions = Versions(), others = Coverage.of(none, all_time)
-  buyers = item.buyers().keys()
-  for at, next in buyers {
-    invariant every buyer: BuyerId?, date: Date {
-      others.has(buyer, date) == not (buyer is some(id) and buyers[..at].has(id))
-    }
-
-    invariant every recipe: Recipe, buyer: BuyerId?, date: Date {
-      lists(versions, recipe, buyer, date)
-        == (not others.has(buyer, date) and is_recipe_of(recipe, item, buyer, date))
-    }
-
-    add_design(edit versions, item, next, Coverage.of(next, all_time))
-    others.set(next, Dates.empty())
-  }
-
-  add_design(edit versions, item, none, others)
-  versions
-}
-
-// Adds each period of one design, for the buyers in `scope`, who all get that design.
-fn add_design(edit versions: Versions, item: Item, design: BuyerId?, scope: Coverage) {
-  proved require every buyer: BuyerId?, date: Date {
-    if scope.has(buyer, date) { item.has_same_totals(design, date, item, buyer, date) }
-  }
-
-  claim every recipe: Recipe, buyer: BuyerId?, date: Date {
-    lists(versions, recipe, buyer, date)
-      == (lists(old versions, recipe, buyer, date)
-        or (scope.has(buyer, date) and is_recipe_of(recipe, item, buyer, date)))
-  }
-
-  var from: Int = first_date
+  var same = Coverage.empty(), lacking = copy wanted, from: Int = first_date, at = 0
   while from < no_end {
-    invariant every recipe: Recipe, buyer: BuyerId?, date: Date {
-      lists(versions, recipe, buyer, date)
-        == (lists(old versions, recipe, buyer, date)
-          or (date < from and scope.has(buyer, date) and is_recipe_of(recipe, item, buyer, date)))
+    invariant first_date <= from and is_split(@changeovers, at, from, from)
+    invariant lacking.is_within((1 << 60) + 2 * at)
+    invariant every part: PartId {
+      lacking.total(part) == wanted.total(part) - total_by(@changeovers[..at], part, no_end)
     }
 
-    until = item.next_change(design, from)
-    period = scope.intersection(Coverage.of(none, Span { from, until }))
-    held = recipe_of(item, design, from)
-    prove every recipe: Recipe, buyer: BuyerId?, date: Date {
-      if period.has(buyer, date) { is_recipe_of(recipe, item, buyer, date) == (recipe == held) }
-    } by {
-      prove item.has_same_totals(design, from, item, buyer, date)
-      recipes_tell_totals_apart(held, item, design, from, item, buyer, date)
-      recipes_are_unique(held, recipe, item, buyer, date)
+    invariant every buyer: BuyerId?, date: Date {
+      same.has(buyer, date) == (date < from and has_totals(item, wanted, buyer, date))
     }
 
-    versions.get_or_insert(held, Coverage.empty()).add_all(period)
-    from = until
+    until = @changeovers.get(at)?.from else no_end
+    if from < until {
+      period = Span { from, until }
+      proof lacks_until_next(@changeovers, at, item, wanted, lacking, period)
+      same.add_all(@supplying(item, lacking, period))
+      from = until
+    } else {
+      next = @changeovers[at]
+      if next.before is some(amount) { lacking.add(amount.part, amount.quantity) }
+      if next.after is some(amount) { lacking.add(amount.part, -i128(amount.quantity)) }
+      at += 1
+    }
+  }
+
+  same
+}
+
+// Returns the buyers and dates in a period whose variation makes up just what the standard lacks.
+fn Versions.supplying(self, item: Item, lacking: Tally, period: Span) -> Coverage {
+  proved require @variations.are_of(item) and lacking.is_within(1 << 61)
+  claim every wanted: Tally, buyer: BuyerId?, date: Date {
+    if lacks(item, wanted, lacking, period) {
+      result.has(buyer, date)
+        == (period.from <= date < period.until and has_totals(item, wanted, buyer, date))
+    }
+  } by {
+    supplies_the_totals(item, wanted, lacking, period, buyer, date)
+  }
+
+  var same = Coverage.empty()
+  for replaced, most in @variations.most_added {
+    invariant every buyer: BuyerId?, date: Date {
+      same.has(buyer, date)
+        == (period.from <= date < period.until and any variation: Variation {
+          @variations.lists(variation, buyer, date)
+            and not _rest.has(variation.replaced)
+            and supplies(variation, item, lacking, period.from)
+        })
+    }
+
+    // In most periods, the standard design is further off than any variation could make up.
+    proof supplies_few_parts(item, lacking, period.from)
+    if lacking.part_count() > replaced.size + most { continue }
+
+    added = lacking.plus(standard_amounts(item, replaced, period.from)).recipe()
+    needed = Variation { replaced, added }
+    proof only_one_supplies(needed, item, lacking, period.from)
+    if @variations.coverages.get(needed) is some(coverage) {
+      same.add_all(coverage.intersection(Coverage.of(none, period)))
+    }
+  }
+
+  same
+}
+
+spec fn supplies(variation: Variation, item: Item, lacking: Tally, date: Date) -> Bool {
+  opaque
+
+  every part: PartId {
+    variation.added.total(part)
+      == lacking.total(part) + standard_total(item, variation.replaced, part, date)
   }
 }
 
-pub proof fn recipes_tell_totals_apart(
-  recipe: Recipe,
-  item: Item,
-  buyer: BuyerId?,
-  date: Date,
-  other: Item,
-  other_buyer: BuyerId?,
-  other_date: Date,
-) {
-  require is_recipe_of(recipe, item, buyer, date)
-  claim is_recipe_of(recipe, other, other_buyer, other_date)
-    == item.has_same_totals(buyer, date, other, other_buyer, other_date)
-}
-
-proof fn recipes_are_unique(a: Recipe, b: Recipe, item: Item, buyer: BuyerId?, date: Date) {
-  require is_recipe_of(a, item, buyer, date)
-  claim if is_recipe_of(b, item, buyer, date) { a == b } by {
-    same_members_sorted(a, b, (x, y) => x.0 < y.0)
+fn standard_amounts(item: Item, numbers: [Int], date: Date) -> List<Amount> {
+  claim result.size <= numbers.size
+  claim every part: PartId {
+    amounts.total(result, part) == standard_total(item, numbers, part, date)
   }
+
+  var held = List<Amount>()
+  for at, number in numbers {
+    invariant held.size <= at
+    invariant every part: PartId {
+      amounts.total(held, part) == standard_total(item, numbers[..at], part, date)
+    }
+
+    if item.lines.get(number)?.on(none, date) is some(amount) { held.push(amount) }
+  }
+
+  held
 }
