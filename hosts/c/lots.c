@@ -6,7 +6,7 @@ enum { ALWAYS = bom_first_date, NEW_YEAR = 20270101, TODAY = 20270108, MARCH = 2
 
 // Products are numbered from 0, and each other kind of part from its own number.
 enum { PRODUCTS = 5000, BOUGHT_PARTS = 10000 };
-enum { SUBASSEMBLY = 10000, BOUGHT = 20000, LABEL = 30000, UNUSED = 40000 };
+enum { SUBASSEMBLY = 10000, BOUGHT = 20000, LABEL = 30000, UNUSED = 40000, BAG, SCREW };
 
 static bom_Lot lots[PRODUCTS];
 
@@ -125,8 +125,56 @@ static void years_of_changeovers(bom_Bom *bom) {
   report_within(CHANGE_SECONDS, "a change to every product");
 }
 
+// Every product and subassembly has the same bag. Buyers from 0 up to `labels` have their own in it.
+static void load_shared_bag(bom_Bom *bom, int labels) {
+  define_parts(5000, labels);
+  add(made(BAG));
+  add(bought(SCREW));
+  add(put(standard(BAG, 0, ALWAYS), SCREW, 8));
+  for (int buyer = 0; buyer < labels; buyer++) {
+    add(put(variation(buyer, BAG, 1, day_of(2025, below(730))), LABEL + buyer, 1));
+  }
+  for (int id = 0; id < PRODUCTS; id++) {
+    for (int line = 0; line < 11; line++) {
+      add(put(standard(id, line, ALWAYS), line < 4 ? SUBASSEMBLY + below(5000) : any_bought(), 1));
+      add(put(standard(SUBASSEMBLY + id, line, ALWAYS), any_bought(), 1));
+    }
+    add(put(standard(id, 11, ALWAYS), BAG, 1));
+    add(put(standard(SUBASSEMBLY + id, 11, ALWAYS), BAG, 1));
+    lots[id] = built_standard(id, 10, day_of(2025, below(730)));
+  }
+  apply_all(bom);
+}
+
+static void a_label_for_each_buyer(bom_Bom *bom) {
+  enum { LABELS = 1000, LABELED = 7, UNLABELED = LABELS };
+  load_shared_bag(bom, LABELS);
+  report("load 10,000 assemblies that share a bag with 1,000 labels");
+
+  size_t sizes[] = {1, PRODUCTS};
+  for (size_t i = 0; i < COUNT(sizes); i++) {
+    bom_Plan plan = order(bom, UNLABELED, sizes[i], PRODUCTS);
+    for (size_t id = 0; id < sizes[i]; id++) expect_pick(plan, (int64_t)id, true);
+    bom_drop_Plan(&plan);
+    report_within(ORDER_SECONDS, i == 0 ? "an order for one product" : "an order for every product");
+
+    plan = order(bom, LABELED, sizes[i], PRODUCTS);
+    for (size_t id = 0; id < sizes[i]; id++) expect_pick(plan, (int64_t)id, false);
+    bom_drop_Plan(&plan);
+    report_within(ORDER_SECONDS, "the same for a buyer with a label");
+  }
+
+  add(put(standard(0, 4, MARCH), UNUSED, 1));
+  expect_stranded(bom, 1);
+  report_within(CHANGE_SECONDS, "a change to one product");
+
+  add(put(standard(BAG, 0, MARCH), SCREW, 10));
+  expect_stranded(bom, PRODUCTS);
+  report_within(CHANGE_SECONDS, "a change to the bag");
+}
+
 int main(void) {
-  void (*runs[])(bom_Bom *) = {years_of_changeovers};
+  void (*runs[])(bom_Bom *) = {years_of_changeovers, a_label_for_each_buyer};
   for (size_t i = 0; i < COUNT(runs); i++) {
     bom_Bom bom;
     bom_Bom_new(&bom);
