@@ -147,6 +147,33 @@ static void buyers_on_every_line(int size, Order listing, Order dates) {
   add_busy_wardrobe(size, listing, dates, false);
 }
 
+// The wardrobe has many drawers, which all have the same bag.
+static void share_a_bag(int size, Order listing) {
+  add(made(0));
+  add(put(standard(0, 0, ALWAYS), SCREW, 8));
+  for (int i = 0; i < size; i++) {
+    int drawer = 1 + nth(listing, i, size);
+    add(made(drawer));
+    add(put(standard(drawer, 0, ALWAYS), 0, 1));
+    add(put(standard(WARDROBE, drawer, ALWAYS), drawer, 1));
+  }
+}
+
+// Every buyer but the one who orders has its own number of screws in that bag.
+static void buyers_in_a_shared_part(int size, Order listing, Order dates) {
+  share_a_bag(size, listing);
+  for (int i = 0; i < size; i++) add(put(variation(1 + i, 0, 0, day(nth(dates, i, size))), SCREW, 9 + i));
+}
+
+// That bag has an extra screw on every other day.
+static void dates_in_a_shared_part(int size, Order listing, Order dates) {
+  share_a_bag(size, listing);
+  for (int i = 0; i < size; i++) {
+    int date = nth(dates, i, size);
+    add(put(standard(0, 0, day(date)), SCREW, 8 + date % 2));
+  }
+}
+
 typedef struct {
   const char *name;
   void (*build)(int size, Order listing, Order other);
@@ -162,6 +189,8 @@ static const Shape shapes[] = {
     {"dates at two levels", dates_at_two_levels},
     {"changeovers, and buyers on one line", buyers_on_one_line},
     {"changeovers, and buyers on every line", buyers_on_every_line},
+    {"buyers in a shared part", buyers_in_a_shared_part},
+    {"dates in a shared part", dates_in_a_shared_part},
 };
 
 static const char *const calls[] = {
