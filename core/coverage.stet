@@ -40,6 +40,9 @@ pub fn Coverage.dates_of(self, buyer: BuyerId) -> read Dates {
   @exceptions.get(buyer) else @standard
 }
 
+// Returns a rough measure of what it costs to copy.
+pub fn Coverage.size(self) -> Int { @standard.spans.size + @exceptions.size }
+
 pub fn Coverage.includes(self, buyer: BuyerId?, date: Date) -> Bool {
   claim result == @has(buyer, date)
 

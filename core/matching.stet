@@ -55,12 +55,28 @@ pub spec fn suits(lot: Lot, draft: Draft, buyer: BuyerId?, date: Date) -> Bool {
   )
 }
 
-// The buyers and dates for which each part matches. A part that isn't made always does, and has no
-// entry.
-pub type Matches = Map<PartId, Coverage>
+// A part matches for the buyers and dates that are in its own set, and in the own set of each of
+// the `shared` parts within it. Those are large, and many assemblies may hold the same part.
+pub type Match { own: Coverage, shared: Set<PartId> }
+
+// A part that isn't made always matches, and has no entry.
+pub type Matches = Map<PartId, Match>
+
+spec fn Match.has(self, found: Matches, buyer: BuyerId?, date: Date) -> Bool {
+  opaque
+
+  @own.has(buyer, date)
+    and every id in @shared { found.get(id) is some(below) and below.own.has(buyer, date) }
+}
 
 pub spec fn allows(found: Matches, id: PartId, buyer: BuyerId?, date: Date) -> Bool {
-  if found.get(id) is some(coverage) { coverage.has(buyer, date) }
+  if found.get(id) is some(same) { same.has(found, buyer, date) }
+}
+
+pub spec fn is_closed(found: Matches) -> Bool {
+  every _, same in found {
+    every id in same.shared { found.has(id) }
+  }
 }
 
 pub spec fn is_found(found: Matches, id: PartId, design: Design, draft: Draft) -> Bool {
@@ -79,12 +95,36 @@ pub spec fn is_known(known: Known, draft: Draft) -> Bool {
 
 // Returns whether the lot's part matches for its mark's buyer and date, if it has a mark.
 pub fn has_mark(found: Matches, lot: Lot) -> Bool {
-  proved require if lot.mark is some(mark) { terms.is_date(mark.date) }
+  proved require is_closed(found) and if lot.mark is some(mark) { terms.is_date(mark.date) }
   claim result == if lot.mark is some(mark) { allows(found, lot.part, mark.buyer, mark.date) }
 
   mark = lot.mark else return true
-  coverage = found.get(lot.part) else return true
-  coverage.includes(mark.buyer, mark.date)
+  same = found.get(lot.part) else return true
+  same.own.includes(mark.buyer, mark.date)
+    and same.shared.all(id => found[id].own.includes(mark.buyer, mark.date))
+}
+
+// Returns those of the wanted buyers and dates for which a part matches.
+pub fn among(found: Matches, part: PartId, wanted: Coverage) -> Coverage {
+  proved require is_closed(found)
+  claim every buyer: BuyerId?, date: Date {
+    result.has(buyer, date) == (wanted.has(buyer, date) and allows(found, part, buyer, date))
+  }
+
+  same = found.get(part) else return wanted
+  var left = wanted.intersection(same.own)
+  for next in same.shared {
+    invariant every buyer: BuyerId?, date: Date {
+      left.has(buyer, date)
+        == (wanted.has(buyer, date)
+          and same.own.has(buyer, date)
+          and every id in same.shared { _rest.has(id) or found[id].own.has(buyer, date) })
+    }
+
+    left = found[next].own.intersection(left)
+  }
+
+  left
 }
 
 // Compares these parts, and all that's in them, in one design and in all of the draft's.
@@ -93,13 +133,13 @@ pub fn find(design: Design, draft: Draft, parts: [PartId], edit known: Known) ->
   proved require is_known(known, draft)
   claim is_known(known, draft)
   claim every id in parts { is_found(result, id, design, draft) }
-  claim every id, _ in result { design.items.has(id) }
+  claim is_closed(result) and every id, _ in result { design.items.has(id) }
 
   var found = Matches()
   order = levels.components_first(design, parts)
   for at, next in order {
     invariant is_known(known, draft)
-    invariant every id, _ in found { order[..at].has(id) }
+    invariant is_closed(found) and every id, _ in found { order[..at].has(id) }
     invariant every id in order[..at] { is_found(found, id, design, draft) }
 
     proof matches_by_components(next, design, draft)
@@ -110,10 +150,28 @@ pub fn find(design: Design, draft: Draft, parts: [PartId], edit known: Known) ->
       if design.holds(next, part) { is_found(found, part, design, draft) }
     }
 
-    found[next] = matching_assembly(next, design, item, edit known[next], found)
+    record(edit found, next, matching_assembly(next, design, item, edit known[next], found))
   }
 
   found
+}
+
+fn record(edit found: Matches, next: PartId, take same: Match) {
+  proved require is_closed(found)
+    and not found.has(next)
+    and every id in same.shared { found.has(id) }
+  claim is_closed(found)
+    and every id: PartId { found.has(id) == (id == next or (old found).has(id)) }
+  claim every id: PartId, buyer: BuyerId?, date: Date {
+    allows(found, id, buyer, date)
+      == if id == next {
+        same.has(old found, buyer, date)
+      } else {
+        allows(old found, id, buyer, date)
+      }
+  }
+
+  found[next] = same
 }
 
 // Returns the buyers and dates for which an item has the design's totals, and its components match.
@@ -123,11 +181,11 @@ fn matching_assembly(
   item: Item,
   edit all: Versions,
   found: Matches,
-) -> Coverage {
-  proved require design.items.has(id) and all.are_of(item)
-  claim all.are_of(item)
+) -> Match {
+  proved require design.items.has(id) and all.are_of(item) and is_closed(found)
+  claim all.are_of(item) and every part in result.shared { found.has(part) }
   claim every buyer: BuyerId?, date: Date {
-    result.has(buyer, date)
+    result.has(found, buyer, date)
       == (design.items[id].has_same_totals(design.buyer, design.date, item, buyer, date)
         and every part: PartId {
           if design.holds(id, part) { allows(found, part, buyer, date) }
@@ -135,16 +193,40 @@ fn matching_assembly(
   }
 
   components = design.items[id].components(design.buyer, design.date)
-  var same = all.holding(item, components)
+  var same = Match { own: all.holding(item, components), shared: Set() }
   for at, amount in components {
+    invariant every part in same.shared { found.has(part) }
     invariant every buyer: BuyerId?, date: Date {
-      same.has(buyer, date)
+      same.has(found, buyer, date)
         == (design.items[id].has_same_totals(design.buyer, design.date, item, buyer, date)
           and every done in components[..at] { allows(found, done.part, buyer, date) })
     }
 
-    if found.get(amount.part) is some(below) { same = same.intersection(below) }
+    same.narrow_to(amount.part, found)
   }
 
   same
+}
+
+// A set of up to this size is cheaper to copy than to share. Only speed depends on it.
+const small_size = 64
+
+// Keeps just the buyers and dates for which a component matches.
+fn Match.narrow_to(edit self, component: PartId, found: Matches) {
+  proved require is_closed(found) and every id in @shared { found.has(id) }
+  claim every id in @shared { found.has(id) }
+  claim every buyer: BuyerId?, date: Date {
+    @has(found, buyer, date)
+      == ((old self).has(found, buyer, date) and allows(found, component, buyer, date))
+  }
+
+  below = found.get(component) else return
+  @shared.add_all(below.shared)
+
+  // The assemblies above will copy `shared`, so it mustn't outgrow the sets that it stands for.
+  if below.own.size() > max(small_size, @shared.size) {
+    @shared.add(component)
+  } else {
+    @own = @own.intersection(below.own)
+  }
 }

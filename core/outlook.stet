@@ -171,7 +171,8 @@ fn designs_suited(draft: Draft, shared_mark: Mark?, lots: [Lot], edit known: Kno
     lot.mark == shared_mark and shelves.is_well_formed(lot) and draft.saved.has(lot.part)
   }
 
-  claim matching.is_known(known, draft) and every lot in lots { is_suited(result, lot, draft) }
+  claim matching.is_known(known, draft) and matching.is_closed(result)
+  claim every lot in lots { is_suited(result, lot, draft) }
 
   mark = shared_mark else return Matches()
   design = Design { items: draft.saved, buyer: mark.buyer, date: mark.date }
@@ -179,7 +180,7 @@ fn designs_suited(draft: Draft, shared_mark: Mark?, lots: [Lot], edit known: Kno
 }
 
 fn outlook_of(lot: Lot, used: Reach, found: Matches, today: Date) -> Outlook {
-  proved require shelves.is_well_formed(lot)
+  proved require shelves.is_well_formed(lot) and matching.is_closed(found)
   claim every draft: Draft {
     if stranding.has_uses_by_design(used, draft, today) and is_suited(found, lot, draft) {
       is_outlook(result, lot, draft, today)
@@ -207,11 +208,11 @@ spec fn is_end(used: Reach, found: Matches, part: PartId, today: Date, end: Int)
 }
 
 fn end_of_use(used: Reach, found: Matches, part: PartId, today: Date) -> Int {
+  proved require matching.is_closed(found)
   claim is_end(used, found, part, today, result)
 
   wanted = used.get(part) else return today
-  suited = found.get(part) else return wanted.end(today)
-  wanted.intersection(suited).end(today)
+  matching.among(found, part, wanted).end(today)
 }
 
 proof fn ends_when_useless(

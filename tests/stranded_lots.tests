@@ -1,5 +1,5 @@
 import ../bom { Bom }
-import ../core/terms { Edit, Lot, PartId, StrandedLot }
+import ../core/terms { BuyerId, Edit, Lot, PartId, StrandedLot }
 import ./factory {
   amount, bought, brass_for_oslo, drawer, handle_line, june, key, made, march, marked, move, osaka,
   oslo, product, put, screw, screw_bag, some_of, standard, steel_entry, steel_handle, unmarked,
@@ -50,6 +50,20 @@ test "a lot has a use only while one design both takes its part and is suited by
 
   no_drawers = put(key(wardrobe, 1, may, osaka), :nothing)
   expect impact(bom, [zinc_from_march, no_drawers], lots) == ([(0, may)], [])
+}
+
+test "among many buyers' variations at two levels, a lot lasts while one buyer has both" {
+  var bom = brass_for_oslo()
+  for id in 100..200 {
+    bom.apply([
+      put(key(screw_bag, 1, buyer: BuyerId(id)), some_of(screw, 10)),
+      put(key(drawer, handle_line, buyer: BuyerId(id + 99)), some_of(zinc_handle, 1)),
+    ])
+  }
+
+  lots = [198, 199, 200].map(id => marked(wardrobe, 1, BuyerId(id)))
+  back = put(key(screw_bag, 1, april, 199), :standard)
+  expect impact(bom, [back], lots) == ([(1, april)], [])
 }
 
 fn built_before_and_after_march() -> List<Lot> {
