@@ -173,8 +173,40 @@ static void a_label_for_each_buyer(bom_Bom *bom) {
   report_within(CHANGE_SECONDS, "a change to the bag");
 }
 
+static void daily_shipments(bom_Bom *bom) {
+  load_shared_bag(bom, 0);
+  report("load the same without the labels");
+
+  bom_Amount first = {0, 1};
+  bom_Shipment days[365];
+  bom_ShipmentSlice shipments = {ALL(days)};
+  for (size_t rows = 0; rows <= 1; rows++) {
+    for (size_t i = 0; i < COUNT(days); i++) days[i] = (bom_Shipment){day_of(2027, (int64_t)i), {&first, rows}};
+
+    lots[PRODUCTS - 1].quantity = -1;
+    bom_ShipmentPlanListOrProblem plans = bom_Bom_needs_by_shipment(bom, 1, shipments, (bom_LotSlice){ALL(lots)});
+    EXPECT(plans.kind == bom_ShipmentPlanListOrProblem_failed && plans.failed.kind == bom_Problem_bad_quantity);
+
+    lots[PRODUCTS - 1].quantity = 10;
+    plans = bom_Bom_needs_by_shipment(bom, 1, shipments, (bom_LotSlice){ALL(lots)});
+    EXPECT(plans.kind == bom_ShipmentPlanListOrProblem_ok && plans.ok.size == COUNT(days));
+    for (size_t i = 0; i < COUNT(days); i++) {
+      bom_Plan plan = plans.ok.data[i].plan;
+      EXPECT(plans.ok.data[i].date == days[i].date && plan.picks.size == rows);
+      if (rows == 0) {
+        EXPECT(plan.needs.size == 0);
+      } else {
+        EXPECT(plan.picks.data[0].lot == 0 && plan.picks.data[0].suits);
+        EXPECT(plan.picks.data[0].quantity == (i < 10 ? 1 : 0));
+      }
+    }
+    bom_drop_ShipmentPlanList(&plans.ok);
+    report_within(ORDER_SECONDS, rows == 0 ? "365 empty shipments" : "365 shipments of one product");
+  }
+}
+
 int main(void) {
-  void (*runs[])(bom_Bom *) = {years_of_changeovers, a_label_for_each_buyer};
+  void (*runs[])(bom_Bom *) = {years_of_changeovers, a_label_for_each_buyer, daily_shipments};
   for (size_t i = 0; i < COUNT(runs); i++) {
     bom_Bom bom;
     bom_Bom_new(&bom);
