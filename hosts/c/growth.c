@@ -195,8 +195,26 @@ static const Shape shapes[] = {
 
 static const char *const calls[] = {
     "loading", "needs", "products_using", "substitution", "stranded_by",
-    "needs_from_lots", "two shipments from lots", "lots_stranded_by", "refusing a loop",
+    "needs_from_lots", "two shipments from lots", "shipments that need few of the lots",
+    "lots_stranded_by", "refusing a loop",
 };
+
+// The shipments and the lots grow with the bill, but each shipment needs one lot or none.
+static void ship_screws(const bom_Bom *bom, int size) {
+  static bom_Shipment days[LARGE];
+  static bom_Lot lots[LARGE];
+  static const bom_Amount screw = {SCREW, 1};
+  for (int i = 0; i < size; i++) {
+    days[i] = (bom_Shipment){day(i), {&screw, (size_t)i % 2}};
+    lots[i] = built_for(0, SCREW + i, 1, day(i));
+  }
+
+  bom_ShipmentPlanListOrProblem plans =
+      bom_Bom_needs_by_shipment(bom, 0, (bom_ShipmentSlice){days, (size_t)size}, (bom_LotSlice){lots, (size_t)size});
+  EXPECT(plans.kind == bom_ShipmentPlanListOrProblem_ok && plans.ok.size == (size_t)size);
+  for (size_t i = 0; i < plans.ok.size; i++) EXPECT(plans.ok.data[i].plan.picks.size == i % 2);
+  bom_drop_ShipmentPlanList(&plans.ok);
+}
 
 // Makes each of those calls, checks its answer and records its work.
 static void measure(Shape shape, int size, Order listing, Order other, size_t *work) {
@@ -240,6 +258,9 @@ static void measure(Shape shape, int size, Order listing, Order other, size_t *w
   bom_ShipmentPlanListOrProblem plans = bom_Bom_needs_by_shipment(&bom, 0, shipments, (bom_LotSlice){ALL(lots)});
   EXPECT(plans.kind == bom_ShipmentPlanListOrProblem_ok && plans.ok.data[0].plan.needs.size == 1);
   EXPECT(plans.ok.data[1].plan.needs.size == needs.ok.size);
+  *work++ = work_since_last();
+
+  ship_screws(&bom, size);
   *work++ = work_since_last();
 
   bom_ImpactOrProblem impact = bom_Bom_lots_stranded_by(&bom, proposal, day(0), (bom_LotSlice){ALL(lots)});
