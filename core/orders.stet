@@ -1,7 +1,7 @@
 // Expands an order level by level. A part waits until its lowest level, when every assembly that
 // needs it has been planned, and so it meets its stock just once.
 
-import ./amounts { Quantity, total }
+import ./amounts { Quantity, Totals, total }
 import ./item { Items }
 import ./levels { Design, Levels, are_levels }
 import ./terms { Amount, BuyerId, Date, Need, PartId, Problem }
@@ -148,13 +148,63 @@ pub fn expand(
       and every amount in ordered { items.has(amount.part) }
   }
 
-  if ordered.first_where(amount => not items.has(amount.part)) is some(unknown) {
+  level_of = levels_of(Design { items, buyer, date }, ordered)
+  on_hand = amounts.totals(stock)
+  expand_levels(items, buyer, date, ordered, level_of, on_hand, proof_only(stock))
+}
+
+// Returns the level of every part that the order might need.
+pub fn levels_of(design: Design, ordered: [Amount]) -> Levels fails Problem {
+  proved require design.is_sound()
+  claim if succeeds {
+    are_levels(result, design, ordered.map(amount => amount.part))
+  }
+
+  claim if succeeds {
+    every amount in ordered { design.items.has(amount.part) }
+  }
+
+  claim if fails problem {
+    problem is :unknown_part(id)
+      and not design.items.has(id)
+      and any amount in ordered { amount.part == id }
+  }
+
+  if ordered.first_where(amount => not design.items.has(amount.part)) is some(unknown) {
     fail :unknown_part(unknown.part)
   }
 
-  on_hand = amounts.totals(stock)
+  levels.lowest(design, ordered.map(amount => amount.part))
+}
+
+// Only the stock of the parts that have a level has to be added up in `on_hand`.
+pub fn expand_levels(
+  items: Items,
+  buyer: BuyerId,
+  date: Date,
+  ordered: [Amount],
+  level_of: Levels,
+  on_hand: Totals,
+  stock: ProofOnly<List<Amount>>,
+) -> List<Need> fails Problem {
+  spec design = Design { items, buyer, date }
+
+  proved require are_levels(level_of, design, ordered.map(amount => amount.part))
+  proved require stock.size <= 1 << 48 and every amount in stock { amount.quantity >= 0 }
+  proved require every part, _ in level_of { (on_hand.get(part) else 0) == total(stock, part) }
+  claim if succeeds {
+    uses_stock_once(result, stock) and is_within_stock(result, stock)
+  }
+
+  claim if succeeds { is_balanced(result, ordered, items, buyer, date) }
+  claim if succeeds {
+    are_by_level(result, design, ordered) and can_be_supplied(result, design)
+  }
+
+  claim if fails problem { has_fault(problem, design, ordered, stock) }
+  claim if succeeds { amounts.are_valid(ordered) and have_levels(result, level_of) }
+
   var wanted = amounts.totals(ordered), needs = List<Need>()
-  level_of = levels.lowest(Design { items, buyer, date }, ordered.map(amount => amount.part))
   parts = level_of.keys().sorted_by(part => (level_of[part], part))
   prove parts.all_distinct(part => part)
   for at, next in parts {
@@ -197,6 +247,15 @@ pub fn expand(
         == required_of(needs, part)
           + (wanted.get(part) else 0)
           + shortfall * total(components, part)
+    }
+
+    prove every part: PartId { shortfall * total(components, part) >= 0 } by {
+      prove total(components, part) >= 0
+    }
+
+    prove uses_stock_once(needs, stock)
+    prove every part: PartId {
+      required_of(needs, part) <= demand(needs, part, design, ordered)
     }
 
     proof rows_show_faults(needs, design, ordered, stock)

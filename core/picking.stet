@@ -1,9 +1,9 @@
 // Expands an order from the lots that suit it, and says how much to take from each.
 
-import ./amounts { total }
+import ./amounts { Totals, total }
 import ./draft { Draft }
 import ./item { Items }
-import ./levels { Design }
+import ./levels { Design, Levels }
 import ./matching { Known }
 import ./orders
 import ./shelves
@@ -172,48 +172,92 @@ pub fn plan_from(
     orders.has_fault(problem, order, ordered, suitable(left, order))
   }
 
-  suiting = which_suit(items, buyer, date, left, edit known)
-  stock = List.filled_by(left.size, at => Amount {
-    part: left[at].part,
-    quantity: if suiting[at] { left[at].quantity } else { 0 },
-  })
-
-  prove stock == suitable(left, order)
-  needs = orders.expand(items, buyer, date, ordered, stock)
+  // Only the lots of the parts that the order might need are judged and added up.
+  spec stock = suitable(left, order)
+  level_of = orders.levels_of(Design { items, buyer, date }, ordered)
+  suiting = which_suit(Design { items, buyer, date }, level_of, left, edit known)
+  on_hand = totals_of(left, suiting, proof_only(level_of), proof_only(stock))
+  needs = orders.expand_levels(items, buyer, date, ordered, level_of, on_hand, proof_only(stock))
+  prove every need in needs { level_of.has(need.part) }
   prove every at, lot in left {
     total(stock[..at], lot.part) + stock[at].quantity <= total(stock, lot.part)
   } by {
     amounts.totals_only_grow(stock)
   }
 
-  Plan { picks: share_out(needs, lots, suiting, stock), needs }
+  Plan { picks: share_out(needs, lots, left, suiting, proof_only(stock)), needs }
 }
 
-fn which_suit(
-  items: Items,
-  buyer: BuyerId,
-  date: Date,
-  lots: [Lot],
-  edit known: Known,
-) -> List<Bool> {
-  spec order = Design { items, buyer, date }
-
+// Returns the positions of the lots that suit the order, of those whose part has a level.
+fn which_suit(order: Design, level_of: Levels, lots: [Lot], edit known: Known) -> Set<Int> {
   proved require order.is_sound() and every lot in lots { shelves.is_well_formed(lot) }
-  proved require matching.is_known(known, Draft.of(items))
-  claim matching.is_known(known, Draft.of(items))
-  claim result.size == lots.size and every at, lot in lots { result[at] == suits(lot, order) }
+  proved require every part, _ in level_of { order.items.has(part) }
+  proved require matching.is_known(known, Draft.of(order.items))
+  claim matching.is_known(known, Draft.of(order.items))
+  claim every at, lot in lots {
+    result.has(at) == (level_of.has(lot.part) and suits(lot, order))
+  }
 
   // Within one bill, matching goes both ways. So one search from the order's design finds all the
   // marks that suit it, where a search from each mark would take thousands.
-  marked = lots.filter(lot => lot.mark is not none and items.has(lot.part)).map(lot => lot.part)
-  found = matching.find(Design { items, buyer, date }, Draft.of(items), marked, edit known)
-  prove every lot in lots { matching.has_mark(found, lot) == suits(lot, order) } by {
+  marked = lots.filter(lot => lot.mark is not none and level_of.has(lot.part)).map(lot => lot.part)
+  found = matching.find(order, Draft.of(order.items), marked, edit known)
+  prove every lot in lots {
+    if level_of.has(lot.part) { matching.has_mark(found, lot) == suits(lot, order) }
+  } by {
     if lot.mark is some(mark) {
-      matching.goes_both_ways(lot.part, items, buyer, date, mark.buyer, mark.date)
+      matching.goes_both_ways(lot.part, order.items, order.buyer, order.date, mark.buyer, mark.date)
     }
   }
 
-  lots.map(lot => matching.has_mark(found, lot))
+  var suiting = Set<Int>()
+  for at, lot in lots {
+    invariant every i: Int {
+      suiting.has(i) == (0 <= i < at and level_of.has(lots[i].part) and suits(lots[i], order))
+    }
+
+    if level_of.has(lot.part) and matching.has_mark(found, lot) { suiting.add(at) }
+  }
+
+  suiting
+}
+
+fn totals_of(
+  left: [Lot],
+  suiting: Set<Int>,
+  level_of: ProofOnly<Levels>,
+  stock: ProofOnly<List<Amount>>,
+) -> Totals fails Problem {
+  proved require is_stock_from(stock, left) and every at, lot in left {
+    if suiting.has(at) {
+      stock[at].quantity == lot.quantity
+    } else {
+      stock[at].quantity == 0 or not level_of.has(lot.part)
+    }
+  }
+
+  claim if succeeds {
+    every part, _ in level_of { (result.get(part) else 0) == total(stock, part) }
+  }
+
+  claim if fails problem { amounts.have_fault(problem, stock) }
+
+  var sums = Totals()
+  for at, lot in left {
+    invariant every part: PartId { (sums.get(part) else 0) <= total(stock[..at], part) }
+    invariant every part, _ in level_of { (sums.get(part) else 0) == total(stock[..at], part) }
+
+    prove every part: PartId {
+      total(stock[..at + 1], part)
+        == total(stock[..at], part) + (if part == lot.part { stock[at].quantity } else { 0 })
+    }
+
+    if not suiting.has(at) { continue }
+    edit sum = sums.get_or_insert(lot.part, 0)
+    sum = sum.checked_add(lot.quantity) else fail :too_large(lot.part)
+  }
+
+  sums
 }
 
 spec fn is_stock_from(stock: [Amount], lots: [Lot]) -> Bool {
@@ -223,30 +267,41 @@ spec fn is_stock_from(stock: [Amount], lots: [Lot]) -> Bool {
 }
 
 // Shares out what each row takes from stock, to its part's lots in list order.
-fn share_out(needs: [Need], lots: [Lot], suiting: [Bool], stock: [Amount]) -> List<Pick> {
-  proved require suiting.size == lots.size
+fn share_out(
+  needs: [Need],
+  lots: [Lot],
+  left: [Lot],
+  suiting: Set<Int>,
+  stock: ProofOnly<List<Amount>>,
+) -> List<Pick> {
   proved require is_stock_from(stock, lots) and orders.uses_stock_once(needs, stock)
+  proved require are_left_of(left, lots) and every at, lot in left {
+    if any need in needs { need.part == lot.part } {
+      stock[at].quantity == if suiting.has(at) { lot.quantity } else { 0 }
+    }
+  }
+
   claim is_picking_list(result, needs, lots, stock)
   claim add_up(result, needs)
-  claim every pick in result { suiting.get(pick.lot) == pick.suits }
+  claim every pick in result { suiting.has(pick.lot) == pick.suits }
 
   proof amounts.totals_only_grow(stock)
-  var left = Map.of(needs, need => (need.part, need.from_stock)), picks = List<Pick>()
+  var remaining = Map.of(needs, need => (need.part, need.from_stock)), picks = List<Pick>()
   for at, lot in lots {
-    invariant every part, _ in left {
+    invariant every part, _ in remaining {
       any need in needs { need.part == part }
     }
 
     invariant every need in needs {
-      left.get(need.part) == max(0, need.from_stock - total(stock[..at], need.part))
+      remaining.get(need.part) == max(0, need.from_stock - total(stock[..at], need.part))
         and picked(picks, need.part) == min(need.from_stock, total(stock[..at], need.part))
     }
 
     invariant every pick in picks { pick.lot < at and is_pick(pick, needs, lots, stock) }
-    invariant every pick in picks { suiting.get(pick.lot) == pick.suits }
+    invariant every pick in picks { suiting.has(pick.lot) == pick.suits }
     invariant every i in 1..picks.size { picks[i - 1].lot < picks[i].lot }
     invariant every i in 0..at {
-      if lots[i].quantity > 0 and left.has(lots[i].part) {
+      if lots[i].quantity > 0 and remaining.has(lots[i].part) {
         any pick in picks { pick.lot == i }
       }
     }
@@ -257,10 +312,10 @@ fn share_out(needs: [Need], lots: [Lot], suiting: [Bool], stock: [Amount]) -> Li
     }
 
     if lot.quantity == 0 { continue }
-    edit wanted = left.get(lot.part) else continue
-    quantity = min(wanted, stock[at].quantity)
+    edit wanted = remaining.get(lot.part) else continue
+    quantity = if suiting.has(at) { min(wanted, left[at].quantity) } else { 0 }
     wanted -= quantity
-    picks.push(Pick { lot: at, part: lot.part, suits: suiting[at], quantity })
+    picks.push(Pick { lot: at, part: lot.part, suits: suiting.has(at), quantity })
   }
 
   picks
