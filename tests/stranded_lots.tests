@@ -1,9 +1,9 @@
 import ../bom { Bom }
-import ../core/terms { BuyerId, Edit, Lot, PartId, StrandedLot }
+import ../core/terms { BuyerId, Edit, Lot, PartId, StrandedLot, first_date }
 import ./factory {
   amount, bought, brass_for_oslo, drawer, handle_line, june, key, made, march, marked, move, osaka,
-  oslo, product, put, screw, screw_bag, some_of, standard, steel_entry, steel_handle, unmarked,
-  wardrobe, zinc_entry, zinc_handle,
+  oslo, picks, product, put, screw, screw_bag, some_of, standard, steel_entry, steel_handle,
+  unmarked, wardrobe, zinc_entry, zinc_handle,
 }
 
 const today = 2027_01_08
@@ -128,4 +128,56 @@ test "lots of 0 or of an unknown part are in neither list, and keep their positi
   ]
   lots = [marked(99, 5, oslo), marked(drawer, 0, standard), marked(drawer, 2, standard)]
   expect impact(brass_for_oslo(), edits, lots) == ([(2, today)], [2])
+}
+
+const late_bag_entry = key(screw_bag, 1, 2027_01_05)
+
+fn late_bag() -> Bom {
+  var bom = brass_for_oslo()
+  bom.apply([move(key(screw_bag, 1), late_bag_entry.from)])
+  bom
+}
+
+fn marked_too_early() -> List<Lot> {
+  [
+    marked(screw_bag, 500, standard),
+    marked(drawer, 20, oslo),
+    marked(screw_bag, 40, standard, late_bag_entry.from),
+    unmarked(screw_bag, 9),
+    marked(screw, 7, standard),
+    marked(screw_bag, 0, standard),
+  ]
+}
+
+fn picks_for_osaka(bom: Bom) -> List<(Int, Bool, Int)> {
+  picks(bom.needs_from_lots(osaka, 2027_02_01, [amount(wardrobe, 10)], marked_too_early()))
+}
+
+test "a mark under which a lot is or holds an empty assembly is untrue, with no edits" {
+  expect picks_for_osaka(late_bag()) == [(0, false, 0), (1, false, 0), (2, true, 30), (3, true, 0)]
+  expect impact(late_bag(), [], marked_too_early()) == ([], [0, 1])
+}
+
+test "an empty assembly is judged by the bill after the change" {
+  var bom = late_bag()
+  lots = marked_too_early()
+  ten_screws = put(key(screw_bag, 1, march), some_of(screw, 10))
+  expect impact(bom, [ten_screws], lots) == ([(2, march)], [0, 1])
+  expect impact(bom, [:erase(late_bag_entry), bought(screw_bag)], lots) == ([(4, today)], [])
+
+  bom.apply([move(late_bag_entry, first_date)])
+  expect impact(bom, [], lots) == ([], [])
+  expect picks_for_osaka(bom)[0] == (0, true, 30)
+}
+
+test "a mark that's untrue for both reasons is listed once" {
+  expect impact(late_bag(), [:erase(late_bag_entry)], marked_too_early()).1 == [0, 1, 2]
+}
+
+test "an assembly may be empty for the mark's buyer alone, or be newly made of nothing" {
+  var bom = brass_for_oslo()
+  bom.apply([put(key(screw_bag, 1, buyer: oslo), :nothing)])
+  lots = [marked(wardrobe, 1, osaka), marked(wardrobe, 1, oslo), marked(zinc_handle, 1, osaka)]
+  expect impact(bom, [], lots) == ([], [1])
+  expect impact(bom, [made(zinc_handle)], lots) == ([], [1, 2])
 }
