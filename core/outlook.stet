@@ -2,6 +2,7 @@
 
 import ./dates { no_end }
 import ./draft { Draft }
+import ./hollows { is_hollow }
 import ./item
 import ./levels { Design }
 import ./loops
@@ -31,9 +32,12 @@ spec fn loses_its_use(lot: Lot, draft: Draft, from: Int) -> Bool {
   is_useless(lot, draft, from) and not is_useless(lot, Draft.of(draft.saved), from)
 }
 
-spec fn suits_its_mark(lot: Lot, draft: Draft) -> Bool {
+// A lot has to suit its own mark, and nothing was ever built of nothing.
+spec fn has_true_mark(lot: Lot, draft: Draft) -> Bool {
   if lot.mark is some(mark) {
-    Date.of(mark.date) is some(date) and suits(lot, draft, mark.buyer, date)
+    Date.of(mark.date) is some(date)
+      and suits(lot, draft, mark.buyer, date)
+      and not is_hollow(draft, lot.part, mark.buyer, date)
   }
 }
 
@@ -67,7 +71,7 @@ pub spec fn miss_nothing(rows: [StrandedLot], draft: Draft, today: Int, lots: [L
 pub spec fn are_untrue_marks(positions: [Int], draft: Draft, lots: [Lot]) -> Bool {
   (every i in 1..positions.size { positions[i - 1] < positions[i] }) and every at: Int {
     positions.has(at)
-      == (lots.get(at) is some(lot) and counts(lot, draft) and not suits_its_mark(lot, draft))
+      == (lots.get(at) is some(lot) and counts(lot, draft) and not has_true_mark(lot, draft))
   }
 }
 
@@ -85,7 +89,7 @@ spec fn is_outlook(outlook: Outlook, lot: Lot, draft: Draft, today: Date) -> Boo
     and (every from: Int {
       from < today or is_useless(lot, draft, from) == (from >= outlook.end)
     })
-    and outlook.is_mark_true == suits_its_mark(lot, draft)
+    and outlook.is_mark_true == has_true_mark(lot, draft)
 }
 
 pub fn impact(draft: Draft, today: Date, lots: [Lot]) -> Impact fails Problem {

@@ -270,11 +270,21 @@ fn Model.has_use_for(self, lot: Lot, wanted: Model, day: Int) -> Bool {
   })
 }
 
+fn Model.has_empty_assembly(self, top: PartId, mark: Mark) -> Bool {
+  @parts.any(part => {
+    part.source is :made
+      and @components(part.id, mark.buyer, mark.date).is_empty()
+      and (part.id == top or @contains(top, part.id, mark.buyer, mark.date))
+  })
+}
+
 pub fn Model.impact(self, next: Model, today: Int, lots: [Lot]) -> Impact {
   var found = Impact { stranded: [], untrue_marks: [] }
   for at, lot in lots {
     if lot.quantity == 0 or @part(lot.part) is none { continue }
-    if lot.mark is some(mark) and not @suits(lot, next, mark.buyer, mark.date) {
+    if lot.mark is some(mark)
+        and (not @suits(lot, next, mark.buyer, mark.date)
+          or next.has_empty_assembly(lot.part, mark)) {
       found.untrue_marks.push(at)
     }
 
