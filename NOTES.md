@@ -30,6 +30,7 @@
 15. I'm told of every lot that a change would strand, and of no other.
 16. Each shipment gets the design of its own date, at every level.
 17. An order of one shipment gets the same rows and picks as `needs_from_lots` gives.
+18. I'm told of every mark under which a lot is, or holds, an empty assembly.
 
 ## Other rules
 - Only a loop whose links all apply to one buyer on one date is refused. Two assemblies may nest in
@@ -63,7 +64,7 @@
 - What a lot holds is judged by the bill before a change, and whether its part is bought by the bill
   after. So a marked lot of a bought part holds nothing, and stops suiting once that part is made of
   something.
-- A mark that a change would make untrue is reported even if its date is past, or the lot has no use.
+- A mark that would be untrue after a change is reported even if its date is past, or the lot has no use.
 - A mistake in a lot has the call refused, even if its part is unknown or isn't needed, or it doesn't suit.
 - A lot of 0 or of an unknown part is in no list, even if the proposed change defines that part.
 - The totals that decide a match are compared exactly, even where they don't fit in 64 bits.

@@ -66,8 +66,14 @@ a row, which says whether it suits and how much to take.
 
 `lots_stranded_by` returns two lists. One has the lots whose last use a change would bring forward. A
 marked lot has a use while one design, a buyer's or the standard one, both uses its part and is suited by
-it. The other has the lots that would no longer suit their own mark. What a lot holds is always judged by
-the bill before the change.
+it. The other, `untrue_marks`, has the lots that would no longer suit their own mark. For both, what a lot
+holds is judged by the bill before the change.
+
+A mark is also untrue if the lot's part is, or holds at any depth, a made part that has no components for
+the mark's buyer and date. That's judged by the bill after the change. The usual cause is a mark from before
+a part's first entry, and orders for the real design pass such a lot over. **To find these marks, call
+`lots_stranded_by` with no edits,** and then correct each mark that it lists, or move the entry back. It can't
+find a mark that's merely wrong, such as one that names the wrong buyer or date but a complete design.
 
 Both calls refuse a bad date in any mark, a negative quantity, and a total of one part's lots that doesn't
 fit in 64 bits. Otherwise a lot of 0, or of an unknown part, is in no list.
@@ -213,7 +219,8 @@ unmarked, or whose mark has become untrue, can be taken for a design that it was
   just the lots, other than those of 0, whose part has a row. They're listed and taken in list order, and
   each says truly whether it suits.
 - `lots_stranded_by` lists every lot that a change would strand, and no other, in list order, with its whole
-  quantity and the earliest date. It lists just the marks that would be untrue, in list order too.
+  quantity and the earliest date. It lists just the marks that would be untrue, in list order too. Those
+  include every mark under which a lot would be, or hold, an empty assembly.
 - `needs_from_lots` is refused just when the lots have a mistake, or `needs` would refuse the order with
   the suitable lots as stock. `lots_stranded_by` is refused just for a mistake in the lots, a bad date, or
   edits that `apply` would refuse. The reason that either gives is true.

@@ -396,6 +396,7 @@ export fn Bom.stranded_by(self, edits: [Edit], today: Int, stock: [Amount]) -> L
 // Returns the lots that these edits would leave useless, and those whose marks they would make
 // untrue, without making them. A marked lot has a use only for a design that it suits. What it
 // holds is read from the bill as it stands, so correct the untrue marks once you make the edits.
+// A mark is also untrue, even with no edits, if under it the lot is or holds an empty assembly.
 export fn Bom.lots_stranded_by(self, edits: [Edit], today: Int, lots: [Lot]) -> Impact
     fails Problem {
   // I'm told of every lot that would be stranded and every mark that would be untrue, and no other.

@@ -36,6 +36,47 @@ pub proof fn branch_joins_its_ends(draft: Draft, path: Path, buyer: BuyerId?, da
   claim is_within(draft, path.parts[path.parts.size - 1], path.parts[0], buyer, date)
 }
 
+pub proof fn is_within_by_components(draft: Draft, top: PartId, buyer: BuyerId?, date: Date) {
+  claim is_within(draft, top, top, buyer, date) by {
+    branch_joins_its_ends(draft, Path { parts: [top] }, buyer, date)
+  }
+
+  claim every id: PartId, part: PartId {
+    if draft.get(top)?.holds(part, buyer, date) == true
+        and is_within(draft, id, part, buyer, date) {
+      is_within(draft, id, top, buyer, date)
+    }
+  } by {
+    prove every path: Path {
+      if path.parts.first() == part
+          and path.parts.last() == id
+          and is_branch(draft, path.parts, buyer, date) {
+        is_within(draft, id, top, buyer, date)
+      }
+    } by {
+      branch_joins_its_ends(draft, Path { parts: [top] + path.parts }, buyer, date)
+    }
+  }
+
+  claim every id: PartId {
+    if id != top and is_within(draft, id, top, buyer, date) {
+      any part: PartId {
+        draft.get(top)?.holds(part, buyer, date) == true and is_within(draft, id, part, buyer, date)
+      }
+    }
+  } by {
+    prove every path: Path {
+      if path.parts.size > 1
+          and path.parts.last() == id
+          and is_branch(draft, path.parts, buyer, date) {
+        is_within(draft, id, path.parts[1], buyer, date)
+      }
+    } by {
+      branch_joins_its_ends(draft, Path { parts: path.parts[1..] }, buyer, date)
+    }
+  }
+}
+
 // Whether the network has the links of the draft's items, and all that they lead to.
 pub spec fn is_network_of(network: Network, draft: Draft) -> Bool {
   links.is_closed(network)

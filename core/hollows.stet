@@ -17,3 +17,12 @@ pub spec fn is_hollow(draft: Draft, top: PartId, buyer: BuyerId?, date: Date) ->
     is_within(draft, id, top, buyer, date) and is_empty_assembly(draft, id, buyer, date)
   }
 }
+
+pub proof fn is_hollow_by_components(draft: Draft, top: PartId, buyer: BuyerId?, date: Date) {
+  claim is_hollow(draft, top, buyer, date)
+    == (is_empty_assembly(draft, top, buyer, date) or any part: PartId {
+      draft.get(top)?.holds(part, buyer, date) == true and is_hollow(draft, part, buyer, date)
+    })
+
+  branches.is_within_by_components(draft, top, buyer, date)
+}

@@ -4,6 +4,7 @@ part proofs/matching
 
 import ./coverage { Coverage }
 import ./draft { Draft }
+import ./hollows { is_hollow }
 import ./item { Item, Items }
 import ./levels { Design }
 import ./terms { BuyerId, Date, Lot, PartId }
@@ -57,7 +58,12 @@ pub spec fn suits(lot: Lot, draft: Draft, buyer: BuyerId?, date: Date) -> Bool {
 
 // A part matches for the buyers and dates that are in its own set, and in the own set of each of
 // the `shared` parts within it. Those are large, and many assemblies may hold the same part.
-pub type Match { own: Coverage, shared: Set<PartId> }
+pub type Match {
+  own: Coverage,
+  shared: Set<PartId>,
+  // Whether the part is, or holds, an assembly that has no components in the design.
+  is_hollow: Bool,
+}
 
 // A part that isn't made always matches, and has no entry.
 pub type Matches = Map<PartId, Match>
@@ -82,6 +88,15 @@ pub spec fn is_closed(found: Matches) -> Bool {
 pub spec fn is_found(found: Matches, id: PartId, design: Design, draft: Draft) -> Bool {
   every buyer: BuyerId?, date: Date {
     allows(found, id, buyer, date) == matches(id, design, draft, buyer, date)
+  }
+}
+
+pub fn has_empty_assembly(found: Matches, id: PartId) -> Bool { found.get(id)?.is_hollow == true }
+
+// A part that matches holds the same in the draft as in the design, empty assemblies included.
+pub spec fn tells_if_hollow(found: Matches, id: PartId, design: Design, draft: Draft) -> Bool {
+  if matches(id, design, draft, design.buyer, design.date) {
+    has_empty_assembly(found, id) == is_hollow(draft, id, design.buyer, design.date)
   }
 }
 
@@ -133,6 +148,7 @@ pub fn find(design: Design, draft: Draft, parts: [PartId], edit known: Known) ->
   proved require is_known(known, draft)
   claim is_known(known, draft)
   claim every id in parts { is_found(result, id, design, draft) }
+  claim every id in parts { tells_if_hollow(result, id, design, draft) }
   claim is_closed(result) and every id, _ in result { design.items.has(id) }
 
   var found = Matches()
@@ -141,15 +157,20 @@ pub fn find(design: Design, draft: Draft, parts: [PartId], edit known: Known) ->
     invariant is_known(known, draft)
     invariant is_closed(found) and every id, _ in found { order[..at].has(id) }
     invariant every id in order[..at] { is_found(found, id, design, draft) }
+    invariant every id in order[..at] { tells_if_hollow(found, id, design, draft) }
 
     proof matches_by_components(next, design, draft)
+    proof hollows.is_hollow_by_components(draft, next, design.buyer, design.date)
     item = draft.get(next) else continue
     if item.source is :bought { continue }
     if not known.has(next) { known[next] = Versions.of(item) }
     prove every part: PartId {
-      if design.holds(next, part) { is_found(found, part, design, draft) }
+      if design.holds(next, part) {
+        is_found(found, part, design, draft) and tells_if_hollow(found, part, design, draft)
+      }
     }
 
+    proof hollow_by_components(found, next, design, draft)
     record(edit found, next, matching_assembly(next, design, item, edit known[next], found))
   }
 
@@ -160,8 +181,10 @@ fn record(edit found: Matches, next: PartId, take same: Match) {
   proved require is_closed(found)
     and not found.has(next)
     and every id in same.shared { found.has(id) }
-  claim is_closed(found)
-    and every id: PartId { found.has(id) == (id == next or (old found).has(id)) }
+  claim is_closed(found) and every id: PartId {
+    identical(found.get(id), if id == next { same } else { (old found).get(id) })
+  }
+
   claim every id: PartId, buyer: BuyerId?, date: Date {
     allows(found, id, buyer, date)
       == if id == next {
@@ -174,6 +197,11 @@ fn record(edit found: Matches, next: PartId, take same: Match) {
   found[next] = same
 }
 
+spec fn is_built_hollow(found: Matches, id: PartId, design: Design) -> Bool {
+  (every part: PartId { not design.holds(id, part) })
+    or any part: PartId { design.holds(id, part) and has_empty_assembly(found, part) }
+}
+
 // Returns the buyers and dates for which an item has the design's totals, and its components match.
 fn matching_assembly(
   id: PartId,
@@ -184,6 +212,7 @@ fn matching_assembly(
 ) -> Match {
   proved require design.items.has(id) and all.are_of(item) and is_closed(found)
   claim all.are_of(item) and every part in result.shared { found.has(part) }
+  claim result.is_hollow == is_built_hollow(found, id, design)
   claim every buyer: BuyerId?, date: Date {
     result.has(found, buyer, date)
       == (design.items[id].has_same_totals(design.buyer, design.date, item, buyer, date)
@@ -193,16 +222,25 @@ fn matching_assembly(
   }
 
   components = design.items[id].components(design.buyer, design.date)
-  var same = Match { own: all.holding(item, components), shared: Set() }
+  prove components.is_empty() or design.holds(id, components[0].part)
+  var same = Match {
+    own: all.holding(item, components),
+    shared: Set(),
+    is_hollow: components.is_empty(),
+  }
+
   for at, amount in components {
     invariant every part in same.shared { found.has(part) }
+    invariant same.is_hollow
+      == (components.is_empty()
+        or any done in components[..at] { has_empty_assembly(found, done.part) })
     invariant every buyer: BuyerId?, date: Date {
       same.has(found, buyer, date)
         == (design.items[id].has_same_totals(design.buyer, design.date, item, buyer, date)
           and every done in components[..at] { allows(found, done.part, buyer, date) })
     }
 
-    same.narrow_to(amount.part, found)
+    same.add_component(amount.part, found)
   }
 
   same
@@ -212,15 +250,17 @@ fn matching_assembly(
 const small_size = 64
 
 // Keeps just the buyers and dates for which a component matches.
-fn Match.narrow_to(edit self, component: PartId, found: Matches) {
+fn Match.add_component(edit self, component: PartId, found: Matches) {
   proved require is_closed(found) and every id in @shared { found.has(id) }
   claim every id in @shared { found.has(id) }
+  claim @is_hollow == (old @is_hollow or has_empty_assembly(found, component))
   claim every buyer: BuyerId?, date: Date {
     @has(found, buyer, date)
       == ((old self).has(found, buyer, date) and allows(found, component, buyer, date))
   }
 
   below = found.get(component) else return
+  if below.is_hollow { @is_hollow = true }
   @shared.add_all(below.shared)
 
   // The assemblies above will copy `shared`, so it mustn't outgrow the sets that it stands for.

@@ -1,4 +1,4 @@
-// Finds the lots that a change would leave useless, and those whose marks it would make untrue.
+// Finds the lots that a change would leave useless, and those whose marks would be untrue.
 
 import ./dates { no_end }
 import ./draft { Draft }
@@ -166,6 +166,13 @@ spec fn is_suited(found: Matches, lot: Lot, draft: Draft) -> Bool {
   }
 }
 
+spec fn tells_if_hollow(found: Matches, lot: Lot, draft: Draft) -> Bool {
+  mark = lot.mark else return not matching.has_empty_assembly(found, lot.part)
+  if Date.of(mark.date) is some(date) and suits(lot, draft, mark.buyer, date) {
+    matching.has_empty_assembly(found, lot.part) == is_hollow(draft, lot.part, mark.buyer, date)
+  }
+}
+
 // The lots with one mark share a search, which reads what they hold from the saved items.
 fn designs_suited(draft: Draft, shared_mark: Mark?, lots: [Lot], edit known: Known) -> Matches {
   proved require item.is_closed(draft.saved)
@@ -176,7 +183,9 @@ fn designs_suited(draft: Draft, shared_mark: Mark?, lots: [Lot], edit known: Kno
   }
 
   claim matching.is_known(known, draft) and matching.is_closed(result)
-  claim every lot in lots { is_suited(result, lot, draft) }
+  claim every lot in lots {
+    is_suited(result, lot, draft) and tells_if_hollow(result, lot, draft)
+  }
 
   mark = shared_mark else return Matches()
   design = Design { items: draft.saved, buyer: mark.buyer, date: mark.date }
@@ -186,7 +195,9 @@ fn designs_suited(draft: Draft, shared_mark: Mark?, lots: [Lot], edit known: Kno
 fn outlook_of(lot: Lot, used: Reach, found: Matches, today: Date) -> Outlook {
   proved require shelves.is_well_formed(lot) and matching.is_closed(found)
   claim every draft: Draft {
-    if stranding.has_uses_by_design(used, draft, today) and is_suited(found, lot, draft) {
+    if stranding.has_uses_by_design(used, draft, today)
+        and is_suited(found, lot, draft)
+        and tells_if_hollow(found, lot, draft) {
       is_outlook(result, lot, draft, today)
     }
   } by {
@@ -195,7 +206,8 @@ fn outlook_of(lot: Lot, used: Reach, found: Matches, today: Date) -> Outlook {
 
   Outlook {
     end: end_of_use(used, found, lot.part, today),
-    is_mark_true: matching.has_mark(found, lot),
+    is_mark_true: matching.has_mark(found, lot)
+      and not matching.has_empty_assembly(found, lot.part),
   }
 }
 

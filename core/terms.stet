@@ -99,7 +99,8 @@ pub data StrandedLot { lot: Int, part: PartId, quantity: Int, from: Int }
 // What a change would do to some lots. Both lists are in list order, and a lot may be in both.
 pub data Impact {
   stranded: List<StrandedLot>,
-  // The positions of the lots that would no longer suit their own mark's buyer and date.
+  // The positions of the lots that would no longer suit their own mark's buyer and date, or that
+  // would be or hold an assembly with no components for that buyer and date.
   untrue_marks: List<Int>,
 }
 
