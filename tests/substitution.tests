@@ -1,6 +1,8 @@
+import ../bom { Bom }
+import ../core/terms { BuyerId, PartId }
 import ./factory {
-  amount, bed, brass_handle, drawer, furniture, handle_line, june, key, march, osaka, oslo, put,
-  screw, screw_bag, some_of, steel_handle, today, zinc_handle,
+  amount, bed, brass_for_oslo, brass_handle, drawer, furniture, handle_line, june, key, march,
+  osaka, oslo, put, screw, screw_bag, some_of, steel_handle, today, wardrobe, zinc_handle,
 }
 
 test "a substitution reaches every line and variation, and later entries too" {
@@ -41,4 +43,24 @@ test "if the new part is made from the old, its own edit has to be left out" {
   expect bom.apply(
     edits.filter(it => it is :put(entry) and entry.key.assembly != screw_bag)
   ) succeeds
+}
+
+// Follows README.md's steps for changing screws to bags from March. Keep the two the same.
+fn change_to_bags(edit bom: Bom) {
+  edits = bom.substitution(screw, screw_bag, march)
+  bom.apply(edits.filter(it => it is :put(entry) and entry.key.assembly != screw_bag))
+}
+
+fn in_a_wardrobe(bom: Bom, part: PartId, buyer: BuyerId, date: Int) -> Int {
+  needs = bom.needs(buyer, date, [amount(wardrobe, 1)], [])
+  needs.first_where(need => need.part == part)?.shortfall else 0
+}
+
+test "by README.md's steps, 16 loose screws become 2 bags" {
+  var bom = brass_for_oslo()
+  bom.apply([put(key(wardrobe, 2), some_of(screw, 16))])
+  change_to_bags(edit bom)
+  expect [screw_bag, screw].map(part => in_a_wardrobe(bom, part, osaka, march)) == [5, 40]
+  expect [screw_bag, screw].map(part => in_a_wardrobe(bom, part, osaka, 2027_02_28)) == [3, 40]
+  expect bom.entries(wardrobe).last()?.content == some_of(screw_bag, 2)
 }
