@@ -1,7 +1,8 @@
+import random
 import ../bom { Bom }
-import ../core/terms { BuyerId, PartId }
+import ../core/terms { BuyerId, PartId, first_date }
 import ./factory {
-  amount, bed, brass_for_oslo, brass_handle, drawer, furniture, handle_line, june, key, march,
+  amount, bed, brass_for_oslo, brass_handle, drawer, furniture, handle_line, june, key, made, march,
   osaka, oslo, put, screw, screw_bag, some_of, steel_handle, today, wardrobe, zinc_handle,
 }
 
@@ -63,4 +64,32 @@ test "by README.md's steps, 16 loose screws become 2 bags" {
   expect [screw_bag, screw].map(part => in_a_wardrobe(bom, part, osaka, march)) == [5, 40]
   expect [screw_bag, screw].map(part => in_a_wardrobe(bom, part, osaka, 2027_02_28)) == [3, 40]
   expect bom.entries(wardrobe).last()?.content == some_of(screw_bag, 2)
+}
+
+const packet: PartId = 30
+
+test "README.md's steps never change how many screws anyone needs" (seed: u64) {
+  var rng = random.new(seed), bom = furniture()
+  bom.apply([made(packet), put(key(packet, 1), some_of(screw, 8))])
+  if rng.below(2) == 0 {
+    bom.apply([put(key(screw_bag, 1), some_of(packet, 1 + rng.below(2)))])
+  }
+
+  designs: List<BuyerId?> = [none, oslo]
+  dates = [first_date, today, march, june]
+  for _ in 0..12 {
+    assembly = [wardrobe, drawer][rng.below(2)]
+    at = key(assembly, 8 + rng.below(2), dates[rng.below(4)], designs[rng.below(2)])
+    bom.apply([
+      put(at, if rng.below(5) == 0 { :nothing } else { some_of(screw, 4 + 4 * rng.below(8)) }),
+    ])
+  }
+
+  before = copy bom
+  change_to_bags(edit bom)
+  for buyer in [oslo, osaka] {
+    for date in dates {
+      expect in_a_wardrobe(bom, screw, buyer, date) == in_a_wardrobe(before, screw, buyer, date)
+    }
+  }
 }
