@@ -58,8 +58,6 @@
 - An old part isn't used on or after its changeover date.
 - When the library isn't told of any orders, it reports all the stock of a stranded part.
 - A product's standard design keeps its parts in use, whether or not anyone orders it.
-- A substitution by a part that's made from the old one is refused as a loop, until the caller drops
-  the edit that makes the loop.
 - No lot is taken apart, even if it doesn't suit and its components would.
 - What a lot holds is judged by the bill before a change, and whether its part is bought by the bill
   after. So a marked lot of a bought part holds nothing, and stops suiting once that part is made of

@@ -147,9 +147,16 @@ about 30 s. `needs_by_shipment` compares all of the marked lots again for each s
 - **A product's standard design keeps its parts in use,** whether or not anyone orders it, so they
   aren't reported as stranded. For a product that's sold to one buyer alone, write its lines as that
   buyer's entries.
-- **A substitution by a part that's made from the old one is refused as a loop** by `apply` and
-  `stranded_by`. Drop the edit that makes the loop: in changing screws to bags of screws, that's the
-  bag's own.
+- **A substitution keeps each quantity,** so 16 screws become 16 bags unless you correct its edits. One by
+  a part that's made from the old one is also refused as a loop, by `apply` and the questions about a
+  change. To change loose screws to bags of them:
+  1. See that the bag holds the same for every buyer, on every date from the changeover on. If it doesn't,
+     define one that does. `needs` for 1 bag, with no stock, lists its parts and how many screws it has.
+  2. Call `substitution` with the screw, the bag and the date. Don't apply its edits yet.
+  3. Drop each edit whose assembly is the bag, or a part within the bag. Those make the loop.
+  4. In each other edit, divide the quantity by the screws in a bag. With 8 in a bag, 16 becomes 2. If it
+     doesn't divide exactly, drop that edit, so that its entry keeps its loose screws.
+  5. `apply` the edits that are left, in one call. Every product then has as many screws in it as before.
 
 ## What's proved
 

@@ -1,6 +1,6 @@
 import random
 import ../bom { Bom }
-import ../core/terms { BuyerId, PartId, first_date }
+import ../core/terms { BuyerId, Edit, PartId, first_date }
 import ./factory {
   amount, bed, brass_for_oslo, brass_handle, drawer, furniture, handle_line, june, key, made, march,
   osaka, oslo, put, screw, screw_bag, some_of, steel_handle, today, wardrobe, zinc_handle,
@@ -48,8 +48,19 @@ test "if the new part is made from the old, its own edit has to be left out" {
 
 // Follows README.md's steps for changing screws to bags from March. Keep the two the same.
 fn change_to_bags(edit bom: Bom) {
-  edits = bom.substitution(screw, screw_bag, march)
-  bom.apply(edits.filter(it => it is :put(entry) and entry.key.assembly != screw_bag))
+  needs = bom.needs(osaka, march, [amount(screw_bag, 1)], [])
+  in_a_bag = Map.of(needs, need => (need.part, need.required))
+  var kept = List<Edit>()
+  for change in bom.substitution(screw, screw_bag, march) {
+    if change is :put(entry)
+        and not in_a_bag.has(entry.key.assembly)
+        and entry.content is :component(loose)
+        and loose.quantity % in_a_bag[screw] == 0 {
+      kept.push(put(entry.key, some_of(screw_bag, loose.quantity / in_a_bag[screw])))
+    }
+  }
+
+  bom.apply(kept)
 }
 
 fn in_a_wardrobe(bom: Bom, part: PartId, buyer: BuyerId, date: Int) -> Int {
