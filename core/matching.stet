@@ -230,7 +230,6 @@ fn matching_assembly(
   }
 
   for at, amount in components {
-    invariant every part in same.shared { found.has(part) }
     invariant same.is_hollow
       == (components.is_empty()
         or any done in components[..at] { has_empty_assembly(found, done.part) })

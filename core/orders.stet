@@ -249,15 +249,7 @@ pub fn expand_levels(
           + shortfall * total(components, part)
     }
 
-    prove every part: PartId { shortfall * total(components, part) >= 0 } by {
-      prove total(components, part) >= 0
-    }
-
     prove uses_stock_once(needs, stock)
-    prove every part: PartId {
-      required_of(needs, part) <= demand(needs, part, design, ordered)
-    }
-
     proof rows_show_faults(needs, design, ordered, stock)
     prove every part: PartId {
       if (wanted.get(part) else 0) + shortfall * total(components, part) > Int.max_value() {

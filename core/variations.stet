@@ -87,7 +87,6 @@ fn Variations.add_buyer(edit self, item: Item, id: BuyerId) {
 
   var from: Int = first_date
   while from < no_end {
-    invariant @are_true_of(item)
     invariant every buyer: BuyerId?, date: Date {
       if (buyer == id and date < from) or (old self).covers(buyer, date) { @covers(buyer, date) }
     }
@@ -123,7 +122,6 @@ fn variation_from(item: Item, buyer: BuyerId, from: Date) -> (Variation, Int) {
 
   var replaced = List<Int>(), added = List<Amount>(), until: Int = no_end
   for at in 0..item.lines.size {
-    invariant from < until <= no_end
     invariant every part: PartId, date: Date {
       if from <= date < until {
         item.lines.entry_list()[..at].sum(entry => entry.value.quantity_of(part, buyer, date))

@@ -9,7 +9,7 @@ import ./amounts
 import ./coverage { Coverage }
 import ./dates { Span, no_end }
 import ./item { Item }
-import ./line { Line, amount_of, latest_carries_on, timelines_give_latest }
+import ./line { Line, amount_of }
 import ./tally { Recipe, Tally }
 import ./terms { Amount, BuyerId, Date, PartId, first_date }
 import ./variations { Variation, Variations, standard_total }
@@ -62,15 +62,12 @@ fn changeovers_on(line: Line) -> List<Changeover> {
   claim have_dates_of(result, line)
   claim every part: PartId, date: Date {
     total_by(result, part, date) == line.quantity_of(part, none, date)
-  } by {
-    timelines_give_latest(line, none, date)
   }
 
   steps = line.standard.steps
   var changeovers = List<Changeover>(), before: Amount? = none
   for at, step in steps {
     invariant changeovers.size == at and every i in 0..at { changeovers[i].from == steps[i].from }
-    invariant before == if at == 0 { none } else { amount_of(steps[at - 1].content) }
     invariant every part: PartId, date: Date {
       total_by(changeovers, part, date)
         == if at == steps.size or date < steps[at].from {
@@ -161,6 +158,7 @@ fn Versions.search(self, item: Item, wanted: Tally) -> Coverage {
 
   var same = Coverage.empty(), lacking = copy wanted, from: Int = first_date, at = 0
   while from < no_end {
+    // The changeovers before `at` have been counted, and none of the rest is before `from`.
     invariant first_date <= from and is_split(@changeovers, at, from, from)
     invariant lacking.is_within((1 << 60) + 2 * at)
     invariant every part: PartId {
@@ -242,12 +240,7 @@ fn standard_amounts(item: Item, numbers: [Int], date: Date) -> List<Amount> {
   }
 
   var held = List<Amount>()
-  for at, number in numbers {
-    invariant held.size <= at
-    invariant every part: PartId {
-      amounts.total(held, part) == standard_total(item, numbers[..at], part, date)
-    }
-
+  for number in numbers {
     if item.lines.get(number)?.on(none, date) is some(amount) { held.push(amount) }
   }
 

@@ -2,7 +2,7 @@
 
 part of line
 
-pub proof fn timelines_give_latest(line: Line, buyer: BuyerId?, date: Date) {
+proof fn timelines_give_latest(line: Line, buyer: BuyerId?, date: Date) {
   claim line.latest(none, date) == line.standard.on(date)
   claim if buyer is some(id) {
     line.latest(id, date) == (line.variations.get(id)?.on(date) else :standard)

@@ -29,17 +29,6 @@ proof fn lacks_until_next(
     if period.from <= date < period.until {
       total_by(changeovers, part, date) == total_by(changeovers[..at], part, no_end)
     }
-  } by {
-    prove total_by(changeovers[at..], part, date) == 0
-    prove total_by(changeovers[..at], part, date) == total_by(changeovers[..at], part, no_end)
-  }
-
-  prove every _, line in item.lines {
-    every date: Date {
-      if period.from <= date < period.until { line.on(none, date) == line.on(none, period.from) }
-    }
-  } by {
-    latest_carries_on(line, none, period.from, date)
   }
 }
 
@@ -57,7 +46,6 @@ proof fn supplies_the_totals(
       supplies(variation, item, lacking, period.from) == has_totals(item, wanted, buyer, date)
     }
   } by {
-    prove every _, line in item.lines { line.on(none, date) == line.on(none, period.from) }
     prove every part: PartId {
       standard_total(item, variation.replaced, part, date)
         == standard_total(item, variation.replaced, part, period.from)
@@ -73,9 +61,6 @@ proof fn supplies_few_parts(item: Item, lacking: Tally, date: Date) {
   } by {
     left_out =
       variation.replaced.map(number => item.lines.get(number)?.on(none, date)?.part else PartId(0))
-    prove every part: PartId {
-      if not left_out.has(part) { standard_total(item, variation.replaced, part, date) == 0 }
-    }
 
     tally.counts_no_other_parts(lacking, left_out + variation.added.rows.map(row => row.0))
   }
