@@ -1,10 +1,7 @@
 # Notes
 
 ## Open questions
-- Should the earliest shipment have first call on a lot that suits several? The ticket expands each
-  shipment "by today's rules", and none of its cases has two that want the same lot. Offering each the
-  whole lot would deduct it twice, against rules 3 and 14. So shipments draw on the lots in the order of
-  the answer, and each gets only what those before it left.
+None.
 
 ## Rules that must always hold
 1. No assembly contains itself, at any depth, for any buyer on any date.
@@ -31,6 +28,8 @@
 16. Each shipment gets the design of its own date, at every level.
 17. An order of one shipment gets the same rows and picks as `needs_from_lots` gives.
 18. I'm told of every mark under which a lot is, or holds, an empty assembly.
+19. On the three catalogs in README.md's table of costs, an order from 5,000 lots takes under a second, and
+    asking about a change under ten, within 1 GB.
 
 ## Other rules
 - Only a loop whose links all apply to one buyer on one date is refused. Two assemblies may nest in

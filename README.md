@@ -124,12 +124,28 @@ times the buyers and separate periods for which it reaches each. Where assemblie
 it may visit a part many times. Every `apply` searches all that's below the assemblies that it edits, so
 make many edits in one call.
 
-With a lot of each of that catalog's 5,000 products, nearly all with different marks, `needs_from_lots`
-takes about 0.2 s and `lots_stranded_by` 2 s. Both read every assembly within a marked lot, even one that
-the order doesn't need, and each costs its lines times its changeover dates times its buyers with
-variations. `lots_stranded_by` also searches below each different mark's lots, so 100,000 such lots take
-about 30 s. `needs_by_shipment` compares all of the marked lots again for each shipment, which with those
-5,000 takes about 0.12 s a shipment.
+These are the costs of the calls on lots, with a marked lot of each of 5,000 products. Memory is the whole
+program's peak, which is mostly from loading the bill.
+
+| Catalog | Order of one product | Order of all | `lots_stranded_by` | Memory |
+|-|-|-|-|-|
+| The one above, with few marks alike | under 0.01 s | 0.2 s | 1.5 s | 120 MB |
+| 603,000 entries, with 40 lines, 30 buyers and 50 changeovers in each product | under 0.01 s | 0.3 s | 1.5 s | 350 MB |
+| 10,000 assemblies that share a bag, with a label for each of 1,000 buyers | under 0.01 s | 0.1 s | 0.6 s | 90 MB |
+
+An order or a shipment compares only the lots of parts in its own design. With those 5,000 lots, 365 shipments
+of one product take 0.04 s and a few MB, and 24 shipments of 500 products from the first catalog take 0.8 s.
+`lots_stranded_by` does the work of `stranded_by`, and then searches below each different mark's lots, however
+small the change. So 100,000 such lots on the first catalog take about 25 s and 150 MB.
+
+Each assembly that's compared costs time and memory for its entries. Some shapes cost more:
+
+- Its changeovers are read again for each different content that a call asks about. If one bag has changed every
+  day for ten years and your lots have every version, `lots_stranded_by` takes 2.5 s.
+- A buyer's own lines are listed again for each date in that buyer's own entries. If all of the second catalog's
+  products are written as one buyer's entries, an order of all takes 0.9 s and a change 2.7 s, in 570 MB.
+- A line's standard changeovers are multiplied by the buyers who vary that line. If the second catalog has both on
+  one line, loading it takes 790 MB, and a change 2.6 s and 830 MB.
 
 ## Limits
 
@@ -249,11 +265,14 @@ Those include the first and last dates, bad dates and bad quantities, and check 
 for refusing an edit.
 
 - That calls other than `needs` end.
-- How work grows. On 63 deep or wide bills, hosts/c/growth.c checks that the memory which each search
-  asks for keeps in proportion to the bill. The calls on lots are given one marked lot, and on the nine
-  bills where one assembly has as many dates as lines, they may grow with its square. No test puts a limit
-  on time.
+- How work grows. On 99 deep or wide bills, hosts/c/growth.c checks that the memory which each search
+  asks for keeps in proportion to the bill. The calls on lots are given one marked lot that they need, and
+  shipments are also given many that they don't.
+- Time and memory with 5,000 lots. On the three catalogs in the table above, an order has to take under a
+  second of the processor's time and a question about a change under ten, with the program under 1 GB. On the third
+  without its labels, 365 shipments have to take under a second too.
+- That the steps for changing screws to bags leave every product with as many screws.
 - That when a loop names no buyer, every buyer with no variations would have it.
 - That what `parts` and `entries` list loads again.
 - Passing values to and from C. test/hosts.sh runs the planner, C tests of each call, and the large
-  catalog above.
+  catalogs above.
