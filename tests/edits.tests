@@ -1,8 +1,9 @@
 import ../bom { Bom }
-import ../core/terms { Edit, Entry, Part, Problem, Reschedule }
+import ../core/terms { Edit, Entry, Part, Problem }
 import ./factory {
-  amount, bed, bought, brass_handle, drawer, furniture, handle_line, june, key, made, march, osaka,
-  oslo, panel, put, screw, screw_bag, some_of, steel_handle, wardrobe, zinc_handle,
+  amount, bed, bought, brass_handle, drawer, furniture, handle_line, june, key, made, march, move,
+  osaka, oslo, panel, put, screw, screw_bag, some_of, steel_handle, wardrobe, zinc_from,
+  zinc_handle,
 }
 
 fn handles(bom: Bom) -> List<Entry> {
@@ -17,7 +18,7 @@ test "entries are listed by buyer and then by date" {
     put(key(drawer, handle_line, march, osaka), :nothing),
     put(key(drawer, handle_line, june, oslo), :standard),
     put(key(drawer, handle_line, march, oslo), some_of(brass_handle, 2)),
-    put(key(drawer, handle_line, june), some_of(zinc_handle, 1)),
+    zinc_from(june),
   ])
 
   expect handles(bom) == [
@@ -31,9 +32,9 @@ test "entries are listed by buyer and then by date" {
 
 test "a changeover can be moved, even to its own date, and then erased" {
   var bom = furniture()
-  bom.apply([put(key(drawer, handle_line, march), some_of(zinc_handle, 1))])
+  bom.apply([zinc_from(march)])
   to = each(march, june)
-  bom.apply([:reschedule(Reschedule { key: key(drawer, handle_line, march), to })])
+  bom.apply([move(key(drawer, handle_line, march), to)])
   expect handles(bom)[1..]
     == [Entry { key: key(drawer, handle_line, to), content: some_of(zinc_handle, 1) }]
 
@@ -60,8 +61,8 @@ test "a refused edit says why, and takes the edits before it along" {
     (:erase(key(drawer, 9)), :unknown_entry(key(drawer, 9))),
     (:erase(key(drawer, 1, march)), :unknown_entry(key(drawer, 1, march))),
     (:erase(key(drawer, 1, buyer: oslo)), :unknown_entry(key(drawer, 1, buyer: oslo))),
-    (:reschedule(Reschedule { key: changeover, to: 0 }), :bad_date(0)),
-    (:reschedule(Reschedule { key: key(drawer, handle_line), to: march }), :date_taken(changeover)),
+    (move(changeover, 0), :bad_date(0)),
+    (move(key(drawer, handle_line), march), :date_taken(changeover)),
   ]
 
   (change, problem) = each(refusals)

@@ -3,7 +3,7 @@
 
 import ../bom { Bom }
 import ../core/terms {
-  Amount, BuyerId, Content, Edit, Entry, EntryKey, Lot, Mark, Part, PartId, Plan, Reschedule,
+  Amount, BuyerId, Content, Edit, Entry, EntryKey, Lot, Mark, Need, Part, PartId, Plan, Reschedule,
   first_date,
 }
 
@@ -20,9 +20,16 @@ pub const brass_handle: PartId = 24
 pub const oslo: BuyerId = 1
 pub const osaka: BuyerId = 2
 
-pub const today = 2027_01_07
+pub const today = 2027_01_08
+
+pub const january = 2027_01_01
+pub const february = 2027_02_01
 pub const march = 2027_03_01
+pub const april = 2027_04_01
+pub const may = 2027_05_01
 pub const june = 2027_06_01
+pub const july = 2027_07_01
+pub const september = 2027_09_01
 
 // The drawer's line for its handle.
 pub const handle_line = 3
@@ -70,6 +77,9 @@ pub const steel_entry = key(drawer, handle_line)
 pub const zinc_entry = key(drawer, handle_line, march)
 pub const brass_entry = key(drawer, handle_line, june)
 
+// Changes the standard drawer's handle to zinc.
+pub fn zinc_from(date: Int) -> Edit { put(key(drawer, handle_line, date), some_of(zinc_handle, 1)) }
+
 // Just a wardrobe of drawers, whose steel handle changes to zinc in March and to brass in June.
 pub fn three_handles() -> Bom {
   var bom = Bom.new()
@@ -78,7 +88,7 @@ pub fn three_handles() -> Bom {
   bom.apply([
     put(key(wardrobe, 1), some_of(drawer, 3)),
     put(steel_entry, some_of(steel_handle, 1)),
-    put(zinc_entry, some_of(zinc_handle, 1)),
+    zinc_from(march),
     put(brass_entry, some_of(brass_handle, 1)),
   ])
 
@@ -113,13 +123,13 @@ pub const standard: BuyerId? = none
 
 pub fn unmarked(part: PartId, quantity: Int) -> Lot { Lot { part, quantity, mark: none } }
 
-pub fn marked(part: PartId, quantity: Int, buyer: BuyerId?, date: Int = 2027_01_01) -> Lot {
+pub fn marked(part: PartId, quantity: Int, buyer: BuyerId?, date: Int = january) -> Lot {
   Lot { part, quantity, mark: Mark { buyer, date } }
 }
 
 // Returns each row's part, what comes from stock, and what's made or bought.
-pub fn rows(plan: Plan) -> List<(PartId, Int, Int)> {
-  plan.needs.map(need => (need.part, need.from_stock, need.shortfall))
+pub fn rows(needs: [Need]) -> List<(PartId, Int, Int)> {
+  needs.map(need => (need.part, need.from_stock, need.shortfall))
 }
 
 pub fn picks(plan: Plan) -> List<(Int, Bool, Int)> {

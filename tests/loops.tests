@@ -1,7 +1,8 @@
 import ../bom { Bom }
-import ../core/terms { Loop, Reschedule, first_date, last_date }
+import ../core/terms { Loop, first_date, last_date }
 import ./factory {
-  bed, drawer, furniture, june, key, march, osaka, oslo, panel, put, screw_bag, some_of, wardrobe,
+  bed, drawer, furniture, june, key, march, move, osaka, oslo, panel, put, screw_bag, some_of,
+  wardrobe,
 }
 
 test "an assembly can't be its own component" {
@@ -34,9 +35,10 @@ test "two assemblies may swap places on one date" { expect reversed_in_march() s
 
 test "moving a changeover so that they overlap for a day is refused" {
   var bom = reversed_in_march()
-  expect bom.apply([
-    :reschedule(Reschedule { key: key(drawer, 2, march), to: march + 1 }),
-  ]) fails :contains_itself(Loop { date: 2027_03_01, .. })
+  expect bom.apply([move(key(drawer, 2, march), march + 1)]) fails :contains_itself(Loop {
+    date: 2027_03_01,
+    ..,
+  })
 }
 
 test "erasing the entry that kept them apart is refused" {

@@ -1,15 +1,10 @@
 import ../bom { Bom }
 import ../core/terms { Edit, Problem, first_date, last_date }
 import ./factory {
-  brass_entry, brass_handle, drawer, handle_line, june, key, march, move, osaka, oslo,
-  parts_of_a_drawer, put, screw, some_of, steel_entry, steel_handle, three_handles, today, wardrobe,
-  zinc_entry, zinc_handle,
+  april, brass_entry, brass_handle, drawer, february, handle_line, july, june, key, march, may,
+  move, osaka, oslo, parts_of_a_drawer, put, screw, september, some_of, steel_entry, steel_handle,
+  three_handles, today, wardrobe, zinc_entry, zinc_from, zinc_handle,
 }
-
-const april = 2027_04_01
-const may = 2027_05_01
-const july = 2027_07_01
-const september = 2027_09_01
 
 fn expect_refusal(edit bom: Bom, edits: [Edit], reason: Problem) {
   before = bom.entries(drawer)
@@ -26,7 +21,7 @@ test "a changeover can't be put off past the next one" {
 
 test "a move either way names the entry that's nearest its old date" {
   var bom = three_handles()
-  expect_refusal(edit bom, [move(brass_entry, 2027_02_01)], :entry_in_the_way(zinc_entry))
+  expect_refusal(edit bom, [move(brass_entry, february)], :entry_in_the_way(zinc_entry))
   expect_refusal(edit bom, [move(steel_entry, july)], :entry_in_the_way(zinc_entry))
 
   bom.apply([move(steel_entry, today)])
@@ -85,7 +80,7 @@ test "only an entry of the same assembly, line and buyer is in the way" {
 
 test "erasing an entry and putting it again gives a new order" {
   var bom = three_handles()
-  bom.apply([:erase(zinc_entry), put(key(drawer, handle_line, july), some_of(zinc_handle, 1))])
+  bom.apply([:erase(zinc_entry), zinc_from(july)])
   expect parts_of_a_drawer(bom, 2027_06_30) == [brass_handle]
   expect parts_of_a_drawer(bom, july) == [zinc_handle]
 }

@@ -1,14 +1,9 @@
 import ../bom { Bom }
-import ../core/terms { Amount, BuyerId, Need, PartId }
+import ../core/terms { Amount, BuyerId, PartId }
 import ./factory {
   amount, bed, brass_handle, drawer, furniture, handle_line, key, made, march, move, osaka, oslo,
-  panel, put, screw, screw_bag, some_of, steel_handle, three_handles, today, wardrobe, zinc_entry,
-  zinc_handle,
-}
-
-// Returns each part with what's taken from stock and what's left to make or buy.
-fn rows(needs: [Need]) -> List<(PartId, Int, Int)> {
-  needs.map(need => (need.part, need.from_stock, need.shortfall))
+  panel, put, rows, screw, screw_bag, some_of, steel_handle, three_handles, today, wardrobe,
+  zinc_entry, zinc_from, zinc_handle,
 }
 
 fn handles_of_a_bed(bom: Bom, buyer: BuyerId, date: Int) -> List<Amount> {
@@ -63,7 +58,7 @@ test "spares that are ordered beside a product share its stock" {
 test "an order gets its buyer's design on its date" {
   var bom = furniture()
   bom.apply([
-    put(key(drawer, handle_line, march), some_of(zinc_handle, 1)),
+    zinc_from(march),
     put(key(drawer, handle_line, buyer: oslo), some_of(brass_handle, 2)),
   ])
 

@@ -1,12 +1,10 @@
 import ../bom { Bom }
 import ../core/terms { BuyerId, Lot, PartId, Plan }
 import ./factory {
-  amount, brass_for_oslo, brass_handle, drawer, handle_line, june, key, made, march, marked, osaka,
-  oslo, picks, put, rows, screw, screw_bag, some_of, standard, steel_handle, unmarked, wardrobe,
-  zinc_handle,
+  amount, brass_for_oslo, brass_handle, drawer, february, handle_line, june, key, march, marked,
+  osaka, oslo, picks, put, rows, screw, screw_bag, some_of, standard, steel_handle, unmarked,
+  wardrobe, zinc_from, zinc_handle,
 }
-
-const february = 2027_02_01
 
 fn order(bom: Bom, buyer: BuyerId, wardrobes: Int, lots: [Lot], date: Int = february) -> Plan {
   bom.needs_from_lots(buyer, date, [amount(wardrobe, wardrobes)], lots)
@@ -19,7 +17,7 @@ fn suits(bom: Bom, lot: Lot, buyer: BuyerId, date: Int = february) -> Bool {
 test "each buyer takes only the drawers that have its handles" {
   lots = [marked(drawer, 300, standard), marked(drawer, 40, oslo)]
   for_oslo = order(brass_for_oslo(), oslo, 100, lots)
-  expect rows(for_oslo) == [
+  expect rows(for_oslo.needs) == [
     (wardrobe, 0, 100),
     (drawer, 40, 260),
     (screw_bag, 0, 260),
@@ -29,7 +27,7 @@ test "each buyer takes only the drawers that have its handles" {
   expect picks(for_oslo) == [(0, false, 0), (1, true, 40)]
 
   for_osaka = order(brass_for_oslo(), osaka, 100, lots)
-  expect rows(for_osaka) == [(wardrobe, 0, 100), (drawer, 300, 0)]
+  expect rows(for_osaka.needs) == [(wardrobe, 0, 100), (drawer, 300, 0)]
   expect picks(for_osaka) == [(0, true, 300), (1, false, 0)]
 }
 
@@ -59,12 +57,12 @@ test "a changeover deep inside a lot decides which dates it suits" {
 
   after = order(bom, osaka, 4, lots, march)
   expect picks(after) == [(0, false, 0), (1, true, 5), (2, true, 4), (3, true, 7)]
-  expect rows(after)
+  expect rows(after.needs)
     == [(wardrobe, 0, 4), (drawer, 5, 7), (screw_bag, 4, 3), (steel_handle, 0, 7), (screw, 7, 23)]
 
   before = order(bom, osaka, 4, lots, 2027_02_28)
   expect picks(before) == [(0, true, 2), (1, false, 0), (2, false, 0), (3, true, 7)]
-  expect rows(before)
+  expect rows(before.needs)
     == [(wardrobe, 2, 2), (drawer, 0, 6), (screw_bag, 0, 6), (steel_handle, 0, 6), (screw, 7, 41)]
 }
 
@@ -79,10 +77,7 @@ test "a component's total has to be the same, whichever lines hold it" {
 
 test "a lot suits again once its design comes back" {
   var bom = brass_for_oslo()
-  bom.apply([
-    put(key(drawer, handle_line, march), some_of(zinc_handle, 1)),
-    put(key(drawer, handle_line, june), some_of(steel_handle, 1)),
-  ])
+  bom.apply([zinc_from(march), put(key(drawer, handle_line, june), some_of(steel_handle, 1))])
 
   expect not suits(bom, marked(drawer, 1, standard), osaka, 2027_05_31)
   expect suits(bom, marked(drawer, 1, standard), osaka, june)

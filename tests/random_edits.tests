@@ -3,10 +3,10 @@
 import random { Rng }
 import ../bom { Bom }
 import ../core/terms {
-  Amount, BuyerId, Edit, Lot, Pick, PartId, Plan, Problem, Reschedule, Shipment, ShipmentPlan,
-  first_date, last_date,
+  Amount, BuyerId, Edit, Lot, Pick, PartId, Plan, Problem, Shipment, ShipmentPlan, first_date,
+  last_date,
 }
-import ./factory { amount, bought, key, made, marked, product, put, some_of, unmarked }
+import ./factory { amount, bought, key, made, marked, move, product, put, some_of, unmarked }
 import ./model { Model, Walk, bad_days, buyers, days, designs, line_count, part_count }
 
 fn any_part(edit rng: Rng) -> PartId { PartId(rng.below(part_count)) }
@@ -50,7 +50,7 @@ fn any_edit(edit rng: Rng, plain: Model) -> Edit {
   match rng.below(14) {
     0 => [product(fresh.assembly), made(fresh.assembly), bought(fresh.assembly)][rng.below(3)]
     1 => :erase(if rng.below(4) == 0 { fresh } else { existing })
-    2 | 3 => :reschedule(Reschedule { key: existing, to: fresh.from })
+    2 | 3 => move(existing, fresh.from)
     4 => put(key(existing.assembly, existing.line, fresh.from, buyer), :nothing)
     5 => put(key(existing.assembly, existing.line, fresh.from, existing.buyer), :standard)
     else => put(fresh, some_of(any_part(edit rng), any_quantity(edit rng)))

@@ -1,17 +1,14 @@
 import ../bom { Bom }
 import ../core/terms { Amount, PartId, Plan, Shipment }
 import ./factory {
-  amount, brass_for_oslo, brass_handle, drawer, key, march, marked, osaka, oslo, picks, put, rows,
-  screw, screw_bag, some_of, standard, steel_handle, unmarked, wardrobe, zinc_entry, zinc_handle,
+  amount, april, brass_for_oslo, brass_handle, drawer, february, january, key, march, marked, osaka,
+  oslo, picks, put, rows, screw, screw_bag, standard, steel_handle, unmarked, wardrobe, zinc_from,
+  zinc_handle,
 }
 
-const january = 2027_01_01
-const february = 2027_02_01
-const april = 2027_04_01
-
-fn zinc_from_march() -> Bom {
+fn bill_with_changeover() -> Bom {
   var bom = brass_for_oslo()
-  bom.apply([put(zinc_entry, some_of(zinc_handle, 1))])
+  bom.apply([zinc_from(march)])
   bom
 }
 
@@ -20,32 +17,44 @@ fn wardrobes(count: Int) -> List<Amount> { [amount(wardrobe, count)] }
 
 test "each shipment gets the handle of its own date" {
   shipments = [ship(2027_02_28, wardrobes(10)), ship(march, wardrobes(20))]
-  expect zinc_from_march().needs_by_shipment(osaka, shipments, []).map(it => rows(it.plan)) == [
-    [
-      (wardrobe, 0, 10),
-      (drawer, 0, 30),
-      (screw_bag, 0, 30),
-      (steel_handle, 0, 30),
-      (screw, 0, 240),
-    ],
-    [(wardrobe, 0, 20), (drawer, 0, 60), (screw_bag, 0, 60), (zinc_handle, 0, 60), (screw, 0, 480)],
-  ]
-  expect zinc_from_march().needs_by_shipment(oslo, shipments, []).map(it => rows(it.plan)) == [
-    [
-      (wardrobe, 0, 10),
-      (drawer, 0, 30),
-      (screw_bag, 0, 30),
-      (brass_handle, 0, 60),
-      (screw, 0, 240),
-    ],
-    [
-      (wardrobe, 0, 20),
-      (drawer, 0, 60),
-      (screw_bag, 0, 60),
-      (brass_handle, 0, 120),
-      (screw, 0, 480),
-    ],
-  ]
+  expect bill_with_changeover()
+      .needs_by_shipment(osaka, shipments, [])
+      .map(it => rows(it.plan.needs))
+    == [
+      [
+        (wardrobe, 0, 10),
+        (drawer, 0, 30),
+        (screw_bag, 0, 30),
+        (steel_handle, 0, 30),
+        (screw, 0, 240),
+      ],
+      [
+        (wardrobe, 0, 20),
+        (drawer, 0, 60),
+        (screw_bag, 0, 60),
+        (zinc_handle, 0, 60),
+        (screw, 0, 480),
+      ],
+    ]
+  expect bill_with_changeover()
+      .needs_by_shipment(oslo, shipments, [])
+      .map(it => rows(it.plan.needs))
+    == [
+      [
+        (wardrobe, 0, 10),
+        (drawer, 0, 30),
+        (screw_bag, 0, 30),
+        (brass_handle, 0, 60),
+        (screw, 0, 240),
+      ],
+      [
+        (wardrobe, 0, 20),
+        (drawer, 0, 60),
+        (screw_bag, 0, 60),
+        (brass_handle, 0, 120),
+        (screw, 0, 480),
+      ],
+    ]
 }
 
 test "shipments are answered by date and then in list order, even if they're empty" {
@@ -56,20 +65,20 @@ test "shipments are answered by date and then in list order, even if they're emp
     ship(january, []),
   ]
 
-  plans = zinc_from_march().needs_by_shipment(osaka, shipments, [])
+  plans = bill_with_changeover().needs_by_shipment(osaka, shipments, [])
   expect plans.map(it => (it.shipment, it.date))
     == [(3, january), (1, february), (0, april), (2, april)]
   expect plans[0].plan == Plan { needs: [], picks: [] }
-  expect plans[1..].map(it => rows(it.plan)[3])
+  expect plans[1..].map(it => rows(it.plan.needs)[3])
     == [(steel_handle, 0, 6), (zinc_handle, 0, 9), (zinc_handle, 0, 3)]
 }
 
 test "a shipment's date decides which lots suit it" {
   shipments = [ship(2027_02_28, wardrobes(10)), ship(march, wardrobes(20))]
   lots = [marked(drawer, 12, standard), marked(drawer, 100, standard, march)]
-  plans = zinc_from_march().needs_by_shipment(osaka, shipments, lots)
+  plans = bill_with_changeover().needs_by_shipment(osaka, shipments, lots)
   expect picks(plans[0].plan) == [(0, true, 12), (1, false, 0)]
-  expect rows(plans[0].plan) == [
+  expect rows(plans[0].plan.needs) == [
     (wardrobe, 0, 10),
     (drawer, 12, 18),
     (screw_bag, 0, 18),
@@ -77,27 +86,27 @@ test "a shipment's date decides which lots suit it" {
     (screw, 0, 144),
   ]
   expect picks(plans[1].plan) == [(0, false, 0), (1, true, 60)]
-  expect rows(plans[1].plan) == [(wardrobe, 0, 20), (drawer, 60, 0)]
+  expect rows(plans[1].plan.needs) == [(wardrobe, 0, 20), (drawer, 60, 0)]
 }
 
 test "each shipment has its own levels and picking list" {
   shipments = [ship(february, [amount(screw_bag, 5)]), ship(march, wardrobes(1))]
-  plans = zinc_from_march().needs_by_shipment(osaka, shipments, [unmarked(zinc_handle, 2)])
+  plans = bill_with_changeover().needs_by_shipment(osaka, shipments, [unmarked(zinc_handle, 2)])
   expect plans.map(it => it.plan.needs.map(need => (need.part, need.level))) == [
     [(screw_bag, 0), (screw, 1)],
     [(wardrobe, 0), (drawer, 1), (screw_bag, 2), (zinc_handle, 2), (screw, 3)],
   ]
   expect plans.map(it => picks(it.plan)) == [[], [(0, true, 2)]]
-  expect rows(plans[1].plan)[3] == (zinc_handle, 2, 1)
+  expect rows(plans[1].plan.needs)[3] == (zinc_handle, 2, 1)
 }
 
 test "an order of one shipment is the same as an order from lots" {
-  bom = zinc_from_march()
+  bom = bill_with_changeover()
   lots = [marked(drawer, 300, standard), marked(drawer, 40, oslo)]
   plans = bom.needs_by_shipment(oslo, [ship(february, wardrobes(100))], lots).map(it => it.plan)
   expect plans == [bom.needs_from_lots(oslo, february, wardrobes(100), lots)]
   expect picks(plans[0]) == [(0, false, 0), (1, true, 40)]
-  expect rows(plans[0]) == [
+  expect rows(plans[0].needs) == [
     (wardrobe, 0, 100),
     (drawer, 40, 260),
     (screw_bag, 0, 260),
@@ -107,7 +116,7 @@ test "an order of one shipment is the same as an order from lots" {
 }
 
 test "a fault in any shipment has the whole order refused" {
-  var bom = zinc_from_march()
+  var bom = bill_with_changeover()
   bom.apply([put(key(screw_bag, 1, april), :nothing)])
   first = ship(february, wardrobes(1))
 
@@ -136,7 +145,7 @@ test "a fault in any shipment has the whole order refused" {
 }
 
 test "an order with no shipments is empty, but its lots are still checked" {
-  bom = zinc_from_march()
+  bom = bill_with_changeover()
   expect bom.needs_by_shipment(osaka, [], [unmarked(drawer, 5)]) == []
   expect bom.needs_by_shipment(osaka, [], [unmarked(drawer, -1)]) fails :bad_quantity(row)
     and row == amount(drawer, -1)
@@ -152,13 +161,14 @@ test "an order with no shipments is empty, but its lots are still checked" {
 
 test "a lot that suits several shipments is deducted once, for the earliest first" {
   shipments = [ship(march, wardrobes(4)), ship(february, wardrobes(10)), ship(march, wardrobes(1))]
-  plans = zinc_from_march().needs_by_shipment(osaka, shipments, [unmarked(drawer, 40)])
+  plans = bill_with_changeover().needs_by_shipment(osaka, shipments, [unmarked(drawer, 40)])
   expect plans.map(it => picks(it.plan)) == [[(0, true, 30)], [(0, true, 10)], [(0, true, 0)]]
-  expect plans.map(it => rows(it.plan)[1]) == [(drawer, 30, 0), (drawer, 10, 2), (drawer, 0, 3)]
+  expect plans.map(it => rows(it.plan.needs)[1])
+    == [(drawer, 30, 0), (drawer, 10, 2), (drawer, 0, 3)]
 }
 
 test "a lot that an earlier shipment used up can't stand in for an empty assembly" {
-  var bom = zinc_from_march()
+  var bom = bill_with_changeover()
   bom.apply([put(key(screw_bag, 1, april), :nothing)])
   shipments = [ship(february, wardrobes(1)), ship(april, wardrobes(1))]
   plans = bom.needs_by_shipment(osaka, shipments, [unmarked(screw_bag, 6)])
@@ -170,6 +180,6 @@ test "a lot that an earlier shipment used up can't stand in for an empty assembl
 test "only each shipment's own totals have to fit in 64 bits" {
   most = Int.max_value()
   shipments = [ship(march, [amount(screw, most)]), ship(march, [amount(screw, most)])]
-  plans = zinc_from_march().needs_by_shipment(osaka, shipments, [unmarked(screw, most)])
-  expect plans.map(it => rows(it.plan)) == [[(screw, most, 0)], [(screw, 0, most)]]
+  plans = bill_with_changeover().needs_by_shipment(osaka, shipments, [unmarked(screw, most)])
+  expect plans.map(it => rows(it.plan.needs)) == [[(screw, most, 0)], [(screw, 0, most)]]
 }

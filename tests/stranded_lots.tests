@@ -1,15 +1,10 @@
 import ../bom { Bom }
 import ../core/terms { BuyerId, Edit, Lot, PartId, StrandedLot, first_date }
 import ./factory {
-  amount, bought, brass_for_oslo, drawer, handle_line, june, key, made, march, marked, move, osaka,
-  oslo, picks, product, put, screw, screw_bag, some_of, standard, steel_entry, steel_handle,
-  unmarked, wardrobe, zinc_entry, zinc_handle,
+  amount, april, bought, brass_for_oslo, drawer, february, handle_line, june, key, made, march,
+  marked, may, move, osaka, oslo, picks, product, put, screw, screw_bag, some_of, standard,
+  steel_entry, steel_handle, today, unmarked, wardrobe, zinc_entry, zinc_from, zinc_handle,
 }
-
-const today = 2027_01_08
-const april = 2027_04_01
-const may = 2027_05_01
-const zinc_from_march = put(zinc_entry, some_of(zinc_handle, 1))
 
 // Returns the position and date of each stranded lot, and then the positions of the untrue marks.
 fn impact(bom: Bom, edits: [Edit], lots: [Lot]) -> (List<(Int, Int)>, List<Int>) {
@@ -28,7 +23,7 @@ fn shelves() -> List<Lot> {
 }
 
 test "changing a handle strands the finished stock that has the old one" {
-  found = brass_for_oslo().lots_stranded_by([zinc_from_march], today, shelves())
+  found = brass_for_oslo().lots_stranded_by([zinc_from(march)], today, shelves())
   expect found.untrue_marks == []
   expect found.stranded == [
     StrandedLot { lot: 0, part: drawer, quantity: 300, from: march },
@@ -46,10 +41,10 @@ test "a lot has a use only while one design both takes its part and is suited by
   var bom = brass_for_oslo()
   bom.apply([put(key(drawer, handle_line, buyer: osaka), some_of(steel_handle, 1))])
   lots = [marked(drawer, 300, standard)]
-  expect impact(bom, [zinc_from_march], lots) == ([], [])
+  expect impact(bom, [zinc_from(march)], lots) == ([], [])
 
   no_drawers = put(key(wardrobe, 1, may, osaka), :nothing)
-  expect impact(bom, [zinc_from_march, no_drawers], lots) == ([(0, may)], [])
+  expect impact(bom, [zinc_from(march), no_drawers], lots) == ([(0, may)], [])
 }
 
 test "among many buyers' variations at two levels, a lot lasts while one buyer has both" {
@@ -72,7 +67,7 @@ fn built_before_and_after_march() -> List<Lot> {
 
 test "putting off a changeover makes the mark of what was built for it untrue" {
   var bom = brass_for_oslo()
-  bom.apply([zinc_from_march])
+  bom.apply([zinc_from(march)])
   expect impact(bom, [move(zinc_entry, april)], built_before_and_after_march()) == ([], [1])
 }
 
@@ -97,9 +92,9 @@ test "a lot that had no use isn't stranded, nor is one whose design comes back" 
   var bom = brass_for_oslo()
   lots = [marked(drawer, 1, standard, 2026_01_01)]
   steel_again = put(key(drawer, handle_line, june), some_of(steel_handle, 1))
-  expect impact(bom, [zinc_from_march, steel_again], lots) == ([], [])
+  expect impact(bom, [zinc_from(march), steel_again], lots) == ([], [])
 
-  bom.apply([put(key(drawer, handle_line, 2026_06_01), some_of(zinc_handle, 1))])
+  bom.apply([zinc_from(2026_06_01)])
   expect impact(bom, [made(wardrobe)], lots) == ([], [])
 }
 
@@ -150,7 +145,7 @@ fn marked_too_early() -> List<Lot> {
 }
 
 fn picks_for_osaka(bom: Bom) -> List<(Int, Bool, Int)> {
-  picks(bom.needs_from_lots(osaka, 2027_02_01, [amount(wardrobe, 10)], marked_too_early()))
+  picks(bom.needs_from_lots(osaka, february, [amount(wardrobe, 10)], marked_too_early()))
 }
 
 test "a mark under which a lot is or holds an empty assembly is untrue, with no edits" {

@@ -1,8 +1,8 @@
 import ../bom { Bom }
-import ../core/terms { Edit, PartId, Reschedule }
+import ../core/terms { Edit, PartId }
 import ./factory {
-  amount, bed, brass_handle, drawer, furniture, handle_line, june, key, made, march, osaka, oslo,
-  product, put, screw, some_of, steel_handle, today, wardrobe, zinc_handle,
+  amount, bed, brass_handle, drawer, february, furniture, handle_line, june, key, made, march, move,
+  osaka, oslo, product, put, screw, some_of, steel_handle, today, wardrobe, zinc_from, zinc_handle,
 }
 
 // Returns each part that the edits strand and from when, if every part is in stock.
@@ -10,8 +10,6 @@ fn stranded(bom: Bom, edits: [Edit]) -> List<(PartId, Int)> {
   stock = bom.parts().map(part => amount(part.id, 1))
   bom.stranded_by(edits, today, stock).map(row => (row.part, row.from))
 }
-
-fn zinc_from(date: Int) -> Edit { put(key(drawer, handle_line, date), some_of(zinc_handle, 1)) }
 
 test "a changeover strands the old part from its date, and the question changes nothing" {
   bom = furniture()
@@ -55,9 +53,8 @@ test "bringing a changeover forward strands the old part sooner, and putting it 
   var bom = furniture()
   bom.apply([zinc_from(march)])
   changeover = key(drawer, handle_line, march)
-  expect stranded(bom, [:reschedule(Reschedule { key: changeover, to: 2027_02_01 })])
-    == [(steel_handle, 2027_02_01)]
-  expect stranded(bom, [:reschedule(Reschedule { key: changeover, to: june })]) == []
+  expect stranded(bom, [move(changeover, february)]) == [(steel_handle, february)]
+  expect stranded(bom, [move(changeover, june)]) == []
 
   // The new part may already have been bought.
   expect stranded(bom, [:erase(changeover)]) == [(zinc_handle, today)]

@@ -3,7 +3,8 @@ import ../bom { Bom }
 import ../core/terms { BuyerId, Edit, PartId, first_date }
 import ./factory {
   amount, bed, brass_for_oslo, brass_handle, drawer, furniture, handle_line, june, key, made, march,
-  osaka, oslo, put, screw, screw_bag, some_of, steel_handle, today, wardrobe, zinc_handle,
+  osaka, oslo, put, screw, screw_bag, some_of, steel_handle, today, wardrobe, zinc_from,
+  zinc_handle,
 }
 
 test "a substitution reaches every line and variation, and later entries too" {
@@ -17,7 +18,7 @@ test "a substitution reaches every line and variation, and later entries too" {
   edits = bom.substitution(steel_handle, zinc_handle, march)
   expect edits == [
     put(key(bed, 9, june), some_of(zinc_handle, 4)),
-    put(key(drawer, handle_line, march), some_of(zinc_handle, 1)),
+    zinc_from(march),
     put(key(drawer, handle_line, march, oslo), some_of(zinc_handle, 2)),
   ]
 

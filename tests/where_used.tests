@@ -2,7 +2,7 @@ import ../bom { Bom }
 import ../core/terms { PartId, first_date, last_date }
 import ./factory {
   bed, brass_handle, drawer, furniture, handle_line, june, key, march, osaka, oslo, product, put,
-  screw, some_of, steel_handle, today, wardrobe, zinc_handle,
+  screw, some_of, steel_handle, today, wardrobe, zinc_from, zinc_handle,
 }
 
 fn ever_using(bom: Bom, part: PartId) -> List<PartId> {
@@ -23,7 +23,7 @@ test "a product inside a set is listed, and so is the set" {
 
 test "a period includes its first and last dates" {
   var bom = furniture()
-  bom.apply([put(key(drawer, handle_line, march), some_of(zinc_handle, 1))])
+  bom.apply([zinc_from(march)])
   expect bom.products_using(zinc_handle, none, today, 2027_02_28) == []
   expect bom.products_using(zinc_handle, none, today, march) == [wardrobe, bed]
   expect bom.products_using(steel_handle, none, 2027_02_28, june) == [wardrobe, bed]
