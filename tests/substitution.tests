@@ -38,13 +38,18 @@ test "unknown parts and bad dates are refused" {
   expect bom.substitution(steel_handle, zinc_handle, 0) fails :bad_date(0)
 }
 
-test "if the new part is made from the old, its own edit has to be left out" {
+test "a substitution by a part that's made from the old one is refused as a loop" {
   var bom = furniture()
   edits = bom.substitution(screw, screw_bag, march)
-  expect bom.apply(edits) fails :contains_itself(_)
-  expect bom.apply(
-    edits.filter(it => it is :put(entry) and entry.key.assembly != screw_bag)
-  ) succeeds
+  expect bom.apply(edits) fails :contains_itself(found)
+    and found.assembly == screw_bag
+    and found.through == screw_bag
+
+  // Only the bag's own edit makes the loop. But the others would turn each screw into a whole bag,
+  // so they aren't fit to apply until they're corrected, as in `change_to_bags`.
+  others = edits.filter(it => it is :put(entry) and entry.key.assembly != screw_bag)
+  expect bom.apply(others) succeeds
+  expect bom.entries(bed).last()?.content == some_of(screw_bag, 6)
 }
 
 // Follows README.md's steps for changing screws to bags from March. Keep the two the same.
