@@ -156,8 +156,22 @@ Each assembly that's compared costs time and memory for its entries. Some shapes
   changeover that you've already built for. Ask `lots_stranded_by` first, and once you make the change,
   correct the mark of each lot in `untrue_marks` to a buyer and date whose design it does have. Until then,
   it's taken to hold what its mark now says. If no design is left that it has, keep it out of your list.
+- **A shipment takes lots in list order,** even one that a later shipment has no other lot to replace. So list
+  the lots of an outgoing design before unmarked ones, or they may be left over while more are made.
+- **A mistyped buyer gets the standard design.** Buyers aren't declared, so the library takes any number that
+  no entry names for a buyer with no variations.
+- **Putting off a line's first entry leaves the line empty until then.** A line holds nothing before its first
+  entry, so an earlier order makes the assembly without that part. It's refused only if every line is empty.
 - **An old part isn't used on or after its changeover date,** even if it's in stock. To use it up, put
-  the changeover off, and put back any later entry that a substitution replaced.
+  the changeover off. If it came from a substitution, then put back each entry that it replaced before the new
+  date. That includes one on the substitution's own date, and not only later ones.
+- **A substitution doesn't reach edits that are made after it.** If you then add a bed with the old handle, the
+  bed keeps that handle past the changeover. Ask for the same substitution again, and apply it.
+- **Making an assembly bought has no date, and makes all of its lots suit every buyer.** It changes earlier orders
+  too, and `lots_stranded_by` doesn't warn of it. To avoid both, define a new, bought part, and substitute it for
+  the assembly from a date.
+- **Nothing warns of the stock that `remove_part` strands.** Before you remove a product, ask `stranded_by` or
+  `lots_stranded_by` about an edit that makes it no longer a product.
 - **All the stock of a stranded part is reported,** since the library isn't told of any orders. Subtract
   what your open orders will take before the row's date.
 - **A product's standard design keeps its parts in use,** whether or not anyone orders it, so they
