@@ -1,7 +1,6 @@
 // Checks that the work of each call grows no faster than the bill. Work is counted in the bytes that
 // the library asks for, since a clock would make the test depend on the machine.
-#include "edits.h"
-#include "expect.h"
+#include "large.h"
 
 // Every bill has these. Its other parts are numbered from 0.
 enum { WARDROBE = -1, SCREW = -2, NEW_SCREW = -3 };
@@ -30,15 +29,7 @@ static size_t work_since_last(void) {
   return work;
 }
 
-static bom_Edit edits[8 * LARGE];
-static size_t edit_count;
-
-static void add(bom_Edit edit) {
-  EXPECT(edit_count < COUNT(edits));
-  edits[edit_count++] = edit;
-}
-
-static int64_t day(int i) { return 20270101 + i / (12 * 28) * 10000 + i / 28 % 12 * 100 + i % 28; }
+static int64_t day(int i) { return day_of(2027, i); }
 
 // A search can be fast for one order of the parts or dates and slow for another, so each is tried.
 typedef enum { RISING, FALLING, SCATTERED, ORDERS } Order;
@@ -75,11 +66,11 @@ static void shortcuts_to_the_bottom(int size, Order listing, Order dates) {
 // One buyer nests the same levels in an order of its own.
 static void two_nestings(int size, Order listing, Order nesting) {
   nest(size, listing);
-  int64_t below = SCREW;
+  int64_t component = SCREW;
   for (int i = 0; i <= size; i++) {
     int64_t assembly = i < size ? nth(nesting, i, size) : WARDROBE;
-    add(put(variation(1, assembly, 0, ALWAYS), below, 1));
-    below = assembly;
+    add(put(variation(1, assembly, 0, ALWAYS), component, 1));
+    component = assembly;
   }
 }
 
@@ -218,7 +209,6 @@ static void ship_screws(const bom_Bom *bom, int size) {
 
 // Makes each of those calls, checks its answer and records its work.
 static void measure(Shape shape, int size, Order listing, Order other, size_t *work) {
-  edit_count = 0;
   add(product(WARDROBE));
   add(bought(SCREW));
   add(bought(NEW_SCREW));
@@ -226,7 +216,7 @@ static void measure(Shape shape, int size, Order listing, Order other, size_t *w
 
   bom_Bom bom;
   bom_Bom_new(&bom);
-  EXPECT(bom_Bom_apply(&bom, (bom_EditSlice){edits, edit_count}).kind == bom_NothingOrProblem_ok);
+  apply_all(&bom);
   *work++ = work_since_last();
 
   bom_AmountSlice order = {&(bom_Amount){WARDROBE, 1}, 1}, stock = {&(bom_Amount){SCREW, 1}, 1};

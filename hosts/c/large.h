@@ -36,6 +36,16 @@ static inline int64_t below(int64_t limit) {
   return (int64_t)(state >> 33) % limit;
 }
 
+// Returns the date that's so many days after a year begins.
+static inline int64_t day_of(int year, int64_t days) {
+  struct tm date = {.tm_year = year - 1900, .tm_mday = 1 + (int)days};
+  timegm(&date);
+  return (date.tm_year + 1900) * 10000 + (date.tm_mon + 1) * 100 + date.tm_mday;
+}
+
+// Returns a date in this year or the next.
+static inline int64_t any_day_from(int year) { return day_of(year, below(730)); }
+
 static inline long peak_megabytes(void) {
   struct rusage usage;
   EXPECT(getrusage(RUSAGE_SELF, &usage) == 0);

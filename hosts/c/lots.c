@@ -10,13 +10,6 @@ enum { SUBASSEMBLY = 10000, BOUGHT = 20000, LABEL = 30000, UNUSED = 40000, BAG, 
 
 static bom_Lot lots[PRODUCTS];
 
-// Returns the date that's so many days after a year begins.
-static int64_t day_of(int year, int64_t days) {
-  struct tm date = {.tm_year = year - 1900, .tm_mday = 1 + (int)days};
-  timegm(&date);
-  return (date.tm_year + 1900) * 10000 + (date.tm_mon + 1) * 100 + date.tm_mday;
-}
-
 // Returns a number below the limit that isn't taken yet, and takes it.
 static int64_t draw(bool *taken, int64_t limit) {
   int64_t number = below(limit);
@@ -132,7 +125,7 @@ static void load_shared_bag(bom_Bom *bom, int labels) {
   add(bought(SCREW));
   add(put(standard(BAG, 0, ALWAYS), SCREW, 8));
   for (int buyer = 0; buyer < labels; buyer++) {
-    add(put(variation(buyer, BAG, 1, day_of(2025, below(730))), LABEL + buyer, 1));
+    add(put(variation(buyer, BAG, 1, any_day_from(2025)), LABEL + buyer, 1));
   }
   for (int id = 0; id < PRODUCTS; id++) {
     for (int line = 0; line < 11; line++) {
@@ -141,7 +134,7 @@ static void load_shared_bag(bom_Bom *bom, int labels) {
     }
     add(put(standard(id, 11, ALWAYS), BAG, 1));
     add(put(standard(SUBASSEMBLY + id, 11, ALWAYS), BAG, 1));
-    lots[id] = built_standard(id, 10, day_of(2025, below(730)));
+    lots[id] = built_standard(id, 10, any_day_from(2025));
   }
   apply_all(bom);
 }
@@ -206,11 +199,6 @@ static void daily_shipments(bom_Bom *bom) {
 }
 
 int main(void) {
-  void (*runs[])(bom_Bom *) = {years_of_changeovers, a_label_for_each_buyer, daily_shipments};
-  for (size_t i = 0; i < COUNT(runs); i++) {
-    bom_Bom bom;
-    bom_Bom_new(&bom);
-    runs[i](&bom);
-    bom_drop_Bom(&bom);
-  }
+  Test *tests[] = {years_of_changeovers, a_label_for_each_buyer, daily_shipments};
+  run_tests(ALL(tests), NULL);
 }

@@ -19,14 +19,12 @@ static size_t count_products(const bom_Bom *bom, int64_t part) {
 static const int64_t tiers[] = {0, 5000, 8000, 9500, 10000, 20000};
 enum { PRODUCTS = 5000, ASSEMBLIES = 10000, SCREW = 20000, NEW_SCREW, PARTS, BUYERS = 200 };
 
-static int64_t any_date(void) { return 20270001 + 10000 * below(2) + 100 * (1 + below(12)) + below(28); }
-
 static void add_assembly(int64_t id, int tier) {
   add(put(standard(id, 0, bom_first_date), SCREW, 8));
   for (int line = 1; line < 10; line++) {
     int from = line < 4 ? tier + 1 : 4;
     int64_t first = tiers[from], count = tiers[from + 1] - first;
-    int64_t date = any_date();
+    int64_t date = any_day_from(2027);
     add(put(standard(id, line, bom_first_date), first + below(count), 1 + below(4)));
     if (below(10) == 0) add(put(standard(id, line, date), first + below(count), 1));
     if (below(5) == 0) add(put(variation(below(BUYERS), id, line, date), first + below(count), 1));
@@ -40,7 +38,7 @@ static void many_shipments(const bom_Bom *bom, bom_LotSlice lots) {
   bom_Shipment shipments[24];
   for (size_t i = 0; i < COUNT(ordered); i++) ordered[i] = (bom_Amount){(int64_t)i, 3};
   for (size_t i = 0; i < COUNT(shipments); i++) {
-    shipments[i] = (bom_Shipment){i % 6 == 0 ? MARCH : any_date(), {ALL(ordered)}};
+    shipments[i] = (bom_Shipment){i % 6 == 0 ? MARCH : any_day_from(2027), {ALL(ordered)}};
   }
 
   bom_ShipmentPlanListOrProblem plans = bom_Bom_needs_by_shipment(bom, 7, (bom_ShipmentSlice){ALL(shipments)}, lots);
@@ -60,7 +58,7 @@ static void many_marks(const bom_Bom *bom, bom_EditSlice new_screws) {
   static bom_Lot lots[PRODUCTS];
   static bom_Amount ordered[PRODUCTS];
   for (int64_t id = 0; id < PRODUCTS; id++) {
-    lots[id] = id % 100 == 0 ? built_for(7, id, 10, MARCH) : built_for(below(BUYERS), id, 10, any_date());
+    lots[id] = id % 100 == 0 ? built_for(7, id, 10, MARCH) : built_for(below(BUYERS), id, 10, any_day_from(2027));
     ordered[id] = (bom_Amount){id, 500};
   }
 
@@ -183,11 +181,6 @@ static void deep_nesting(bom_Bom *bom) {
 }
 
 int main(void) {
-  void (*runs[])(bom_Bom *) = {large_catalog, many_branches, deep_nesting};
-  for (size_t i = 0; i < COUNT(runs); i++) {
-    bom_Bom bom;
-    bom_Bom_new(&bom);
-    runs[i](&bom);
-    bom_drop_Bom(&bom);
-  }
+  Test *tests[] = {large_catalog, many_branches, deep_nesting};
+  run_tests(ALL(tests), NULL);
 }

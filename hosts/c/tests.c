@@ -198,7 +198,7 @@ static void test_removing_a_part(bom_Bom *bom) {
 }
 
 int main(void) {
-  void (*tests[])(bom_Bom *) = {
+  Test *tests[] = {
       test_listing,
       test_mistyped_values_are_failures,
       test_a_loop_is_refused,
@@ -213,11 +213,5 @@ int main(void) {
       test_removing_a_part,
   };
 
-  for (size_t i = 0; i < COUNT(tests); i++) {
-    bom_Bom bom;
-    bom_Bom_new(&bom);
-    load_furniture(&bom);
-    tests[i](&bom);
-    bom_drop_Bom(&bom);
-  }
+  run_tests(ALL(tests), load_furniture);
 }
