@@ -23,12 +23,6 @@ static void *counted_zeros(size_t size) {
   return calloc(1, size);
 }
 
-static size_t work_since_last(void) {
-  size_t work = bytes_asked;
-  bytes_asked = 0;
-  return work;
-}
-
 static int64_t day(int i) { return day_of(2027, i); }
 
 // A search can be fast for one order of the parts or dates and slow for another, so each is tried.
@@ -184,93 +178,140 @@ static const Shape shapes[] = {
     {"dates in a shared part", dates_in_a_shared_part},
 };
 
-static const char *const calls[] = {
-    "loading", "needs", "products_using", "substitution", "stranded_by",
-    "needs_from_lots", "two shipments from lots", "shipments that need few of the lots",
-    "lots_stranded_by", "refusing a loop",
-};
+// One bill under test, with the answers that later calls use.
+typedef struct {
+  bom_Bom bom;
+  int size;
+  size_t row_count;
+  bom_EditList new_screws;
+} Trial;
+
+static const bom_Amount wardrobe = {WARDROBE, 1}, screw = {SCREW, 1};
+static const bom_AmountSlice one_wardrobe = {&wardrobe, 1}, one_screw = {&screw, 1};
+
+static bom_EditSlice proposal(const Trial *trial) {
+  return (bom_EditSlice){trial->new_screws.data, trial->new_screws.size};
+}
+
+// A wardrobe that suits an order for the last day, and a screw. The slice is good until the next call.
+static bom_LotSlice two_lots(const Trial *trial) {
+  static bom_Lot lots[2];
+  lots[0] = built_for(0, WARDROBE, 1, day(trial->size));
+  lots[1] = unmarked(SCREW, 1);
+  return (bom_LotSlice){ALL(lots)};
+}
+
+static void load(Trial *trial) {
+  bom_Bom_new(&trial->bom);
+  apply_all(&trial->bom);
+}
+
+static void order_from_stock(Trial *trial) {
+  bom_NeedListOrProblem needs = bom_Bom_needs(&trial->bom, 0, day(trial->size), one_wardrobe, one_screw);
+  EXPECT(needs.kind == bom_NeedListOrProblem_ok && needs.ok.data[needs.ok.size - 1].part == SCREW);
+  trial->row_count = needs.ok.size;
+  bom_drop_NeedList(&needs.ok);
+}
+
+static void find_products(Trial *trial) {
+  bom_IntOrNone anyone = {.is_some = false};
+  bom_IntListOrProblem users = bom_Bom_products_using(&trial->bom, SCREW, anyone, ALWAYS, bom_last_date);
+  EXPECT(users.kind == bom_IntListOrProblem_ok && users.ok.size == 1 && users.ok.data[0] == WARDROBE);
+  bom_drop_IntList(&users.ok);
+}
+
+static void propose_new_screws(Trial *trial) {
+  bom_EditListOrProblem change = bom_Bom_substitution(&trial->bom, SCREW, NEW_SCREW, day(9));
+  EXPECT(change.kind == bom_EditListOrProblem_ok);
+  trial->new_screws = change.ok;
+}
+
+static void find_stranded_stock(Trial *trial) {
+  bom_StrandedListOrProblem stranded = bom_Bom_stranded_by(&trial->bom, proposal(trial), day(0), one_screw);
+  EXPECT(stranded.kind == bom_StrandedListOrProblem_ok && stranded.ok.size == 1);
+  EXPECT(stranded.ok.data[0].from == day(9));
+  bom_drop_StrandedList(&stranded.ok);
+}
+
+static void order_from_lots(Trial *trial) {
+  bom_PlanOrProblem plan = bom_Bom_needs_from_lots(&trial->bom, 0, day(trial->size), one_wardrobe, two_lots(trial));
+  EXPECT(plan.kind == bom_PlanOrProblem_ok && plan.ok.needs.size == 1);
+  bom_drop_Plan(&plan.ok);
+}
+
+static void ship_two_wardrobes(Trial *trial) {
+  bom_Shipment shipment = {day(trial->size), one_wardrobe}, both[] = {shipment, shipment};
+  bom_ShipmentPlanListOrProblem plans =
+      bom_Bom_needs_by_shipment(&trial->bom, 0, (bom_ShipmentSlice){ALL(both)}, two_lots(trial));
+  EXPECT(plans.kind == bom_ShipmentPlanListOrProblem_ok && plans.ok.data[0].plan.needs.size == 1);
+  EXPECT(plans.ok.data[1].plan.needs.size == trial->row_count);
+  bom_drop_ShipmentPlanList(&plans.ok);
+}
 
 // The shipments and the lots grow with the bill, but each shipment needs one lot or none.
-static void ship_screws(const bom_Bom *bom, int size) {
+static void ship_screws(Trial *trial) {
   static bom_Shipment days[LARGE];
   static bom_Lot lots[LARGE];
-  static const bom_Amount screw = {SCREW, 1};
-  for (int i = 0; i < size; i++) {
+  for (int i = 0; i < trial->size; i++) {
     days[i] = (bom_Shipment){day(i), {&screw, (size_t)i % 2}};
     lots[i] = built_for(0, SCREW + i, 1, day(i));
   }
 
+  size_t size = (size_t)trial->size;
   bom_ShipmentPlanListOrProblem plans =
-      bom_Bom_needs_by_shipment(bom, 0, (bom_ShipmentSlice){days, (size_t)size}, (bom_LotSlice){lots, (size_t)size});
-  EXPECT(plans.kind == bom_ShipmentPlanListOrProblem_ok && plans.ok.size == (size_t)size);
+      bom_Bom_needs_by_shipment(&trial->bom, 0, (bom_ShipmentSlice){days, size}, (bom_LotSlice){lots, size});
+  EXPECT(plans.kind == bom_ShipmentPlanListOrProblem_ok && plans.ok.size == size);
   for (size_t i = 0; i < plans.ok.size; i++) EXPECT(plans.ok.data[i].plan.picks.size == i % 2);
   bom_drop_ShipmentPlanList(&plans.ok);
 }
 
-// Makes each of those calls, checks its answer and records its work.
-static void measure(Shape shape, int size, Order listing, Order other, size_t *work) {
+static void find_stranded_lots(Trial *trial) {
+  bom_ImpactOrProblem impact = bom_Bom_lots_stranded_by(&trial->bom, proposal(trial), day(0), two_lots(trial));
+  EXPECT(impact.kind == bom_ImpactOrProblem_ok && impact.ok.untrue_marks.size == 1);
+  bom_drop_Impact(&impact.ok);
+}
+
+static void close_a_loop(Trial *trial) {
+  bom_Edit closing[] = {made(SCREW), put(standard(SCREW, 0, day(9)), WARDROBE, 1)};
+  bom_NothingOrProblem refused = bom_Bom_apply(&trial->bom, (bom_EditSlice){ALL(closing)});
+  EXPECT(refused.kind == bom_NothingOrProblem_failed);
+  EXPECT(refused.failed.kind == bom_Problem_contains_itself);
+}
+
+typedef struct {
+  const char *name;
+  void (*make)(Trial *trial);
+} Call;
+
+// These are made in turn on one bill, and each checks its answer.
+static const Call calls[] = {
+    {"loading", load},
+    {"needs", order_from_stock},
+    {"products_using", find_products},
+    {"substitution", propose_new_screws},
+    {"stranded_by", find_stranded_stock},
+    {"needs_from_lots", order_from_lots},
+    {"two shipments from lots", ship_two_wardrobes},
+    {"shipments that need few of the lots", ship_screws},
+    {"lots_stranded_by", find_stranded_lots},
+    {"refusing a loop", close_a_loop},
+};
+
+// Records the work of each call on one bill.
+static void measure(Shape shape, int size, Order listing, Order other, size_t work[COUNT(calls)]) {
   add(product(WARDROBE));
   add(bought(SCREW));
   add(bought(NEW_SCREW));
   shape.build(size, listing, other);
 
-  bom_Bom bom;
-  bom_Bom_new(&bom);
-  apply_all(&bom);
-  *work++ = work_since_last();
-
-  bom_AmountSlice order = {&(bom_Amount){WARDROBE, 1}, 1}, stock = {&(bom_Amount){SCREW, 1}, 1};
-  bom_NeedListOrProblem needs = bom_Bom_needs(&bom, 0, day(size), order, stock);
-  EXPECT(needs.kind == bom_NeedListOrProblem_ok && needs.ok.data[needs.ok.size - 1].part == SCREW);
-  *work++ = work_since_last();
-
-  bom_IntOrNone anyone = {.is_some = false};
-  bom_IntListOrProblem users = bom_Bom_products_using(&bom, SCREW, anyone, ALWAYS, bom_last_date);
-  EXPECT(users.kind == bom_IntListOrProblem_ok && users.ok.size == 1 && users.ok.data[0] == WARDROBE);
-  *work++ = work_since_last();
-
-  bom_EditListOrProblem change = bom_Bom_substitution(&bom, SCREW, NEW_SCREW, day(9));
-  EXPECT(change.kind == bom_EditListOrProblem_ok);
-  *work++ = work_since_last();
-
-  bom_EditSlice proposal = {change.ok.data, change.ok.size};
-  bom_StrandedListOrProblem stranded = bom_Bom_stranded_by(&bom, proposal, day(0), stock);
-  EXPECT(stranded.kind == bom_StrandedListOrProblem_ok && stranded.ok.size == 1);
-  EXPECT(stranded.ok.data[0].from == day(9));
-  *work++ = work_since_last();
-
-  bom_Lot lots[] = {built_for(0, WARDROBE, 1, day(size)), unmarked(SCREW, 1)};
-  bom_PlanOrProblem plan = bom_Bom_needs_from_lots(&bom, 0, day(size), order, (bom_LotSlice){ALL(lots)});
-  EXPECT(plan.kind == bom_PlanOrProblem_ok && plan.ok.needs.size == 1);
-  *work++ = work_since_last();
-
-  bom_ShipmentSlice shipments = {(bom_Shipment[]){{day(size), order}, {day(size), order}}, 2};
-  bom_ShipmentPlanListOrProblem plans = bom_Bom_needs_by_shipment(&bom, 0, shipments, (bom_LotSlice){ALL(lots)});
-  EXPECT(plans.kind == bom_ShipmentPlanListOrProblem_ok && plans.ok.data[0].plan.needs.size == 1);
-  EXPECT(plans.ok.data[1].plan.needs.size == needs.ok.size);
-  *work++ = work_since_last();
-
-  ship_screws(&bom, size);
-  *work++ = work_since_last();
-
-  bom_ImpactOrProblem impact = bom_Bom_lots_stranded_by(&bom, proposal, day(0), (bom_LotSlice){ALL(lots)});
-  EXPECT(impact.kind == bom_ImpactOrProblem_ok && impact.ok.untrue_marks.size == 1);
-  *work++ = work_since_last();
-
-  bom_Edit closing[] = {made(SCREW), put(standard(SCREW, 0, day(9)), WARDROBE, 1)};
-  bom_NothingOrProblem refused = bom_Bom_apply(&bom, (bom_EditSlice){ALL(closing)});
-  EXPECT(refused.kind == bom_NothingOrProblem_failed);
-  EXPECT(refused.failed.kind == bom_Problem_contains_itself);
-  *work++ = work_since_last();
-
-  bom_drop_NeedList(&needs.ok);
-  bom_drop_IntList(&users.ok);
-  bom_drop_EditList(&change.ok);
-  bom_drop_StrandedList(&stranded.ok);
-  bom_drop_Plan(&plan.ok);
-  bom_drop_ShipmentPlanList(&plans.ok);
-  bom_drop_Impact(&impact.ok);
-  bom_drop_Bom(&bom);
+  Trial trial = {.size = size};
+  for (size_t i = 0; i < COUNT(calls); i++) {
+    bytes_asked = 0;
+    calls[i].make(&trial);
+    work[i] = bytes_asked;
+  }
+  bom_drop_EditList(&trial.new_screws);
+  bom_drop_Bom(&trial.bom);
 }
 
 static int count_slow_calls(Shape shape, Order listing, Order other) {
@@ -283,7 +324,7 @@ static int count_slow_calls(Shape shape, Order listing, Order other) {
     EXPECT(small[i] > 0);
     if (large[i] <= MAX_GROWTH * small[i]) continue;
     fprintf(stderr, "%s, %s and %s: %s grew %zu times\n", shape.name, orders[listing], orders[other],
-            calls[i], large[i] / small[i]);
+            calls[i].name, large[i] / small[i]);
     slow++;
   }
   return slow;
