@@ -4,7 +4,7 @@
 
 // Every bill has these. Its other parts are numbered from 0.
 enum { WARDROBE = -1, SCREW = -2, NEW_SCREW = -3 };
-enum { ALWAYS = bom_first_date, SMALL = 256, LARGE = 4 * SMALL };
+enum { SMALL = 256, LARGE = 4 * SMALL };
 
 // Between those sizes, linear work grows 4 times and quadratic work 16 times.
 enum { MAX_GROWTH = 6 };

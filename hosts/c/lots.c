@@ -1,14 +1,84 @@
 // Runs the calls on lots on the owner's heaviest catalogs, with a lot of each product. It checks
 // their answers, their time and the program's memory.
-#include "large.h"
+#include "tiers.h"
 
-enum { ALWAYS = bom_first_date, NEW_YEAR = 20270101, TODAY = 20270108, MARCH = 20270301 };
+// The owner's limits.
+enum { ORDER_SECONDS = 1, CHANGE_SECONDS = 10, MAX_MEGABYTES = 1000 };
 
-// Products are numbered from 0, and each other kind of part from its own number.
-enum { PRODUCTS = 5000, BOUGHT_PARTS = 10000 };
-enum { SUBASSEMBLY = 10000, BOUGHT = 20000, LABEL = 30000, UNUSED = 40000, BAG, SCREW };
+// The catalogs that are built here number their products and their screw as tiers.h does. Each other
+// kind of part starts from its own number.
+enum { BOUGHT_PARTS = 10000 };
+enum { SUBASSEMBLY = 10000, BOUGHT = 30000, LABEL = 40000, UNUSED = 50000, BAG };
 
 static bom_Lot lots[PRODUCTS];
+
+static void report_within(double max_seconds, const char *step) {
+  EXPECT(report(step) < max_seconds);
+  EXPECT(peak_megabytes() < MAX_MEGABYTES);
+}
+
+// Each shipment has the same 500 products, and the four of 1 March want more than their lots have.
+static void many_shipments(const bom_Bom *bom) {
+  static int64_t taken[PRODUCTS];
+  bom_Amount ordered[500];
+  bom_Shipment shipments[24];
+  for (size_t i = 0; i < COUNT(ordered); i++) ordered[i] = (bom_Amount){(int64_t)i, 3};
+  for (size_t i = 0; i < COUNT(shipments); i++) {
+    shipments[i] = (bom_Shipment){i % 6 == 0 ? MARCH : any_day_from(2027), {ALL(ordered)}};
+  }
+
+  bom_ShipmentPlanListOrProblem plans =
+      bom_Bom_needs_by_shipment(bom, 7, (bom_ShipmentSlice){ALL(shipments)}, (bom_LotSlice){ALL(lots)});
+  EXPECT(plans.kind == bom_ShipmentPlanListOrProblem_ok && plans.ok.size == COUNT(shipments));
+  for (size_t i = 0; i < plans.ok.size; i++) {
+    bom_PickList picks = plans.ok.data[i].plan.picks;
+    EXPECT(picks.size == COUNT(ordered));
+    for (size_t j = 0; j < picks.size; j++) taken[picks.data[j].lot] += picks.data[j].quantity;
+  }
+  for (size_t i = 0; i < COUNT(ordered); i++) EXPECT(i % 100 == 0 ? taken[i] == 10 : taken[i] <= 10);
+  bom_drop_ShipmentPlanList(&plans.ok);
+  report("24 shipments of 500 products");
+}
+
+// Every product has a lot, since products have the most to compare, and few lots share a mark.
+static void many_marks(bom_Bom *bom) {
+  load_tiers(bom);
+  edit_many_products(bom);
+
+  static bom_Amount ordered[PRODUCTS];
+  for (int64_t id = 0; id < PRODUCTS; id++) {
+    lots[id] = id % 100 == 0 ? built_for(7, id, 10, MARCH) : built_for(below(BUYERS), id, 10, any_day_from(2027));
+    ordered[id] = (bom_Amount){id, 500};
+  }
+
+  bom_LotSlice all_lots = {ALL(lots)};
+  bom_PlanOrProblem plan = bom_Bom_needs_from_lots(bom, 7, MARCH, (bom_AmountSlice){ALL(ordered)}, all_lots);
+  EXPECT(plan.kind == bom_PlanOrProblem_ok && plan.ok.picks.size == PRODUCTS);
+  size_t suitable = 0;
+  for (size_t i = 0; i < PRODUCTS; i++) {
+    bom_Pick pick = plan.ok.picks.data[i];
+    EXPECT((pick.suits || i % 100 != 0) && pick.quantity == (pick.suits ? 10 : 0));
+    suitable += pick.suits;
+  }
+  EXPECT(suitable < PRODUCTS / 2);
+  bom_drop_Plan(&plan.ok);
+  report_within(ORDER_SECONDS, "an order for every product, from lots of many marks");
+
+  // Every lot has the old screw, so each mark from March on becomes untrue.
+  bom_EditList change = new_screws(bom);
+  bom_ImpactOrProblem impact =
+      bom_Bom_lots_stranded_by(bom, (bom_EditSlice){change.data, change.size}, TODAY, all_lots);
+  EXPECT(impact.kind == bom_ImpactOrProblem_ok);
+  size_t late = 0;
+  for (size_t i = 0; i < PRODUCTS; i++) late += lots[i].mark.value.date >= MARCH;
+  EXPECT(impact.ok.untrue_marks.size == late && impact.ok.stranded.size >= late);
+  for (size_t i = 0; i < impact.ok.stranded.size; i++) EXPECT(impact.ok.stranded.data[i].from <= MARCH);
+  bom_drop_Impact(&impact.ok);
+  bom_drop_EditList(&change);
+  report_within(CHANGE_SECONDS, "a change to the screw that's in everything");
+
+  many_shipments(bom);
+}
 
 // Returns a number below the limit that isn't taken yet, and takes it.
 static int64_t draw(bool *taken, int64_t limit) {
@@ -199,6 +269,6 @@ static void daily_shipments(bom_Bom *bom) {
 }
 
 int main(void) {
-  Test *tests[] = {years_of_changeovers, a_label_for_each_buyer, daily_shipments};
+  Test *tests[] = {many_marks, years_of_changeovers, a_label_for_each_buyer, daily_shipments};
   run_tests(ALL(tests), NULL);
 }
