@@ -7,8 +7,8 @@ import ./draft { Draft }
 import ./hollows { is_hollow }
 import ./item { Item, Items }
 import ./levels { Design }
+import ./recipe_index { RecipeIndex }
 import ./terms { BuyerId, Date, Lot, PartId }
-import ./versions { Versions }
 
 // A number of levels, which may be of any size.
 spec data Depth { count: Int }
@@ -100,12 +100,12 @@ pub spec fn tells_if_hollow(found: Matches, id: PartId, design: Design, draft: D
   }
 }
 
-// The versions of a draft's assemblies, as far as they've been needed. Searches share them, since
-// many designs have the same assemblies.
-pub type Known = Map<PartId, Versions>
+// An index of each of a draft's assemblies that has been compared so far. Searches share them,
+// since many designs have the same assemblies.
+pub type Indexes = Map<PartId, RecipeIndex>
 
-pub spec fn is_known(known: Known, draft: Draft) -> Bool {
-  every id, all in known { draft.get(id) is some(item) and all.are_of(item) }
+pub spec fn are_indexes_of(indexes: Indexes, draft: Draft) -> Bool {
+  every id, index in indexes { draft.get(id) is some(item) and index.is_of(item) }
 }
 
 // Returns whether the lot's part matches for its mark's buyer and date, if it has a mark.
@@ -143,10 +143,10 @@ pub fn among(found: Matches, part: PartId, wanted: Coverage) -> Coverage {
 }
 
 // Compares these parts, and all that's in them, in one design and in all of the draft's.
-pub fn find(design: Design, draft: Draft, parts: [PartId], edit known: Known) -> Matches {
+pub fn find(design: Design, draft: Draft, parts: [PartId], edit indexes: Indexes) -> Matches {
   proved require design.is_sound() and every id in parts { design.items.has(id) }
-  proved require is_known(known, draft)
-  claim is_known(known, draft)
+  proved require are_indexes_of(indexes, draft)
+  claim are_indexes_of(indexes, draft)
   claim every id in parts { is_found(result, id, design, draft) }
   claim every id in parts { tells_if_hollow(result, id, design, draft) }
   claim is_closed(result) and every id, _ in result { design.items.has(id) }
@@ -154,7 +154,7 @@ pub fn find(design: Design, draft: Draft, parts: [PartId], edit known: Known) ->
   var found = Matches()
   order = levels.components_first(design, parts)
   for at, next in order {
-    invariant is_known(known, draft)
+    invariant are_indexes_of(indexes, draft)
     invariant is_closed(found) and every id, _ in found { order[..at].has(id) }
     invariant every id in order[..at] { is_found(found, id, design, draft) }
     invariant every id in order[..at] { tells_if_hollow(found, id, design, draft) }
@@ -163,7 +163,7 @@ pub fn find(design: Design, draft: Draft, parts: [PartId], edit known: Known) ->
     proof hollows.is_hollow_by_components(draft, next, design.buyer, design.date)
     item = draft.get(next) else continue
     if item.source is :bought { continue }
-    if not known.has(next) { known[next] = Versions.of(item) }
+    if not indexes.has(next) { indexes[next] = RecipeIndex.of(item) }
     prove every part: PartId {
       if design.holds(next, part) {
         is_found(found, part, design, draft) and tells_if_hollow(found, part, design, draft)
@@ -171,7 +171,7 @@ pub fn find(design: Design, draft: Draft, parts: [PartId], edit known: Known) ->
     }
 
     proof hollow_by_components(found, next, design, draft)
-    record(edit found, next, matching_assembly(next, design, item, edit known[next], found))
+    record(edit found, next, matching_assembly(next, design, item, edit indexes[next], found))
   }
 
   found
@@ -207,11 +207,11 @@ fn matching_assembly(
   id: PartId,
   design: Design,
   item: Item,
-  edit all: Versions,
+  edit index: RecipeIndex,
   found: Matches,
 ) -> Match {
-  proved require design.items.has(id) and all.are_of(item) and is_closed(found)
-  claim all.are_of(item) and every part in result.shared { found.has(part) }
+  proved require design.items.has(id) and index.is_of(item) and is_closed(found)
+  claim index.is_of(item) and every part in result.shared { found.has(part) }
   claim result.is_hollow == is_built_hollow(found, id, design)
   claim every buyer: BuyerId?, date: Date {
     result.has(found, buyer, date)
@@ -224,7 +224,7 @@ fn matching_assembly(
   components = design.items[id].components(design.buyer, design.date)
   prove components.is_empty() or design.holds(id, components[0].part)
   var same = Match {
-    own: all.holding(item, components),
+    own: index.holding(item, components),
     shared: Set(),
     is_hollow: components.is_empty(),
   }

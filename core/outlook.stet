@@ -6,7 +6,7 @@ import ./hollows { is_hollow }
 import ./item
 import ./levels { Design }
 import ./loops
-import ./matching { Known, Matches, suits }
+import ./matching { Indexes, Matches, suits }
 import ./reach { Reach }
 import ./shelves
 import ./stranding
@@ -142,13 +142,13 @@ fn outlooks(draft: Draft, today: Date, lots: [Lot]) -> Map<Lot, Outlook> {
   claim every lot, outlook in result { is_outlook(outlook, lot, draft, today) }
 
   used = stranding.uses(draft, today)
-  var all = Map<Lot, Outlook>(), known = Known()
+  var all = Map<Lot, Outlook>(), indexes = Indexes()
   groups = lots.group_by(lot => lot.mark)
   for mark, group in groups {
     invariant every lot: Lot { all.has(lot) == (lots.has(lot) and not _rest.has(lot.mark)) }
 
     prove every lot: Lot { group.has(lot) == (lots.has(lot) and lot.mark == mark) }
-    found = designs_suited(draft, mark, group, edit known)
+    found = designs_suited(draft, mark, group, edit indexes)
     spec earlier = all
     for at, next in group {
       invariant every lot: Lot { all.has(lot) == (earlier.has(lot) or group[..at].has(lot)) }
@@ -174,22 +174,22 @@ spec fn tells_if_hollow(found: Matches, lot: Lot, draft: Draft) -> Bool {
 }
 
 // The lots with one mark share a search, which reads what they hold from the saved items.
-fn designs_suited(draft: Draft, shared_mark: Mark?, lots: [Lot], edit known: Known) -> Matches {
+fn designs_suited(draft: Draft, shared_mark: Mark?, lots: [Lot], edit indexes: Indexes) -> Matches {
   proved require item.is_closed(draft.saved)
     and loops.has_no_loop(draft.saved)
-    and matching.is_known(known, draft)
+    and matching.are_indexes_of(indexes, draft)
   proved require not lots.is_empty() and every lot in lots {
     lot.mark == shared_mark and shelves.is_well_formed(lot) and draft.saved.has(lot.part)
   }
 
-  claim matching.is_known(known, draft) and matching.is_closed(result)
+  claim matching.are_indexes_of(indexes, draft) and matching.is_closed(result)
   claim every lot in lots {
     is_suited(result, lot, draft) and tells_if_hollow(result, lot, draft)
   }
 
   mark = shared_mark else return Matches()
   design = Design { items: draft.saved, buyer: mark.buyer, date: mark.date }
-  matching.find(design, draft, lots.map(lot => lot.part), edit known)
+  matching.find(design, draft, lots.map(lot => lot.part), edit indexes)
 }
 
 fn outlook_of(lot: Lot, used: Reach, found: Matches, today: Date) -> Outlook {

@@ -4,7 +4,7 @@ import ./amounts { Totals, total }
 import ./draft { Draft }
 import ./item { Items }
 import ./levels { Design, Levels }
-import ./matching { Known }
+import ./matching { Indexes }
 import ./orders
 import ./shelves
 import ./terms { Amount, BuyerId, Date, Lot, Need, PartId, Pick, Plan, Problem }
@@ -120,8 +120,8 @@ pub fn plan(items: Items, buyer: BuyerId, date: Date, ordered: [Amount], lots: [
   }
 
   shelves.check(lots)
-  var known = Known()
-  plan_from(items, buyer, date, ordered, lots, lots, edit known)
+  var indexes = Indexes()
+  plan_from(items, buyer, date, ordered, lots, lots, edit indexes)
 }
 
 // Whether these are the same lots, with some, all or none of each taken.
@@ -156,13 +156,13 @@ pub fn plan_from(
   ordered: [Amount],
   lots: [Lot],
   left: [Lot],
-  edit known: Known,
+  edit indexes: Indexes,
 ) -> Plan fails Problem {
   spec order = Design { items, buyer, date }
 
   proved require order.is_sound() and shelves.are_valid(lots) and are_left_of(left, lots)
-  proved require matching.is_known(known, Draft.of(items))
-  claim matching.is_known(known, Draft.of(items))
+  proved require matching.are_indexes_of(indexes, Draft.of(items))
+  claim matching.are_indexes_of(indexes, Draft.of(items))
   claim if succeeds { is_plan_from(result, order, ordered, lots, left) }
   claim if succeeds {
     amounts.are_valid(ordered) and every amount in ordered { items.has(amount.part) }
@@ -175,7 +175,7 @@ pub fn plan_from(
   // Only the lots of the parts that the order might need are judged and added up.
   spec stock = suitable(left, order)
   level_of = orders.levels_of(Design { items, buyer, date }, ordered)
-  suiting = which_suit(Design { items, buyer, date }, level_of, left, edit known)
+  suiting = which_suit(Design { items, buyer, date }, level_of, left, edit indexes)
   on_hand = totals_of(left, suiting, proof_only(level_of), proof_only(stock))
   needs = orders.expand_levels(items, buyer, date, ordered, level_of, on_hand, proof_only(stock))
   prove every need in needs { level_of.has(need.part) }
@@ -189,11 +189,11 @@ pub fn plan_from(
 }
 
 // Returns the positions of the lots that suit the order, of those whose part has a level.
-fn which_suit(order: Design, level_of: Levels, lots: [Lot], edit known: Known) -> Set<Int> {
+fn which_suit(order: Design, level_of: Levels, lots: [Lot], edit indexes: Indexes) -> Set<Int> {
   proved require order.is_sound() and every lot in lots { shelves.is_well_formed(lot) }
   proved require every part, _ in level_of { order.items.has(part) }
-  proved require matching.is_known(known, Draft.of(order.items))
-  claim matching.is_known(known, Draft.of(order.items))
+  proved require matching.are_indexes_of(indexes, Draft.of(order.items))
+  claim matching.are_indexes_of(indexes, Draft.of(order.items))
   claim every at, lot in lots {
     result.has(at) == (level_of.has(lot.part) and suits(lot, order))
   }
@@ -201,7 +201,7 @@ fn which_suit(order: Design, level_of: Levels, lots: [Lot], edit known: Known) -
   // Within one bill, matching goes both ways. So one search from the order's design finds all the
   // marks that suit it, where a search from each mark would take thousands.
   marked = lots.filter(lot => lot.mark is not none and level_of.has(lot.part)).map(lot => lot.part)
-  found = matching.find(order, Draft.of(order.items), marked, edit known)
+  found = matching.find(order, Draft.of(order.items), marked, edit indexes)
   prove every lot in lots {
     if level_of.has(lot.part) { matching.has_mark(found, lot) == suits(lot, order) }
   } by {

@@ -6,7 +6,7 @@ import ./draft { Draft }
 import ./item { Items }
 import ./levels { Design }
 import ./loops
-import ./matching { Known }
+import ./matching { Indexes }
 import ./orders
 import ./picking
 import ./shelves
@@ -130,15 +130,16 @@ pub fn Order.plan(self) -> List<ShipmentPlan> fails Problem {
 
   shelves.check(@lots)
   turns = by_date(@shipments)
-  var plans = List<ShipmentPlan>(), left = copy @lots, known = Known()
+  var plans = List<ShipmentPlan>(), left = copy @lots, indexes = Indexes()
   for at, next in turns {
     invariant plans.size == at and every i, row in plans { row.shipment == turns[i] }
     invariant are_by_date(plans, @shipments) and @is_planned_in_turn(plans)
     invariant every done in turns[..at] { is_valid(@shipments[done], @items) }
-    invariant are_left_after(left, plans, @lots) and matching.is_known(known, Draft.of(@items))
+    invariant are_left_after(left, plans, @lots)
+      and matching.are_indexes_of(indexes, Draft.of(@items))
 
     // The first shipment starts just as an order from lots does, and so it gets the same plan.
-    invariant if at == 0 { identical(left, @lots) and identical(known, Known()) }
+    invariant if at == 0 { identical(left, @lots) and identical(indexes, Indexes()) }
     invariant if at > 0 and @shipments is [only] and is_date(only.date) {
       plans[0].plan == picking.plan(@items, @buyer, only.date, only.ordered, @lots)
     }
@@ -146,7 +147,7 @@ pub fn Order.plan(self) -> List<ShipmentPlan> fails Problem {
     prove @leaves_for(next, left)
     shipment = @shipments[next]
     date = read_date(shipment.date)
-    plan = picking.plan_from(@items, @buyer, date, shipment.ordered, @lots, left, edit known)
+    plan = picking.plan_from(@items, @buyer, date, shipment.ordered, @lots, left, edit indexes)
     row = ShipmentPlan { shipment: next, date, plan }
     deduct(edit left, row.plan.picks)
     plans.push(row)

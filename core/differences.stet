@@ -1,4 +1,4 @@
-// Sorts an assembly's buyers and dates by how they depart from its standard design. That reads only
+// Sorts an assembly's buyers and dates by how they differ from its standard design. That reads only
 // the buyers' own entries, so the standard design's changeovers don't add to it.
 
 import ./amounts
@@ -8,14 +8,15 @@ import ./item { Item }
 import ./tally { Recipe, Tally }
 import ./terms { Amount, BuyerId, Date, PartId, first_date }
 
-// The standard content of the `replaced` lines is left out, and `added` goes in instead.
-pub data Variation { replaced: List<Int>, added: Recipe }
+// What all of a buyer's variations in one assembly come to on a date, which many buyers may have in
+// common. The standard content of the `replaced` lines is left out, and `added` goes in instead.
+pub data Difference { replaced: List<Int>, added: Recipe }
 
 pub spec fn standard_total(item: Item, numbers: [Int], part: PartId, date: Date) -> Int {
   numbers.sum(number => item.lines.get(number)?.quantity_of(part, none, date) else 0)
 }
 
-pub spec fn Variation.describes(self, item: Item, buyer: BuyerId?, date: Date) -> Bool {
+pub spec fn Difference.describes(self, item: Item, buyer: BuyerId?, date: Date) -> Bool {
   opaque
 
   every part: PartId {
@@ -26,39 +27,40 @@ pub spec fn Variation.describes(self, item: Item, buyer: BuyerId?, date: Date) -
   }
 }
 
-pub type Variations {
-  pub readonly coverages: Map<Variation, Coverage>,
-  // For each list of lines that a variation replaces, the most parts that any adds in their place.
+pub type Differences {
+  pub readonly coverages: Map<Difference, Coverage>,
+  // For each list of lines that a difference replaces, the most parts that any adds in their place.
   pub readonly most_added: Map<List<Int>, Size>,
 }
-  claim every variation, _ in @coverages {
-    @most_added.get(variation.replaced) is some(most) and variation.added.rows.size <= most
+  claim every difference, _ in @coverages {
+    @most_added.get(difference.replaced) is some(most) and difference.added.rows.size <= most
   }
 
-pub spec fn Variations.lists(self, variation: Variation, buyer: BuyerId?, date: Date) -> Bool {
+pub spec fn Differences.lists(self, difference: Difference, buyer: BuyerId?, date: Date) -> Bool {
   opaque
 
-  @coverages.get(variation) is some(coverage) and coverage.has(buyer, date)
+  @coverages.get(difference) is some(coverage) and coverage.has(buyer, date)
 }
 
-spec fn Variations.covers(self, buyer: BuyerId?, date: Date) -> Bool {
-  any variation: Variation { @lists(variation, buyer, date) }
+spec fn Differences.covers(self, buyer: BuyerId?, date: Date) -> Bool {
+  any difference: Difference { @lists(difference, buyer, date) }
 }
 
-spec fn Variations.are_true_of(self, item: Item) -> Bool {
-  every variation: Variation, buyer: BuyerId?, date: Date {
-    if @lists(variation, buyer, date) { variation.describes(item, buyer, date) }
+spec fn Differences.are_true_of(self, item: Item) -> Bool {
+  every difference: Difference, buyer: BuyerId?, date: Date {
+    if @lists(difference, buyer, date) { difference.describes(item, buyer, date) }
   }
 }
 
-pub spec fn Variations.are_of(self, item: Item) -> Bool {
+pub spec fn Differences.are_of(self, item: Item) -> Bool {
   @are_true_of(item) and every buyer: BuyerId?, date: Date { @covers(buyer, date) }
 }
 
-pub fn Variations.of(item: Item) -> Variations {
+pub fn Differences.of(item: Item) -> Differences {
   claim result.are_of(item)
 
-  var all = Variations { coverages: Map(), most_added: Map() }, others = Coverage.of(none, all_time)
+  var all = Differences { coverages: Map(), most_added: Map() }
+  var others = Coverage.of(none, all_time)
   buyers = item.buyers().keys()
   for at, next in buyers {
     invariant every buyer: BuyerId?, date: Date {
@@ -74,11 +76,11 @@ pub fn Variations.of(item: Item) -> Variations {
     others.set(next, Dates.empty())
   }
 
-  all.add(Variation { replaced: [], added: Tally.of([]).recipe() }, others)
+  all.add(Difference { replaced: [], added: Tally.of([]).recipe() }, others)
   all
 }
 
-fn Variations.add_buyer(edit self, item: Item, id: BuyerId) {
+fn Differences.add_buyer(edit self, item: Item, id: BuyerId) {
   proved require @are_true_of(item)
   claim @are_true_of(item)
   claim every buyer: BuyerId?, date: Date {
@@ -91,30 +93,31 @@ fn Variations.add_buyer(edit self, item: Item, id: BuyerId) {
       if (buyer == id and date < from) or (old self).covers(buyer, date) { @covers(buyer, date) }
     }
 
-    (variation, until) = variation_from(item, id, from)
-    @add(variation, Coverage.of(id, Span { from, until }))
+    (difference, until) = difference_from(item, id, from)
+    @add(difference, Coverage.of(id, Span { from, until }))
     from = until
   }
 }
 
-fn Variations.add(edit self, take added: Variation, take more: Coverage) {
-  claim every variation: Variation, buyer: BuyerId?, date: Date {
-    @lists(variation, buyer, date)
-      == ((old self).lists(variation, buyer, date)
-        or (variation == added and more.has(buyer, date)))
+fn Differences.add(edit self, take next: Difference, take more: Coverage) {
+  claim every difference: Difference, buyer: BuyerId?, date: Date {
+    @lists(difference, buyer, date)
+      == ((old self).lists(difference, buyer, date)
+        or (difference == next and more.has(buyer, date)))
   }
 
-  edit most = @most_added.get_or_insert(added.replaced, 0)
-  most = max(most, added.added.rows.size)
-  if edit @coverages.get(added) is some(coverage) {
+  edit most = @most_added.get_or_insert(next.replaced, 0)
+  most = max(most, next.added.rows.size)
+  if edit @coverages.get(next) is some(coverage) {
     coverage.add_all(more)
   } else {
-    @coverages[added] = more
+    @coverages[next] = more
   }
 }
 
-// Returns a buyer's variation on a date, and the date of its next entry, or else `no_end`.
-fn variation_from(item: Item, buyer: BuyerId, from: Date) -> (Variation, Int) {
+// Returns a buyer's difference on a date, and the date of that buyer's next entry, or else
+// `no_end`.
+fn difference_from(item: Item, buyer: BuyerId, from: Date) -> (Difference, Int) {
   claim from < result.1 <= no_end
   claim every date: Date {
     if from <= date < result.1 { result.0.describes(item, buyer, date) }
@@ -141,5 +144,5 @@ fn variation_from(item: Item, buyer: BuyerId, from: Date) -> (Variation, Int) {
     if own is :component(amount) { added.push(amount) }
   }
 
-  (Variation { replaced, added: Tally.of(added).recipe() }, until)
+  (Difference { replaced, added: Tally.of(added).recipe() }, until)
 }

@@ -1,75 +1,75 @@
 // Finds the buyers and dates for which an assembly holds given totals, whichever lines and entries
 // put them there. Listing all that it holds for each would multiply its lines, buyers and dates. So
-// this follows what the standard design lacks from one changeover to the next, and looks up the
-// variations that would supply just that.
+// this follows what the standard design lacks from one change of a line to the next, and looks up
+// the buyers whose difference from it would supply just that.
 
-part proofs/versions
+part proofs/recipe_index
 
 import ./amounts
 import ./coverage { Coverage }
 import ./dates { Span, no_end }
+import ./differences { Difference, Differences, standard_total }
 import ./item { Item }
 import ./line { Line, amount_of }
 import ./tally { Recipe, Tally }
 import ./terms { Amount, BuyerId, Date, PartId, first_date }
-import ./variations { Variation, Variations, standard_total }
 
 // What a line of the standard design holds before a date, and from then on.
-data Changeover { from: Date, before: Amount?, after: Amount? }
+data LineChange { from: Date, before: Amount?, after: Amount? }
 
 spec fn quantity_in(held: Amount?, part: PartId) -> Int {
   if held is some(amount) and amount.part == part { amount.quantity } else { 0 }
 }
 
-spec fn total_by(changeovers: [Changeover], part: PartId, date: Int) -> Int {
-  changeovers.sum(it => {
+spec fn total_by(changes: [LineChange], part: PartId, date: Int) -> Int {
+  changes.sum(it => {
     if it.from <= date { quantity_in(it.after, part) - quantity_in(it.before, part) } else { 0 }
   })
 }
 
-spec fn have_dates_of(changeovers: [Changeover], line: Line) -> Bool {
+spec fn have_dates_of(changes: [LineChange], line: Line) -> Bool {
   every step in line.standard.steps {
-    any it in changeovers { it.from == step.from }
+    any it in changes { it.from == step.from }
   }
 }
 
-spec fn are_changeovers_of(changeovers: [Changeover], item: Item) -> Bool {
-  changeovers.sorted((a, b) => a.from < b.from)
-    and (every _, line in item.lines { have_dates_of(changeovers, line) })
+spec fn are_changes_of(changes: [LineChange], item: Item) -> Bool {
+  changes.sorted((a, b) => a.from < b.from)
+    and (every _, line in item.lines { have_dates_of(changes, line) })
     and every part: PartId, date: Date {
-      total_by(changeovers, part, date) == item.quantity_of(part, none, date)
+      total_by(changes, part, date) == item.quantity_of(part, none, date)
     }
 }
 
-fn changeovers_of(item: Item) -> List<Changeover> {
-  claim are_changeovers_of(result, item)
+fn changes_of(item: Item) -> List<LineChange> {
+  claim are_changes_of(result, item)
 
-  var changeovers = List<Changeover>()
+  var changes = List<LineChange>()
   for at in 0..item.lines.size {
-    invariant every i in 0..at { have_dates_of(changeovers, item.lines.value_at(i)) }
+    invariant every i in 0..at { have_dates_of(changes, item.lines.value_at(i)) }
     invariant every part: PartId, date: Date {
-      total_by(changeovers, part, date)
+      total_by(changes, part, date)
         == item.lines.entry_list()[..at].sum(entry => entry.value.quantity_of(part, none, date))
     }
 
-    changeovers.append(changeovers_on(item.lines.value_at(at)))
+    changes.append(changes_on(item.lines.value_at(at)))
   }
 
-  changeovers.sorted_by(it => it.from)
+  changes.sorted_by(it => it.from)
 }
 
-fn changeovers_on(line: Line) -> List<Changeover> {
+fn changes_on(line: Line) -> List<LineChange> {
   claim have_dates_of(result, line)
   claim every part: PartId, date: Date {
     total_by(result, part, date) == line.quantity_of(part, none, date)
   }
 
   steps = line.standard.steps
-  var changeovers = List<Changeover>(), before: Amount? = none
+  var changes = List<LineChange>(), before: Amount? = none
   for at, step in steps {
-    invariant changeovers.size == at and every i in 0..at { changeovers[i].from == steps[i].from }
+    invariant changes.size == at and every i in 0..at { changes[i].from == steps[i].from }
     invariant every part: PartId, date: Date {
-      total_by(changeovers, part, date)
+      total_by(changes, part, date)
         == if at == steps.size or date < steps[at].from {
           quantity_in(amount_of(line.standard.on(date)), part)
         } else {
@@ -78,25 +78,26 @@ fn changeovers_on(line: Line) -> List<Changeover> {
     }
 
     after: Amount? = if step.content is :component(amount) { amount } else { none }
-    changeovers.push(Changeover { from: step.from, before, after })
+    changes.push(LineChange { from: step.from, before, after })
     before = after
   }
 
-  changeovers
+  changes
 }
 
-pub type Versions {
-  changeovers: List<Changeover>,
-  variations: Variations,
+// What one assembly's entries say, arranged for looking up who gets a given recipe and when.
+pub type RecipeIndex {
+  changes: List<LineChange>,
+  differences: Differences,
   // The answers so far, since many designs have the same assembly.
   found: Map<Recipe, Coverage>,
 }
 
-pub spec fn Versions.are_of(self, item: Item) -> Bool {
+pub spec fn RecipeIndex.is_of(self, item: Item) -> Bool {
   opaque
 
-  are_changeovers_of(@changeovers, item)
-    and @variations.are_of(item)
+  are_changes_of(@changes, item)
+    and @differences.are_of(item)
     and every recipe, coverage in @found {
       every buyer: BuyerId?, date: Date {
         coverage.has(buyer, date)
@@ -105,16 +106,16 @@ pub spec fn Versions.are_of(self, item: Item) -> Bool {
     }
 }
 
-pub fn Versions.of(item: Item) -> Versions {
-  claim result.are_of(item)
+pub fn RecipeIndex.of(item: Item) -> RecipeIndex {
+  claim result.is_of(item)
 
-  Versions { changeovers: changeovers_of(item), variations: Variations.of(item), found: Map() }
+  RecipeIndex { changes: changes_of(item), differences: Differences.of(item), found: Map() }
 }
 
 // Returns the buyers and dates for which the item has the same total of each part as these amounts.
-pub fn Versions.holding(edit self, item: Item, components: [Amount]) -> Coverage {
-  proved require @are_of(item)
-  claim @are_of(item)
+pub fn RecipeIndex.holding(edit self, item: Item, components: [Amount]) -> Coverage {
+  proved require @is_of(item)
+  claim @is_of(item)
   claim every buyer: BuyerId?, date: Date {
     result.has(buyer, date) == every part: PartId {
       item.quantity_of(part, buyer, date) == amounts.total(components, part)
@@ -149,8 +150,8 @@ spec fn lacks(item: Item, wanted: Tally, lacking: Tally, period: Span) -> Bool {
   }
 }
 
-fn Versions.search(self, item: Item, wanted: Tally) -> Coverage {
-  proved require are_changeovers_of(@changeovers, item) and @variations.are_of(item)
+fn RecipeIndex.search(self, item: Item, wanted: Tally) -> Coverage {
+  proved require are_changes_of(@changes, item) and @differences.are_of(item)
   proved require wanted.is_within(1 << 60)
   claim every buyer: BuyerId?, date: Date {
     result.has(buyer, date) == has_totals(item, wanted, buyer, date)
@@ -158,25 +159,25 @@ fn Versions.search(self, item: Item, wanted: Tally) -> Coverage {
 
   var same = Coverage.empty(), lacking = copy wanted, from: Int = first_date, at = 0
   while from < no_end {
-    // The changeovers before `at` have been counted, and none of the rest is before `from`.
-    invariant first_date <= from and is_split(@changeovers, at, from, from)
+    // The changes before `at` have been counted, and none of the rest is before `from`.
+    invariant first_date <= from and is_split(@changes, at, from, from)
     invariant lacking.is_within((1 << 60) + 2 * at)
     invariant every part: PartId {
-      lacking.total(part) == wanted.total(part) - total_by(@changeovers[..at], part, no_end)
+      lacking.total(part) == wanted.total(part) - total_by(@changes[..at], part, no_end)
     }
 
     invariant every buyer: BuyerId?, date: Date {
       same.has(buyer, date) == (date < from and has_totals(item, wanted, buyer, date))
     }
 
-    until = @changeovers.get(at)?.from else no_end
+    until = @changes.get(at)?.from else no_end
     if from < until {
       period = Span { from, until }
-      proof lacks_until_next(@changeovers, at, item, wanted, lacking, period)
+      proof lacks_until_next(@changes, at, item, wanted, lacking, period)
       same.add_all(@supplying(item, lacking, period))
       from = until
     } else {
-      next = @changeovers[at]
+      next = @changes[at]
       if next.before is some(amount) { lacking.add(amount.part, amount.quantity) }
       if next.after is some(amount) { lacking.add(amount.part, -i128(amount.quantity)) }
       at += 1
@@ -186,9 +187,9 @@ fn Versions.search(self, item: Item, wanted: Tally) -> Coverage {
   same
 }
 
-// Returns the buyers and dates in a period whose variation makes up just what the standard lacks.
-fn Versions.supplying(self, item: Item, lacking: Tally, period: Span) -> Coverage {
-  proved require @variations.are_of(item) and lacking.is_within(1 << 61)
+// Returns the buyers and dates in a period whose difference makes up just what the standard lacks.
+fn RecipeIndex.supplying(self, item: Item, lacking: Tally, period: Span) -> Coverage {
+  proved require @differences.are_of(item) and lacking.is_within(1 << 61)
   claim every wanted: Tally, buyer: BuyerId?, date: Date {
     if lacks(item, wanted, lacking, period) {
       result.has(buyer, date)
@@ -199,24 +200,24 @@ fn Versions.supplying(self, item: Item, lacking: Tally, period: Span) -> Coverag
   }
 
   var same = Coverage.empty()
-  for replaced, most in @variations.most_added {
+  for replaced, most in @differences.most_added {
     invariant every buyer: BuyerId?, date: Date {
       same.has(buyer, date)
-        == (period.from <= date < period.until and any variation: Variation {
-          @variations.lists(variation, buyer, date)
-            and not _rest.has(variation.replaced)
-            and supplies(variation, item, lacking, period.from)
+        == (period.from <= date < period.until and any difference: Difference {
+          @differences.lists(difference, buyer, date)
+            and not _rest.has(difference.replaced)
+            and supplies(difference, item, lacking, period.from)
         })
     }
 
-    // In most periods, the standard design is further off than any variation could make up.
+    // In most periods, the standard design is further off than any difference could make up.
     proof supplies_few_parts(item, lacking, period.from)
     if lacking.part_count() > replaced.size + most { continue }
 
     added = lacking.plus(standard_amounts(item, replaced, period.from)).recipe()
-    needed = Variation { replaced, added }
+    needed = Difference { replaced, added }
     proof only_one_supplies(needed, item, lacking, period.from)
-    if @variations.coverages.get(needed) is some(coverage) {
+    if @differences.coverages.get(needed) is some(coverage) {
       same.add_all(coverage.intersection(Coverage.of(none, period)))
     }
   }
@@ -224,12 +225,12 @@ fn Versions.supplying(self, item: Item, lacking: Tally, period: Span) -> Coverag
   same
 }
 
-spec fn supplies(variation: Variation, item: Item, lacking: Tally, date: Date) -> Bool {
+spec fn supplies(difference: Difference, item: Item, lacking: Tally, date: Date) -> Bool {
   opaque
 
   every part: PartId {
-    variation.added.total(part)
-      == lacking.total(part) + standard_total(item, variation.replaced, part, date)
+    difference.added.total(part)
+      == lacking.total(part) + standard_total(item, difference.replaced, part, date)
   }
 }
 

@@ -16,8 +16,8 @@ fn steel_drawer() -> Item {
 }
 
 fn holding(item: Item, part: PartId, quantity: Int) -> Coverage {
-  var all = Versions.of(item)
-  all.holding(item, [Amount { part, quantity }])
+  var index = RecipeIndex.of(item)
+  index.holding(item, [Amount { part, quantity }])
 }
 
 test "a recipe adds up each part's lines, even past 64 bits" {
@@ -30,7 +30,7 @@ test "a recipe adds up each part's lines, even past 64 bits" {
   expect recipe.rows == [(steel, 2), (zinc, 2 * i128(Int.max_value()))]
 }
 
-test "a variation with the same totals on other lines isn't another version" {
+test "a variation with the same totals on other lines has the same recipe" {
   var drawer = steel_drawer()
   drawer.put(1, oslo, march, some_of(steel, 1))
   drawer.put(2, oslo, march, some_of(steel, 1))
@@ -38,7 +38,7 @@ test "a variation with the same totals on other lines isn't another version" {
   expect holding(drawer, steel, 1).is_empty()
 }
 
-test "a buyer who goes back to the standard design has its version from then on" {
+test "a buyer who goes back to the standard design has its recipe from then on" {
   var drawer = steel_drawer()
   drawer.put(1, none, march, some_of(zinc, 1))
   drawer.put(1, oslo, first_date, some_of(steel, 2))
