@@ -11,7 +11,7 @@ import ./dates { Span, no_end }
 import ./differences { Difference, Differences, standard_total }
 import ./item { Item }
 import ./line { Line, amount_of }
-import ./tally { Recipe, Tally }
+import ./tally { Recipe, Tally, longest_list }
 import ./terms { Amount, BuyerId, Date, PartId, first_date }
 
 // What a line of the standard design holds before a date, and from then on.
@@ -152,7 +152,7 @@ spec fn lacks(item: Item, wanted: Tally, lacking: Tally, period: Span) -> Bool {
 
 fn RecipeIndex.search(self, item: Item, wanted: Tally) -> Coverage {
   proved require are_changes_of(@changes, item) and @differences.are_of(item)
-  proved require wanted.is_within(1 << 60)
+  proved require wanted.is_within(longest_list)
   claim every buyer: BuyerId?, date: Date {
     result.has(buyer, date) == has_totals(item, wanted, buyer, date)
   }
@@ -161,7 +161,9 @@ fn RecipeIndex.search(self, item: Item, wanted: Tally) -> Coverage {
   while from < no_end {
     // The changes before `at` have been counted, and none of the rest is before `from`.
     invariant first_date <= from and is_split(@changes, at, from, from)
-    invariant lacking.is_within((1 << 60) + 2 * at)
+
+    // It starts as one list of amounts, and each change adds two more amounts at most.
+    invariant lacking.is_within(longest_list + 2 * at)
     invariant every part: PartId {
       lacking.total(part) == wanted.total(part) - total_by(@changes[..at], part, no_end)
     }
@@ -189,7 +191,7 @@ fn RecipeIndex.search(self, item: Item, wanted: Tally) -> Coverage {
 
 // Returns the buyers and dates in a period whose difference makes up just what the standard lacks.
 fn RecipeIndex.supplying(self, item: Item, lacking: Tally, period: Span) -> Coverage {
-  proved require @differences.are_of(item) and lacking.is_within(1 << 61)
+  proved require @differences.are_of(item) and lacking.is_within(3 * longest_list)
   claim every wanted: Tally, buyer: BuyerId?, date: Date {
     if lacks(item, wanted, lacking, period) {
       result.has(buyer, date)

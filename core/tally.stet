@@ -3,6 +3,12 @@
 import ./amounts
 import ./terms { Amount, PartId }
 
+// An amount is at most 2^63 either way, so the total of this many, and one more, fits in an i128.
+const max_amounts = 1 << 62
+
+// This is the largest `Size`, so no list is longer. A tally has room for 64 such lists of amounts.
+pub const longest_list = 1 << 56
+
 // The totals are wide, since a line's quantity may take all 64 bits and a part may be on several
 // lines.
 pub type Tally { totals: Map<PartId, i128> }
@@ -26,7 +32,7 @@ pub fn Tally.of(added: [Amount]) -> Tally {
 }
 
 pub fn Tally.add(edit self, id: PartId, quantity: i128) {
-  proved require @is_within(1 << 62) and -(1 << 63) <= quantity <= 1 << 63
+  proved require @is_within(max_amounts) and -(1 << 63) <= quantity <= 1 << 63
   claim every part: PartId {
     @total(part) == (old self).total(part) + (if part == id { quantity } else { 0 })
   }
@@ -37,20 +43,20 @@ pub fn Tally.add(edit self, id: PartId, quantity: i128) {
 }
 
 fn Tally.add_all(edit self, added: [Amount]) {
-  proved require @is_within(1 << 61)
+  proved require @is_within(max_amounts - longest_list)
   claim every part: PartId {
     @total(part) == (old self).total(part) + amounts.total(added, part)
   }
 
   for at, amount in added {
-    invariant @is_within((1 << 61) + at)
+    invariant @is_within(max_amounts - longest_list + at)
 
     @add(amount.part, amount.quantity)
   }
 }
 
 pub fn Tally.plus(self, added: [Amount]) -> Tally {
-  proved require @is_within(1 << 61)
+  proved require @is_within(max_amounts - longest_list)
   claim every part: PartId {
     result.total(part) == @total(part) + amounts.total(added, part)
   }
