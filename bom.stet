@@ -11,11 +11,11 @@ import ./core/editing
 import ./core/item { Items }
 import ./core/levels { Design }
 import ./core/loops
+import ./core/lot_checks
 import ./core/orders
-import ./core/outlook
 import ./core/picking
-import ./core/shelves
 import ./core/shipping { Order }
+import ./core/stranded_lots
 import ./core/stranding
 import ./core/substitution { Substitution }
 import ./core/terms {
@@ -222,21 +222,21 @@ export fn Bom.needs_from_lots(
   // A mistake in my order or lots is never passed over, and a good order is never refused.
   claim if succeeds {
     amounts.are_valid(ordered)
-      and shelves.are_valid(lots)
+      and lot_checks.are_valid(lots)
       and is_date(date)
       and every amount in ordered { @items.has(amount.part) }
   }
 
   claim if fails problem {
     if is_date(date) {
-      shelves.have_fault(problem, lots)
+      lot_checks.have_fault(problem, lots)
         or orders.has_fault(problem, order, ordered, picking.suitable(lots, order))
     } else {
       problem == :bad_date(date)
     }
   }
 
-  claim if is_too_early(date) or shelves.have_early_date(lots) { fails }
+  claim if is_too_early(date) or lot_checks.have_early_date(lots) { fails }
 
   picking.plan(@items, buyer, read_date(date), ordered, lots)
 }
@@ -261,14 +261,15 @@ export fn Bom.needs_by_shipment(
 
   // A mistake in my shipments or lots is never passed over, and a good order is never refused.
   claim if succeeds {
-    shelves.are_valid(lots) and every shipment in shipments { shipping.is_valid(shipment, @items) }
+    lot_checks.are_valid(lots)
+      and every shipment in shipments { shipping.is_valid(shipment, @items) }
   }
 
   claim if fails problem {
-    shelves.have_fault(problem, lots) or order.has_fault(problem)
+    lot_checks.have_fault(problem, lots) or order.has_fault(problem)
   }
 
-  claim if shipping.have_early_date(shipments) or shelves.have_early_date(lots) { fails }
+  claim if shipping.have_early_date(shipments) or lot_checks.have_early_date(lots) { fails }
 
   Order { items: @items, buyer, shipments, lots }.plan()
 }
@@ -404,15 +405,17 @@ export fn Bom.lots_stranded_by(self, edits: [Edit], today: Int, lots: [Lot]) -> 
     any changed: Items {
       Draft { saved: @items, changed }.has_made(edits)
         and loops.adds_no_loop(Draft { saved: @items, changed })
-        and outlook.is_impact(result, Draft { saved: @items, changed }, today, lots)
+        and stranded_lots.is_impact(result, Draft { saved: @items, changed }, today, lots)
     }
   }
 
   claim if succeeds {
-    is_date(today) and editing.are_faultless(@items, edits) and shelves.are_valid(lots)
+    is_date(today) and editing.are_faultless(@items, edits) and lot_checks.are_valid(lots)
   }
 
-  claim if is_too_early(today) or editing.have_early_date(edits) or shelves.have_early_date(lots) {
+  claim if is_too_early(today)
+      or editing.have_early_date(edits)
+      or lot_checks.have_early_date(lots) {
     fails
   } by {
     editing.early_date_is_a_fault(@items, edits)
@@ -421,9 +424,9 @@ export fn Bom.lots_stranded_by(self, edits: [Edit], today: Int, lots: [Lot]) -> 
   claim if fails problem {
     is_reason_to_refuse(problem, @items, edits)
       or (problem == :bad_date(today) and not is_date(today))
-      or shelves.have_fault(problem, lots)
+      or lot_checks.have_fault(problem, lots)
   }
 
   changed = checked_changes(@items, edits)
-  outlook.impact(Draft { saved: @items, changed }, read_date(today), lots)
+  stranded_lots.impact(Draft { saved: @items, changed }, read_date(today), lots)
 }

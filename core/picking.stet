@@ -4,9 +4,9 @@ import ./amounts { Totals, total }
 import ./draft { Draft }
 import ./item { Items }
 import ./levels { Design, Levels }
+import ./lot_checks
 import ./matching { Indexes }
 import ./orders
-import ./shelves
 import ./terms { Amount, BuyerId, Date, Lot, Need, PartId, Pick, Plan, Problem }
 
 spec fn suits(lot: Lot, order: Design) -> Bool {
@@ -108,18 +108,18 @@ pub fn plan(items: Items, buyer: BuyerId, date: Date, ordered: [Amount], lots: [
   claim if succeeds { leaves_no_suitable_lot(result, lots, order) }
 
   claim if succeeds {
-    shelves.are_valid(lots)
-      and not shelves.have_early_date(lots)
+    lot_checks.are_valid(lots)
+      and not lot_checks.have_early_date(lots)
       and amounts.are_valid(ordered)
       and every amount in ordered { items.has(amount.part) }
   }
 
   claim if fails problem {
-    shelves.have_fault(problem, lots)
+    lot_checks.have_fault(problem, lots)
       or orders.has_fault(problem, order, ordered, suitable(lots, order))
   }
 
-  shelves.check(lots)
+  lot_checks.check(lots)
   var indexes = Indexes()
   plan_from(items, buyer, date, ordered, lots, lots, edit indexes)
 }
@@ -160,7 +160,7 @@ pub fn plan_from(
 ) -> Plan fails Problem {
   spec order = Design { items, buyer, date }
 
-  proved require order.is_sound() and shelves.are_valid(lots) and are_left_of(left, lots)
+  proved require order.is_sound() and lot_checks.are_valid(lots) and are_left_of(left, lots)
   proved require matching.are_indexes_of(indexes, Draft.of(items))
   claim matching.are_indexes_of(indexes, Draft.of(items))
   claim if succeeds { is_plan_from(result, order, ordered, lots, left) }
@@ -190,7 +190,7 @@ pub fn plan_from(
 
 // Returns the positions of the lots that suit the order, of those whose part has a level.
 fn which_suit(order: Design, level_of: Levels, lots: [Lot], edit indexes: Indexes) -> Set<Int> {
-  proved require order.is_sound() and every lot in lots { shelves.is_well_formed(lot) }
+  proved require order.is_sound() and every lot in lots { lot_checks.is_well_formed(lot) }
   proved require every part, _ in level_of { order.items.has(part) }
   proved require matching.are_indexes_of(indexes, Draft.of(order.items))
   claim matching.are_indexes_of(indexes, Draft.of(order.items))

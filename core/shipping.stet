@@ -6,10 +6,10 @@ import ./draft { Draft }
 import ./item { Items }
 import ./levels { Design }
 import ./loops
+import ./lot_checks
 import ./matching { Indexes }
 import ./orders
 import ./picking
-import ./shelves
 import ./terms { BuyerId, Date, Lot, Pick, Problem, Shipment, ShipmentPlan, is_date, read_date }
 
 // One buyer's shipments, with the bill and the lots that they're planned from.
@@ -116,10 +116,10 @@ pub fn Order.plan(self) -> List<ShipmentPlan> fails Problem {
   }
 
   claim if succeeds {
-    shelves.are_valid(@lots) and every shipment in @shipments { is_valid(shipment, @items) }
+    lot_checks.are_valid(@lots) and every shipment in @shipments { is_valid(shipment, @items) }
   }
 
-  claim if fails problem { shelves.have_fault(problem, @lots) or @has_fault(problem) }
+  claim if fails problem { lot_checks.have_fault(problem, @lots) or @has_fault(problem) }
   claim if @shipments is [only] and is_date(only.date) {
     if picking.plan(@items, @buyer, only.date, only.ordered, @lots) returns alone {
       succeeds and result.size == 1 and result[0].plan == alone
@@ -128,7 +128,7 @@ pub fn Order.plan(self) -> List<ShipmentPlan> fails Problem {
     }
   }
 
-  shelves.check(@lots)
+  lot_checks.check(@lots)
   turns = by_date(@shipments)
   var plans = List<ShipmentPlan>(), left = copy @lots, indexes = Indexes()
   for at, next in turns {

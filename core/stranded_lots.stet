@@ -6,9 +6,9 @@ import ./hollows { is_hollow }
 import ./item
 import ./levels { Design }
 import ./loops
+import ./lot_checks
 import ./matching { Indexes, Matches, suits }
 import ./reach { Reach }
-import ./shelves
 import ./stranding
 import ./terms { BuyerId, Date, Impact, Lot, Mark, PartId, Problem, StrandedLot }
 
@@ -98,12 +98,12 @@ pub fn impact(draft: Draft, today: Date, lots: [Lot]) -> Impact fails Problem {
     and loops.has_no_loop(draft.saved)
   claim if succeeds { is_impact(result, draft, today, lots) }
   claim if succeeds {
-    shelves.are_valid(lots) and not shelves.have_early_date(lots)
+    lot_checks.are_valid(lots) and not lot_checks.have_early_date(lots)
   }
 
-  claim if fails problem { shelves.have_fault(problem, lots) }
+  claim if fails problem { lot_checks.have_fault(problem, lots) }
 
-  shelves.check(lots)
+  lot_checks.check(lots)
   counted = lots.filter(lot => lot.quantity > 0 and draft.saved.has(lot.part))
   before = outlooks(Draft.of(draft.saved), today, counted)
   after = outlooks(draft, today, counted)
@@ -137,7 +137,7 @@ fn outlooks(draft: Draft, today: Date, lots: [Lot]) -> Map<Lot, Outlook> {
   proved require draft.is_closed()
     and item.is_closed(draft.saved)
     and loops.has_no_loop(draft.saved)
-  proved require every lot in lots { shelves.is_well_formed(lot) and draft.saved.has(lot.part) }
+  proved require every lot in lots { lot_checks.is_well_formed(lot) and draft.saved.has(lot.part) }
   claim every lot: Lot { result.has(lot) == lots.has(lot) }
   claim every lot, outlook in result { is_outlook(outlook, lot, draft, today) }
 
@@ -179,7 +179,7 @@ fn designs_suited(draft: Draft, shared_mark: Mark?, lots: [Lot], edit indexes: I
     and loops.has_no_loop(draft.saved)
     and matching.are_indexes_of(indexes, draft)
   proved require not lots.is_empty() and every lot in lots {
-    lot.mark == shared_mark and shelves.is_well_formed(lot) and draft.saved.has(lot.part)
+    lot.mark == shared_mark and lot_checks.is_well_formed(lot) and draft.saved.has(lot.part)
   }
 
   claim matching.are_indexes_of(indexes, draft) and matching.is_closed(result)
@@ -193,7 +193,7 @@ fn designs_suited(draft: Draft, shared_mark: Mark?, lots: [Lot], edit indexes: I
 }
 
 fn outlook_of(lot: Lot, used: Reach, found: Matches, today: Date) -> Outlook {
-  proved require shelves.is_well_formed(lot) and matching.is_closed(found)
+  proved require lot_checks.is_well_formed(lot) and matching.is_closed(found)
   claim every draft: Draft {
     if stranding.has_uses_by_design(used, draft, today)
         and is_suited(found, lot, draft)
