@@ -58,40 +58,50 @@ pub spec fn suits(lot: Lot, draft: Draft, buyer: BuyerId?, date: Date) -> Bool {
 
 // A part matches for the buyers and dates that are in its own set, and in the own set of each of
 // the `shared` parts within it. Those are large, and many assemblies may hold the same part.
-pub type Match {
+type Match {
   own: Coverage,
   shared: Set<PartId>,
   // Whether the part is, or holds, an assembly that has no components in the design.
   is_hollow: Bool,
 }
 
-// A part that isn't made always matches, and has no entry.
-pub type Matches = Map<PartId, Match>
+// The buyers and dates for which each part matches. One that isn't made always does, and isn't
+// listed.
+pub type Matches { assemblies: Map<PartId, Match> }
+  claim every _, same in @assemblies {
+    every id in same.shared { @assemblies.has(id) }
+  }
+
+// With nothing compared, every part matches.
+pub fn Matches.new() -> Matches {
+  claim every id: PartId { not result.lists(id) }
+
+  Matches { assemblies: Map() }
+}
+
+pub fn Matches.lists(self, id: PartId) -> Bool { @assemblies.has(id) }
 
 spec fn Match.has(self, found: Matches, buyer: BuyerId?, date: Date) -> Bool {
   opaque
 
-  @own.has(buyer, date)
-    and every id in @shared { found.get(id) is some(below) and below.own.has(buyer, date) }
-}
-
-pub spec fn allows(found: Matches, id: PartId, buyer: BuyerId?, date: Date) -> Bool {
-  if found.get(id) is some(same) { same.has(found, buyer, date) }
-}
-
-pub spec fn is_closed(found: Matches) -> Bool {
-  every _, same in found {
-    every id in same.shared { found.has(id) }
+  @own.has(buyer, date) and every id in @shared {
+    found.assemblies.get(id) is some(below) and below.own.has(buyer, date)
   }
+}
+
+pub spec fn Matches.has(self, id: PartId, buyer: BuyerId?, date: Date) -> Bool {
+  if @assemblies.get(id) is some(same) { same.has(self, buyer, date) }
 }
 
 pub spec fn is_found(found: Matches, id: PartId, design: Design, draft: Draft) -> Bool {
   every buyer: BuyerId?, date: Date {
-    allows(found, id, buyer, date) == matches(id, design, draft, buyer, date)
+    found.has(id, buyer, date) == matches(id, design, draft, buyer, date)
   }
 }
 
-pub fn has_empty_assembly(found: Matches, id: PartId) -> Bool { found.get(id)?.is_hollow == true }
+pub fn has_empty_assembly(found: Matches, id: PartId) -> Bool {
+  found.assemblies.get(id)?.is_hollow == true
+}
 
 // A part that matches holds the same in the draft as in the design, empty assemblies included.
 pub spec fn tells_if_hollow(found: Matches, id: PartId, design: Design, draft: Draft) -> Bool {
@@ -108,35 +118,31 @@ pub spec fn are_indexes_of(indexes: Indexes, draft: Draft) -> Bool {
   every id, index in indexes { draft.get(id) is some(item) and index.is_of(item) }
 }
 
-// Returns whether the lot's part matches for its mark's buyer and date, if it has a mark.
-pub fn has_mark(found: Matches, lot: Lot) -> Bool {
-  proved require is_closed(found) and if lot.mark is some(mark) { terms.is_date(mark.date) }
-  claim result == if lot.mark is some(mark) { allows(found, lot.part, mark.buyer, mark.date) }
+pub fn Matches.includes(self, part: PartId, buyer: BuyerId?, date: Date) -> Bool {
+  claim result == @has(part, buyer, date)
 
-  mark = lot.mark else return true
-  same = found.get(lot.part) else return true
-  same.own.includes(mark.buyer, mark.date)
-    and same.shared.all(id => found[id].own.includes(mark.buyer, mark.date))
+  same = @assemblies.get(part) else return true
+  same.own.includes(buyer, date)
+    and same.shared.all(id => @assemblies[id].own.includes(buyer, date))
 }
 
 // Returns those of the wanted buyers and dates for which a part matches.
-pub fn among(found: Matches, part: PartId, wanted: Coverage) -> Coverage {
-  proved require is_closed(found)
+pub fn Matches.among(self, part: PartId, wanted: Coverage) -> Coverage {
   claim every buyer: BuyerId?, date: Date {
-    result.has(buyer, date) == (wanted.has(buyer, date) and allows(found, part, buyer, date))
+    result.has(buyer, date) == (wanted.has(buyer, date) and @has(part, buyer, date))
   }
 
-  same = found.get(part) else return wanted
+  same = @assemblies.get(part) else return wanted
   var left = wanted.intersection(same.own)
   for next in same.shared {
     invariant every buyer: BuyerId?, date: Date {
       left.has(buyer, date)
         == (wanted.has(buyer, date)
           and same.own.has(buyer, date)
-          and every id in same.shared { _rest.has(id) or found[id].own.has(buyer, date) })
+          and every id in same.shared { _rest.has(id) or @assemblies[id].own.has(buyer, date) })
     }
 
-    left = found[next].own.intersection(left)
+    left = @assemblies[next].own.intersection(left)
   }
 
   left
@@ -149,13 +155,13 @@ pub fn find(design: Design, draft: Draft, parts: [PartId], edit indexes: Indexes
   claim are_indexes_of(indexes, draft)
   claim every id in parts { is_found(result, id, design, draft) }
   claim every id in parts { tells_if_hollow(result, id, design, draft) }
-  claim is_closed(result) and every id, _ in result { design.items.has(id) }
+  claim every id, _ in result.assemblies { design.items.has(id) }
 
   var found = Matches()
   order = levels.components_first(design, parts)
   for at, next in order {
     invariant are_indexes_of(indexes, draft)
-    invariant is_closed(found) and every id, _ in found { order[..at].has(id) }
+    invariant every id, _ in found.assemblies { order[..at].has(id) }
     invariant every id in order[..at] { is_found(found, id, design, draft) }
     invariant every id in order[..at] { tells_if_hollow(found, id, design, draft) }
 
@@ -171,30 +177,24 @@ pub fn find(design: Design, draft: Draft, parts: [PartId], edit indexes: Indexes
     }
 
     proof hollow_by_components(found, next, design, draft)
-    record(edit found, next, matching_assembly(next, design, item, edit indexes[next], found))
+    found.record(next, matching_assembly(next, design, item, edit indexes[next], found))
   }
 
   found
 }
 
-fn record(edit found: Matches, next: PartId, take same: Match) {
-  proved require is_closed(found)
-    and not found.has(next)
-    and every id in same.shared { found.has(id) }
-  claim is_closed(found) and every id: PartId {
-    identical(found.get(id), if id == next { same } else { (old found).get(id) })
+fn Matches.record(edit self, next: PartId, take same: Match) {
+  proved require not @lists(next) and every id in same.shared { @lists(id) }
+  claim every id: PartId {
+    identical(@assemblies.get(id), if id == next { same } else { (old @assemblies).get(id) })
   }
 
   claim every id: PartId, buyer: BuyerId?, date: Date {
-    allows(found, id, buyer, date)
-      == if id == next {
-        same.has(old found, buyer, date)
-      } else {
-        allows(old found, id, buyer, date)
-      }
+    @has(id, buyer, date)
+      == if id == next { same.has(old self, buyer, date) } else { (old self).has(id, buyer, date) }
   }
 
-  found[next] = same
+  @assemblies[next] = same
 }
 
 spec fn is_built_hollow(found: Matches, id: PartId, design: Design) -> Bool {
@@ -210,14 +210,14 @@ fn matching_assembly(
   edit index: RecipeIndex,
   found: Matches,
 ) -> Match {
-  proved require design.items.has(id) and index.is_of(item) and is_closed(found)
-  claim index.is_of(item) and every part in result.shared { found.has(part) }
+  proved require design.items.has(id) and index.is_of(item)
+  claim index.is_of(item) and every part in result.shared { found.lists(part) }
   claim result.is_hollow == is_built_hollow(found, id, design)
   claim every buyer: BuyerId?, date: Date {
     result.has(found, buyer, date)
       == (design.items[id].has_same_totals(design.buyer, design.date, item, buyer, date)
         and every part: PartId {
-          if design.holds(id, part) { allows(found, part, buyer, date) }
+          if design.holds(id, part) { found.has(part, buyer, date) }
         })
   }
 
@@ -236,7 +236,7 @@ fn matching_assembly(
     invariant every buyer: BuyerId?, date: Date {
       same.has(found, buyer, date)
         == (design.items[id].has_same_totals(design.buyer, design.date, item, buyer, date)
-          and every done in components[..at] { allows(found, done.part, buyer, date) })
+          and every done in components[..at] { found.has(done.part, buyer, date) })
     }
 
     same.add_component(amount.part, found)
@@ -250,15 +250,15 @@ const small_size = 64
 
 // Keeps just the buyers and dates for which a component matches.
 fn Match.add_component(edit self, component: PartId, found: Matches) {
-  proved require is_closed(found) and every id in @shared { found.has(id) }
-  claim every id in @shared { found.has(id) }
+  proved require every id in @shared { found.lists(id) }
+  claim every id in @shared { found.lists(id) }
   claim @is_hollow == (old @is_hollow or has_empty_assembly(found, component))
   claim every buyer: BuyerId?, date: Date {
     @has(found, buyer, date)
-      == ((old self).has(found, buyer, date) and allows(found, component, buyer, date))
+      == ((old self).has(found, buyer, date) and found.has(component, buyer, date))
   }
 
-  below = found.get(component) else return
+  below = found.assemblies.get(component) else return
   if below.is_hollow { @is_hollow = true }
   @shared.add_all(below.shared)
 

@@ -203,7 +203,9 @@ fn which_suit(order: Design, level_of: Levels, lots: [Lot], edit indexes: Indexe
   marked = lots.filter(lot => lot.mark is not none and level_of.has(lot.part)).map(lot => lot.part)
   found = matching.find(order, Draft.of(order.items), marked, edit indexes)
   prove every lot in lots {
-    if level_of.has(lot.part) { matching.has_mark(found, lot) == suits(lot, order) }
+    if level_of.has(lot.part) and lot.mark is some(mark) {
+      found.has(lot.part, mark.buyer, mark.date) == suits(lot, order)
+    }
   } by {
     if lot.mark is some(mark) {
       matching.goes_both_ways(lot.part, order.items, order.buyer, order.date, mark.buyer, mark.date)
@@ -216,7 +218,9 @@ fn which_suit(order: Design, level_of: Levels, lots: [Lot], edit indexes: Indexe
       suiting.has(i) == (0 <= i < at and level_of.has(lots[i].part) and suits(lots[i], order))
     }
 
-    if level_of.has(lot.part) and matching.has_mark(found, lot) { suiting.add(at) }
+    if not level_of.has(lot.part) { continue }
+    if lot.mark is some(mark) and not found.includes(lot.part, mark.buyer, mark.date) { continue }
+    suiting.add(at)
   }
 
   suiting

@@ -162,7 +162,7 @@ fn outlooks(draft: Draft, today: Date, lots: [Lot]) -> Map<Lot, Outlook> {
 
 spec fn is_suited(found: Matches, lot: Lot, draft: Draft) -> Bool {
   every buyer: BuyerId?, date: Date {
-    matching.allows(found, lot.part, buyer, date) == suits(lot, draft, buyer, date)
+    found.has(lot.part, buyer, date) == suits(lot, draft, buyer, date)
   }
 }
 
@@ -182,7 +182,7 @@ fn designs_suited(draft: Draft, shared_mark: Mark?, lots: [Lot], edit indexes: I
     lot.mark == shared_mark and lot_checks.is_well_formed(lot) and draft.saved.has(lot.part)
   }
 
-  claim matching.are_indexes_of(indexes, draft) and matching.is_closed(result)
+  claim matching.are_indexes_of(indexes, draft)
   claim every lot in lots {
     is_suited(result, lot, draft) and tells_if_hollow(result, lot, draft)
   }
@@ -193,7 +193,7 @@ fn designs_suited(draft: Draft, shared_mark: Mark?, lots: [Lot], edit indexes: I
 }
 
 fn outlook_of(lot: Lot, used: Reach, found: Matches, today: Date) -> Outlook {
-  proved require lot_checks.is_well_formed(lot) and matching.is_closed(found)
+  proved require lot_checks.is_well_formed(lot)
   claim every draft: Draft {
     if stranding.has_uses_by_design(used, draft, today)
         and is_suited(found, lot, draft)
@@ -204,9 +204,11 @@ fn outlook_of(lot: Lot, used: Reach, found: Matches, today: Date) -> Outlook {
     ends_when_useless(lot, used, found, draft, today, result.end)
   }
 
+  end = end_of_use(used, found, lot.part, today)
+  mark = lot.mark else return Outlook { end, is_mark_true: true }
   Outlook {
-    end: end_of_use(used, found, lot.part, today),
-    is_mark_true: matching.has_mark(found, lot)
+    end,
+    is_mark_true: found.includes(lot.part, mark.buyer, mark.date)
       and not matching.has_empty_assembly(found, lot.part),
   }
 }
@@ -214,21 +216,18 @@ fn outlook_of(lot: Lot, used: Reach, found: Matches, today: Date) -> Outlook {
 spec fn is_end(used: Reach, found: Matches, part: PartId, today: Date, end: Int) -> Bool {
   today <= end <= no_end
     and (end == today or any buyer: BuyerId? {
-      reach.reaches(used, part, buyer, end - 1) and matching.allows(found, part, buyer, end - 1)
+      reach.reaches(used, part, buyer, end - 1) and found.has(part, buyer, end - 1)
     })
     and every buyer: BuyerId?, date: Date {
-      if reach.reaches(used, part, buyer, date) and matching.allows(found, part, buyer, date) {
-        date < end
-      }
+      if reach.reaches(used, part, buyer, date) and found.has(part, buyer, date) { date < end }
     }
 }
 
 fn end_of_use(used: Reach, found: Matches, part: PartId, today: Date) -> Int {
-  proved require matching.is_closed(found)
   claim is_end(used, found, part, today, result)
 
   wanted = used.get(part) else return today
-  matching.among(found, part, wanted).end(today)
+  found.among(part, wanted).end(today)
 }
 
 proof fn ends_when_useless(
