@@ -87,6 +87,11 @@ pub spec fn Item.holds(self, part: PartId, buyer: BuyerId?, date: Date) -> Bool 
   any _, line in @lines { line.holds(part, buyer, date) }
 }
 
+// Whether this is made, and nothing goes into it for a buyer on a date.
+pub spec fn Item.is_empty_assembly(self, buyer: BuyerId?, date: Date) -> Bool {
+  @source is :made and every part: PartId { not @holds(part, buyer, date) }
+}
+
 // How much of a part goes directly into one unit, over all of the lines.
 pub spec fn Item.quantity_of(self, part: PartId, buyer: BuyerId?, date: Date) -> Int {
   opaque

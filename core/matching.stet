@@ -4,7 +4,7 @@ part proofs/matching
 
 import ./coverage { Coverage }
 import ./draft { Draft }
-import ./hollows { is_hollow }
+import ./empty_assemblies { has_empty_assembly }
 import ./item { Item, Items }
 import ./levels { Design }
 import ./recipe_index { RecipeIndex }
@@ -58,12 +58,7 @@ pub spec fn suits(lot: Lot, draft: Draft, buyer: BuyerId?, date: Date) -> Bool {
 
 // A part matches for the buyers and dates that are in its own set, and in the own set of each of
 // the `shared` parts within it. Those are large, and many assemblies may hold the same part.
-type Match {
-  own: Coverage,
-  shared: Set<PartId>,
-  // Whether the part is, or holds, an assembly that has no components in the design.
-  is_hollow: Bool,
-}
+type Match { own: Coverage, shared: Set<PartId>, has_empty_assembly: Bool }
 
 // The buyers and dates for which each part matches. One that isn't made always does, and isn't
 // listed.
@@ -93,29 +88,20 @@ pub spec fn Matches.has(self, id: PartId, buyer: BuyerId?, date: Date) -> Bool {
   if @assemblies.get(id) is some(same) { same.has(self, buyer, date) }
 }
 
-pub spec fn is_found(found: Matches, id: PartId, design: Design, draft: Draft) -> Bool {
-  every buyer: BuyerId?, date: Date {
-    found.has(id, buyer, date) == matches(id, design, draft, buyer, date)
-  }
+// Whether a part is, or holds, an assembly that has no components in the design that was compared.
+pub fn Matches.has_empty_assembly(self, id: PartId) -> Bool {
+  @assemblies.get(id)?.has_empty_assembly == true
 }
 
-pub fn has_empty_assembly(found: Matches, id: PartId) -> Bool {
-  found.assemblies.get(id)?.is_hollow == true
-}
-
-// A part that matches holds the same in the draft as in the design, empty assemblies included.
-pub spec fn tells_if_hollow(found: Matches, id: PartId, design: Design, draft: Draft) -> Bool {
-  if matches(id, design, draft, design.buyer, design.date) {
-    has_empty_assembly(found, id) == is_hollow(draft, id, design.buyer, design.date)
-  }
-}
-
-// An index of each of a draft's assemblies that has been compared so far. Searches share them,
-// since many designs have the same assemblies.
-pub type Indexes = Map<PartId, RecipeIndex>
-
-pub spec fn are_indexes_of(indexes: Indexes, draft: Draft) -> Bool {
-  every id, index in indexes { draft.get(id) is some(item) and index.is_of(item) }
+// Whether this has the right answers for a part. One that matches for the design's own buyer and
+// date holds the same in the draft as in the design, so it has the same empty assemblies too.
+pub spec fn Matches.is_right(self, id: PartId, design: Design, draft: Draft) -> Bool {
+  (every buyer: BuyerId?, date: Date {
+    @has(id, buyer, date) == matches(id, design, draft, buyer, date)
+  })
+    and if matches(id, design, draft, design.buyer, design.date) {
+      @has_empty_assembly(id) == has_empty_assembly(draft, id, design.buyer, design.date)
+    }
 }
 
 pub fn Matches.includes(self, part: PartId, buyer: BuyerId?, date: Date) -> Bool {
@@ -148,13 +134,20 @@ pub fn Matches.among(self, part: PartId, wanted: Coverage) -> Coverage {
   left
 }
 
+// An index of each of a draft's assemblies that has been compared so far. Searches share them,
+// since many designs have the same assemblies.
+pub type Indexes = Map<PartId, RecipeIndex>
+
+pub spec fn are_indexes_of(indexes: Indexes, draft: Draft) -> Bool {
+  every id, index in indexes { draft.get(id) is some(item) and index.is_of(item) }
+}
+
 // Compares these parts, and all that's in them, in one design and in all of the draft's.
 pub fn find(design: Design, draft: Draft, parts: [PartId], edit indexes: Indexes) -> Matches {
   proved require design.is_sound() and every id in parts { design.items.has(id) }
   proved require are_indexes_of(indexes, draft)
   claim are_indexes_of(indexes, draft)
-  claim every id in parts { is_found(result, id, design, draft) }
-  claim every id in parts { tells_if_hollow(result, id, design, draft) }
+  claim every id in parts { result.is_right(id, design, draft) }
   claim every id, _ in result.assemblies { design.items.has(id) }
 
   var found = Matches()
@@ -162,22 +155,22 @@ pub fn find(design: Design, draft: Draft, parts: [PartId], edit indexes: Indexes
   for at, next in order {
     invariant are_indexes_of(indexes, draft)
     invariant every id, _ in found.assemblies { order[..at].has(id) }
-    invariant every id in order[..at] { is_found(found, id, design, draft) }
-    invariant every id in order[..at] { tells_if_hollow(found, id, design, draft) }
+    invariant every id in order[..at] { found.is_right(id, design, draft) }
 
     proof matches_by_components(next, design, draft)
-    proof hollows.is_hollow_by_components(draft, next, design.buyer, design.date)
+    proof empty_assemblies.by_components(draft, next, design.buyer, design.date)
     item = draft.get(next) else continue
     if item.source is :bought { continue }
     if not indexes.has(next) { indexes[next] = RecipeIndex.of(item) }
     prove every part: PartId {
-      if design.holds(next, part) {
-        is_found(found, part, design, draft) and tells_if_hollow(found, part, design, draft)
-      }
+      if design.holds(next, part) { found.is_right(part, design, draft) }
     }
 
-    proof hollow_by_components(found, next, design, draft)
+    proof match_holds_the_same(next, design, draft)
     found.record(next, matching_assembly(next, design, item, edit indexes[next], found))
+
+    // Without this step, the proof takes a long search.
+    prove found.is_right(next, design, draft)
   }
 
   found
@@ -197,11 +190,6 @@ fn Matches.record(edit self, next: PartId, take same: Match) {
   @assemblies[next] = same
 }
 
-spec fn is_built_hollow(found: Matches, id: PartId, design: Design) -> Bool {
-  (every part: PartId { not design.holds(id, part) })
-    or any part: PartId { design.holds(id, part) and has_empty_assembly(found, part) }
-}
-
 // Returns the buyers and dates for which an item has the design's totals, and its components match.
 fn matching_assembly(
   id: PartId,
@@ -212,7 +200,10 @@ fn matching_assembly(
 ) -> Match {
   proved require design.items.has(id) and index.is_of(item)
   claim index.is_of(item) and every part in result.shared { found.lists(part) }
-  claim result.is_hollow == is_built_hollow(found, id, design)
+  claim result.has_empty_assembly
+    == ((every part: PartId { not design.holds(id, part) })
+      or any part: PartId { design.holds(id, part) and found.has_empty_assembly(part) })
+
   claim every buyer: BuyerId?, date: Date {
     result.has(found, buyer, date)
       == (design.items[id].has_same_totals(design.buyer, design.date, item, buyer, date)
@@ -226,13 +217,13 @@ fn matching_assembly(
   var same = Match {
     own: index.holding(item, components),
     shared: Set(),
-    is_hollow: components.is_empty(),
+    has_empty_assembly: components.is_empty(),
   }
 
   for at, amount in components {
-    invariant same.is_hollow
+    invariant same.has_empty_assembly
       == (components.is_empty()
-        or any done in components[..at] { has_empty_assembly(found, done.part) })
+        or any done in components[..at] { found.has_empty_assembly(done.part) })
     invariant every buyer: BuyerId?, date: Date {
       same.has(found, buyer, date)
         == (design.items[id].has_same_totals(design.buyer, design.date, item, buyer, date)
@@ -252,14 +243,14 @@ const small_size = 64
 fn Match.add_component(edit self, component: PartId, found: Matches) {
   proved require every id in @shared { found.lists(id) }
   claim every id in @shared { found.lists(id) }
-  claim @is_hollow == (old @is_hollow or has_empty_assembly(found, component))
+  claim @has_empty_assembly == (old @has_empty_assembly or found.has_empty_assembly(component))
   claim every buyer: BuyerId?, date: Date {
     @has(found, buyer, date)
       == ((old self).has(found, buyer, date) and found.has(component, buyer, date))
   }
 
   below = found.assemblies.get(component) else return
-  if below.is_hollow { @is_hollow = true }
+  if below.has_empty_assembly { @has_empty_assembly = true }
   @shared.add_all(below.shared)
 
   // The assemblies above will copy `shared`, so it mustn't outgrow the sets that it stands for.

@@ -63,15 +63,12 @@ pub spec fn are_by_level(needs: [Need], design: Design, ordered: [Amount]) -> Bo
     }
 }
 
-spec fn is_empty_assembly(design: Design, id: PartId) -> Bool {
-  design.items.get(id)?.source == :made and every part: PartId { not design.holds(id, part) }
-}
-
 // Each row says rightly whether to make or buy, and nothing is to be made from nothing.
 pub spec fn can_be_supplied(needs: [Need], design: Design) -> Bool {
   every need in needs {
-    design.items.get(need.part)?.source == need.source
-      and (need.shortfall == 0 or not is_empty_assembly(design, need.part))
+    design.items.get(need.part) is some(item)
+      and item.source == need.source
+      and (need.shortfall == 0 or not item.is_empty_assembly(design.buyer, design.date))
   }
 }
 
@@ -115,8 +112,9 @@ pub spec fn has_fault(
 ) -> Bool {
   amounts.have_fault(problem, ordered) or amounts.have_fault(problem, stock) or match problem {
     :unknown_part(id) => not design.items.has(id) and any amount in ordered { amount.part == id }
-    :empty_assembly(id) =>
-      is_empty_assembly(design, id) and has_to_be_made(id, design, ordered, stock)
+    :empty_assembly(id) => design.items.get(id)?.is_empty_assembly(design.buyer, design.date)
+        == true
+      and has_to_be_made(id, design, ordered, stock)
     :too_large(id) => needs_too_many(id, design, ordered, stock)
     else => false
   }

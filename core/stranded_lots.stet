@@ -2,7 +2,7 @@
 
 import ./dates { no_end }
 import ./draft { Draft }
-import ./hollows { is_hollow }
+import ./empty_assemblies { has_empty_assembly }
 import ./item
 import ./levels { Design }
 import ./loops
@@ -37,7 +37,7 @@ spec fn has_true_mark(lot: Lot, draft: Draft) -> Bool {
   if lot.mark is some(mark) {
     Date.of(mark.date) is some(date)
       and suits(lot, draft, mark.buyer, date)
-      and not is_hollow(draft, lot.part, mark.buyer, date)
+      and not has_empty_assembly(draft, lot.part, mark.buyer, date)
   }
 }
 
@@ -160,17 +160,12 @@ fn outlooks(draft: Draft, today: Date, lots: [Lot]) -> Map<Lot, Outlook> {
   all
 }
 
-spec fn is_suited(found: Matches, lot: Lot, draft: Draft) -> Bool {
-  every buyer: BuyerId?, date: Date {
-    found.has(lot.part, buyer, date) == suits(lot, draft, buyer, date)
-  }
-}
-
-spec fn tells_if_hollow(found: Matches, lot: Lot, draft: Draft) -> Bool {
-  mark = lot.mark else return not matching.has_empty_assembly(found, lot.part)
-  if Date.of(mark.date) is some(date) and suits(lot, draft, mark.buyer, date) {
-    matching.has_empty_assembly(found, lot.part) == is_hollow(draft, lot.part, mark.buyer, date)
-  }
+// Whether `found` compares what the lot was built to with the draft. With no mark, there's nothing
+// to compare.
+spec fn is_compared(found: Matches, lot: Lot, draft: Draft) -> Bool {
+  mark = lot.mark else return not found.lists(lot.part)
+  Date.of(mark.date) is some(date)
+    and found.is_right(lot.part, Design { items: draft.saved, buyer: mark.buyer, date }, draft)
 }
 
 // The lots with one mark share a search, which reads what they hold from the saved items.
@@ -183,9 +178,7 @@ fn designs_suited(draft: Draft, shared_mark: Mark?, lots: [Lot], edit indexes: I
   }
 
   claim matching.are_indexes_of(indexes, draft)
-  claim every lot in lots {
-    is_suited(result, lot, draft) and tells_if_hollow(result, lot, draft)
-  }
+  claim every lot in lots { is_compared(result, lot, draft) }
 
   mark = shared_mark else return Matches()
   design = Design { items: draft.saved, buyer: mark.buyer, date: mark.date }
@@ -195,9 +188,7 @@ fn designs_suited(draft: Draft, shared_mark: Mark?, lots: [Lot], edit indexes: I
 fn outlook_of(lot: Lot, used: Reach, found: Matches, today: Date) -> Outlook {
   proved require lot_checks.is_well_formed(lot)
   claim every draft: Draft {
-    if stranding.has_uses_by_design(used, draft, today)
-        and is_suited(found, lot, draft)
-        and tells_if_hollow(found, lot, draft) {
+    if stranding.has_uses_by_design(used, draft, today) and is_compared(found, lot, draft) {
       is_outlook(result, lot, draft, today)
     }
   } by {
@@ -209,7 +200,7 @@ fn outlook_of(lot: Lot, used: Reach, found: Matches, today: Date) -> Outlook {
   Outlook {
     end,
     is_mark_true: found.includes(lot.part, mark.buyer, mark.date)
-      and not matching.has_empty_assembly(found, lot.part),
+      and not found.has_empty_assembly(lot.part),
   }
 }
 
@@ -239,7 +230,7 @@ proof fn ends_when_useless(
   end: Int,
 ) {
   require stranding.has_uses_by_design(used, draft, today)
-    and is_suited(found, lot, draft)
+    and is_compared(found, lot, draft)
     and is_end(used, found, lot.part, today, end)
   claim every from: Int {
     from < today or is_useless(lot, draft, from) == (from >= end)

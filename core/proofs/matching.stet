@@ -35,17 +35,15 @@ proof fn matches_by_components(id: PartId, design: Design, draft: Draft) {
   }
 }
 
-proof fn hollow_by_components(found: Matches, id: PartId, design: Design, draft: Draft) {
-  require draft.get(id)?.source == :made and every part: PartId {
-    if design.holds(id, part) { tells_if_hollow(found, part, design, draft) }
-  }
-
+proof fn match_holds_the_same(id: PartId, design: Design, draft: Draft) {
+  require draft.get(id)?.source == :made
   claim if matches(id, design, draft, design.buyer, design.date) {
-    is_built_hollow(found, id, design) == is_hollow(draft, id, design.buyer, design.date)
+    every part: PartId {
+      design.holds(id, part) == (draft.get(id)?.holds(part, design.buyer, design.date) == true)
+    }
   }
 
   matches_by_components(id, design, draft)
-  hollows.is_hollow_by_components(draft, id, design.buyer, design.date)
   if design.items.get(id) is some(built) and draft.get(id) is some(wanted) {
     item.holds_what_it_has_some_of(built, design.buyer, design.date)
     item.holds_what_it_has_some_of(wanted, design.buyer, design.date)
