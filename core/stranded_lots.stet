@@ -8,16 +8,15 @@ import ./levels { Design }
 import ./loops
 import ./lot_checks
 import ./matching { Indexes, Matches, suits }
-import ./reach { Reach }
-import ./stranding
-import ./terms { BuyerId, Date, Impact, Lot, Mark, PartId, Problem, StrandedLot }
+import ./terms { BuyerId, Date, Impact, Lot, Mark, Problem, StrandedLot }
+import ./uses { Uses, is_used }
 
 // Whether one design, a buyer's or the standard one, both uses the lot's part and is suited by it.
 spec fn has_use(lot: Lot, draft: Draft, date: Date) -> Bool {
   opaque
 
   any buyer: BuyerId? {
-    stranding.is_used_by(draft, lot.part, buyer, date) and suits(lot, draft, buyer, date)
+    is_used(draft, lot.part, buyer, date) and suits(lot, draft, buyer, date)
   }
 }
 
@@ -141,7 +140,7 @@ fn outlooks(draft: Draft, today: Date, lots: [Lot]) -> Map<Lot, Outlook> {
   claim every lot: Lot { result.has(lot) == lots.has(lot) }
   claim every lot, outlook in result { is_outlook(outlook, lot, draft, today) }
 
-  used = stranding.uses(draft, today)
+  used = Uses.of(draft, today)
   var all = Map<Lot, Outlook>(), indexes = Indexes()
   groups = lots.group_by(lot => lot.mark)
   for mark, group in groups {
@@ -153,7 +152,7 @@ fn outlooks(draft: Draft, today: Date, lots: [Lot]) -> Map<Lot, Outlook> {
     for at, next in group {
       invariant every lot: Lot { all.has(lot) == (earlier.has(lot) or group[..at].has(lot)) }
 
-      all[next] = outlook_of(next, used, found, today)
+      all[next] = outlook_of(next, used, found)
     }
   }
 
@@ -185,54 +184,12 @@ fn designs_suited(draft: Draft, shared_mark: Mark?, lots: [Lot], edit indexes: I
   matching.find(design, draft, lots.map(lot => lot.part), edit indexes)
 }
 
-fn outlook_of(lot: Lot, used: Reach, found: Matches, today: Date) -> Outlook {
-  proved require lot_checks.is_well_formed(lot)
-  claim every draft: Draft {
-    if stranding.has_uses_by_design(used, draft, today) and is_compared(found, lot, draft) {
-      is_outlook(result, lot, draft, today)
-    }
-  } by {
-    ends_when_useless(lot, used, found, draft, today, result.end)
-  }
+fn outlook_of(lot: Lot, used: Uses, found: Matches) -> Outlook {
+  proved require is_compared(found, lot, used.draft)
+  claim is_outlook(result, lot, used.draft, used.today)
 
-  end = end_of_use(used, found, lot.part, today)
+  end = used.end(lot.part, found)
   mark = lot.mark else return Outlook { end, is_mark_true: true }
-  Outlook {
-    end,
-    is_mark_true: found.includes(lot.part, mark.buyer, mark.date)
-      and not found.has_empty_assembly(lot.part),
-  }
-}
-
-spec fn is_end(used: Reach, found: Matches, part: PartId, today: Date, end: Int) -> Bool {
-  today <= end <= no_end
-    and (end == today or any buyer: BuyerId? {
-      reach.reaches(used, part, buyer, end - 1) and found.has(part, buyer, end - 1)
-    })
-    and every buyer: BuyerId?, date: Date {
-      if reach.reaches(used, part, buyer, date) and found.has(part, buyer, date) { date < end }
-    }
-}
-
-fn end_of_use(used: Reach, found: Matches, part: PartId, today: Date) -> Int {
-  claim is_end(used, found, part, today, result)
-
-  wanted = used.get(part) else return today
-  found.among(part, wanted).end(today)
-}
-
-proof fn ends_when_useless(
-  lot: Lot,
-  used: Reach,
-  found: Matches,
-  draft: Draft,
-  today: Date,
-  end: Int,
-) {
-  require stranding.has_uses_by_design(used, draft, today)
-    and is_compared(found, lot, draft)
-    and is_end(used, found, lot.part, today, end)
-  claim every from: Int {
-    from < today or is_useless(lot, draft, from) == (from >= end)
-  }
+  suits_its_mark = found.includes(lot.part, mark.buyer, mark.date)
+  Outlook { end, is_mark_true: suits_its_mark and not found.has_empty_assembly(lot.part) }
 }

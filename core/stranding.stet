@@ -1,26 +1,14 @@
 // Finds the stock that a change would leave useless.
 
 import ./amounts { total }
-import ./branches { is_product, is_within }
-import ./coverage { Coverage }
-import ./dates { Span, no_end }
 import ./draft { Draft }
 import ./item
-import ./links
-import ./reach { Reach }
+import ./matching { Matches }
 import ./terms { Amount, BuyerId, Date, PartId, Problem, Stranded }
-
-// Whether the part is a product or goes into one, for some buyer.
-spec fn is_used(draft: Draft, part: PartId, date: Date) -> Bool {
-  opaque
-
-  any product: PartId, buyer: BuyerId {
-    is_product(draft, product) and is_within(draft, part, product, buyer, date)
-  }
-}
+import ./uses { Uses, is_used }
 
 spec fn is_useless(draft: Draft, part: PartId, from: Int) -> Bool {
-  every date: Date { date < from or not is_used(draft, part, date) }
+  every buyer: BuyerId, date: Date { date < from or not is_used(draft, part, buyer, date) }
 }
 
 // Whether the part has a use on this date or later, and would have none after the change.
@@ -61,8 +49,12 @@ pub fn find(draft: Draft, today: Date, stock: [Amount]) -> List<Stranded> fails 
   claim if fails problem { amounts.have_fault(problem, stock) }
 
   on_hand = amounts.totals(stock)
-  before = uses(Draft.of(draft.saved), today)
-  after = uses(draft, today)
+  unchanged = Draft.of(draft.saved)
+  before = Uses.of(unchanged, today)
+  after = Uses.of(draft, today)
+
+  // This stock has no marks, so it suits any design.
+  any_design = Matches()
 
   var stranded = List<Stranded>()
   for part, quantity in on_hand {
@@ -78,73 +70,10 @@ pub fn find(draft: Draft, today: Date, stock: [Amount]) -> List<Stranded> fails 
       }
     }
 
-    from = end_of_use(after, part, today)
-    end = end_of_use(before, part, today)
-    proof ends_when_useless(after, draft, part, today, from)
-    proof ends_when_useless(before, Draft.of(draft.saved), part, today, end)
+    from = after.end(part, any_design)
+    end = before.end(part, any_design)
     if quantity > 0 and from < end { stranded.push(Stranded { part, quantity, from }) }
   }
 
   stranded.sorted_by(row => row.part)
-}
-
-spec fn has_uses(used: Reach, draft: Draft, today: Date) -> Bool {
-  opaque
-
-  every part: PartId, date: Date {
-    (any buyer: BuyerId { reach.reaches(used, part, buyer, date) })
-      == (date >= today and is_used(draft, part, date))
-  }
-}
-
-// Whether the part is a product or goes into one, for a buyer or else in the standard design.
-pub spec fn is_used_by(draft: Draft, part: PartId, buyer: BuyerId?, date: Date) -> Bool {
-  opaque
-
-  any product: PartId {
-    is_product(draft, product) and is_within(draft, part, product, buyer, date)
-  }
-}
-
-pub spec fn has_uses_by_design(used: Reach, draft: Draft, today: Date) -> Bool {
-  opaque
-
-  every part: PartId, buyer: BuyerId?, date: Date {
-    reach.reaches(used, part, buyer, date)
-      == (date >= today and is_used_by(draft, part, buyer, date))
-  }
-}
-
-// Returns the buyers and dates for which each part is a product or goes into one.
-pub fn uses(draft: Draft, today: Date) -> Reach {
-  proved require draft.is_closed()
-  claim has_uses(result, draft, today)
-  claim has_uses_by_design(result, draft, today)
-
-  products = draft.products()
-  scope = Coverage.of(none, Span { from: today, until: no_end })
-  network = links.below(draft, products)
-  proof branches.paths_are_branches(draft, network, products)
-  reach.spread(network, products, scope)
-}
-
-spec fn is_end(used: Reach, part: PartId, today: Date, end: Int) -> Bool {
-  today <= end <= no_end
-    and (end == today or any buyer: BuyerId { reach.reaches(used, part, buyer, end - 1) })
-    and every buyer: BuyerId, date: Date {
-      if reach.reaches(used, part, buyer, date) { date < end }
-    }
-}
-
-fn end_of_use(used: Reach, part: PartId, today: Date) -> Int {
-  claim is_end(used, part, today, result)
-
-  used.get(part)?.end(today) else today
-}
-
-proof fn ends_when_useless(used: Reach, draft: Draft, part: PartId, today: Date, end: Int) {
-  require has_uses(used, draft, today) and is_end(used, part, today, end)
-  claim every from: Int {
-    from < today or is_useless(draft, part, from) == (from >= end)
-  }
 }
