@@ -167,7 +167,7 @@ export fn Bom.needs(
 ) -> List<Need> fails Problem {
   claim if succeeds { orders.uses_stock_once(result, stock) }
   claim if succeeds {
-    orders.is_balanced(result, ordered, @items, buyer, read_date(date))
+    orders.is_balanced(result, Design { items: @items, buyer, date }, ordered)
   }
 
   // An order never takes more of a part than there is.
@@ -196,7 +196,7 @@ export fn Bom.needs(
   claim if is_too_early(date) { fails }
   claim terminates
 
-  orders.expand(@items, buyer, read_date(date), ordered, stock)
+  orders.expand(Design { items: @items, buyer, date: read_date(date) }, ordered, stock)
 }
 
 // Returns what `needs` does, counting only the lots that suit the buyer's design on that date, and
@@ -215,7 +215,7 @@ export fn Bom.needs_from_lots(
   claim if succeeds { picking.leaves_no_suitable_lot(result, lots, order) }
   claim if succeeds { picking.add_up(result.picks, result.needs) }
   claim if succeeds {
-    picking.are_needs(result.needs, order, ordered, picking.suitable(lots, order))
+    orders.are_needs(result.needs, order, ordered, picking.suitable(lots, order))
       and picking.is_picking_list(result.picks, result.needs, lots, picking.suitable(lots, order))
   }
 
@@ -238,7 +238,7 @@ export fn Bom.needs_from_lots(
 
   claim if is_too_early(date) or lot_checks.have_early_date(lots) { fails }
 
-  picking.plan(@items, buyer, read_date(date), ordered, lots)
+  picking.plan(Design { items: @items, buyer, date: read_date(date) }, ordered, lots)
 }
 
 // Expands each shipment as `needs_from_lots` would for its date, earliest first and then in list

@@ -5,7 +5,7 @@ part proofs/matching
 import ./coverage { Coverage }
 import ./draft { Draft }
 import ./empty_assemblies { has_empty_assembly }
-import ./item { Item, Items }
+import ./item { Item }
 import ./levels { Design }
 import ./recipe_index { RecipeIndex }
 import ./terms { BuyerId, Date, Lot, PartId }

@@ -2,9 +2,8 @@
 // needs it has been planned, and so it meets its stock just once.
 
 import ./amounts { Quantity, Totals, total }
-import ./item { Items }
 import ./levels { Design, Levels, are_levels }
-import ./terms { Amount, BuyerId, Date, Need, PartId, Problem }
+import ./terms { Amount, Need, PartId, Problem }
 
 // Each part has one row, which takes all the stock that it can use, and is short of only the rest.
 pub spec fn uses_stock_once(needs: [Need], stock: [Amount]) -> Bool {
@@ -28,15 +27,9 @@ spec fn taken_of(needs: [Need], part: PartId) -> Int {
 
 // Each part is required for just what was ordered, and for the assemblies that are still to be
 // made.
-pub spec fn is_balanced(
-  needs: [Need],
-  ordered: [Amount],
-  items: Items,
-  buyer: BuyerId?,
-  date: Date,
-) -> Bool {
+pub spec fn is_balanced(needs: [Need], design: Design, ordered: [Amount]) -> Bool {
   every part: PartId {
-    required_of(needs, part) == total(ordered, part) + used_by(needs, part, items, buyer, date)
+    required_of(needs, part) == demand(needs, part, design, ordered)
   }
 }
 
@@ -44,8 +37,12 @@ spec fn required_of(needs: [Need], part: PartId) -> Int {
   needs.sum(need => if need.part == part { need.required } else { 0 })
 }
 
-spec fn used_by(needs: [Need], part: PartId, items: Items, buyer: BuyerId?, date: Date) -> Int {
-  needs.sum(need => need.shortfall * (items.get(need.part)?.quantity_of(part, buyer, date) else 0))
+// How much of a part was ordered, or goes into what these rows have yet to make.
+spec fn demand(needs: [Need], part: PartId, design: Design, ordered: [Amount]) -> Int {
+  total(ordered, part) + needs.sum(need => {
+    need.shortfall
+      * (design.items.get(need.part)?.quantity_of(part, design.buyer, design.date) else 0)
+  })
 }
 
 spec fn have_levels(needs: [Need], level_of: Levels) -> Bool {
@@ -72,9 +69,13 @@ pub spec fn can_be_supplied(needs: [Need], design: Design) -> Bool {
   }
 }
 
-// How much of a part was ordered, or goes into what these rows have yet to make.
-spec fn demand(needs: [Need], part: PartId, design: Design, ordered: [Amount]) -> Int {
-  total(ordered, part) + used_by(needs, part, design.items, design.buyer, design.date)
+// The rows follow all of those rules.
+pub spec fn are_needs(needs: [Need], design: Design, ordered: [Amount], stock: [Amount]) -> Bool {
+  uses_stock_once(needs, stock)
+    and is_within_stock(needs, stock)
+    and is_balanced(needs, design, ordered)
+    and are_by_level(needs, design, ordered)
+    and can_be_supplied(needs, design)
 }
 
 // Whether these rows use stock first and ask for nothing extra, so that the whole order needs at
@@ -120,35 +121,19 @@ pub spec fn has_fault(
   }
 }
 
-pub fn expand(
-  items: Items,
-  buyer: BuyerId,
-  date: Date,
-  ordered: [Amount],
-  stock: [Amount],
-) -> List<Need> fails Problem {
-  spec design = Design { items, buyer, date }
-
+pub fn expand(design: Design, ordered: [Amount], stock: [Amount]) -> List<Need> fails Problem {
   proved require design.is_sound()
-  claim if succeeds {
-    uses_stock_once(result, stock) and is_within_stock(result, stock)
-  }
-
-  claim if succeeds { is_balanced(result, ordered, items, buyer, date) }
-  claim if succeeds {
-    are_by_level(result, design, ordered) and can_be_supplied(result, design)
-  }
-
+  claim if succeeds { are_needs(result, design, ordered, stock) }
   claim if fails problem { has_fault(problem, design, ordered, stock) }
   claim if succeeds {
     amounts.are_valid(ordered)
       and amounts.are_valid(stock)
-      and every amount in ordered { items.has(amount.part) }
+      and every amount in ordered { design.items.has(amount.part) }
   }
 
-  level_of = levels_of(Design { items, buyer, date }, ordered)
+  level_of = levels_of(design, ordered)
   on_hand = amounts.totals(stock)
-  expand_levels(items, buyer, date, ordered, level_of, on_hand, proof_only(stock))
+  expand_levels(design, ordered, level_of, on_hand, proof_only(stock))
 }
 
 // Returns the level of every part that the order might need.
@@ -177,28 +162,16 @@ pub fn levels_of(design: Design, ordered: [Amount]) -> Levels fails Problem {
 
 // Only the stock of the parts that have a level has to be added up in `on_hand`.
 pub fn expand_levels(
-  items: Items,
-  buyer: BuyerId,
-  date: Date,
+  design: Design,
   ordered: [Amount],
   level_of: Levels,
   on_hand: Totals,
   stock: ProofOnly<List<Amount>>,
 ) -> List<Need> fails Problem {
-  spec design = Design { items, buyer, date }
-
   proved require are_levels(level_of, design, ordered.map(amount => amount.part))
   proved require stock.size <= 1 << 48 and every amount in stock { amount.quantity >= 0 }
   proved require every part, _ in level_of { (on_hand.get(part) else 0) == total(stock, part) }
-  claim if succeeds {
-    uses_stock_once(result, stock) and is_within_stock(result, stock)
-  }
-
-  claim if succeeds { is_balanced(result, ordered, items, buyer, date) }
-  claim if succeeds {
-    are_by_level(result, design, ordered) and can_be_supplied(result, design)
-  }
-
+  claim if succeeds { are_needs(result, design, ordered, stock) }
   claim if fails problem { has_fault(problem, design, ordered, stock) }
   claim if succeeds { amounts.are_valid(ordered) and have_levels(result, level_of) }
 
@@ -215,8 +188,7 @@ pub fn expand_levels(
     }
 
     invariant every part: PartId {
-      required_of(needs, part) + (wanted.get(part) else 0)
-        == total(ordered, part) + used_by(needs, part, items, buyer, date)
+      required_of(needs, part) + (wanted.get(part) else 0) == demand(needs, part, design, ordered)
     }
 
     // No part is wanted again once it has been planned.
@@ -224,7 +196,7 @@ pub fn expand_levels(
 
     required = wanted.swap_remove(next) else 0
     if required == 0 { continue }
-    item = items[next]
+    item = design.items[next]
     from_stock = min(required, on_hand.get(next) else 0)
     shortfall: Quantity = required - from_stock
     needs.push(Need {
@@ -238,7 +210,7 @@ pub fn expand_levels(
 
     if shortfall == 0 { continue }
 
-    components = item.components(buyer, date)
+    components = item.components(design.buyer, design.date)
     prove components.is_empty() or design.holds(next, components[0].part)
     prove every part: PartId {
       demand(needs, part, design, ordered)

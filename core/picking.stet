@@ -2,12 +2,11 @@
 
 import ./amounts { Totals, total }
 import ./draft { Draft }
-import ./item { Items }
 import ./levels { Design, Levels }
 import ./lot_checks
 import ./matching { Indexes }
 import ./orders
-import ./terms { Amount, BuyerId, Date, Lot, Need, PartId, Pick, Plan, Problem }
+import ./terms { Amount, Lot, Need, PartId, Pick, Plan, Problem }
 
 spec fn suits(lot: Lot, order: Design) -> Bool {
   matching.suits(lot, Draft.of(order.items), order.buyer, order.date)
@@ -27,15 +26,6 @@ pub spec fn suitable(lots: [Lot], order: Design) -> [Amount] {
     part: lot.part,
     quantity: if suits(lot, order) { lot.quantity } else { 0 },
   })
-}
-
-// The rows follow the rules for any order, with this as its stock.
-pub spec fn are_needs(needs: [Need], order: Design, ordered: [Amount], stock: [Amount]) -> Bool {
-  orders.uses_stock_once(needs, stock)
-    and orders.is_within_stock(needs, stock)
-    and orders.is_balanced(needs, ordered, order.items, order.buyer, order.date)
-    and orders.are_by_level(needs, order, ordered)
-    and orders.can_be_supplied(needs, order)
 }
 
 // Whether the pick takes all that its row still wants after the earlier lots, as far as it can.
@@ -90,28 +80,14 @@ spec fn picked(picks: [Pick], part: PartId) -> Int {
   picks.sum(pick => if pick.part == part { pick.quantity } else { 0 })
 }
 
-pub fn plan(items: Items, buyer: BuyerId, date: Date, ordered: [Amount], lots: [Lot]) -> Plan
-    fails Problem {
-  spec order = Design { items, buyer, date }
-
+pub fn plan(order: Design, ordered: [Amount], lots: [Lot]) -> Plan fails Problem {
   proved require order.is_sound()
-  claim if succeeds {
-    are_needs(result.needs, order, ordered, suitable(lots, order))
-  }
-
-  claim if succeeds {
-    is_picking_list(result.picks, result.needs, lots, suitable(lots, order))
-      and add_up(result.picks, result.needs)
-  }
-
-  claim if succeeds { takes_only_what_suits(result, lots, order) }
-  claim if succeeds { leaves_no_suitable_lot(result, lots, order) }
-
+  claim if succeeds { is_plan_from(result, order, ordered, lots, left: lots) }
   claim if succeeds {
     lot_checks.are_valid(lots)
       and not lot_checks.have_early_date(lots)
       and amounts.are_valid(ordered)
-      and every amount in ordered { items.has(amount.part) }
+      and every amount in ordered { order.items.has(amount.part) }
   }
 
   claim if fails problem {
@@ -121,7 +97,7 @@ pub fn plan(items: Items, buyer: BuyerId, date: Date, ordered: [Amount], lots: [
 
   lot_checks.check(lots)
   var indexes = Indexes()
-  plan_from(items, buyer, date, ordered, lots, lots, edit indexes)
+  plan_from(order, ordered, lots, lots, edit indexes)
 }
 
 // Whether these are the same lots, with some, all or none of each taken.
@@ -141,7 +117,7 @@ pub spec fn is_plan_from(
   lots: [Lot],
   left: [Lot],
 ) -> Bool {
-  are_needs(plan.needs, order, ordered, suitable(left, order))
+  orders.are_needs(plan.needs, order, ordered, suitable(left, order))
     and is_picking_list(plan.picks, plan.needs, lots, suitable(left, order))
     and add_up(plan.picks, plan.needs)
     and takes_only_what_suits(plan, left, order)
@@ -150,22 +126,18 @@ pub spec fn is_plan_from(
 
 // Takes only from what's `left` of the lots. One that's used up still gets a pick, of 0.
 pub fn plan_from(
-  items: Items,
-  buyer: BuyerId,
-  date: Date,
+  order: Design,
   ordered: [Amount],
   lots: [Lot],
   left: [Lot],
   edit indexes: Indexes,
 ) -> Plan fails Problem {
-  spec order = Design { items, buyer, date }
-
   proved require order.is_sound() and lot_checks.are_valid(lots) and are_left_of(left, lots)
-  proved require matching.are_indexes_of(indexes, Draft.of(items))
-  claim matching.are_indexes_of(indexes, Draft.of(items))
+  proved require matching.are_indexes_of(indexes, Draft.of(order.items))
+  claim matching.are_indexes_of(indexes, Draft.of(order.items))
   claim if succeeds { is_plan_from(result, order, ordered, lots, left) }
   claim if succeeds {
-    amounts.are_valid(ordered) and every amount in ordered { items.has(amount.part) }
+    amounts.are_valid(ordered) and every amount in ordered { order.items.has(amount.part) }
   }
 
   claim if fails problem {
@@ -174,10 +146,10 @@ pub fn plan_from(
 
   // Only the lots of the parts that the order might need are judged and added up.
   spec stock = suitable(left, order)
-  level_of = orders.levels_of(Design { items, buyer, date }, ordered)
-  suiting = which_suit(Design { items, buyer, date }, level_of, left, edit indexes)
+  level_of = orders.levels_of(order, ordered)
+  suiting = which_suit(order, level_of, left, edit indexes)
   on_hand = totals_of(left, suiting, proof_only(level_of), proof_only(stock))
-  needs = orders.expand_levels(items, buyer, date, ordered, level_of, on_hand, proof_only(stock))
+  needs = orders.expand_levels(order, ordered, level_of, on_hand, proof_only(stock))
   prove every need in needs { level_of.has(need.part) }
   prove every at, lot in left {
     total(stock[..at], lot.part) + stock[at].quantity <= total(stock, lot.part)
@@ -208,7 +180,11 @@ fn which_suit(order: Design, level_of: Levels, lots: [Lot], edit indexes: Indexe
     }
   } by {
     if lot.mark is some(mark) {
-      matching.goes_both_ways(lot.part, order.items, order.buyer, order.date, mark.buyer, mark.date)
+      matching.goes_both_ways(lot.part, order, Design {
+        ..order,
+        buyer: mark.buyer,
+        date: mark.date,
+      })
     }
   }
 

@@ -15,6 +15,8 @@ import ./terms { BuyerId, Date, Lot, Pick, Problem, Shipment, ShipmentPlan, is_d
 // One buyer's shipments, with the bill and the lots that they're planned from.
 pub data Order { items: read Items, buyer: BuyerId, shipments: [Shipment], lots: [Lot] }
 
+fn Order.design(self, date: Date) -> Design { Design { items: @items, buyer: @buyer, date } }
+
 // Whether there are shipments at both positions, and the first is to be planned before the second.
 spec fn goes_before(shipments: [Shipment], first: Int, second: Int) -> Bool {
   0 <= first < shipments.size
@@ -121,7 +123,7 @@ pub fn Order.plan(self) -> List<ShipmentPlan> fails Problem {
 
   claim if fails problem { lot_checks.have_fault(problem, @lots) or @has_fault(problem) }
   claim if @shipments is [only] and is_date(only.date) {
-    if picking.plan(@items, @buyer, only.date, only.ordered, @lots) returns alone {
+    if picking.plan(@design(only.date), only.ordered, @lots) returns alone {
       succeeds and result.size == 1 and result[0].plan == alone
     } else {
       fails
@@ -141,13 +143,13 @@ pub fn Order.plan(self) -> List<ShipmentPlan> fails Problem {
     // The first shipment starts just as an order from lots does, and so it gets the same plan.
     invariant if at == 0 { identical(left, @lots) and identical(indexes, Indexes()) }
     invariant if at > 0 and @shipments is [only] and is_date(only.date) {
-      plans[0].plan == picking.plan(@items, @buyer, only.date, only.ordered, @lots)
+      plans[0].plan == picking.plan(@design(only.date), only.ordered, @lots)
     }
 
     prove @leaves_for(next, left)
     shipment = @shipments[next]
     date = read_date(shipment.date)
-    plan = picking.plan_from(@items, @buyer, date, shipment.ordered, @lots, left, edit indexes)
+    plan = picking.plan_from(@design(date), shipment.ordered, @lots, left, edit indexes)
     row = ShipmentPlan { shipment: next, date, plan }
     deduct(edit left, row.plan.picks)
     plans.push(row)

@@ -62,94 +62,33 @@ proof fn holds_at_depth(
   claim matches_down_to(depth.count, id, design, draft, buyer, date)
 }
 
-pub proof fn goes_both_ways(
-  id: PartId,
-  items: Items,
-  buyer: BuyerId?,
-  date: Date,
-  other_buyer: BuyerId?,
-  other_date: Date,
-) {
-  claim matches(id, Design { items, buyer, date }, Draft.of(items), other_buyer, other_date)
-    == matches(
-      id,
-      Design { items, buyer: other_buyer, date: other_date },
-      Draft.of(items),
-      buyer,
-      date,
-    )
+pub proof fn goes_both_ways(id: PartId, one: Design, other: Design) {
+  require identical(one.items, other.items)
+  claim matches(id, one, Draft.of(one.items), other.buyer, other.date)
+    == matches(id, other, Draft.of(one.items), one.buyer, one.date)
 
   prove every depth: Depth {
-    matches_down_to(
-      depth.count,
-      id,
-      Design { items, buyer, date },
-      Draft.of(items),
-      other_buyer,
-      other_date,
-    )
-      == matches_down_to(
-        depth.count,
-        id,
-        Design { items, buyer: other_buyer, date: other_date },
-        Draft.of(items),
-        buyer,
-        date,
-      )
+    matches_down_to(depth.count, id, one, Draft.of(one.items), other.buyer, other.date)
+      == matches_down_to(depth.count, id, other, Draft.of(one.items), one.buyer, one.date)
   } by {
-    goes_both_ways_down_to(depth.count, id, items, buyer, date, other_buyer, other_date)
+    goes_both_ways_down_to(depth.count, id, one, other)
   }
 }
 
-proof fn goes_both_ways_down_to(
-  count: Int,
-  id: PartId,
-  items: Items,
-  buyer: BuyerId?,
-  date: Date,
-  other_buyer: BuyerId?,
-  other_date: Date,
-) {
-  claim matches_down_to(
-    count,
-    id,
-    Design { items, buyer, date },
-    Draft.of(items),
-    other_buyer,
-    other_date,
-  )
-    == matches_down_to(
-      count,
-      id,
-      Design { items, buyer: other_buyer, date: other_date },
-      Draft.of(items),
-      buyer,
-      date,
-    )
+proof fn goes_both_ways_down_to(count: Int, id: PartId, one: Design, other: Design) {
+  require identical(one.items, other.items)
+  claim matches_down_to(count, id, one, Draft.of(one.items), other.buyer, other.date)
+    == matches_down_to(count, id, other, Draft.of(one.items), one.buyer, one.date)
   decreases count
 
-  if count > 0 and items.get(id) is some(assembly) {
-    item.holds_what_it_has_some_of(assembly, buyer, date)
-    item.holds_what_it_has_some_of(assembly, other_buyer, other_date)
+  if count > 0 and one.items.get(id) is some(assembly) {
+    item.holds_what_it_has_some_of(assembly, one.buyer, one.date)
+    item.holds_what_it_has_some_of(assembly, other.buyer, other.date)
     prove every part: PartId {
-      matches_down_to(
-        count - 1,
-        part,
-        Design { items, buyer, date },
-        Draft.of(items),
-        other_buyer,
-        other_date,
-      )
-        == matches_down_to(
-          count - 1,
-          part,
-          Design { items, buyer: other_buyer, date: other_date },
-          Draft.of(items),
-          buyer,
-          date,
-        )
+      matches_down_to(count - 1, part, one, Draft.of(one.items), other.buyer, other.date)
+        == matches_down_to(count - 1, part, other, Draft.of(one.items), one.buyer, one.date)
     } by {
-      goes_both_ways_down_to(count - 1, part, items, buyer, date, other_buyer, other_date)
+      goes_both_ways_down_to(count - 1, part, one, other)
     }
   }
 }
