@@ -1,7 +1,7 @@
 // Expands an order level by level. A part waits until its lowest level, when every assembly that
 // needs it has been planned, and so it meets its stock just once.
 
-import ./amounts { Quantity, Totals, total }
+import ./amounts { Quantity, total }
 import ./levels { Design, Levels, are_levels }
 import ./terms { Amount, Need, PartId, Problem }
 
@@ -45,7 +45,7 @@ spec fn demand(needs: [Need], part: PartId, design: Design, ordered: [Amount]) -
   })
 }
 
-spec fn have_levels(needs: [Need], level_of: Levels) -> Bool {
+pub spec fn have_levels(needs: [Need], level_of: Levels) -> Bool {
   every need in needs { level_of.get(need.part) == need.level }
 }
 
@@ -131,9 +131,7 @@ pub fn expand(design: Design, ordered: [Amount], stock: [Amount]) -> List<Need> 
       and every amount in ordered { design.items.has(amount.part) }
   }
 
-  level_of = levels_of(design, ordered)
-  on_hand = amounts.totals(stock)
-  expand_levels(design, ordered, level_of, on_hand, proof_only(stock))
+  expand_levels(design, ordered, levels_of(design, ordered), stock)
 }
 
 // Returns the level of every part that the order might need.
@@ -160,21 +158,46 @@ pub fn levels_of(design: Design, ordered: [Amount]) -> Levels fails Problem {
   levels.lowest(design, ordered.map(amount => amount.part))
 }
 
-// Only the stock of the parts that have a level has to be added up in `on_hand`.
+// Whether two lists of stock have as much of each part that has a level.
+pub spec fn agree_on(level_of: Levels, stock: [Amount], whole: [Amount]) -> Bool {
+  every part, _ in level_of { total(stock, part) == total(whole, part) }
+}
+
+// Whether this is a true reason to refuse the order, whatever the stock of the parts with no level.
+pub spec fn has_fault_regardless(
+  problem: Problem,
+  design: Design,
+  ordered: [Amount],
+  level_of: Levels,
+  stock: [Amount],
+) -> Bool {
+  opaque
+
+  every whole: List<Amount> {
+    if agree_on(level_of, stock, whole) { has_fault(problem, design, ordered, whole) }
+  }
+}
+
+// Only the parts that have a level matter, so `stock` may leave the others out of a larger list.
 pub fn expand_levels(
   design: Design,
   ordered: [Amount],
   level_of: Levels,
-  on_hand: Totals,
-  stock: ProofOnly<List<Amount>>,
+  stock: [Amount],
 ) -> List<Need> fails Problem {
   proved require are_levels(level_of, design, ordered.map(amount => amount.part))
-  proved require stock.size <= 1 << 48 and every amount in stock { amount.quantity >= 0 }
-  proved require every part, _ in level_of { (on_hand.get(part) else 0) == total(stock, part) }
-  claim if succeeds { are_needs(result, design, ordered, stock) }
-  claim if fails problem { has_fault(problem, design, ordered, stock) }
-  claim if succeeds { amounts.are_valid(ordered) and have_levels(result, level_of) }
+  claim if succeeds {
+    are_needs(result, design, ordered, stock) and have_levels(result, level_of)
+  }
 
+  claim if succeeds { amounts.are_valid(ordered) and amounts.are_valid(stock) }
+  claim if fails problem {
+    amounts.have_fault(problem, stock)
+      or amounts.have_fault(problem, ordered)
+      or has_fault_regardless(problem, design, ordered, level_of, stock)
+  }
+
+  on_hand = amounts.totals(stock)
   var wanted = amounts.totals(ordered), needs = List<Need>()
   parts = level_of.keys().sorted_by(part => (level_of[part], part))
   prove parts.all_distinct(part => part)
@@ -220,10 +243,10 @@ pub fn expand_levels(
     }
 
     prove uses_stock_once(needs, stock)
-    proof rows_show_faults(needs, design, ordered, stock)
+    proof rows_show_faults(needs, design, ordered, level_of, stock)
     prove every part: PartId {
       if (wanted.get(part) else 0) + shortfall * total(components, part) > Int.max_value() {
-        needs_too_many(part, design, ordered, stock)
+        has_fault_regardless(:too_large(part), design, ordered, level_of, stock)
       }
     } by {
       prove required_of(needs, part) >= 0
@@ -241,14 +264,28 @@ pub fn expand_levels(
   needs
 }
 
-proof fn rows_show_faults(needs: List<Need>, design: Design, ordered: [Amount], stock: [Amount]) {
-  require is_unpadded(needs, design, ordered, stock)
+proof fn rows_show_faults(
+  needs: List<Need>,
+  design: Design,
+  ordered: [Amount],
+  level_of: Levels,
+  stock: [Amount],
+) {
+  require is_unpadded(needs, design, ordered, stock) and have_levels(needs, level_of)
   claim every need in needs {
-    need.shortfall <= 0 or has_to_be_made(need.part, design, ordered, stock)
+    if need.shortfall > 0
+        and design.items.get(need.part)?.is_empty_assembly(design.buyer, design.date) == true {
+      has_fault_regardless(:empty_assembly(need.part), design, ordered, level_of, stock)
+    }
   }
 
   claim every id: PartId {
-    demand(needs, id, design, ordered) <= Int.max_value()
-      or needs_too_many(id, design, ordered, stock)
+    if demand(needs, id, design, ordered) > Int.max_value() {
+      has_fault_regardless(:too_large(id), design, ordered, level_of, stock)
+    }
+  }
+
+  prove every whole: List<Amount> {
+    if agree_on(level_of, stock, whole) { is_unpadded(needs, design, ordered, whole) }
   }
 }

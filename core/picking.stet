@@ -1,6 +1,8 @@
 // Expands an order from the lots that suit it, and says how much to take from each.
 
-import ./amounts { Totals, total }
+part proofs/picking
+
+import ./amounts { total }
 import ./draft { Draft }
 import ./levels { Design, Levels }
 import ./lot_checks
@@ -144,158 +146,120 @@ pub fn plan_from(
     orders.has_fault(problem, order, ordered, suitable(left, order))
   }
 
-  // Only the lots of the parts that the order might need are judged and added up.
-  spec stock = suitable(left, order)
   level_of = orders.levels_of(order, ordered)
-  suiting = which_suit(order, level_of, left, edit indexes)
-  on_hand = totals_of(left, suiting, proof_only(level_of), proof_only(stock))
-  needs = orders.expand_levels(order, ordered, level_of, on_hand, proof_only(stock))
-  prove every need in needs { level_of.has(need.part) }
-  prove every at, lot in left {
-    total(stock[..at], lot.part) + stock[at].quantity <= total(stock, lot.part)
-  } by {
-    amounts.totals_only_grow(stock)
-  }
-
-  Plan { picks: share_out(needs, lots, left, suiting, proof_only(stock)), needs }
+  offers = offers_from(lots, left, order, level_of, edit indexes)
+  stock = offers.map(offer => Amount { part: offer.part, quantity: offer.quantity })
+  proof offers_stand_for_lots(offers, stock, lots, left, order, ordered, level_of)
+  needs = orders.expand_levels(order, ordered, level_of, stock)
+  picks = share_out(needs, offers)
+  proof shares_are_picks(picks, needs, offers, lots, left, order, level_of)
+  Plan { needs, picks }
 }
 
-// Returns the positions of the lots that suit the order, of those whose part has a level.
-fn which_suit(order: Design, level_of: Levels, lots: [Lot], edit indexes: Indexes) -> Set<Int> {
-  proved require order.is_sound() and every lot in lots { lot_checks.is_well_formed(lot) }
+// An offer is a pick of all that a lot can give. Only the lots of parts that have a level get one,
+// so an order doesn't pay for judging and adding up the rest.
+fn offers_from(
+  lots: [Lot],
+  left: [Lot],
+  order: Design,
+  level_of: Levels,
+  edit indexes: Indexes,
+) -> List<Pick> {
+  proved require order.is_sound() and lot_checks.are_valid(lots) and are_left_of(left, lots)
   proved require every part, _ in level_of { order.items.has(part) }
   proved require matching.are_indexes_of(indexes, Draft.of(order.items))
   claim matching.are_indexes_of(indexes, Draft.of(order.items))
-  claim every at, lot in lots {
-    result.has(at) == (level_of.has(lot.part) and suits(lot, order))
-  }
+  claim are_offers(result, lots, left, order, level_of)
 
   // Within one bill, matching goes both ways. So one search from the order's design finds all the
   // marks that suit it, where a search from each mark would take thousands.
-  marked = lots.filter(lot => lot.mark is not none and level_of.has(lot.part)).map(lot => lot.part)
+  marked = left.filter(lot => lot.mark is not none and level_of.has(lot.part)).map(lot => lot.part)
   found = matching.find(order, Draft.of(order.items), marked, edit indexes)
-  prove every lot in lots {
-    if level_of.has(lot.part) and lot.mark is some(mark) {
-      found.has(lot.part, mark.buyer, mark.date) == suits(lot, order)
-    }
-  } by {
-    if lot.mark is some(mark) {
-      matching.goes_both_ways(lot.part, order, Design {
-        ..order,
-        buyer: mark.buyer,
-        date: mark.date,
-      })
-    }
-  }
 
-  var suiting = Set<Int>()
-  for at, lot in lots {
-    invariant every i: Int {
-      suiting.has(i) == (0 <= i < at and level_of.has(lots[i].part) and suits(lots[i], order))
-    }
-
-    if not level_of.has(lot.part) { continue }
-    if lot.mark is some(mark) and not found.includes(lot.part, mark.buyer, mark.date) { continue }
-    suiting.add(at)
-  }
-
-  suiting
-}
-
-fn totals_of(
-  left: [Lot],
-  suiting: Set<Int>,
-  level_of: ProofOnly<Levels>,
-  stock: ProofOnly<List<Amount>>,
-) -> Totals fails Problem {
-  proved require is_stock_from(stock, left) and every at, lot in left {
-    if suiting.has(at) {
-      stock[at].quantity == lot.quantity
-    } else {
-      stock[at].quantity == 0 or not level_of.has(lot.part)
-    }
-  }
-
-  claim if succeeds {
-    every part, _ in level_of { (result.get(part) else 0) == total(stock, part) }
-  }
-
-  claim if fails problem { amounts.have_fault(problem, stock) }
-
-  var sums = Totals()
+  spec stock = suitable(left, order)
+  var offers = List<Pick>()
   for at, lot in left {
-    invariant every part: PartId { (sums.get(part) else 0) <= total(stock[..at], part) }
-    invariant every part, _ in level_of { (sums.get(part) else 0) == total(stock[..at], part) }
+    invariant offers.strictly_sorted((a, b) => a.lot < b.lot)
+      and every offer in offers { offer.lot < at }
+    invariant every i, offer in offers { is_offer(offer, offers[..i], lots, left, order) }
+    invariant every i in 0..at {
+      if lots[i].quantity > 0 and level_of.has(lots[i].part) {
+        any offer in offers { offer.lot == i }
+      }
+    }
+
+    invariant every part: PartId {
+      picked(offers, part) == if level_of.has(part) { total(stock[..at], part) } else { 0 }
+    }
 
     prove every part: PartId {
       total(stock[..at + 1], part)
         == total(stock[..at], part) + (if part == lot.part { stock[at].quantity } else { 0 })
     }
 
-    if not suiting.has(at) { continue }
-    edit sum = sums.get_or_insert(lot.part, 0)
-    sum = sum.checked_add(lot.quantity) else fail :too_large(lot.part)
-  }
-
-  sums
-}
-
-spec fn is_stock_from(stock: [Amount], lots: [Lot]) -> Bool {
-  stock.size == lots.size and every at, lot in lots {
-    stock[at].part == lot.part and 0 <= stock[at].quantity <= lot.quantity
-  }
-}
-
-// Shares out what each row takes from stock, to its part's lots in list order.
-fn share_out(
-  needs: [Need],
-  lots: [Lot],
-  left: [Lot],
-  suiting: Set<Int>,
-  stock: ProofOnly<List<Amount>>,
-) -> List<Pick> {
-  proved require is_stock_from(stock, lots) and orders.uses_stock_once(needs, stock)
-  proved require are_left_of(left, lots) and every at, lot in left {
-    if any need in needs { need.part == lot.part } {
-      stock[at].quantity == if suiting.has(at) { lot.quantity } else { 0 }
+    if not level_of.has(lot.part) or lots[at].quantity == 0 { continue }
+    is_suitable = if lot.mark is some(mark) {
+      found.includes(lot.part, mark.buyer, mark.date)
+    } else {
+      true
     }
+
+    prove is_suitable == suits(lot, order) by {
+      if lot.mark is some(mark) {
+        matching.goes_both_ways(lot.part, order, Design {
+          ..order,
+          buyer: mark.buyer,
+          date: mark.date,
+        })
+      }
+    }
+
+    quantity = if is_suitable { lot.quantity } else { 0 }
+    offers.push(Pick { lot: at, part: lot.part, suits: is_suitable, quantity })
   }
 
-  claim is_picking_list(result, needs, lots, stock)
-  claim add_up(result, needs)
-  claim every pick in result { suiting.has(pick.lot) == pick.suits }
+  offers
+}
 
-  proof amounts.totals_only_grow(stock)
+// Shares out what each row takes from stock, to its part's offers in list order.
+fn share_out(needs: [Need], offers: [Pick]) -> List<Pick> {
+  proved require offers.strictly_sorted((a, b) => a.lot < b.lot)
+    and every offer in offers { offer.quantity >= 0 }
+  proved require needs.all_distinct(need => need.part)
+    and every need in needs { 0 <= need.from_stock <= picked(offers, need.part) }
+  claim are_shares(result, needs, offers) and add_up(result, needs)
+
   var remaining = Map.of(needs, need => (need.part, need.from_stock)), picks = List<Pick>()
-  for at, lot in lots {
+  for at, next in offers {
     invariant every part, _ in remaining {
       any need in needs { need.part == part }
     }
 
     invariant every need in needs {
-      remaining.get(need.part) == max(0, need.from_stock - total(stock[..at], need.part))
-        and picked(picks, need.part) == min(need.from_stock, total(stock[..at], need.part))
+      remaining.get(need.part) == max(0, need.from_stock - picked(offers[..at], need.part))
+        and picked(picks, need.part) == min(need.from_stock, picked(offers[..at], need.part))
     }
 
-    invariant every pick in picks { pick.lot < at and is_pick(pick, needs, lots, stock) }
-    invariant every pick in picks { suiting.has(pick.lot) == pick.suits }
+    invariant every pick in picks {
+      is_share(pick, needs, offers) and every later in offers[at..] { pick.lot < later.lot }
+    }
+
     invariant every i in 1..picks.size { picks[i - 1].lot < picks[i].lot }
-    invariant every i in 0..at {
-      if lots[i].quantity > 0 and remaining.has(lots[i].part) {
-        any pick in picks { pick.lot == i }
+    invariant every offer in offers[..at] {
+      if remaining.has(offer.part) {
+        any pick in picks { pick.lot == offer.lot }
       }
     }
 
     prove every part: PartId {
-      total(stock[..at + 1], part)
-        == total(stock[..at], part) + (if part == lot.part { stock[at].quantity } else { 0 })
+      picked(offers[..at + 1], part)
+        == picked(offers[..at], part) + (if part == next.part { next.quantity } else { 0 })
     }
 
-    if lot.quantity == 0 { continue }
-    edit wanted = remaining.get(lot.part) else continue
-    quantity = if suiting.has(at) { min(wanted, left[at].quantity) } else { 0 }
+    edit wanted = remaining.get(next.part) else continue
+    quantity = min(wanted, next.quantity)
     wanted -= quantity
-    picks.push(Pick { lot: at, part: lot.part, suits: suiting.has(at), quantity })
+    picks.push(Pick { ..next, quantity })
   }
 
   picks
