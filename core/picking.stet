@@ -82,26 +82,6 @@ spec fn picked(picks: [Pick], part: PartId) -> Int {
   picks.sum(pick => if pick.part == part { pick.quantity } else { 0 })
 }
 
-pub fn plan(order: Design, ordered: [Amount], lots: [Lot]) -> Plan fails Problem {
-  proved require order.is_sound()
-  claim if succeeds { is_plan_from(result, order, ordered, lots, left: lots) }
-  claim if succeeds {
-    lot_checks.are_valid(lots)
-      and not lot_checks.have_early_date(lots)
-      and amounts.are_valid(ordered)
-      and every amount in ordered { order.items.has(amount.part) }
-  }
-
-  claim if fails problem {
-    lot_checks.have_fault(problem, lots)
-      or orders.has_fault(problem, order, ordered, suitable(lots, order))
-  }
-
-  lot_checks.check(lots)
-  var indexes = Indexes()
-  plan_from(order, ordered, lots, lots, edit indexes)
-}
-
 // Whether these are the same lots, with some, all or none of each taken.
 pub spec fn are_left_of(left: [Lot], lots: [Lot]) -> Bool {
   left.size == lots.size and every at, lot in lots {
@@ -126,64 +106,96 @@ pub spec fn is_plan_from(
     and leaves_no_suitable_lot(plan, left, order)
 }
 
-// Takes only from what's `left` of the lots. One that's used up still gets a pick, of 0.
-pub fn plan_from(
-  order: Design,
-  ordered: [Amount],
-  lots: [Lot],
-  left: [Lot],
-  edit indexes: Indexes,
-) -> Plan fails Problem {
-  proved require order.is_sound() and lot_checks.are_valid(lots) and are_left_of(left, lots)
+pub fn plan(order: Design, ordered: [Amount], lots: [Lot]) -> Plan fails Problem {
+  proved require order.is_sound()
+  claim if succeeds { is_plan_from(result, order, ordered, lots, left: lots) }
+  claim if succeeds {
+    lot_checks.are_valid(lots)
+      and not lot_checks.have_early_date(lots)
+      and amounts.are_valid(ordered)
+      and every amount in ordered { order.items.has(amount.part) }
+  }
+
+  claim if fails problem {
+    lot_checks.have_fault(problem, lots)
+      or orders.has_fault(problem, order, ordered, suitable(lots, order))
+  }
+
+  var indexes = Indexes()
+  Storeroom.of(lots).plan(order, ordered, edit indexes)
+}
+
+// The caller's lots, and what's left of each once earlier shipments have taken their picks.
+pub type Storeroom { pub readonly lots: [Lot], pub readonly left: [Lot] }
+  claim lot_checks.are_valid(@lots) and are_left_of(@left, @lots)
+
+// Checks the lots, of which none has been taken yet.
+pub fn Storeroom.of(lots: [Lot]) -> Storeroom fails Problem {
+  claim if succeeds {
+    identical(result.lots, lots) and identical(result.left, lots)
+  }
+
+  claim if succeeds { not lot_checks.have_early_date(lots) }
+  claim if fails problem { lot_checks.have_fault(problem, lots) }
+
+  lot_checks.check(lots)
+  Storeroom { lots, left: lots }
+}
+
+pub fn Storeroom.with_only(self, left: [Lot]) -> Storeroom {
+  proved require are_left_of(left, @lots)
+  claim identical(result.lots, @lots) and identical(result.left, left)
+
+  Storeroom { lots: @lots, left }
+}
+
+// Takes only from what's left of the lots. One that's used up still gets a pick, of 0.
+pub fn Storeroom.plan(self, order: Design, ordered: [Amount], edit indexes: Indexes) -> Plan
+    fails Problem {
+  proved require order.is_sound()
   proved require matching.are_indexes_of(indexes, Draft.of(order.items))
   claim matching.are_indexes_of(indexes, Draft.of(order.items))
-  claim if succeeds { is_plan_from(result, order, ordered, lots, left) }
+  claim if succeeds { is_plan_from(result, order, ordered, @lots, @left) }
   claim if succeeds {
     amounts.are_valid(ordered) and every amount in ordered { order.items.has(amount.part) }
   }
 
   claim if fails problem {
-    orders.has_fault(problem, order, ordered, suitable(left, order))
+    orders.has_fault(problem, order, ordered, suitable(@left, order))
   }
 
   level_of = orders.levels_of(order, ordered)
-  offers = offers_from(lots, left, order, level_of, edit indexes)
+  offers = @offers(order, level_of, edit indexes)
   stock = offers.map(offer => Amount { part: offer.part, quantity: offer.quantity })
-  proof offers_stand_for_lots(offers, stock, lots, left, order, ordered, level_of)
+  proof offers_stand_for_lots(offers, stock, self, order, ordered, level_of)
   needs = orders.expand_levels(order, ordered, level_of, stock)
   picks = share_out(needs, offers)
-  proof shares_are_picks(picks, needs, offers, lots, left, order, level_of)
+  proof shares_are_picks(picks, needs, offers, self, order, level_of)
   Plan { needs, picks }
 }
 
 // An offer is a pick of all that a lot can give. Only the lots of parts that have a level get one,
 // so an order doesn't pay for judging and adding up the rest.
-fn offers_from(
-  lots: [Lot],
-  left: [Lot],
-  order: Design,
-  level_of: Levels,
-  edit indexes: Indexes,
-) -> List<Pick> {
-  proved require order.is_sound() and lot_checks.are_valid(lots) and are_left_of(left, lots)
+fn Storeroom.offers(self, order: Design, level_of: Levels, edit indexes: Indexes) -> List<Pick> {
+  proved require order.is_sound()
   proved require every part, _ in level_of { order.items.has(part) }
   proved require matching.are_indexes_of(indexes, Draft.of(order.items))
   claim matching.are_indexes_of(indexes, Draft.of(order.items))
-  claim are_offers(result, lots, left, order, level_of)
+  claim are_offers(result, self, order, level_of)
 
   // Within one bill, matching goes both ways. So one search from the order's design finds all the
   // marks that suit it, where a search from each mark would take thousands.
-  marked = left.filter(lot => lot.mark is not none and level_of.has(lot.part)).map(lot => lot.part)
+  marked = @left.filter(lot => lot.mark is not none and level_of.has(lot.part)).map(lot => lot.part)
   found = matching.find(order, Draft.of(order.items), marked, edit indexes)
 
-  spec stock = suitable(left, order)
+  spec stock = suitable(@left, order)
   var offers = List<Pick>()
-  for at, lot in left {
+  for at, lot in @left {
     invariant offers.strictly_sorted((a, b) => a.lot < b.lot)
       and every offer in offers { offer.lot < at }
-    invariant every i, offer in offers { is_offer(offer, offers[..i], lots, left, order) }
+    invariant every i, offer in offers { is_offer(offer, offers[..i], self, order) }
     invariant every i in 0..at {
-      if lots[i].quantity > 0 and level_of.has(lots[i].part) {
+      if @lots[i].quantity > 0 and level_of.has(@lots[i].part) {
         any offer in offers { offer.lot == i }
       }
     }
@@ -197,7 +209,8 @@ fn offers_from(
         == total(stock[..at], part) + (if part == lot.part { stock[at].quantity } else { 0 })
     }
 
-    if not level_of.has(lot.part) or lots[at].quantity == 0 { continue }
+    if not level_of.has(lot.part) or @lots[at].quantity == 0 { continue }
+    prove lot_checks.is_well_formed(lot)
     is_suitable = if lot.mark is some(mark) {
       found.includes(lot.part, mark.buyer, mark.date)
     } else {

@@ -9,7 +9,7 @@ import ./loops
 import ./lot_checks
 import ./matching { Indexes }
 import ./orders
-import ./picking
+import ./picking { Storeroom }
 import ./terms { BuyerId, Date, Lot, Pick, Problem, Shipment, ShipmentPlan, is_date, read_date }
 
 // One buyer's shipments, with the bill and the lots that they're planned from.
@@ -130,7 +130,7 @@ pub fn Order.plan(self) -> List<ShipmentPlan> fails Problem {
     }
   }
 
-  lot_checks.check(@lots)
+  store = Storeroom.of(@lots)
   turns = by_date(@shipments)
   var plans = List<ShipmentPlan>(), left = copy @lots, indexes = Indexes()
   for at, next in turns {
@@ -149,7 +149,7 @@ pub fn Order.plan(self) -> List<ShipmentPlan> fails Problem {
     prove @leaves_for(next, left)
     shipment = @shipments[next]
     date = read_date(shipment.date)
-    plan = picking.plan_from(@design(date), shipment.ordered, @lots, left, edit indexes)
+    plan = store.with_only(left).plan(@design(date), shipment.ordered, edit indexes)
     row = ShipmentPlan { shipment: next, date, plan }
     deduct(edit left, row.plan.picks)
     plans.push(row)
