@@ -1,28 +1,77 @@
 # Furniture parts breakdown
 
-A nested bill of materials with buyer variations and dated changeovers, as a library for a C program.
-It answers what an order needs, which products use a part, and what stock a design change would
-strand. The C program keeps the names, orders, stock and storage.
+This library helps a furniture factory's planning program, written in C, work out what to make and what to
+buy. It holds a *bill* of materials, which says what each product and subassembly is made of, how that differs
+for each buyer, and on what dates it changes. Your program keeps the names, orders and stock, and stores the bill.
 
-## Try it
+Its main job is to expand an order into the parts that it needs, using finished subassemblies in stock first.
+It also finds the products that use a part, and the stock that a design change would *strand*, or leave useless.
 
-    stet build --lib c bom.stet -o dist/c
-    cc -O2 -iquote dist/c hosts/c/planner.c dist/c/libbom.a -pthread -o dist/planner
-    dist/planner
+The library is written in Stet, whose compiler proves its main rules for every input. For example, no assembly
+can contain itself, and no stock is deducted twice. Its speed, and passing values to and from C, are only tested.
+[What's proved](#whats-proved) and [what's only tested](#whats-only-tested) are listed in full below. Read the
+[limits](#limits) before you plan real orders with it.
 
-To ship it, write `release` in place of `build`, which proves the claims too.
+## Expand an order
 
-[planner.c](hosts/c/planner.c) is a small caller to start from. Its output begins:
+This program is [hosts/c/example.c](hosts/c/example.c). It loads a small bill, and asks what an order needs.
+Its short ways to write edits come from [edits.h](hosts/c/edits.h), which you can copy into your own program.
 
-    Oslo orders 10 wardrobes and 5 beds, for today:
-      level  part          required  from stock
-          0  wardrobe            10           0  make 10
-          0  bed                  5           0  make 5
-          1  drawer              40          15  make 25
-          2  screw bag           45           5  make 40
-          2  panel               95           0  buy 95
-          2  brass handle        50          20  buy 30
-          3  screw              320         100  buy 220
+```c
+#include <inttypes.h>
+#include <stdio.h>
+
+#include "edits.h"
+
+enum { WARDROBE, DRAWER, HANDLE };
+static const char *const names[] = {"wardrobe", "drawer", "handle"};
+
+int main(void) {
+  // Line 1 of a wardrobe holds 3 drawers, and line 1 of a drawer holds 2 handles.
+  bom_Edit design[] = {
+      product(WARDROBE), made(DRAWER), bought(HANDLE),
+      put(standard(WARDROBE, 1, bom_first_date), DRAWER, 3),
+      put(standard(DRAWER, 1, bom_first_date), HANDLE, 2),
+  };
+  bom_Bom bom;
+  bom_Bom_new(&bom);
+  if (bom_Bom_apply(&bom, (bom_EditSlice){ALL(design)}).kind != bom_NothingOrProblem_ok) return 1;
+
+  // Buyer 1 orders 10 wardrobes for 1 March 2027, and 5 drawers are in stock.
+  bom_Amount order[] = {{WARDROBE, 10}}, stock[] = {{DRAWER, 5}};
+  bom_NeedListOrProblem needs =
+      bom_Bom_needs(&bom, 1, 20270301, (bom_AmountSlice){ALL(order)}, (bom_AmountSlice){ALL(stock)});
+  if (needs.kind != bom_NeedListOrProblem_ok) return 1;
+
+  for (size_t i = 0; i < needs.ok.size; i++) {
+    bom_Need need = needs.ok.data[i];
+    printf("%s: take %" PRId64 " from stock, and %s %" PRId64 "\n", names[need.part], need.from_stock,
+           need.source == bom_Source_made ? "make" : "buy", need.shortfall);
+  }
+  bom_drop_NeedList(&needs.ok);
+  bom_drop_Bom(&bom);
+}
+```
+
+To build the library and run the example, you need `stet` and a C compiler. Run these commands in this folder:
+
+```sh
+stet build --lib c bom.stet -o dist/c
+cc -O2 -iquote dist/c hosts/c/example.c dist/c/libbom.a -pthread -o dist/example
+dist/example
+```
+
+The order needs 30 drawers, and only the 25 that aren't in stock need handles. So the example prints:
+
+```text
+wardrobe: take 0 from stock, and make 10
+drawer: take 5 from stock, and make 25
+handle: take 0 from stock, and buy 50
+```
+
+[planner.c](hosts/c/planner.c) is a longer example that's built in the same way. It asks about lots, shipments
+and design changes too. When you ship the library, write `release` in place of `build`, which also proves its
+rules. To check a change to it, run `stet prove --thorough` and then `stet test --thorough --scripts`.
 
 ## How a design is written
 
@@ -49,6 +98,31 @@ An entry can't be rescheduled past another of the same line and buyer, or past a
 if it's standard. That's refused as `entry_in_the_way`, with the key of the one nearest the old date.
 Each move meets the entries as the edits before it left them, so to put off two changeovers, move the
 later one first. If you do want a new order, erase the entry and put it again.
+
+## Calls
+
+The build writes dist/c/bom.h, which describes each call in full. [Lots](#lots) and [shipments](#shipments) are
+explained below, and so are the calls' [costs](#costs).
+
+| `bom_Bom_…` | What it does |
+|-|-|
+| `new` | Makes an empty bill. Free it with `bom_drop_Bom` |
+| `apply` | Defines parts, and puts, erases or reschedules entries. It makes all of the edits or none |
+| `remove_part` | Removes a part that's no entry's component, along with its own entries |
+| `parts`, `entries` | List what to store. To load it, define the parts and put the entries in one `apply` |
+| `needs` | Expands an order for a buyer and date into parts to take from stock, make and buy |
+| `needs_from_lots` | Does the same from the lots that suit the order, and says how much to take from each |
+| `needs_by_shipment` | Does that for each shipment of an order, by its own date, from what earlier ones left |
+| `products_using` | Lists the products that a part goes into during a period, for one buyer or any |
+| `substitution` | Writes the edits that change one part over to another everywhere, from a date |
+| `stranded_by` | Lists the stock that some edits would leave useless, and from when, without making them |
+| `lots_stranded_by` | Does the same for lots, and lists those whose marks the edits would make untrue |
+
+A bad date, quantity or part number comes back as a `bom_Problem`, which needs no freeing. Free each
+list, `bom_Plan` or `bom_Impact` that you get with its `bom_drop_…`. Running out of memory, or passing
+a `kind` or `source` that isn't in the header, aborts the process unless the call is inside `bom_TRY`.
+Even there, treat the bill as lost, and load it again with a new heap. Nothing else may use a bill while a
+call edits it.
 
 ## Lots
 
@@ -90,62 +164,6 @@ is promised twice. With a lot of 40 drawers and two shipments that need 30 each,
 second takes 10 and makes 20. A lot that's been used up is still in later picking lists, with 0 to take.
 
 A fault in any shipment has the whole call refused. So does a mistake in the lots, even with no shipments.
-
-## Calls
-
-dist/c/bom.h describes each of them, and [edits.h](hosts/c/edits.h) has short ways to write edits
-and lots.
-
-| `bom_Bom_…` | What it does |
-|-|-|
-| `new` | Makes an empty bill. Free it with `bom_drop_Bom` |
-| `apply` | Defines parts, and puts, erases or reschedules entries. It makes all of the edits or none |
-| `remove_part` | Removes a part that's no entry's component, along with its own entries |
-| `parts`, `entries` | List what to store. To load it, define the parts and put the entries in one `apply` |
-| `needs` | Expands an order for a buyer and date into parts to take from stock, make and buy |
-| `needs_from_lots` | Does the same from the lots that suit the order, and says how much to take from each |
-| `needs_by_shipment` | Does that for each shipment of an order, by its own date, from what earlier ones left |
-| `products_using` | Lists the products that a part goes into during a period, for one buyer or any |
-| `substitution` | Writes the edits that change one part over to another everywhere, from a date |
-| `stranded_by` | Lists the stock that some edits would leave useless, and from when, without making them |
-| `lots_stranded_by` | Does the same for lots, and lists those whose marks the edits would make untrue |
-
-A bad date, quantity or part number comes back as a `bom_Problem`, which needs no freeing. Free each
-list, `bom_Plan` or `bom_Impact` that you get with its `bom_drop_…`. Running out of memory, or passing
-a `kind` or `source` that isn't in the header, aborts the process unless the call is inside `bom_TRY`.
-Even there, treat the bill as lost, and load it again with a new heap. Nothing else may use a bill while a
-call edits it.
-
-With 20,000 parts, 127,000 entries and 200 buyers, loading takes about 0.2 s, an edit 0.6 ms, an order
-for 100 products 7 ms, the widest `products_using` 70 ms and `stranded_by` 0.35 s. That catalog is mostly
-standard designs. If every product is designed for one buyer alone, `stranded_by` takes about 1.5 s
-and 370 MB, however small the change. A search's time and memory grow with the entries that it follows,
-times the buyers and separate periods for which it reaches each. Where assemblies nest in opposite ways,
-it may visit a part many times. Every `apply` searches all that's below the assemblies that it edits, so
-make many edits in one call.
-
-These are the costs of the calls on lots, with a marked lot of each of 5,000 products. Memory is the whole
-program's peak, which is mostly from loading the bill.
-
-| Catalog | Order of one product | Order of all | `lots_stranded_by` | Memory |
-|-|-|-|-|-|
-| The one above, with few marks alike | under 0.01 s | 0.2 s | 1.5 s | 120 MB |
-| 603,000 entries, with 40 lines, 30 buyers and 50 changeovers in each product | under 0.01 s | 0.3 s | 1.5 s | 350 MB |
-| 10,000 assemblies that share a bag, with a label for each of 1,000 buyers | under 0.01 s | 0.1 s | 0.6 s | 90 MB |
-
-An order or a shipment compares only the lots of parts in its own design. With those 5,000 lots, 365 shipments
-of one product take 0.04 s and a few MB, and 24 shipments of 500 products from the first catalog take 0.8 s.
-`lots_stranded_by` does the work of `stranded_by`, and then searches below each different mark's lots, however
-small the change. So 100,000 such lots on the first catalog take about 25 s and 150 MB.
-
-Each assembly that's compared costs time and memory for its entries. Some shapes cost more:
-
-- Its changeovers are read again for each different content that a call asks about. If one bag has changed every
-  day for ten years and your lots have every version, `lots_stranded_by` takes 2.5 s.
-- A buyer's own lines are listed again for each date in that buyer's own entries. If all of the second catalog's
-  products are written as one buyer's entries, an order of all takes 0.9 s and a change 2.7 s, in 570 MB.
-- A line's standard changeovers are multiplied by the buyers who vary that line. If the second catalog has both on
-  one line, loading it takes 790 MB, and a change 2.6 s and 830 MB.
 
 ## Limits
 
@@ -274,19 +292,52 @@ unmarked, or whose mark has become untrue, can be taken for a design that it was
 
 ## What's only tested
 
-Examples cover the rest, and so do random edits, lots and shipments that are compared with a plain model.
-Those include the first and last dates, bad dates and bad quantities, and check each level and each reason
-for refusing an edit.
+The tests run worked examples, including ones for the [limits](#limits). They also compare the library with a
+plain model, on random edits, lots and shipments. Those include the first and last dates, bad dates and bad
+quantities, and check each level and each reason for refusing an edit. These things are tested and not proved:
 
-- That calls other than `needs` end.
-- How work grows. On 99 deep or wide bills, hosts/c/growth.c checks that the memory which each search
-  asks for keeps in proportion to the bill. The calls on lots are given one marked lot that they need, and
-  shipments are also given many that they don't.
-- Time and memory with 5,000 lots. On the three catalogs in the table above, an order has to take under a
-  second of the processor's time and a question about a change under ten, with the program under 1 GB. On the third
-  without its labels, 365 shipments have to take under a second too.
-- That the steps for changing screws to bags leave every product with as many screws.
-- That when a loop names no buyer, every buyer with no variations would have it.
-- That what `parts` and `entries` list loads again.
-- Passing values to and from C. test/hosts.sh runs the planner, C tests of each call, and the large
-  catalogs above.
+- Calls other than `needs` come to an end.
+- On 99 deep or wide bills, the memory that each search asks for keeps in proportion to the bill. The test,
+  hosts/c/growth.c, gives the calls on lots one marked lot that they need, and also gives shipments many that
+  they don't.
+- With 5,000 lots, on the three catalogs in the [table of costs](#costs), an order takes under a second of the
+  processor's time and a question about a change under ten, with the program under 1 GB. On the third without
+  its labels, 365 shipments take under a second too.
+- The steps for changing screws to bags leave every product with as many screws.
+- When a loop names no buyer, every buyer with no variations would have it.
+- What `parts` and `entries` list loads again.
+- Values pass correctly to and from C. test/hosts.sh runs C tests of each call, the large catalogs below, the
+  planner, and the example above with the commands shown.
+
+## Costs
+
+With 20,000 parts, 127,000 entries and 200 buyers, loading takes about 0.2 s, an edit 0.6 ms, an order
+for 100 products 7 ms, the widest `products_using` 70 ms and `stranded_by` 0.35 s. That catalog is mostly
+standard designs. If every product is designed for one buyer alone, `stranded_by` takes about 1.5 s
+and 370 MB, however small the change. A search's time and memory grow with the entries that it follows,
+times the buyers and separate periods for which it reaches each. Where assemblies nest in opposite ways,
+it may visit a part many times. Every `apply` searches all that's below the assemblies that it edits, so
+make many edits in one call.
+
+These are the costs of the calls on lots, with a marked lot of each of 5,000 products. Memory is the whole
+program's peak, which is mostly from loading the bill.
+
+| Catalog | Order of one product | Order of all | `lots_stranded_by` | Memory |
+|-|-|-|-|-|
+| The one above, with few marks alike | under 0.01 s | 0.2 s | 1.5 s | 120 MB |
+| 603,000 entries, with 40 lines, 30 buyers and 50 changeovers in each product | under 0.01 s | 0.3 s | 1.5 s | 350 MB |
+| 10,000 assemblies that share a bag, with a label for each of 1,000 buyers | under 0.01 s | 0.1 s | 0.6 s | 90 MB |
+
+An order or a shipment compares only the lots of parts in its own design. With those 5,000 lots, 365 shipments
+of one product take 0.04 s and a few MB, and 24 shipments of 500 products from the first catalog take 0.8 s.
+`lots_stranded_by` does the work of `stranded_by`, and then searches below each different mark's lots, however
+small the change. So 100,000 such lots on the first catalog take about 25 s and 150 MB.
+
+Each assembly that's compared costs time and memory for its entries. Some shapes cost more:
+
+- Its changeovers are read again for each different content that a call asks about. If one bag has changed every
+  day for ten years and your lots have every version, `lots_stranded_by` takes 2.5 s.
+- A buyer's own lines are listed again for each date in that buyer's own entries. If all of the second catalog's
+  products are written as one buyer's entries, an order of all takes 0.9 s and a change 2.7 s, in 570 MB.
+- A line's standard changeovers are multiplied by the buyers who vary that line. If the second catalog has both on
+  one line, loading it takes 790 MB, and a change 2.6 s and 830 MB.

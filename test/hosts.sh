@@ -23,3 +23,12 @@ dist/growth
 compile planner
 dist/planner > dist/planner.txt
 diff hosts/c/planner.txt dist/planner.txt
+
+# README.md has one block in each of these languages: the example, its commands and its output.
+shown() {
+  sed -n "/^\`\`\`$1\$/,/^\`\`\`\$/p" README.md | sed '1d;$d'
+}
+
+shown c | diff - hosts/c/example.c
+shown sh | sh -e > dist/example.txt
+shown text | diff - dist/example.txt
