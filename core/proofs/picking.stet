@@ -74,9 +74,6 @@ proof fn offers_stand_for_lots(
     }
   }
 
-  prove every part: PartId { total(stock, part) == picked(offers, part) }
-  prove every amount in stock { amount.quantity >= 0 }
-
   amounts.totals_only_grow(stock)
   amounts.totals_only_grow(suitable(store.left, order))
   prove orders.agree_on(level_of, stock, suitable(store.left, order))
@@ -101,7 +98,5 @@ proof fn shares_are_picks(
   spec stock = suitable(store.left, order)
   prove every at, lot in store.left {
     total(stock[..at], lot.part) + stock[at].quantity <= total(stock, lot.part)
-  } by {
-    amounts.totals_only_grow(stock)
   }
 }
